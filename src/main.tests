@@ -1,0 +1,29 @@
+// Tests of the whole server. They find each route by themselves, including any that's added.
+import server/access_test { Customer }
+import server/request_search
+import server/scenarios
+import ./scenes { log_in, roles_json, sign_up, with_server }
+
+// The customers that the server keeps apart are its knitters.
+fn set_up_knitter(name: Str) -> Customer {
+  (coordinator, knitter) = (log_in("coordinator").client, sign_up(name))
+  expect coordinator.put("/people/{knitter.id}/roles", roles_json(true, false)).status() == 200
+  spare = log_in(name).client
+  Customer {
+    people: [knitter.client],
+    leavers: [(spare, spare.new_request("POST", "/logout", ""))],
+    staff: [coordinator],
+    staff_only: ["/people/*"],
+  }
+}
+
+test "each route keeps knitters apart" with scenarios {
+  set_time_limit(5m)
+  access_test.run(with_server, set_up_knitter)
+}
+
+// This sends thousands of generated requests, and fails if one breaks a rule in state.stet, causes
+// a panic or gets a 500.
+test "no sequence of requests breaks a rule" (seed: request_search.Seed) with scenarios {
+  request_search.run(with_server, seed, set_up_knitter)
+}
