@@ -11,10 +11,12 @@ import server/saved_state
 import ./accounts
 import ./people
 import ./state { coordinator_role, database }
+import ./techniques
 
 fn add_routes(edit router: http.Router<Text>) {
   accounts.add_routes(edit router)
   people.add_routes(edit router)
+  techniques.add_routes(edit router)
   router.health("/healthz", () => true)
 }
 

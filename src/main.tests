@@ -8,18 +8,19 @@ import ./scenes { log_in, roles_json, sign_up, with_server }
 fn set_up_knitter(name: Str) -> Customer {
   (coordinator, knitter) = (log_in("coordinator").client, sign_up(name))
   expect coordinator.put("/people/{knitter.id}/roles", roles_json(true, false)).status() == 200
+  expect coordinator.put("/techniques/lace", `{"name":"Lace"}`).status() == 200
   spare = log_in(name).client
   Customer {
     people: [knitter.client],
     leavers: [(spare, spare.new_request("POST", "/logout", ""))],
     staff: [coordinator],
-    staff_only: ["/people/*"],
+    staff_only: ["/people/*", "/techniques/:code"],
   }
 }
 
 test "each route keeps knitters apart" with scenarios {
   set_time_limit(5m)
-  access_test.run(with_server, set_up_knitter)
+  access_test.run(with_server, set_up_knitter, [:shared("/techniques")])
 }
 
 // This sends thousands of generated requests, and fails if one breaks a rule in state.stet, causes

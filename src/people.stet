@@ -4,10 +4,12 @@ import json { Json }
 import server/http { Request, Response, SignedIn, Staff }
 import server/members { Member }
 import server/verbs { Verbs }
+import ./paging { PageQuery }
 import ./state { database, Roles, State }
 
 pub fn add_routes(edit router: http.Router<Text>) {
   router.read("GET /me", show_me)
+  router.read("GET /people", list)
   router.write("PUT /people/:id/roles", set_roles)
 }
 
@@ -20,6 +22,14 @@ fn person_view(state: State, account: Member) -> PersonView {
 
 fn show_me(caller: SignedIn<Text>) -> PersonView {
   person_view(database.state(), error.found(database.members().get(caller.id)))
+}
+
+data PersonList { people: List<PersonView>, next: Text? }
+PersonList is Json { writes_null = true }
+
+fn list(_: Staff<Text>, query: PageQuery) -> PersonList {
+  (state, page) = (database.state(), database.members().list(query.from, query.limit))
+  PersonList { people: page.items.map(account => person_view(state, account)), next: page.next }
 }
 
 data NewRoles is Json { is_member: Bool, is_inspector: Bool }

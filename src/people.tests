@@ -12,3 +12,15 @@ test "only a coordinator admits people" with scenarios {
     expect ana.client.get("/me").json_at("is_inspector") == "false"
   })
 }
+
+test "a coordinator sees who has signed up, a page at a time" with scenarios {
+  with_server(() => {
+    (coordinator, ana) = (log_in("coordinator").client, sign_up("ana"))
+    expect ana.client.get("/people").status() == 403
+    first = coordinator.get("/people?limit=1")
+    second = coordinator.get("/people?limit=1&from={first.text_at("next")}")
+    expect [first, second].map(page => page.text_at("people.0.name")).sorted()
+      == ["ana", "coordinator"]
+    expect second.json_at("next") == "null"
+  })
+}
