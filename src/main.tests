@@ -2,13 +2,14 @@
 import server/access_test { Customer }
 import server/request_search
 import server/scenarios
-import ./scenes { log_in, roles_json, sign_up, with_server }
+import ./scenes { declaration, log_in, roles_json, sign_up, with_server }
 
 // The customers that the server keeps apart are its knitters.
 fn set_up_knitter(name: Str) -> Customer {
   (coordinator, knitter) = (log_in("coordinator").client, sign_up(name))
   expect coordinator.put("/people/{knitter.id}/roles", roles_json(true, false)).status() == 200
   expect coordinator.put("/techniques/lace", `{"name":"Lace"}`).status() == 200
+  expect knitter.client.post("/batches", declaration("lace", [name.upper_ascii()])).status() == 201
   spare = log_in(name).client
   Customer {
     people: [knitter.client],

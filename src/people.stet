@@ -4,7 +4,7 @@ import json { Json }
 import server/http { Request, Response, SignedIn, Staff }
 import server/members { Member }
 import server/verbs { Verbs }
-import ./paging { PageQuery }
+import ./queries { PageQuery }
 import ./state { database, Roles, State }
 
 pub fn add_routes(edit router: http.Router<Text>) {

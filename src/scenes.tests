@@ -21,3 +21,36 @@ pub fn log_in(name: Str) -> Person { enter("/login", name) }
 pub fn roles_json(is_member: Bool, is_inspector: Bool) -> Text {
   json.object().put("is_member", is_member).put("is_inspector", is_inspector).finish()
 }
+
+// Runs a scene in a cooperative that has two techniques, and gives it the coordinator's client.
+pub fn with_cooperative(scene: fn(TestClient)) {
+  with_server(() => {
+    coordinator = log_in("coordinator").client
+    for code in ["lace", "cables"] {
+      expect coordinator.put("/techniques/{code}", `{"name":"A technique"}`).status() == 200
+    }
+
+    scene(coordinator)
+  })
+}
+
+pub fn admit(coordinator: TestClient, name: Str, is_member: Bool, is_inspector: Bool) -> Person {
+  person = sign_up(name)
+  expect coordinator.put("/people/{person.id}/roles", roles_json(is_member, is_inspector)).status()
+    == 200
+  person
+}
+
+pub fn new_member(coordinator: TestClient, name: Str) -> Person {
+  admit(coordinator, name, true, false)
+}
+
+pub fn new_inspector(coordinator: TestClient, name: Str) -> Person {
+  admit(coordinator, name, false, true)
+}
+
+pub fn tags(prefix: Str, count: Size) -> List<Text> { List.filled_by(count, n => "{prefix}-{n}") }
+
+pub fn declaration(technique: Str, garments: [Text]) -> Text {
+  json.object().put("technique", technique).put("garments", garments).finish()
+}

@@ -1,5 +1,6 @@
 // These tests break each rule in `State.rules` on purpose. The routes never do, so nothing else
 // would notice if a rule were weakened or removed.
+import ./batch { Tag }
 
 // Returns the name of the rule that refuses this edit by `user_id`, or none if it's allowed.
 fn refusal(before: State, user_id: Str, make_edit: fn(edit State), role: Int = 0) -> Text? {
@@ -23,4 +24,32 @@ test "only a coordinator lists a technique, and none is removed" {
   expect refusal(before, "ana", state => state.techniques.put("cables", cables)) == rule
   expect refusal(before, "co", state => state.techniques.put("cables", cables), role: 1) is none
   expect refusal(before, "co", state => state.techniques.remove("lace"), role: 1) == rule
+}
+
+fn draft(knitter: Str, prefix: Str, size: Size = 1) -> Private<Batch> {
+  Private(knitter, Batch {
+    technique: "lace",
+    garments: List.filled_by<Tag>(size, n => "{prefix}-{n}"),
+  })
+}
+
+test "only its knitter declares or changes a batch" {
+  rule = "only its knitter declares or changes a batch"
+  var before = State {}
+  before.batches.put("1", draft("ana", "A"))
+  expect refusal(before, "ana", state => state.batches.remove("1")) is none
+  expect refusal(before, "bo", state => state.batches.remove("1")) == rule
+  expect refusal(before, "bo", state => state.batches.put("1", draft("bo", "A"))) == rule
+  expect refusal(before, "bo", state => state.batches.put("2", draft("ana", "B"))) == rule
+}
+
+test "a knitter has at most 10,000 batches and 100,000 garments" {
+  set_time_limit(120s)
+  (count, size) = each((10_000, 1), (200, 500))
+  var full = State {}
+  for n in 1..count { full.batches.put("{n}", draft("ana", "T{n}", size)) }
+  expect refusal(full, "ana", state => state.batches.put("last", draft("ana", "L", size))) is none
+  full.batches.put("last", draft("ana", "L", size))
+  expect refusal(full, "ana", state => state.batches.put("extra", draft("ana", "X")))
+    == "You have declared too many batches or garments."
 }

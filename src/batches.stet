@@ -1,0 +1,106 @@
+// The routes by which a knitter declares batches.
+import error
+import json { Json }
+import server/http { Created, Reply, Request, Response, SignedIn }
+import server/private_rows { Private }
+import server/verbs { Verbs }
+import ./access { Dossier, Viewer }
+import ./batch { Batch, Garments }
+import ./queries { KnitterQuery, PageQuery }
+import ./state { database, State, TechniqueCode }
+
+pub fn add_routes(edit router: http.Router<Text>) {
+  router.read("GET /batches", list)
+  router.read("GET /batches/:id", show)
+  router.write("POST /batches", declare)
+  router.write("PUT /batches/:id", amend)
+  router.write("DELETE /batches/:id", withdraw)
+}
+
+data BatchView is Json { id: Text, knitter: Text, technique: Text, garments: List<Text> }
+
+fn batch_view(dossier: Dossier, id: Str, batch: Batch) -> BatchView {
+  BatchView {
+    id,
+    knitter: dossier.knitter(),
+    technique: batch.technique,
+    garments: batch.garments.map(tag => "{tag}"),
+  }
+}
+
+data BatchList { batches: List<BatchView>, next: Text? }
+BatchList is Json { writes_null = true }
+
+// The newest batch comes first.
+fn list(
+  caller: SignedIn<Text>,
+  request: Request,
+  whose: KnitterQuery,
+  query: PageQuery,
+) -> BatchList {
+  database.read(request, state => {
+    dossier = access.viewer_for(state, caller).open(whose.knitter else caller.id)
+    rows = state.batches.all_with_key(it => it.knitter, dossier.knitter()).reversed()
+    page = rows.page(
+      query.from,
+      query.limit,
+      (id, stored) => batch_view(dossier, id, dossier.read(stored)),
+    )
+    BatchList { batches: page.items, next: page.next }
+  })
+}
+
+fn show(caller: SignedIn<Text>, request: Request, id: Str) -> BatchView {
+  database.read(request, state => {
+    (dossier, batch) = access.viewer_for(state, caller).find_batch(state, id)
+    batch_view(dossier, id, batch)
+  })
+}
+
+data Declaration is Json { technique: TechniqueCode, garments: Garments }
+
+fn save_draft(edit state: State, dossier: Dossier, id: Str, declared: Declaration) -> BatchView {
+  error.check(
+    state.techniques.has(declared.technique),
+    "there's no such technique",
+    code: "unknown_technique",
+  )
+  draft = Batch { technique: declared.technique, garments: declared.garments }
+  stored = Private(dossier.knitter(), draft)
+  if state.batches.has_conflict(id, stored) {
+    fail error.conflict("one of these tags is in another of your batches", code: "tag_in_use")
+  }
+
+  state.batches.put(id, stored)
+  batch_view(dossier, id, draft)
+}
+
+fn declare(caller: SignedIn<Text>, request: Request, declared: Declaration) -> Response {
+  database.write(request, caller, (state, tx) => {
+    viewer = access.writer_for(state, tx)
+    viewer.must_be_member()
+    Created(save_draft(edit state, viewer.open(viewer.id), tx.new_id(), declared)).respond()
+  })
+}
+
+fn own_batch(state: State, viewer: Viewer, id: Str) -> (Dossier, Batch) {
+  (dossier, batch) = viewer.find_batch(state, id)
+  viewer.must_own(dossier)
+  viewer.must_be_member()
+  (dossier, batch)
+}
+
+fn amend(caller: SignedIn<Text>, request: Request, id: Str, declared: Declaration) -> Response {
+  database.write(request, caller, (state, tx) => {
+    (dossier, _) = own_batch(state, access.writer_for(state, tx), id)
+    http.json_of(200, save_draft(edit state, dossier, id, declared))
+  })
+}
+
+fn withdraw(caller: SignedIn<Text>, request: Request, id: Str) -> Response {
+  database.write(request, caller, (state, tx) => {
+    _ = own_batch(state, access.writer_for(state, tx), id)
+    state.batches.remove(id)
+    http.empty(204)
+  })
+}

@@ -1,7 +1,0 @@
-// What a request for a list says about the page that it wants.
-import server/http
-
-pub type PageSize = Int where 1 <= it <= 200
-
-// `from` is the previous page's `next`.
-pub data PageQuery is http.Query { from: Text = "", limit: PageSize = 50 }
