@@ -1,5 +1,6 @@
 // A batch of garments that one knitter made in one technique.
-import ./thresholds { max_batch_size }
+import ./ladder { Level }
+import ./thresholds { max_batch_size, PassMark }
 
 // What's written on a garment, so that a sample names garments and the knitter can't choose them.
 // A tag has one spelling.
@@ -11,4 +12,12 @@ pub type Garments = List<Tag>
   where 1 <= it.size <= max_batch_size and Set.of(it).size == it.size,
     "must be 1 to 500 different tags"
 
-pub data Batch { technique: Text, garments: Garments }
+// What was settled when a batch was fixed. An empty sample means that its knitter may label it
+// unchecked. The pass mark is kept here, so that a later vote can't change how the sample is
+// judged.
+pub data Draw { at: Moment, level: Level, sample: List<Tag>, pass_mark: PassMark }
+
+// A batch is a draft until it has its draw, so there's never a sample of one that can still change.
+pub data Batch { technique: Text, garments: Garments, draw: Draw? = none }
+
+pub fn Batch.is_waiting(self) -> Bool { @draw is some(draw) and not draw.sample.is_empty() }

@@ -1,11 +1,16 @@
-// The routes by which a knitter declares batches.
+// The routes by which a knitter declares batches and fixes them.
 import error
 import json { Json }
+import random
 import server/http { Created, Reply, Request, Response, SignedIn }
 import server/private_rows { Private }
 import server/verbs { Verbs }
 import ./access { Dossier, Viewer }
-import ./batch { Batch, Garments }
+import ./batch { Batch, Draw, Garments }
+import ./batch_views { batch_view, BatchView }
+import ./ladder
+import ./sampling
+import ./thresholds { starting_thresholds }
 import ./queries { KnitterQuery, PageQuery }
 import ./state { database, State, TechniqueCode }
 
@@ -15,17 +20,7 @@ pub fn add_routes(edit router: http.Router<Text>) {
   router.write("POST /batches", declare)
   router.write("PUT /batches/:id", amend)
   router.write("DELETE /batches/:id", withdraw)
-}
-
-data BatchView is Json { id: Text, knitter: Text, technique: Text, garments: List<Text> }
-
-fn batch_view(dossier: Dossier, id: Str, batch: Batch) -> BatchView {
-  BatchView {
-    id,
-    knitter: dossier.knitter(),
-    technique: batch.technique,
-    garments: batch.garments.map(tag => "{tag}"),
-  }
+  router.write("POST /batches/:id/fix", fix)
 }
 
 data BatchList { batches: List<BatchView>, next: Text? }
@@ -90,17 +85,53 @@ fn own_batch(state: State, viewer: Viewer, id: Str) -> (Dossier, Batch) {
   (dossier, batch)
 }
 
+fn own_draft(state: State, viewer: Viewer, id: Str) -> Dossier {
+  (dossier, batch) = own_batch(state, viewer, id)
+  if batch.draw is not none {
+    fail error.conflict("a fixed batch can't change", code: "fixed")
+  }
+
+  dossier
+}
+
 fn amend(caller: SignedIn<Text>, request: Request, id: Str, declared: Declaration) -> Response {
   database.write(request, caller, (state, tx) => {
-    (dossier, _) = own_batch(state, access.writer_for(state, tx), id)
+    dossier = own_draft(state, access.writer_for(state, tx), id)
     http.json_of(200, save_draft(edit state, dossier, id, declared))
   })
 }
 
 fn withdraw(caller: SignedIn<Text>, request: Request, id: Str) -> Response {
   database.write(request, caller, (state, tx) => {
-    _ = own_batch(state, access.writer_for(state, tx), id)
+    _ = own_draft(state, access.writer_for(state, tx), id)
     state.batches.remove(id)
     http.empty(204)
   })
+}
+
+// Fixes the batch and draws its sample in one change. Asking again returns the same sample.
+fn fix(caller: SignedIn<Text>, request: Request, id: Str) -> Response {
+  database.write(request, caller, (state, tx) => {
+    (dossier, batch) = own_batch(state, access.writer_for(state, tx), id)
+    if batch.draw is not none { return http.json_of(200, batch_view(dossier, id, batch)) }
+
+    fixed = Batch { ..batch, draw: new_draw(state, dossier, batch, tx.now) }
+    state.batches.put(id, Private(dossier.knitter(), fixed))
+    http.json_of(200, batch_view(dossier, id, fixed))
+  })
+}
+
+fn new_draw(state: State, dossier: Dossier, batch: Batch, now: Moment) -> Draw {
+  in_force = starting_thresholds
+  if batch.garments.size < in_force.sampling.smallest_batch {
+    fail error.conflict("the members ask for a larger batch", code: "batch_too_small")
+  }
+
+  level = ladder.newcomer.level
+  waiting = state.batches_waiting(dossier.knitter(), batch.technique)
+
+  // Each draw has a new seed, which isn't kept, so no sample says anything about the next.
+  var rng = random.new(Random.bytes(8).load_le64(0))
+  sample = sampling.draw_sample(batch.garments, level, waiting, in_force.sampling, edit rng)
+  Draw { at: now, level, sample, pass_mark: in_force.pass_mark }
 }

@@ -1,4 +1,5 @@
-import server/scenarios
+import tasks
+import server/scenarios { kill, start }
 import ./scenes {
   declaration, new_inspector, new_member, roles_json, sign_up, tags, with_cooperative,
 }
@@ -48,5 +49,52 @@ test "only members declare, and only inspectors see another's batches" with scen
     expect ines.client.delete("/batches/{id}").status() == 403
     _ = coordinator.put("/people/{ines.id}/roles", roles_json(false, false))
     expect ines.client.get("/batches/{id}").status() == 404
+  })
+}
+
+test "a sample is drawn when the batch is fixed, and then nothing changes it" with scenarios {
+  with_cooperative(coordinator => {
+    ana = new_member(coordinator, "ana").client
+    draft = ana.post("/batches", declaration("lace", tags("A", 50)))
+    expect draft.text_at("status") == "draft" and draft.json_at("draw") == "null"
+
+    path = "/batches/{draft.text_at("id")}"
+    fixed = ana.post("{path}/fix", "")
+    expect fixed.text_at("status") == "awaiting_inspection"
+      and fixed.int_at("draw.sample.size") == 5
+    expect ana.put(path, declaration("lace", ["A-0"])).text_at("error") == "fixed"
+    expect ana.delete(path).text_at("error") == "fixed"
+    expect ana.post("/batches", declaration("lace", tags("A", 50))).text_at("error") == "tag_in_use"
+
+    kill()
+    start([])
+    expect ana.post("{path}/fix", "").body == fixed.body and ana.get(path).body == fixed.body
+  })
+}
+
+test "whatever fails, everyone who is shown a sample is shown the same one" with scenarios {
+  with_cooperative(coordinator => {
+    ana = new_member(coordinator, "ana").client
+    path = "/batches/{ana.post("/batches", declaration("lace", tags("A", 50))).text_at("id")}"
+    replies = simulate(() => tasks.map_index(3, _ => ana.post("{path}/fix", "")))
+
+    final = ana.post("{path}/fix", "").json_at("draw")
+    for reply in replies {
+      if reply.end is :status(200) { expect reply.json_at("draw") == final }
+    }
+  })
+}
+
+test "an amendment that races with fixing is either sampled or refused" with scenarios {
+  with_cooperative(coordinator => {
+    ana = new_member(coordinator, "ana").client
+    path = "/batches/{ana.post("/batches", declaration("lace", ["OLD"])).text_at("id")}"
+    (fixed, amended) = simulate(only: [], () => {
+      tasks.all(() => ana.post("{path}/fix", ""), () => ana.put(path, declaration("lace", ["NEW"])))
+    })
+
+    expect amended.status() is 200 | 409
+    kept = if amended.status() == 200 { `["NEW"]` } else { `["OLD"]` }
+    expect fixed.json_at("draw.sample") == kept and ana.get(path).json_at("garments") == kept
   })
 }

@@ -18,7 +18,7 @@ import ./techniques
 
 // A knitter's rows can only be read for them or for an inspector. That takes this claim and those
 // in access.stet.
-claim never uses private_rows.read_as except [access.Viewer.open]
+claim never uses private_rows.read_as except [access.Viewer.open, state.State.rules]
 
 fn add_routes(edit router: http.Router<Text>) {
   accounts.add_routes(edit router)

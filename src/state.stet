@@ -19,8 +19,9 @@ pub data Technique { name: TechniqueName }
 
 pub data BatchIndexes {
   knitter: store.Index<Text>,
-  garments: store.Index<Text>,     // how many each knitter has declared
-  tag: store.Index<(Text, Text)>,  // by knitter, so that no garment is in two batches
+  garments: store.Index<Text>,         // how many each knitter has declared
+  tag: store.Index<(Text, Text)>,      // by knitter, so that no garment is in two batches
+  waiting: store.Index<(Text, Text)>,  // for an inspector, by knitter and technique
 }
 
 pub BatchIndexes is store.Indexes<Text, Private<Batch>> {
@@ -29,6 +30,7 @@ pub BatchIndexes is store.Indexes<Text, Private<Batch>> {
     @knitter.add(stored.owner)
     @garments.add_amount(stored.owner, batch.garments.size)
     for tag in batch.garments { @tag.add_unique((stored.owner, tag)) }
+    if batch.is_waiting() { @waiting.add((stored.owner, batch.technique)) }
   }
 }
 
@@ -45,6 +47,10 @@ pub const database = saved_state.Database<State>.new()
 
 pub fn State.roles_of(self, person: Str) -> Roles {
   @roles.get(person) else Roles { is_member: false, is_inspector: false }
+}
+
+pub fn State.batches_waiting(self, knitter: Str, technique: Str) -> Int {
+  @batches.count_by(it => it.waiting, (knitter, technique))
 }
 
 pub State is saved_state.Stored {
@@ -69,6 +75,12 @@ pub State is saved_state.Stored {
     is_own = batches.all_old_rows(before.batches, stored => stored.owner == tx.user_id)
       and batches.all_new_values(before.batches, stored => stored.owner, id => id == tx.user_id)
     tx.guard_rule("only its knitter declares or changes a batch", is_own)
+
+    stays_fixed = batches.all_old_rows(before.batches, stored => {
+      stored.read(private_rows.read_as(stored.owner)) is some(batch) and batch.draw is none
+    })
+
+    tx.guard_rule("a fixed batch keeps its garments and its sample", stays_fixed)
 
     // A request may break this rule, and then gets 409 with the message.
     within_quota = batches.count_by(it => it.knitter, tx.user_id) <= 10_000

@@ -1,6 +1,7 @@
 // These tests break each rule in `State.rules` on purpose. The routes never do, so nothing else
 // would notice if a rule were weakened or removed.
-import ./batch { Tag }
+import ./batch { Draw, Tag }
+import ./thresholds { starting_thresholds }
 
 // Returns the name of the rule that refuses this edit by `user_id`, or none if it's allowed.
 fn refusal(before: State, user_id: Str, make_edit: fn(edit State), role: Int = 0) -> Text? {
@@ -52,4 +53,25 @@ test "a knitter has at most 10,000 batches and 100,000 garments" {
   full.batches.put("last", draft("ana", "L", size))
   expect refusal(full, "ana", state => state.batches.put("extra", draft("ana", "X")))
     == "You have declared too many batches or garments."
+}
+
+fn fixed_batch(sample: Tag) -> Batch {
+  pass_mark = starting_thresholds.pass_mark
+  draw = Draw { at: Moment.epoch(), level: :normal, sample: [sample], pass_mark }
+  Batch { technique: "lace", garments: ["A", "B"], draw }
+}
+
+test "a fixed batch keeps its garments and its sample" {
+  rule = "a fixed batch keeps its garments and its sample"
+  var before = State {}
+  before.batches.put("1", Private("ana", fixed_batch("A")))
+  expect refusal(before, "ana", state => state.batches.remove("1")) == rule
+  for edited in [
+    fixed_batch("B"),
+    Batch { ..fixed_batch("A"), draw: none },
+    Batch { ..fixed_batch("A"), garments: ["A", "C"] },
+    Batch { ..fixed_batch("A"), technique: "cables" },
+  ] {
+    expect refusal(before, "ana", state => state.batches.put("1", Private("ana", edited))) == rule
+  }
 }
