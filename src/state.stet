@@ -1,8 +1,9 @@
-// The stored data, and the rules that every change to it follows.
+// The stored data. data_rules.stet has the rules that every change to it follows.
 import server/private_rows { Private }
 import server/saved_state { Tx }
 import server/store
 import ./batch { Batch }
+import ./data_rules
 
 // The role, in server/members, of those who admit people and list the techniques.
 pub const coordinator_role = 1
@@ -56,39 +57,7 @@ pub fn State.batches_waiting(self, knitter: Str, technique: Str) -> Int {
 pub State is saved_state.Stored {
   keeps_members = true
 
-  // This runs after every change, whichever route made it. If a rule is broken, nothing is saved.
   fn rules(before: State, after: State, edit tx: Tx) {
-    // A new table won't compile until it's listed here.
-    State { roles, techniques, batches } = after
-
-    is_coordinator = tx.role >= coordinator_role
-    tx.guard_rule(
-      "only a coordinator gives roles",
-      roles.all_changes(before.roles, (_, _, _) => is_coordinator),
-    )
-
-    tx.guard_rule(
-      "only a coordinator lists a technique, and none is removed",
-      techniques.all_changes(before.techniques, (_, _, now) => is_coordinator and now is not none),
-    )
-
-    is_own = batches.all_old_rows(before.batches, stored => stored.owner == tx.user_id)
-      and batches.all_new_values(before.batches, stored => stored.owner, id => id == tx.user_id)
-    tx.guard_rule("only its knitter declares or changes a batch", is_own)
-
-    stays_fixed = batches.all_old_rows(before.batches, stored => {
-      stored.read(private_rows.read_as(stored.owner)) is some(batch) and batch.draw is none
-    })
-
-    tx.guard_rule("a fixed batch keeps its garments and its sample", stays_fixed)
-
-    // A request may break this rule, and then gets 409 with the message.
-    within_quota = batches.count_by(it => it.knitter, tx.user_id) <= 10_000
-      and batches.sum_by(it => it.garments, tx.user_id) <= 100_000
-    tx.guard_rule(
-      "a knitter has at most 10,000 batches and 100,000 garments",
-      within_quota,
-      message: "You have declared too many batches or garments.",
-    )
+    data_rules.guard_all(before, after, edit tx)
   }
 }

@@ -1,6 +1,7 @@
-// These tests break each rule in `State.rules` on purpose. The routes never do, so nothing else
+// These tests break each rule on purpose. The routes never do, so nothing else
 // would notice if a rule were weakened or removed.
-import ./batch { Draw, Tag }
+import ./batch { Batch, Draw, Tag }
+import ./state { Roles, Technique }
 import ./thresholds { starting_thresholds }
 
 // Returns the name of the rule that refuses this edit by `user_id`, or none if it's allowed.
