@@ -6,7 +6,7 @@ pub const max_batch_size = 500
 
 pub type GarmentCount = Int where 1 <= it <= max_batch_size
 pub type Odds = Int where 1 <= it <= 100
-pub type FaultRate = Int where 0 <= it <= 1_000
+pub type FaultRate = Int where 0 <= it <= 300
 pub type RunLength = Int where 1 <= it <= 100
 
 // How much is inspected. One in `check_one_in` of a self-labelling knitter's batches is picked for

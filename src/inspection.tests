@@ -1,0 +1,33 @@
+import ./thresholds { starting_thresholds, Thresholds }
+
+// An inspection that found all of its faults on garment A.
+pub fn with_faults(sampled: GarmentCount, majors: Size, minors: Size) -> Inspection {
+  faults = List.filled(majors, Fault { garment: "A", severity: :major })
+    + List.filled(minors, Fault { garment: "A", severity: :minor })
+  Thresholds { pass_mark, runs, .. } = starting_thresholds
+  Inspection { batch: "1", inspector: "ines", at: Moment.epoch(), sampled, faults, pass_mark, runs }
+}
+
+fn verdict_on(sampled: GarmentCount, majors: Size, minors: Size) -> Verdict {
+  with_faults(sampled, majors, minors).verdict()
+}
+
+test verdict_on {
+  5, 0, 0   => :good
+  5, 0, 2   => :good
+  5, 0, 3   => :too_many_faults
+  10, 0, 4  => :good
+  10, 0, 5  => :too_many_faults
+  2, 0, 1   => :too_many_faults
+  500, 1, 0 => :too_many_major_faults
+  5, 1, 9   => :too_many_major_faults
+}
+
+test "where the members allow a major fault, only its garment goes without the label" {
+  pass_mark = PassMark { major_faults_per_100: 20, faults_per_100: 40 }
+  allowed = Inspection { ..with_faults(5, 1, 1), pass_mark }
+  expect allowed.allows_label_on("B") and not allowed.allows_label_on("A")
+
+  // The major fault counts toward the limit on all faults too.
+  expect not Inspection { ..with_faults(5, 1, 2), pass_mark }.allows_label_on("B")
+}
