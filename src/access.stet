@@ -28,6 +28,19 @@ pub fn Viewer.must_be_member(self) {
   }
 }
 
+pub fn Viewer.must_be_inspector(self) {
+  if not @roles.is_inspector {
+    fail error.forbidden("only inspectors may do this", code: "not_an_inspector")
+  }
+}
+
+// Nobody judges their own work.
+pub fn Viewer.must_not_be(self, party: Str) {
+  if @id == party {
+    fail error.forbidden("another inspector has to do this", code: "own_work")
+  }
+}
+
 // The right to read one knitter's rows.
 pub check Dossier { reader: Reader }
 

@@ -18,6 +18,16 @@ pub type Garments = List<Tag>
 pub data Draw { at: Moment, level: Level, sample: List<Tag>, pass_mark: PassMark }
 
 // A batch is a draft until it has its draw, so there's never a sample of one that can still change.
-pub data Batch { technique: Text, garments: Garments, draw: Draw? = none }
+pub data Batch {
+  technique: Text,
+  garments: Garments,
+  draw: Draw? = none,
+  // its inspection's number, in the knitter's history of this technique
+  history_entry: Int? = none,
+}
 
-pub fn Batch.is_waiting(self) -> Bool { @draw is some(draw) and not draw.sample.is_empty() }
+// Returns the draw if the batch is waiting for an inspector.
+pub fn Batch.awaited_draw(self) -> Draw? {
+  draw = try @draw
+  if draw.sample.is_empty() or @history_entry is not none { none } else { draw }
+}

@@ -2,8 +2,43 @@
 import json { Json }
 import ./access { Dossier }
 import ./batch { Batch, Draw, Tag }
+import ./history
+import ./inspection { allowance, Faults, Inspection }
+import ./ladder { Verdict }
+import ./state { State }
 
-type Status = draft | awaiting_inspection | self_labelled
+// The sum that gave a verdict.
+pub data Tally {
+  sampled: Int,
+  major_faults: Int,
+  major_faults_allowed: Int,
+  all_faults: Int,
+  all_faults_allowed: Int,
+}
+
+pub fn tally_of(found: Inspection) -> Tally {
+  Tally {
+    sampled: found.sampled,
+    major_faults: found.major_faults(),
+    major_faults_allowed: allowance(found.pass_mark.major_faults_per_100, found.sampled),
+    all_faults: found.all_faults(),
+    all_faults_allowed: allowance(found.pass_mark.faults_per_100, found.sampled),
+  }
+}
+
+data InspectionView { inspector: Text, at: Moment, verdict: Verdict, tally: Tally, faults: Faults }
+
+fn inspection_view(found: Inspection) -> InspectionView {
+  InspectionView {
+    inspector: found.inspector,
+    at: found.at,
+    verdict: found.verdict(),
+    tally: tally_of(found),
+    faults: found.faults,
+  }
+}
+
+type Status = draft | awaiting_inspection | self_labelled | passed | failed
 
 pub data BatchView {
   id: Text,
@@ -11,23 +46,36 @@ pub data BatchView {
   technique: Text,
   garments: List<Tag>,
   status: Status,
+  may_label: List<Tag>,  // the garments that may carry the label
   draw: Draw?,
+  inspection: InspectionView?,
 }
 
 pub BatchView is Json { writes_null = true }
 
-pub fn batch_view(dossier: Dossier, id: Str, batch: Batch) -> BatchView {
-  status: Status = match batch.draw {
-    none => :draft
-    some(draw) => if draw.sample.is_empty() { :self_labelled } else { :awaiting_inspection }
-  }
+pub data BatchList { batches: List<BatchView>, next: Text? }
+pub BatchList is Json { writes_null = true }
 
+fn outcome(batch: Batch, inspected: Inspection?) -> (Status, List<Tag>) {
+  draw = batch.draw else return (:draft, [])
+  if draw.sample.is_empty() { return (:self_labelled, batch.garments) }
+
+  found = inspected else return (:awaiting_inspection, [])
+  (if found.verdict() is :good { :passed } else { :failed }, found.may_label(batch.garments))
+}
+
+pub fn batch_view(state: State, dossier: Dossier, id: Str, batch: Batch) -> BatchView {
+  inspected =
+    batch.history_entry.map(number => history.entry(state, dossier, batch.technique, number))
+  (status, may_label) = outcome(batch, inspected)
   BatchView {
     id,
     knitter: dossier.knitter(),
     technique: batch.technique,
     garments: batch.garments,
     status,
+    may_label,
     draw: batch.draw,
+    inspection: inspected.map(found => inspection_view(found)),
   }
 }

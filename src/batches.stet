@@ -7,8 +7,8 @@ import server/private_rows { Private }
 import server/verbs { Verbs }
 import ./access { Dossier, Viewer }
 import ./batch { Batch, Draw, Garments }
-import ./batch_views { batch_view, BatchView }
-import ./ladder
+import ./batch_views { batch_view, BatchList, BatchView }
+import ./history
 import ./sampling
 import ./thresholds { starting_thresholds }
 import ./queries { KnitterQuery, PageQuery }
@@ -23,9 +23,6 @@ pub fn add_routes(edit router: http.Router<Text>) {
   router.write("POST /batches/:id/fix", fix)
 }
 
-data BatchList { batches: List<BatchView>, next: Text? }
-BatchList is Json { writes_null = true }
-
 // The newest batch comes first.
 fn list(
   caller: SignedIn<Text>,
@@ -39,7 +36,7 @@ fn list(
     page = rows.page(
       query.from,
       query.limit,
-      (id, stored) => batch_view(dossier, id, dossier.read(stored)),
+      (id, stored) => batch_view(state, dossier, id, dossier.read(stored)),
     )
     BatchList { batches: page.items, next: page.next }
   })
@@ -48,7 +45,7 @@ fn list(
 fn show(caller: SignedIn<Text>, request: Request, id: Str) -> BatchView {
   database.read(request, state => {
     (dossier, batch) = access.viewer_for(state, caller).find_batch(state, id)
-    batch_view(dossier, id, batch)
+    batch_view(state, dossier, id, batch)
   })
 }
 
@@ -67,7 +64,7 @@ fn save_draft(edit state: State, dossier: Dossier, id: Str, declared: Declaratio
   }
 
   state.batches.put(id, stored)
-  batch_view(dossier, id, draft)
+  batch_view(state, dossier, id, draft)
 }
 
 fn declare(caller: SignedIn<Text>, request: Request, declared: Declaration) -> Response {
@@ -113,11 +110,13 @@ fn withdraw(caller: SignedIn<Text>, request: Request, id: Str) -> Response {
 fn fix(caller: SignedIn<Text>, request: Request, id: Str) -> Response {
   database.write(request, caller, (state, tx) => {
     (dossier, batch) = own_batch(state, access.writer_for(state, tx), id)
-    if batch.draw is not none { return http.json_of(200, batch_view(dossier, id, batch)) }
+    if batch.draw is not none {
+      return http.json_of(200, batch_view(state, dossier, id, batch))
+    }
 
     fixed = Batch { ..batch, draw: new_draw(state, dossier, batch, tx.now) }
     state.batches.put(id, Private(dossier.knitter(), fixed))
-    http.json_of(200, batch_view(dossier, id, fixed))
+    http.json_of(200, batch_view(state, dossier, id, fixed))
   })
 }
 
@@ -127,7 +126,7 @@ fn new_draw(state: State, dossier: Dossier, batch: Batch, now: Moment) -> Draw {
     fail error.conflict("the members ask for a larger batch", code: "batch_too_small")
   }
 
-  level = ladder.newcomer.level
+  level = history.standing(state, dossier, batch.technique).level
   waiting = state.batches_waiting(dossier.knitter(), batch.technique)
 
   // Each draw has a new seed, which isn't kept, so no sample says anything about the next.

@@ -2,14 +2,16 @@
 // is saved.
 import server/private_rows { Private }
 import server/saved_state { Tx }
+import ./batch { Batch }
 import ./state { coordinator_role, State }
 
 pub fn guard_all(before: State, after: State, edit tx: Tx) {
   // A new table won't compile until it's listed here. Give it a rule too.
-  State { roles: _, techniques: _, batches: _ } = after
+  State { roles: _, techniques: _, batches: _, inspections: _ } = after
 
   guard_coordination(before, after, edit tx)
   guard_batches(before, after, edit tx)
+  guard_inspections(before, after, edit tx)
 }
 
 // A rule has to see every knitter's rows.
@@ -35,11 +37,23 @@ fn guard_coordination(before: State, after: State, edit tx: Tx) {
 
 fn guard_batches(before: State, after: State, edit tx: Tx) {
   batches = after.batches
-  is_own = batches.all_old_rows(before.batches, stored => stored.owner == tx.user_id)
-    and batches.all_new_values(before.batches, stored => stored.owner, id => id == tx.user_id)
-  tx.guard_rule("only its knitter declares or changes a batch", is_own)
+  own_drafts = batches.all_changes(before.batches, (_, was, now) => {
+    if was is some(stored) and opened(stored).draw is not none { return true }
+    (was is none or was?.owner == tx.user_id) and (now is none or now?.owner == tx.user_id)
+  })
 
-  stays_fixed = batches.all_old_rows(before.batches, stored => opened(stored).draw is none)
+  tx.guard_rule("only its knitter declares, changes or fixes a draft", own_drafts)
+
+  stays_fixed = batches.all_changes(before.batches, (_, was, now) => {
+    stored = was else return true
+    batch = opened(stored)
+    batch.draw is none
+      or (now is some(edited)
+        and edited.owner == stored.owner
+        and batch.history_entry is none
+        and Batch { ..opened(edited), history_entry: none } == batch)
+  })
+
   tx.guard_rule("a fixed batch keeps its garments and its sample", stays_fixed)
 
   // A request may break this rule, and then gets 409 with the message.
@@ -49,5 +63,41 @@ fn guard_batches(before: State, after: State, edit tx: Tx) {
     "a knitter has at most 10,000 batches and 100,000 garments",
     within_quota,
     message: "You have declared too many batches or garments.",
+  )
+}
+
+fn guard_inspections(before: State, after: State, edit tx: Tx) {
+  inspections = after.inspections
+  is_impartial = inspections.all_changes(before.inspections, ((knitter, _, _), was, now) => {
+    (none, some(added)) = (was, now) else return true
+    opened(added).inspector == tx.user_id
+      and tx.user_id != knitter
+      and before.roles_of(tx.user_id).is_inspector
+  })
+
+  tx.guard_rule("a batch is inspected by an inspector who isn't its knitter", is_impartial)
+
+  is_filed = inspections.all_changes(
+    before.inspections,
+    ((knitter, technique, number), was, now) => {
+      (none, some(added)) = (was, now) else return true
+      stored = before.batches.get(opened(added).batch) else return false
+      inspected = after.batches.get(opened(added).batch) else return false
+      opened(stored).awaited_draw() is not none
+        and opened(inspected).history_entry == number
+        and stored.owner == knitter
+        and added.owner == knitter
+        and opened(stored).technique == technique
+        and number == before.inspections.count_under((knitter, technique)) + 1
+    },
+  )
+
+  tx.guard_rule(
+    "an inspection is of a waiting batch, and extends its technique's history",
+    is_filed,
+  )
+  tx.guard_rule(
+    "findings are never rewritten",
+    inspections.all_old_rows(before.inspections, _ => false),
   )
 }

@@ -1,6 +1,7 @@
 // These tests break each rule on purpose. The routes never do, so nothing else
 // would notice if a rule were weakened or removed.
-import ./batch { Batch, Draw, Tag }
+import ./batch { Draw, Tag }
+import ./inspection { Fault, Inspection }
 import ./state { Roles, Technique }
 import ./thresholds { starting_thresholds }
 
@@ -35,8 +36,8 @@ fn draft(knitter: Str, prefix: Str, size: Size = 1) -> Private<Batch> {
   })
 }
 
-test "only its knitter declares or changes a batch" {
-  rule = "only its knitter declares or changes a batch"
+test "only its knitter declares, changes or fixes a draft" {
+  rule = "only its knitter declares, changes or fixes a draft"
   var before = State {}
   before.batches.put("1", draft("ana", "A"))
   expect refusal(before, "ana", state => state.batches.remove("1")) is none
@@ -75,4 +76,74 @@ test "a fixed batch keeps its garments and its sample" {
   ] {
     expect refusal(before, "ana", state => state.batches.put("1", Private("ana", edited))) == rule
   }
+}
+
+// Ana's lace batch "1" waits, and her batch "2" is a draft. Ana, Ines and Ivo are inspectors.
+fn with_waiting_batch() -> State {
+  var state = State {}
+  for name in ["ana", "ines", "ivo"] {
+    state.roles.put(name, Roles { is_member: true, is_inspector: true })
+  }
+
+  state.batches.put("1", Private("ana", fixed_batch("A")))
+  state.batches.put("2", draft("ana", "D"))
+  state
+}
+
+fn inspection_by(inspector: Str, batch: Str = "1") -> Inspection {
+  Inspection {
+    batch,
+    inspector,
+    at: Moment.epoch(),
+    sampled: 1,
+    faults: [Fault { garment: "A", severity: :major }],
+    pass_mark: starting_thresholds.pass_mark,
+    runs: starting_thresholds.runs,
+  }
+}
+
+fn refusal_to_file(
+  before: State,
+  user_id: Str,
+  found: Inspection,
+  key: (Text, Text, Int) = ("ana", "lace", 1),
+) -> Text? {
+  refusal(before, user_id, state => {
+    state.inspections.put(key, Private(key.0, found))
+    state.batches.put("1", Private("ana", Batch { ..fixed_batch("A"), history_entry: key.2 }))
+  })
+}
+
+test "a batch is inspected by an inspector who isn't its knitter" {
+  (before, rule) =
+    (with_waiting_batch(), "a batch is inspected by an inspector who isn't its knitter")
+  expect refusal_to_file(before, "ines", inspection_by("ines")) is none
+  expect refusal_to_file(before, "ana", inspection_by("ana")) == rule
+  expect refusal_to_file(before, "bo", inspection_by("bo")) == rule
+  expect refusal_to_file(before, "ivo", inspection_by("ines")) == rule
+}
+
+test "an inspection is of a waiting batch, and extends its technique's history" {
+  (before, found) = (with_waiting_batch(), inspection_by("ines"))
+  rule = "an inspection is of a waiting batch, and extends its technique's history"
+  expect refusal_to_file(before, "ines", found, ("ana", "cables", 1)) == rule
+  expect refusal_to_file(before, "ines", found, ("bo", "lace", 1)) == rule
+  expect refusal_to_file(before, "ines", found, ("ana", "lace", 2)) == rule
+  expect refusal_to_file(before, "ines", inspection_by("ines", batch: "2")) == rule
+
+  // A batch that was left waiting could be counted twice.
+  expect refusal(
+    before,
+    "ines",
+    state => state.inspections.put(("ana", "lace", 1), Private("ana", found)),
+  ) == rule
+}
+
+test "findings are never rewritten" {
+  var before = with_waiting_batch()
+  key: (Text, Text, Int) = ("ana", "lace", 1)
+  (found, rule) = (inspection_by("ines"), "findings are never rewritten")
+  before.inspections.put(key, Private("ana", found))
+  expect refusal_to_file(before, "ines", Inspection { ..found, faults: [] }) == rule
+  expect refusal(before, "ines", state => state.inspections.remove(key)) == rule
 }

@@ -52,7 +52,8 @@ pub fn Inspection.verdict(self) -> Verdict {
 pub fn Inspection.to_result(self) -> Result { Result { verdict: @verdict(), runs: @runs } }
 
 // Even in a good batch, a garment with a major fault doesn't get the label.
-pub fn Inspection.allows_label_on(self, garment: Tag) -> Bool {
-  @verdict() is :good
-    and not @faults.any(fault => fault.garment == garment and fault.severity is :major)
+pub fn Inspection.may_label(self, garments: [Tag]) -> List<Tag> {
+  if @verdict() is not :good { return [] }
+  unfit = Set.of(@faults.filter(fault => fault.severity is :major).map(fault => fault.garment))
+  garments.filter(garment => not unfit.has(garment))
 }

@@ -26,8 +26,8 @@ test verdict_on {
 test "where the members allow a major fault, only its garment goes without the label" {
   pass_mark = PassMark { major_faults_per_100: 20, faults_per_100: 40 }
   allowed = Inspection { ..with_faults(5, 1, 1), pass_mark }
-  expect allowed.allows_label_on("B") and not allowed.allows_label_on("A")
+  expect allowed.may_label(["A", "B"]) == ["B"]
 
   // The major fault counts toward the limit on all faults too.
-  expect not Inspection { ..with_faults(5, 1, 2), pass_mark }.allows_label_on("B")
+  expect Inspection { ..with_faults(5, 1, 2), pass_mark }.may_label(["A", "B"]).is_empty()
 }

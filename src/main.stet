@@ -12,6 +12,7 @@ import server/saved_state
 import ./access
 import ./accounts
 import ./batches
+import ./inspections
 import ./people
 import ./state { coordinator_role, database }
 import ./techniques
@@ -25,6 +26,7 @@ fn add_routes(edit router: http.Router<Text>) {
   people.add_routes(edit router)
   techniques.add_routes(edit router)
   batches.add_routes(edit router)
+  inspections.add_routes(edit router)
   router.health("/healthz", () => true)
 }
 

@@ -1,6 +1,6 @@
 // Helpers for the tests that run the real server on a simulated network, disk and clock.
 import json
-import server/scenarios { TestClient, anonymous, as_user }
+import server/scenarios { Reply, TestClient, anonymous, as_user }
 import ./main
 
 pub fn with_server(scene: fn()) {
@@ -53,4 +53,23 @@ pub fn tags(prefix: Str, count: Size) -> List<Text> { List.filled_by(count, n =>
 
 pub fn declaration(technique: Str, garments: [Text]) -> Text {
   json.object().put("technique", technique).put("garments", garments).finish()
+}
+
+// Declares and fixes a batch of twelve garments, whose tags begin with `prefix`.
+pub fn fixed_batch(knitter: Person, technique: Str, prefix: Str) -> Reply {
+  id = knitter.client.post("/batches", declaration(technique, tags(prefix, 12))).text_at("id")
+  knitter.client.post("/batches/{id}/fix", "")
+}
+
+// Records faults on the sample's first garment, with the major ones first.
+pub fn inspect(inspector: Person, batch: Reply, majors: Size = 0, minors: Size = 0) -> Reply {
+  garment = batch.text_at("draw.sample.0")
+  severities = List.filled<Text>(majors, "major") + List.filled<Text>(minors, "minor")
+  faults = severities.map(
+    severity => json.object().put("garment", garment).put("severity", severity).finish()
+  )
+  inspector.client.post(
+    "/batches/{batch.text_at("id")}/inspection",
+    "\{\"faults\":[{faults.join(",")}]}",
+  )
 }

@@ -4,6 +4,7 @@ import server/saved_state { Tx }
 import server/store
 import ./batch { Batch }
 import ./data_rules
+import ./inspection { Inspection }
 
 // The role, in server/members, of those who admit people and list the techniques.
 pub const coordinator_role = 1
@@ -23,6 +24,7 @@ pub data BatchIndexes {
   garments: store.Index<Text>,         // how many each knitter has declared
   tag: store.Index<(Text, Text)>,      // by knitter, so that no garment is in two batches
   waiting: store.Index<(Text, Text)>,  // for an inspector, by knitter and technique
+  waiting_since: store.Index<Moment>,
 }
 
 pub BatchIndexes is store.Indexes<Text, Private<Batch>> {
@@ -31,7 +33,10 @@ pub BatchIndexes is store.Indexes<Text, Private<Batch>> {
     @knitter.add(stored.owner)
     @garments.add_amount(stored.owner, batch.garments.size)
     for tag in batch.garments { @tag.add_unique((stored.owner, tag)) }
-    if batch.is_waiting() { @waiting.add((stored.owner, batch.technique)) }
+    if batch.awaited_draw() is some(draw) {
+      @waiting.add((stored.owner, batch.technique))
+      @waiting_since.add(draw.at)
+    }
   }
 }
 
@@ -40,6 +45,9 @@ pub type State {
   pub roles: store.Table<Text, Roles> = store.Table(),  // by account, for those who were admitted
   pub techniques: store.Table<Text, Technique> = store.Table(),  // by code
   pub batches: store.Table<Text, Private<Batch>, store.InMemory, BatchIndexes> = store.Table(),
+
+  // By knitter, technique and number. These are all that a standing depends on.
+  pub inspections: store.Table<(Text, Text, Int), Private<Inspection>> = store.Table(),
 }
 
 pub State is store.Tables

@@ -1,0 +1,80 @@
+// The routes by which inspectors find waiting batches and record their faults.
+import error
+import json { Json }
+import server/http { Created, Reply, Request, Response, SignedIn }
+import server/private_rows { Private }
+import server/verbs { Verbs }
+import ./access
+import ./batch { Batch, Tag }
+import ./batch_views { batch_view, BatchList }
+import ./history
+import ./inspection { Fault, Inspection, max_faults, Remark, Severity }
+import ./queries { PageQuery }
+import ./state { database }
+import ./thresholds { starting_thresholds }
+
+pub fn add_routes(edit router: http.Router<Text>) {
+  router.read("GET /queue/inspections", list_waiting)
+  router.with(http.Options { max_body: 256 << 10 }, group => {
+    group.write("POST /batches/:id/inspection", record)
+  })
+}
+
+// The batch that has waited longest comes first.
+fn list_waiting(caller: SignedIn<Text>, request: Request, query: PageQuery) -> BatchList {
+  database.read(request, state => {
+    viewer = access.viewer_for(state, caller)
+    viewer.must_be_inspector()
+    page = state.batches
+      .all_by(it => it.waiting_since)
+      .page(query.from, query.limit, (id, stored) => {
+        dossier = viewer.open(stored.owner)
+        batch_view(state, dossier, id, dossier.read(stored))
+      })
+
+    BatchList { batches: page.items, next: page.next }
+  })
+}
+
+data FoundFault { garment: Tag, severity: Severity, note: Remark = "" }
+type FoundFaults = List<FoundFault> where it.size <= max_faults
+data Findings is Json { faults: FoundFaults }
+
+fn record(caller: SignedIn<Text>, request: Request, id: Str, findings: Findings) -> Response {
+  database.write(request, caller, (state, tx) => {
+    viewer = access.writer_for(state, tx)
+    viewer.must_be_inspector()
+    (dossier, batch) = viewer.find_batch(state, id)
+    viewer.must_not_be(dossier.knitter())
+    draw = batch.awaited_draw()
+      else fail error.conflict("this batch isn't waiting for an inspection", code: "not_waiting")
+
+    error.check(
+      findings.faults.all(found => draw.sample.has(found.garment)),
+      "a fault is on a garment that isn't in the sample",
+      code: "not_sampled",
+    )
+
+    inspection = Inspection {
+      batch: id,
+      inspector: viewer.id,
+      at: tx.now,
+      sampled: draw.sample.size,
+      faults: findings.faults.map(found => Fault {
+        garment: found.garment,
+        severity: found.severity,
+        note: found.note,
+      }),
+      pass_mark: draw.pass_mark,
+      runs: starting_thresholds.runs,
+    }
+
+    inspected = Batch {
+      ..batch,
+      history_entry: history.append(edit state, dossier, batch.technique, inspection),
+    }
+
+    state.batches.put(id, Private(dossier.knitter(), inspected))
+    Created(batch_view(state, dossier, id, inspected)).respond()
+  })
+}
