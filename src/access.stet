@@ -53,6 +53,14 @@ pub fn Viewer.open(self, knitter: Str) -> Dossier {
   Dossier { reader: private_rows.read_as(knitter) }
 }
 
+// Opens the viewer's own dossier if nobody is named. Someone who was never admitted has none to
+// name.
+pub fn Viewer.open_named(self, state: State, named: Text?) -> Dossier {
+  knitter = named else return @open(@id)
+  if not state.roles.has(knitter) { fail error.not_found() }
+  @open(knitter)
+}
+
 pub fn Dossier.knitter(self) -> Str { @reader.owner }
 
 pub fn Dossier.read<T>(self, stored: Private<T>) -> read T {

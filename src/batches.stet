@@ -31,7 +31,7 @@ fn list(
   query: PageQuery,
 ) -> BatchList {
   database.read(request, state => {
-    dossier = access.viewer_for(state, caller).open(whose.knitter else caller.id)
+    dossier = access.viewer_for(state, caller).open_named(state, whose.knitter)
     rows = state.batches.all_with_key(it => it.knitter, dossier.knitter()).reversed()
     page = rows.page(
       query.from,

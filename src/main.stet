@@ -14,6 +14,7 @@ import ./accounts
 import ./batches
 import ./inspections
 import ./people
+import ./standings
 import ./state { coordinator_role, database }
 import ./techniques
 
@@ -27,6 +28,7 @@ fn add_routes(edit router: http.Router<Text>) {
   techniques.add_routes(edit router)
   batches.add_routes(edit router)
   inspections.add_routes(edit router)
+  standings.add_routes(edit router)
   router.health("/healthz", () => true)
 }
 

@@ -1,9 +1,11 @@
 // Tests of the whole server. They find each route by themselves, including any that's added.
 import server/access_test { Customer }
 import server/request_search
-import server/scenarios
+import server/scenarios { anonymous }
+import server/two_worlds
 import ./scenes {
-  declaration, fixed_batch, inspect, log_in, new_inspector, roles_json, sign_up, with_server,
+  declaration, fixed_batch, inspect, log_in, new_inspector, new_member, roles_json, sign_up,
+  with_server,
 }
 
 // The customers that the server keeps apart are its knitters.
@@ -14,7 +16,8 @@ fn set_up_knitter(name: Str) -> Customer {
   (inspector, prefix) = (new_inspector(coordinator, "inspector-{name[..1]}"), name.upper_ascii())
   expect inspect(inspector, fixed_batch(knitter, "lace", "{prefix}1"), majors: 1).status() == 201
   expect fixed_batch(knitter, "lace", "{prefix}2").status() == 200
-  expect knitter.client.post("/batches", declaration("lace", [prefix])).status() == 201
+  draft = knitter.client.post("/batches", declaration("lace", [prefix])).text_at("id")
+  expect knitter.client.put("/batches/{draft}", declaration("lace", [prefix])).status() == 200
   spare = log_in(name).client
   Customer {
     people: [knitter.client],
@@ -32,5 +35,25 @@ test "each route keeps knitters apart" with scenarios {
 // This sends thousands of generated requests, and fails if one breaks a rule in state.stet, causes
 // a panic or gets a 500.
 test "no sequence of requests breaks a rule" (seed: request_search.Seed) with scenarios {
+  set_time_limit(5m)
   request_search.run(with_server, seed, set_up_knitter)
+}
+
+// Ana's batch fails in only one of two worlds. The others then try every route, and the test fails
+// if they're sent anything different.
+test "nobody but Ana and the inspectors can tell that her batch failed" with scenarios {
+  two_worlds.run(with_server, worlds => {
+    coordinator = log_in("coordinator").client
+    expect coordinator.put("/techniques/lace", `{"name":"Lace"}`).status() == 200
+    (ana, bo) = (new_member(coordinator, "ana"), new_member(coordinator, "bo"))
+    ines = new_inspector(coordinator, "ines")
+    batch = fixed_batch(ana, "lace", "A")
+    _ = worlds.secretly(
+      owner: ana.client,
+      outsiders: [bo.client, anonymous()],
+      () => inspect(ines, batch, majors: 1),
+    )
+
+    worlds.also_get(["/standings?knitter={ana.id}", "/standings/lace?knitter={ana.id}"])
+  })
 }

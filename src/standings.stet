@@ -1,0 +1,115 @@
+// The routes that show a knitter's standing, the evidence for it and the way forward.
+import error
+import json { Json }
+import server/http { Request, SignedIn }
+import server/verbs { Verbs }
+import ./access { Dossier }
+import ./batch_views { Tally, tally_of }
+import ./history
+import ./ladder { Level, Standing, Verdict, WayForward }
+import ./queries { KnitterQuery, PageQuery }
+import ./sampling
+import ./state { database, State }
+import ./thresholds { starting_thresholds, Thresholds }
+
+pub fn add_routes(edit router: http.Router<Text>) {
+  router.read("GET /standings", list)
+  router.read("GET /standings/:technique", show)
+}
+
+data StandingView {
+  technique: Text,
+  level: Level,
+  good_run: Int,
+  may_self_label: Bool,
+  batches_waiting: Int,
+  way_forward: WayForward?,
+  advice: Text,
+}
+
+fn standing_view(state: State, dossier: Dossier, technique: Str) -> StandingView {
+  in_force = starting_thresholds
+  standing = history.standing(state, dossier, technique)
+  batches_waiting = state.batches_waiting(dossier.knitter(), technique)
+  StandingView {
+    technique,
+    level: standing.level,
+    good_run: standing.good_run,
+    may_self_label: sampling.may_self_label(standing.level, batches_waiting),
+    batches_waiting,
+    way_forward: standing.way_forward(in_force.runs),
+    advice: advice(standing, batches_waiting, in_force),
+  }
+}
+
+fn advice(standing: Standing, batches_waiting: Int, in_force: Thresholds) -> Text {
+  way = standing.way_forward(in_force.runs) else {
+    if batches_waiting > 0 {
+      return "Have your waiting batches inspected, and you may label your own work again."
+    }
+
+    return "You may label your own work. About 1 batch in {in_force.sampling.check_one_in} is picked for a check."
+  }
+
+  run = way.good_batches_needed.with_noun("more good batch", "more good batches in a row")
+  if way.next_level is :self_labelling {
+    "After {run}, you may label your own work."
+  } else {
+    "After {run}, you return to normal inspection."
+  }
+}
+
+data StandingList { standings: List<StandingView> }
+StandingList is Json { writes_null = true }
+
+fn list(caller: SignedIn<Text>, request: Request, whose: KnitterQuery) -> StandingList {
+  database.read(request, state => {
+    dossier = access.viewer_for(state, caller).open_named(state, whose.knitter)
+    StandingList {
+      standings: state.techniques.all().keys().map(code => standing_view(state, dossier, code)),
+    }
+  })
+}
+
+data Evidence {
+  batch: Text,
+  inspected_at: Moment,
+  verdict: Verdict,
+  tally: Tally,
+  standing_after: Standing,
+}
+
+data StandingReport { standing: StandingView, evidence: List<Evidence>, next: Text? }
+StandingReport is Json { writes_null = true }
+
+// The latest inspection comes first.
+fn show(
+  caller: SignedIn<Text>,
+  request: Request,
+  technique: Str,
+  whose: KnitterQuery,
+  query: PageQuery,
+) -> StandingReport {
+  database.read(request, state => {
+    dossier = access.viewer_for(state, caller).open_named(state, whose.knitter)
+    _ = error.found(state.techniques.get(technique))
+    results = history.results(state, dossier, technique)
+    rows = state.inspections.all().under((dossier.knitter(), technique)).reversed()
+    page = rows.page(query.from, query.limit, ((_, _, number), stored) => {
+      found = dossier.read(stored)
+      Evidence {
+        batch: found.batch,
+        inspected_at: found.at,
+        verdict: found.verdict(),
+        tally: tally_of(found),
+        standing_after: ladder.earned_by(results[..number]),
+      }
+    })
+
+    StandingReport {
+      standing: standing_view(state, dossier, technique),
+      evidence: page.items,
+      next: page.next,
+    }
+  })
+}

@@ -1,0 +1,55 @@
+import server/scenarios
+import ./scenes { fixed_batch, inspect, new_inspector, new_member, with_cooperative }
+import ./ladder { GoodRun }
+
+fn advice_at(level: Level, good_run: GoodRun, batches_waiting: Int) -> Text {
+  advice(Standing { level, good_run }, batches_waiting, starting_thresholds)
+}
+
+test advice_at {
+  :tightened, 0, 0      => "After 3 more good batches in a row, you return to normal inspection."
+  :normal, 4, 1         => "After 1 more good batch, you may label your own work."
+  :self_labelling, 0, 0 => "You may label your own work. About 1 batch in 4 is picked for a check."
+  :self_labelling, 0, 1 => "Have your waiting batches inspected, and you may label your own work again."
+}
+
+test "a knitter sees their standing, its evidence and the way forward" with scenarios {
+  with_cooperative(coordinator => {
+    (ana, ines) = (new_member(coordinator, "ana"), new_inspector(coordinator, "ines"))
+    failed = inspect(ines, fixed_batch(ana, "lace", "A"), minors: 3)
+    _ = inspect(ines, fixed_batch(ana, "lace", "B"))
+
+    latest = ana.client.get("/standings/lace?limit=1")
+    expect latest.text_at("standing.level") == "tightened"
+    expect latest.json_at("standing.way_forward")
+      == `{"next_level":"normal","good_batches_needed":2}`
+    expect latest.json_at("evidence.0.standing_after") == `{"level":"tightened","good_run":1}`
+
+    first = ana.client.get("/standings/lace?limit=1&from={latest.text_at("next")}")
+    expect first.text_at("evidence.0.batch") == failed.text_at("id")
+    expect first.text_at("evidence.0.verdict") == "too_many_faults"
+    expect first.int_at("evidence.0.tally.all_faults") == 3
+    expect first.int_at("evidence.0.tally.all_faults_allowed") == 2
+    expect first.json_at("evidence.0.standing_after") == `{"level":"tightened","good_run":0}`
+
+    expect ines.client.get("/standings/lace?limit=1&knitter={ana.id}").body == latest.body
+    expect ana.client.get("/standings/felt").status() == 404
+    expect ana.client.get("/standings?knitter={ines.id}").status() == 404
+    expect ines.client.get("/standings?knitter=nobody").status() == 404
+  })
+}
+
+test "faults in one technique leave the standing in another alone" with scenarios {
+  with_cooperative(coordinator => {
+    (ana, ines) = (new_member(coordinator, "ana"), new_inspector(coordinator, "ines"))
+    for n in 0..5 { _ = inspect(ines, fixed_batch(ana, "cables", "A{n}")) }
+    cables = ana.client.get("/standings").json_at("standings.0")
+    expect cables.contains(`"may_self_label":true`)
+
+    _ = inspect(ines, fixed_batch(ana, "lace", "B"), majors: 4)
+    _ = fixed_batch(ana, "lace", "C")
+    standings = ana.client.get("/standings")
+    expect standings.json_at("standings.0") == cables
+    expect standings.text_at("standings.1.level") == "tightened"
+  })
+}
