@@ -54,6 +54,12 @@ test "nobody but Ana and the inspectors can tell that her batch failed" with sce
       () => inspect(ines, batch, majors: 1),
     )
 
+    path = "/batches/{batch.text_at("id")}"
+    for outsider in [bo.client, anonymous()] {
+      _ = outsider.put(path, declaration("lace", ["B"]))
+      _ = outsider.delete(path)
+    }
+
     worlds.also_get(["/standings?knitter={ana.id}", "/standings/lace?knitter={ana.id}"])
   })
 }

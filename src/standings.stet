@@ -59,13 +59,14 @@ fn advice(standing: Standing, batches_waiting: Int, in_force: Thresholds) -> Tex
   }
 }
 
-data StandingList { standings: List<StandingView> }
+data StandingList { knitter: Text, standings: List<StandingView> }
 StandingList is Json { writes_null = true }
 
 fn list(caller: SignedIn<Text>, request: Request, whose: KnitterQuery) -> StandingList {
   database.read(request, state => {
     dossier = access.viewer_for(state, caller).open_named(state, whose.knitter)
     StandingList {
+      knitter: dossier.knitter(),
       standings: state.techniques.all().keys().map(code => standing_view(state, dossier, code)),
     }
   })
