@@ -7,7 +7,19 @@ pub const max_faults = 2_000
 
 pub type Severity = minor | major
 pub type Remark = Text where it.size <= 2_000
-pub data Fault { garment: Tag, severity: Severity, note: Remark = "" }
+pub type Correction = dismissed | downgraded
+
+// `severity` stays as the inspector recorded it, beside any correction from an appeal.
+pub data Fault {
+  garment: Tag,
+  severity: Severity,
+  note: Remark = "",
+  correction: Correction? = none,
+}
+
+pub fn Fault.counts(self) -> Bool { @correction != :dismissed }
+pub fn Fault.counts_as_major(self) -> Bool { @severity is :major and @correction is none }
+
 pub type Faults = List<Fault> where it.size <= max_faults
 
 // It has all that its result depends on. The pass mark is the one from when the batch was fixed,
@@ -22,8 +34,8 @@ pub data Inspection {
   runs: Runs,
 }
 
-pub fn Inspection.major_faults(self) -> Size { @faults.count(fault => fault.severity is :major) }
-pub fn Inspection.all_faults(self) -> Size { @faults.size }
+pub fn Inspection.major_faults(self) -> Size { @faults.count(fault => fault.counts_as_major()) }
+pub fn Inspection.all_faults(self) -> Size { @faults.count(fault => fault.counts()) }
 
 // How many whole faults a rate allows in a sample.
 pub fn allowance(faults_per_100: FaultRate, sampled: GarmentCount) -> Int {
@@ -54,6 +66,36 @@ pub fn Inspection.to_result(self) -> Result { Result { verdict: @verdict(), runs
 // Even in a good batch, a garment with a major fault doesn't get the label.
 pub fn Inspection.may_label(self, garments: [Tag]) -> List<Tag> {
   if @verdict() is not :good { return [] }
-  unfit = Set.of(@faults.filter(fault => fault.severity is :major).map(fault => fault.garment))
+  unfit = Set.of(@faults.filter(fault => fault.counts_as_major()).map(fault => fault.garment))
   garments.filter(garment => not unfit.has(garment))
+}
+
+// Positions in an inspection's faults: those to strike out, and those that were only minor.
+pub data Corrections { dismiss: Set<Int>, downgrade: Set<Int> }
+
+fn Fault.corrected(self, position: Int, corrections: Corrections) -> Fault {
+  if corrections.dismiss.has(position) { return Fault { ..self, correction: :dismissed } }
+  if corrections.downgrade.has(position) and @counts_as_major() {
+    return Fault { ..self, correction: :downgraded }
+  }
+
+  self
+}
+
+pub fn Inspection.corrected(self, corrections: Corrections) -> Inspection {
+  claim result == Inspection { ..self, faults: result.faults }
+    and result.faults.size == @faults.size
+  claim every i in 0..@faults.size {
+    result.faults[i].counts() == (@faults[i].counts() and not corrections.dismiss.has(i))
+      and result.faults[i].counts_as_major()
+        == (@faults[i].counts_as_major()
+          and not corrections.dismiss.has(i)
+          and not corrections.downgrade.has(i))
+  }
+
+  // A correction never makes a verdict worse.
+  claim result.verdict().merit >= @verdict().merit
+
+  faults = List.filled_by(@faults.size, i => @faults[i].corrected(i, corrections))
+  Inspection { ..self, faults }
 }

@@ -31,3 +31,34 @@ test "where the members allow a major fault, only its garment goes without the l
   // The major fault counts toward the limit on all faults too.
   expect Inspection { ..with_faults(5, 1, 2), pass_mark }.may_label(["A", "B"]).is_empty()
 }
+
+type Fate = stands | dismissed | downgraded
+type Disputed = List<(Severity, Fate)> where it.size <= 12
+
+test "a corrected inspection is judged as if it had been right all along" (
+  disputed: Disputed,
+  sampled: GarmentCount,
+  pass_mark: PassMark,
+) {
+  var recorded = List<Fault>(), true_faults = List<Fault>()
+  var corrections = Corrections { dismiss: Set(), downgrade: Set() }
+  for position, (severity, fate) in disputed {
+    garment: Tag = "G{position}"
+    recorded.push(Fault { garment, severity })
+    match fate {
+      :stands => true_faults.push(Fault { garment, severity })
+      :dismissed => corrections.dismiss.add(position)
+      :downgraded => {
+        corrections.downgrade.add(position)
+        true_faults.push(Fault { garment, severity: :minor })
+      }
+    }
+  }
+
+  blank = Inspection { ..with_faults(sampled, 0, 0), pass_mark }
+  corrected = Inspection { ..blank, faults: recorded }.corrected(corrections)
+  right = Inspection { ..blank, faults: true_faults }
+  garments = recorded.map(fault => fault.garment)
+  expect corrected.to_result() == right.to_result()
+  expect corrected.may_label(garments) == right.may_label(garments)
+}
