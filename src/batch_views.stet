@@ -3,7 +3,7 @@ import json { Json }
 import ./access { Dossier }
 import ./batch { Batch, Draw, Tag }
 import ./history
-import ./inspection { allowance, Faults, Inspection }
+import ./inspection { allowance, Appeal, Faults, Inspection }
 import ./ladder { Verdict }
 import ./state { State }
 
@@ -26,7 +26,14 @@ pub fn tally_of(found: Inspection) -> Tally {
   }
 }
 
-data InspectionView { inspector: Text, at: Moment, verdict: Verdict, tally: Tally, faults: Faults }
+data InspectionView {
+  inspector: Text,
+  at: Moment,
+  verdict: Verdict,
+  tally: Tally,
+  faults: Faults,
+  appeal: Appeal?,
+}
 
 fn inspection_view(found: Inspection) -> InspectionView {
   InspectionView {
@@ -35,6 +42,7 @@ fn inspection_view(found: Inspection) -> InspectionView {
     verdict: found.verdict(),
     tally: tally_of(found),
     faults: found.faults,
+    appeal: found.appeal,
   }
 }
 

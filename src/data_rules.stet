@@ -3,6 +3,7 @@
 import server/private_rows { Private }
 import server/saved_state { Tx }
 import ./batch { Batch }
+import ./inspection { Appeal, Fault, Inspection }
 import ./state { coordinator_role, State }
 
 pub fn guard_all(before: State, after: State, edit tx: Tx) {
@@ -12,6 +13,7 @@ pub fn guard_all(before: State, after: State, edit tx: Tx) {
   guard_coordination(before, after, edit tx)
   guard_batches(before, after, edit tx)
   guard_inspections(before, after, edit tx)
+  guard_appeals(before, after, edit tx)
 }
 
 // A rule has to see every knitter's rows.
@@ -96,8 +98,47 @@ fn guard_inspections(before: State, after: State, edit tx: Tx) {
     "an inspection is of a waiting batch, and extends its technique's history",
     is_filed,
   )
+  keeps_findings = inspections.all_changes(before.inspections, (_, was, now) => {
+    stored = was else return true
+    now is some(edited)
+      and edited.owner == stored.owner
+      and has_same_findings(opened(stored), opened(edited))
+  })
+
+  tx.guard_rule("findings are never rewritten", keeps_findings)
+}
+
+// Everything but the appeal and its corrections is the same.
+fn has_same_findings(was: Inspection, now: Inspection) -> Bool {
+  Inspection { ..now, faults: was.faults, appeal: was.appeal } == was
+    and now.faults.size == was.faults.size
+    and every i in 0..was.faults.size {
+      Fault { ..now.faults[i], correction: was.faults[i].correction } == was.faults[i]
+    }
+}
+
+fn guard_appeals(before: State, after: State, edit tx: Tx) {
+  follows_procedure = after.inspections.all_changes(
+    before.inspections,
+    ((knitter, _, _), was, now) => {
+      (some(stored), some(edited)) = (was, now) else return true
+      (found, revised) = (opened(stored), opened(edited))
+      appeal = revised.appeal else return false
+      ruling = appeal.ruling
+        else return found.appeal is none
+          and tx.user_id == knitter
+          and revised.faults == found.faults
+
+      found.appeal == Appeal { ..appeal, ruling: none }
+        and ruling.inspector == tx.user_id
+        and before.roles_of(tx.user_id).is_inspector
+        and tx.user_id != knitter
+        and tx.user_id != found.inspector
+    },
+  )
+
   tx.guard_rule(
-    "findings are never rewritten",
-    inspections.all_old_rows(before.inspections, _ => false),
+    "its knitter appeals once, and a third person who is an inspector rules once",
+    follows_procedure,
   )
 }

@@ -1,7 +1,7 @@
 // These tests break each rule on purpose. The routes never do, so nothing else
 // would notice if a rule were weakened or removed.
 import ./batch { Draw, Tag }
-import ./inspection { Fault, Inspection }
+import ./inspection { Faults, Ruling }
 import ./state { Roles, Technique }
 import ./thresholds { starting_thresholds }
 
@@ -146,4 +146,41 @@ test "findings are never rewritten" {
   before.inspections.put(key, Private("ana", found))
   expect refusal_to_file(before, "ines", Inspection { ..found, faults: [] }) == rule
   expect refusal(before, "ines", state => state.inspections.remove(key)) == rule
+}
+
+fn refusal_to_revise(user_id: Str, was: Inspection, now: Inspection) -> Text? {
+  var before = with_waiting_batch()
+  before.inspections.put(("ana", "lace", 1), Private("ana", was))
+  refusal(before, user_id, state => state.inspections.put(("ana", "lace", 1), Private("ana", now)))
+}
+
+fn dismissed_by(inspector: Str) -> Inspection {
+  ruling = Ruling { inspector, at: Moment.epoch(), is_upheld: true, reason: "No hole" }
+  faults: Faults = [Fault { garment: "A", severity: :major, correction: :dismissed }]
+  Inspection {
+    ..inspection_by("ines"),
+    faults,
+    appeal: Appeal { at: Moment.epoch(), reason: "Look again", ruling },
+  }
+}
+
+test "its knitter appeals once, and a third person who is an inspector rules once" {
+  rule = "its knitter appeals once, and a third person who is an inspector rules once"
+  found = inspection_by("ines")
+  appealed = Inspection { ..found, appeal: Appeal { at: Moment.epoch(), reason: "Look again" } }
+  expect refusal_to_revise("ana", found, appealed) is none
+  expect refusal_to_revise("ivo", found, appealed) == rule
+  expect refusal_to_revise("ana", found, Inspection {
+    ..appealed,
+    faults: dismissed_by("ana").faults,
+  }) == rule
+
+  expect refusal_to_revise("ivo", appealed, dismissed_by("ivo")) is none
+  for party in ["ana", "ines", "bo"] {
+    expect refusal_to_revise(party, appealed, dismissed_by(party)) == rule
+  }
+
+  expect refusal_to_revise("ivo", found, dismissed_by("ivo")) == rule
+  expect refusal_to_revise("ivo", dismissed_by("iris"), dismissed_by("ivo")) == rule
+  expect refusal_to_revise("ana", dismissed_by("ivo"), appealed) == rule
 }

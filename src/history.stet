@@ -41,3 +41,19 @@ pub fn append(
   )
   number
 }
+
+// Replaces an entry, which keeps its place.
+pub fn revise(
+  edit state: State,
+  dossier: Dossier,
+  technique: Str,
+  number: Int,
+  take inspection: Inspection,
+) {
+  require state.inspections.has((dossier.knitter(), technique, number))
+
+  state.inspections.put(
+    (dossier.knitter(), technique, number),
+    Private(dossier.knitter(), inspection),
+  )
+}

@@ -22,6 +22,10 @@ pub fn Fault.counts_as_major(self) -> Bool { @severity is :major and @correction
 
 pub type Faults = List<Fault> where it.size <= max_faults
 
+pub type Reason = Text where it.size <= 2_000 and not it.is_blank()
+pub data Ruling { inspector: Text, at: Moment, is_upheld: Bool, reason: Reason }
+pub data Appeal { at: Moment, reason: Reason, ruling: Ruling? = none }
+
 // It has all that its result depends on. The pass mark is the one from when the batch was fixed,
 // and the runs are those from when it was inspected.
 pub data Inspection {
@@ -32,6 +36,12 @@ pub data Inspection {
   faults: Faults,
   pass_mark: PassMark,
   runs: Runs,
+  appeal: Appeal? = none,
+}
+
+pub fn Inspection.open_appeal(self) -> Appeal? {
+  appeal = try @appeal
+  if appeal.ruling is none { appeal } else { none }
 }
 
 pub fn Inspection.major_faults(self) -> Size { @faults.count(fault => fault.counts_as_major()) }

@@ -11,6 +11,7 @@ import server/private_rows
 import server/saved_state
 import ./access
 import ./accounts
+import ./appeals
 import ./batches
 import ./inspections
 import ./people
@@ -29,6 +30,7 @@ fn add_routes(edit router: http.Router<Text>) {
   batches.add_routes(edit router)
   inspections.add_routes(edit router)
   standings.add_routes(edit router)
+  appeals.add_routes(edit router)
   router.health("/healthz", () => true)
 }
 

@@ -4,8 +4,8 @@ import server/request_search
 import server/scenarios { anonymous }
 import server/two_worlds
 import ./scenes {
-  declaration, fixed_batch, inspect, log_in, new_inspector, new_member, roles_json, sign_up,
-  with_server,
+  appeal_by, declaration, dismiss_first, ruling_by, fixed_batch, inspect, log_in, new_inspector,
+  new_member, roles_json, sign_up, with_server,
 }
 
 // The customers that the server keeps apart are its knitters.
@@ -14,7 +14,13 @@ fn set_up_knitter(name: Str) -> Customer {
   expect coordinator.put("/people/{knitter.id}/roles", roles_json(true, false)).status() == 200
   expect coordinator.put("/techniques/lace", `{"name":"Lace"}`).status() == 200
   (inspector, prefix) = (new_inspector(coordinator, "inspector-{name[..1]}"), name.upper_ascii())
-  expect inspect(inspector, fixed_batch(knitter, "lace", "{prefix}1"), majors: 1).status() == 201
+  judge = new_inspector(coordinator, "judge-{name[..1]}")
+  failed = List.filled_by(
+    3,
+    n => inspect(inspector, fixed_batch(knitter, "lace", "{prefix}F{n}"), majors: 1),
+  )
+  for batch in failed[..2] { expect appeal_by(knitter, batch).status() == 201 }
+  expect ruling_by(judge, failed[0], dismiss_first).status() == 201
   expect fixed_batch(knitter, "lace", "{prefix}2").status() == 200
   draft = knitter.client.post("/batches", declaration("lace", [prefix])).text_at("id")
   expect knitter.client.put("/batches/{draft}", declaration("lace", [prefix])).status() == 200
@@ -22,8 +28,11 @@ fn set_up_knitter(name: Str) -> Customer {
   Customer {
     people: [knitter.client],
     leavers: [(spare, spare.new_request("POST", "/logout", ""))],
-    staff: [coordinator, inspector.client],
-    staff_only: ["/people/*", "/techniques/:code", "/queue/*", "/batches/:id/inspection"],
+    staff: [coordinator, inspector.client, judge.client],
+    staff_only: [
+      "/people/*", "/techniques/:code", "/queue/*", "/batches/:id/inspection",
+      "/batches/:id/ruling",
+    ],
   }
 }
 

@@ -73,3 +73,13 @@ pub fn inspect(inspector: Person, batch: Reply, majors: Size = 0, minors: Size =
     "\{\"faults\":[{faults.join(",")}]}",
   )
 }
+
+pub fn appeal_by(knitter: Person, batch: Reply) -> Reply {
+  knitter.client.post("/batches/{batch.text_at("id")}/appeal", `{"reason":"Please look again"}`)
+}
+
+pub const dismiss_first = `{"is_upheld":true,"reason":"It's part of the pattern","dismiss":[0]}`
+
+pub fn ruling_by(inspector: Person, batch: Reply, ruling: Str) -> Reply {
+  inspector.client.post("/batches/{batch.text_at("id")}/ruling", ruling)
+}

@@ -6,6 +6,7 @@ import server/verbs { Verbs }
 import ./access { Dossier }
 import ./batch_views { Tally, tally_of }
 import ./history
+import ./inspection { Appeal }
 import ./ladder { Level, Standing, Verdict, WayForward }
 import ./queries { KnitterQuery, PageQuery }
 import ./sampling
@@ -77,6 +78,7 @@ data Evidence {
   inspected_at: Moment,
   verdict: Verdict,
   tally: Tally,
+  appeal: Appeal?,
   standing_after: Standing,
 }
 
@@ -103,6 +105,7 @@ fn show(
         inspected_at: found.at,
         verdict: found.verdict(),
         tally: tally_of(found),
+        appeal: found.appeal,
         standing_after: ladder.earned_by(results[..number]),
       }
     })

@@ -40,14 +40,28 @@ pub BatchIndexes is store.Indexes<Text, Private<Batch>> {
   }
 }
 
+// A knitter, a technique and a number in that history.
+pub type EntryKey = (Text, Text, Int)
+
+pub data InspectionIndexes { open_appeal_since: store.Index<Moment> }
+
+pub InspectionIndexes is store.Indexes<EntryKey, Private<Inspection>> {
+  fn add_keys(edit self, _key: EntryKey, stored: Private<Inspection>) {
+    if stored.read_for_index(@open_appeal_since).open_appeal() is some(appeal) {
+      @open_appeal_since.add(appeal.at)
+    }
+  }
+}
+
 // A `Private` row belongs to its knitter, and can only be read through access.stet.
 pub type State {
   pub roles: store.Table<Text, Roles> = store.Table(),  // by account, for those who were admitted
   pub techniques: store.Table<Text, Technique> = store.Table(),  // by code
   pub batches: store.Table<Text, Private<Batch>, store.InMemory, BatchIndexes> = store.Table(),
 
-  // By knitter, technique and number. These are all that a standing depends on.
-  pub inspections: store.Table<(Text, Text, Int), Private<Inspection>> = store.Table(),
+  // These are all that a standing depends on.
+  pub inspections: store.Table<EntryKey, Private<Inspection>, store.InMemory, InspectionIndexes> =
+    store.Table(),
 }
 
 pub State is store.Tables

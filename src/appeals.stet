@@ -1,0 +1,123 @@
+// The routes by which a knitter appeals an inspection, and a second inspector rules on it.
+import error
+import json { Json }
+import server/http { Created, Reply, Request, Response, SignedIn }
+import server/verbs { Verbs }
+import ./access { Dossier }
+import ./batch { Batch }
+import ./batch_views { batch_view, BatchList }
+import ./history
+import ./inspection { Appeal, Corrections, Inspection, Reason, Ruling }
+import ./queries { PageQuery }
+import ./state { database, State }
+
+pub fn add_routes(edit router: http.Router<Text>) {
+  router.read("GET /queue/appeals", list_open)
+  router.write("POST /batches/:id/appeal", appeal)
+  router.write("POST /batches/:id/ruling", rule)
+}
+
+// The appeal that has waited longest comes first.
+fn list_open(caller: SignedIn<Text>, request: Request, query: PageQuery) -> BatchList {
+  database.read(request, state => {
+    viewer = access.viewer_for(state, caller)
+    viewer.must_be_inspector()
+    rows = state.inspections.all_by(it => it.open_appeal_since)
+    page = rows.page(query.from, query.limit, (_, stored) => {
+      id = viewer.open(stored.owner).read(stored).batch
+      (dossier, batch) = viewer.find_batch(state, id)
+      batch_view(state, dossier, id, batch)
+    })
+
+    BatchList { batches: page.items, next: page.next }
+  })
+}
+
+// Returns the batch's inspection, and its number in the history.
+fn inspection_of(state: State, dossier: Dossier, batch: Batch) -> (Int, Inspection) {
+  number = batch.history_entry
+    else fail error.conflict("this batch hasn't been inspected", code: "not_inspected")
+  (number, history.entry(state, dossier, batch.technique, number))
+}
+
+data NewAppeal is Json { reason: Reason }
+
+// Someone who is no longer a member may still put their record right.
+fn appeal(caller: SignedIn<Text>, request: Request, id: Str, new: NewAppeal) -> Response {
+  database.write(request, caller, (state, tx) => {
+    viewer = access.writer_for(state, tx)
+    (dossier, batch) = viewer.find_batch(state, id)
+    viewer.must_own(dossier)
+    (number, found) = inspection_of(state, dossier, batch)
+    if found.appeal is not none {
+      fail error.conflict("an inspection is appealed only once", code: "already_appealed")
+    }
+
+    if found.faults.is_empty() {
+      fail error.conflict("there are no faults to appeal", code: "no_faults")
+    }
+
+    appealed = Inspection { ..found, appeal: Appeal { at: tx.now, reason: new.reason } }
+    history.revise(edit state, dossier, batch.technique, number, appealed)
+    Created(batch_view(state, dossier, id, batch)).respond()
+  })
+}
+
+data NewRuling is Json {
+  is_upheld: Bool,
+  reason: Reason,
+  dismiss: List<Int> = [],
+  downgrade: List<Int> = [],
+}
+
+fn NewRuling.corrections_to(self, found: Inspection) -> Corrections {
+  named = @dismiss + @downgrade
+  error.check(
+    @is_upheld != named.is_empty(),
+    "an upheld appeal corrects at least one fault, and a rejected one corrects none",
+    code: "bad_correction",
+  )
+
+  error.check(
+    named.all(position => 0 <= position < found.faults.size) and Set.of(named).size == named.size,
+    "name each fault once, by its position from 0",
+    code: "bad_correction",
+  )
+
+  error.check(
+    @downgrade.all(position => found.faults[position].counts_as_major()),
+    "only a major fault can be downgraded",
+    code: "bad_correction",
+  )
+
+  Corrections { dismiss: Set.of(@dismiss), downgrade: Set.of(@downgrade) }
+}
+
+// The corrected inspection keeps its place in the history, so the standing needs no update.
+fn rule(caller: SignedIn<Text>, request: Request, id: Str, new: NewRuling) -> Response {
+  database.write(request, caller, (state, tx) => {
+    viewer = access.writer_for(state, tx)
+    viewer.must_be_inspector()
+    (dossier, batch) = viewer.find_batch(state, id)
+    (number, found) = inspection_of(state, dossier, batch)
+    viewer.must_not_be(dossier.knitter())
+    viewer.must_not_be(found.inspector)
+    open =
+      found.open_appeal() else fail error.conflict("there's no open appeal", code: "no_open_appeal")
+
+    ruling = Ruling {
+      inspector: viewer.id,
+      at: tx.now,
+      is_upheld: new.is_upheld,
+      reason: new.reason,
+    }
+
+    ruled = Inspection {
+      ..found.corrected(new.corrections_to(found)),
+      appeal: Appeal { ..open, ruling },
+    }
+
+    history.revise(edit state, dossier, batch.technique, number, ruled)
+    Created(batch_view(state, dossier, id, batch)).respond()
+  })
+}
