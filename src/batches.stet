@@ -10,7 +10,6 @@ import ./batch { Batch, Draw, Garments }
 import ./batch_views { batch_view, BatchList, BatchView }
 import ./history
 import ./sampling
-import ./thresholds { starting_thresholds }
 import ./queries { KnitterQuery, PageQuery }
 import ./state { database, State, TechniqueCode }
 
@@ -121,7 +120,7 @@ fn fix(caller: SignedIn<Text>, request: Request, id: Str) -> Response {
 }
 
 fn new_draw(state: State, dossier: Dossier, batch: Batch, now: Moment) -> Draw {
-  in_force = starting_thresholds
+  in_force = state.charter.thresholds
   if batch.garments.size < in_force.sampling.smallest_batch {
     fail error.conflict("the members ask for a larger batch", code: "batch_too_small")
   }

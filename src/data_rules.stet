@@ -8,7 +8,15 @@ import ./state { coordinator_role, State }
 
 pub fn guard_all(before: State, after: State, edit tx: Tx) {
   // A new table won't compile until it's listed here. Give it a rule too.
-  State { roles: _, techniques: _, batches: _, inspections: _ } = after
+  State {
+    roles: _,
+    techniques: _,
+    batches: _,
+    inspections: _,
+    charter: _,
+    proposals: _,
+    votes: _,
+  } = after
 
   guard_coordination(before, after, edit tx)
   guard_batches(before, after, edit tx)

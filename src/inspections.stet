@@ -11,7 +11,6 @@ import ./history
 import ./inspection { Fault, Inspection, max_faults, Remark, Severity }
 import ./queries { PageQuery }
 import ./state { database }
-import ./thresholds { starting_thresholds }
 
 pub fn add_routes(edit router: http.Router<Text>) {
   router.read("GET /queue/inspections", list_waiting)
@@ -66,7 +65,7 @@ fn record(caller: SignedIn<Text>, request: Request, id: Str, findings: Findings)
         note: found.note,
       }),
       pass_mark: draw.pass_mark,
-      runs: starting_thresholds.runs,
+      runs: state.charter.thresholds.runs,
     }
 
     inspected = Batch {

@@ -15,6 +15,7 @@ import ./appeals
 import ./batches
 import ./inspections
 import ./people
+import ./proposals
 import ./standings
 import ./state { coordinator_role, database }
 import ./techniques
@@ -31,6 +32,7 @@ fn add_routes(edit router: http.Router<Text>) {
   inspections.add_routes(edit router)
   standings.add_routes(edit router)
   appeals.add_routes(edit router)
+  proposals.add_routes(edit router)
   router.health("/healthz", () => true)
 }
 

@@ -4,9 +4,10 @@ import server/request_search
 import server/scenarios { anonymous }
 import server/two_worlds
 import ./scenes {
-  appeal_by, declaration, dismiss_first, ruling_by, fixed_batch, inspect, log_in, new_inspector,
-  new_member, roles_json, sign_up, with_server,
+  appeal_by, proposal_by, vote_by, declaration, dismiss_first, ruling_by, fixed_batch, inspect,
+  log_in, new_inspector, new_member, roles_json, sign_up, with_server,
 }
+import ./thresholds { starting_thresholds }
 
 // The customers that the server keeps apart are its knitters.
 fn set_up_knitter(name: Str) -> Customer {
@@ -24,6 +25,8 @@ fn set_up_knitter(name: Str) -> Customer {
   expect fixed_batch(knitter, "lace", "{prefix}2").status() == 200
   draft = knitter.client.post("/batches", declaration("lace", [prefix])).text_at("id")
   expect knitter.client.put("/batches/{draft}", declaration("lace", [prefix])).status() == 200
+  expect vote_by(knitter, proposal_by(knitter, starting_thresholds), true).status() == 200
+  expect proposal_by(knitter, starting_thresholds).status() == 201
   spare = log_in(name).client
   Customer {
     people: [knitter.client],
@@ -38,7 +41,11 @@ fn set_up_knitter(name: Str) -> Customer {
 
 test "each route keeps knitters apart" with scenarios {
   set_time_limit(5m)
-  access_test.run(with_server, set_up_knitter, [:shared("/techniques")])
+  access_test.run(with_server, set_up_knitter, [
+    :shared("/techniques"),
+    :shared("/thresholds"),
+    :shared("/proposals/*"),
+  ])
 }
 
 // This sends thousands of generated requests, and fails if one breaks a rule in state.stet, causes

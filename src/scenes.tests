@@ -2,6 +2,7 @@
 import json
 import server/scenarios { Reply, TestClient, anonymous, as_user }
 import ./main
+import ./thresholds { Thresholds }
 
 pub fn with_server(scene: fn()) {
   settings = ["COORDINATOR_NAME=coordinator", "COORDINATOR_PASSWORD=coordinator password"]
@@ -82,4 +83,18 @@ pub const dismiss_first = `{"is_upheld":true,"reason":"It's part of the pattern"
 
 pub fn ruling_by(inspector: Person, batch: Reply, ruling: Str) -> Reply {
   inspector.client.post("/batches/{batch.text_at("id")}/ruling", ruling)
+}
+
+pub fn proposal_by(member: Person, thresholds: Thresholds) -> Reply {
+  member.client.post(
+    "/proposals",
+    json.object().put("thresholds", thresholds).put("reason", "It's fairer").finish(),
+  )
+}
+
+pub fn vote_by(member: Person, proposal: Reply, in_favour: Bool) -> Reply {
+  member.client.put(
+    "/proposals/{proposal.text_at("id")}/vote",
+    json.object().put("in_favour", in_favour).finish(),
+  )
 }

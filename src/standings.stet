@@ -11,7 +11,7 @@ import ./ladder { Level, Standing, Verdict, WayForward }
 import ./queries { KnitterQuery, PageQuery }
 import ./sampling
 import ./state { database, State }
-import ./thresholds { starting_thresholds, Thresholds }
+import ./thresholds { Thresholds }
 
 pub fn add_routes(edit router: http.Router<Text>) {
   router.read("GET /standings", list)
@@ -29,7 +29,7 @@ data StandingView {
 }
 
 fn standing_view(state: State, dossier: Dossier, technique: Str) -> StandingView {
-  in_force = starting_thresholds
+  in_force = state.charter.thresholds
   standing = history.standing(state, dossier, technique)
   batches_waiting = state.batches_waiting(dossier.knitter(), technique)
   StandingView {

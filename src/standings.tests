@@ -1,6 +1,7 @@
 import server/scenarios
 import ./scenes { fixed_batch, inspect, new_inspector, new_member, with_cooperative }
 import ./ladder { GoodRun }
+import ./thresholds { starting_thresholds }
 
 fn advice_at(level: Level, good_run: GoodRun, batches_waiting: Int) -> Text {
   advice(Standing { level, good_run }, batches_waiting, starting_thresholds)

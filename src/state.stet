@@ -5,6 +5,7 @@ import server/store
 import ./batch { Batch }
 import ./data_rules
 import ./inspection { Inspection }
+import ./voting { Charter, Proposal }
 
 // The role, in server/members, of those who admit people and list the techniques.
 pub const coordinator_role = 1
@@ -53,10 +54,19 @@ pub InspectionIndexes is store.Indexes<EntryKey, Private<Inspection>> {
   }
 }
 
+pub data ProposalIndexes { proposer: store.Index<Text> }
+
+pub ProposalIndexes is store.Indexes<Text, Proposal> {
+  fn add_keys(edit self, _id: Text, proposal: Proposal) { @proposer.add(proposal.proposer) }
+}
+
 // A `Private` row belongs to its knitter, and can only be read through access.stet.
 pub type State {
   pub roles: store.Table<Text, Roles> = store.Table(),  // by account, for those who were admitted
   pub techniques: store.Table<Text, Technique> = store.Table(),  // by code
+  pub charter: Charter = Charter {},
+  pub proposals: store.Table<Text, Proposal, store.InMemory, ProposalIndexes> = store.Table(),
+  pub votes: store.Table<(Text, Text), Bool> = store.Table(),  // by proposal and member
   pub batches: store.Table<Text, Private<Batch>, store.InMemory, BatchIndexes> = store.Table(),
 
   // These are all that a standing depends on.
