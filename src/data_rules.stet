@@ -5,6 +5,7 @@ import server/saved_state { Tx }
 import ./batch { Batch }
 import ./inspection { Appeal, Fault, Inspection }
 import ./state { coordinator_role, State }
+import ./voting { Proposal }
 
 pub fn guard_all(before: State, after: State, edit tx: Tx) {
   // A new table won't compile until it's listed here. Give it a rule too.
@@ -22,6 +23,7 @@ pub fn guard_all(before: State, after: State, edit tx: Tx) {
   guard_batches(before, after, edit tx)
   guard_inspections(before, after, edit tx)
   guard_appeals(before, after, edit tx)
+  guard_voting(before, after, edit tx)
 }
 
 // A rule has to see every knitter's rows.
@@ -149,4 +151,52 @@ fn guard_appeals(before: State, after: State, edit tx: Tx) {
     "its knitter appeals once, and a third person who is an inspector rules once",
     follows_procedure,
   )
+}
+
+fn guard_voting(before: State, after: State, edit tx: Tx) {
+  is_member = before.roles_of(tx.user_id).is_member
+  own_votes = after.votes.all_changes(before.votes, ((id, voter), _, _) => {
+    is_member
+      and voter == tx.user_id
+      and before.proposals.get(id) is some(proposal)
+      and proposal.is_open(before.charter)
+  })
+
+  tx.guard_rule("a member casts only their own vote, on an open proposal", own_votes)
+
+  keeps_wording = after.proposals.all_changes(before.proposals, (_, was, now) => {
+    proposal = now else return false
+    if was is none {
+      is_member and proposal.proposer == tx.user_id
+    } else {
+      was == Proposal { ..proposal, decision: none }
+    }
+  })
+
+  tx.guard_rule("a member makes a proposal, which then only gains its decision", keeps_wording)
+  tx.guard_rule(
+    "thresholds change only to an open proposal's, with most members in favour",
+    after.charter == before.charter or has_mandate(before, after),
+  )
+
+  // A request may break this rule, and then gets 409 with the message.
+  tx.guard_rule(
+    "a member makes at most 1,000 proposals",
+    after.proposals.count_by(it => it.proposer, tx.user_id) <= 1_000,
+    message: "You have made too many proposals.",
+  )
+}
+
+// This counts the votes again, and not by the route's code, so that one slip can't be in both.
+fn has_mandate(before: State, after: State) -> Bool {
+  id = after.charter.proposal else return false
+  proposal = before.proposals.get(id) else return false
+  var lead = 0
+  for row in before.roles.all() {
+    if row.value().is_member {
+      lead += if after.votes.get((id, row.key())) == true { 1 } else { -1 }
+    }
+  }
+
+  lead > 0 and proposal.is_open(before.charter) and proposal.thresholds == after.charter.thresholds
 }

@@ -3,7 +3,8 @@
 import ./batch { Draw, Tag }
 import ./inspection { Faults, Ruling }
 import ./state { Roles, Technique }
-import ./thresholds { starting_thresholds }
+import ./thresholds { Runs, starting_thresholds, Thresholds }
+import ./voting { Charter }
 
 // Returns the name of the rule that refuses this edit by `user_id`, or none if it's allowed.
 fn refusal(before: State, user_id: Str, make_edit: fn(edit State), role: Int = 0) -> Text? {
@@ -183,4 +184,65 @@ test "its knitter appeals once, and a third person who is an inspector rules onc
   expect refusal_to_revise("ivo", found, dismissed_by("ivo")) == rule
   expect refusal_to_revise("ivo", dismissed_by("iris"), dismissed_by("ivo")) == rule
   expect refusal_to_revise("ana", dismissed_by("ivo"), appealed) == rule
+}
+
+const lenient = Thresholds {
+  ..starting_thresholds,
+  runs: Runs { to_normal: 1, to_self_labelling: 1 },
+}
+
+fn proposal_from(proposer: Str) -> Proposal {
+  Proposal { proposer, at: Moment.epoch(), thresholds: lenient, reason: "Why wait", replaces: none }
+}
+
+// Ana and Bo are the members, and Ana has voted for her proposal "p".
+fn with_open_proposal() -> State {
+  var state = State {}
+  for name in ["ana", "bo"] {
+    state.roles.put(name, Roles { is_member: true, is_inspector: false })
+  }
+
+  state.proposals.put("p", proposal_from("ana"))
+  state.votes.put(("p", "ana"), true)
+  state
+}
+
+test "a member casts only their own vote, on an open proposal" {
+  var before = with_open_proposal()
+  rule = "a member casts only their own vote, on an open proposal"
+  expect refusal(before, "bo", state => state.votes.put(("p", "bo"), false)) is none
+  expect refusal(before, "ana", state => state.votes.put(("p", "bo"), false)) == rule
+  expect refusal(before, "eve", state => state.votes.put(("p", "eve"), false)) == rule
+  before.charter.proposal = "another"
+  expect refusal(before, "bo", state => state.votes.put(("p", "bo"), false)) == rule
+}
+
+test "a member makes a proposal, which then only gains its decision" {
+  before = with_open_proposal()
+  rule = "a member makes a proposal, which then only gains its decision"
+  reworded = Proposal { ..proposal_from("ana"), thresholds: starting_thresholds }
+  expect refusal(before, "ana", state => state.proposals.put("p", reworded)) == rule
+  expect refusal(before, "ana", state => state.proposals.remove("p")) == rule
+  expect refusal(before, "eve", state => state.proposals.put("q", proposal_from("eve"))) == rule
+}
+
+test "thresholds change only to an open proposal's, with most members in favour" {
+  var before = with_open_proposal()
+  rule = "thresholds change only to an open proposal's, with most members in favour"
+  adopted = Charter { thresholds: lenient, proposal: "p" }
+  expect refusal(before, "ana", state => state.charter = adopted) == rule
+
+  before.votes.put(("p", "bo"), true)
+  expect refusal(before, "ana", state => state.charter = adopted) is none
+  expect refusal(before, "ana", state => state.charter.thresholds = lenient) == rule
+  expect refusal(before, "ana", state => state.charter.proposal = "p") == rule
+}
+
+test "a member makes at most 1,000 proposals" {
+  var before = with_open_proposal()
+  for n in 2..1_000 { before.proposals.put("{n}", proposal_from("ana")) }
+  expect refusal(before, "ana", state => state.proposals.put("q", proposal_from("ana"))) is none
+  before.proposals.put("q", proposal_from("ana"))
+  expect refusal(before, "ana", state => state.proposals.put("r", proposal_from("ana")))
+    == "You have made too many proposals."
 }

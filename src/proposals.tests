@@ -1,9 +1,10 @@
 import tasks
 import server/scenarios { TestClient }
 import ./scenes {
-  new_inspector, new_member, proposal_by, roles_json, sign_up, vote_by, with_cooperative,
+  declaration, fixed_batch, inspect, new_inspector, new_member, proposal_by, roles_json, sign_up,
+  vote_by, with_cooperative,
 }
-import ./thresholds { RunLength, Runs, starting_thresholds }
+import ./thresholds { PassMark, RunLength, Runs, Sampling, starting_thresholds }
 
 fn with_run(length: RunLength) -> Thresholds {
   Thresholds { ..starting_thresholds, runs: Runs { to_normal: 3, to_self_labelling: length } }
@@ -77,5 +78,39 @@ test "of two rival proposals that win at once, only one is adopted" with scenari
     statuses =
       simulate(only: [], () => tasks.map_index(2, i => vote_by(ana, rivals[i], true).status()))
     expect statuses == if run_in_force(coordinator) == 1 { [200, 409] } else { [409, 200] }
+  })
+}
+
+test "new thresholds leave alone what was already fixed or earned" with scenarios {
+  with_cooperative(coordinator => {
+    (ana, ines) = (new_member(coordinator, "ana"), new_inspector(coordinator, "ines"))
+    for n in 0..5 {
+      _ = inspect(ines, fixed_batch(ana, "cables", "A{n}"), minors: 1)
+    }
+
+    waiting = fixed_batch(ana, "lace", "B")
+
+    strict = Thresholds {
+      sampling: Sampling {
+        smallest_batch: 2,
+        normal_sample: 8,
+        tightened_sample: 8,
+        check_one_in: 1,
+      },
+      pass_mark: PassMark { major_faults_per_100: 0, faults_per_100: 0 },
+      runs: Runs { to_normal: 9, to_self_labelling: 9 },
+    }
+
+    expect vote_by(ana, proposal_by(ana, strict), true).text_at("status") == "adopted"
+    expect ana.client.get("/standings/cables").text_at("standing.level") == "self_labelling"
+    inspected = inspect(ines, waiting, minors: 1)
+    expect inspected.text_at("status") == "passed"
+      and inspected.json_at("draw") == waiting.json_at("draw")
+    expect ana.client.get("/standings/lace").int_at("standing.way_forward.good_batches_needed") == 8
+
+    later = inspect(ines, fixed_batch(ana, "cables", "C"), minors: 1)
+    expect later.text_at("status") == "failed" and later.int_at("draw.sample.size") == 8
+    single = ana.client.post("/batches", declaration("lace", ["D"])).text_at("id")
+    expect ana.client.post("/batches/{single}/fix", "").text_at("error") == "batch_too_small"
   })
 }
