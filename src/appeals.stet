@@ -57,8 +57,8 @@ fn appeal(caller: SignedIn<Text>, request: Request, id: Str, new: NewAppeal) -> 
       fail error.conflict("there are no faults to appeal", code: "no_faults")
     }
 
-    appealed = Inspection { ..found, appeal: Appeal { at: tx.now, reason: new.reason } }
-    history.revise(edit state, dossier, batch.technique, number, appealed)
+    lodged = Appeal { at: tx.now, reason: new.reason }
+    history.save_appeal(edit state, dossier, batch.technique, number, lodged, Corrections {})
     Created(batch_view(state, dossier, id, batch)).respond()
   })
 }
@@ -112,12 +112,15 @@ fn rule(caller: SignedIn<Text>, request: Request, id: Str, new: NewRuling) -> Re
       reason: new.reason,
     }
 
-    ruled = Inspection {
-      ..found.corrected(new.corrections_to(found)),
-      appeal: Appeal { ..open, ruling },
-    }
-
-    history.revise(edit state, dossier, batch.technique, number, ruled)
+    ruled = Appeal { ..open, ruling }
+    history.save_appeal(
+      edit state,
+      dossier,
+      batch.technique,
+      number,
+      ruled,
+      new.corrections_to(found),
+    )
     Created(batch_view(state, dossier, id, batch)).respond()
   })
 }

@@ -1,11 +1,12 @@
 // A knitter's history in one technique, which is its inspections in the order they were recorded.
 import server/private_rows { Private }
 import ./access { Dossier }
-import ./inspection { Inspection }
-import ./ladder { Result, Standing }
+import ./inspection { Appeal, Corrections, Inspection }
+import ./ladder { better_verdicts_never_lower, is_no_lower, replayed, Result, Standing }
 import ./state { State }
+import ./thresholds { starting_thresholds }
 
-pub fn length(state: State, dossier: Dossier, technique: Str) -> Int {
+fn length(state: State, dossier: Dossier, technique: Str) -> Int {
   state.inspections.count_under((dossier.knitter(), technique))
 }
 
@@ -17,6 +18,8 @@ pub fn entry(state: State, dossier: Dossier, technique: Str, number: Int) -> Ins
 }
 
 pub fn results(state: State, dossier: Dossier, technique: Str) -> List<Result> {
+  claim result == on_record(state, dossier, technique)
+
   List.filled_by(
     length(state, dossier, technique),
     at => entry(state, dossier, technique, at + 1).to_result(),
@@ -24,6 +27,8 @@ pub fn results(state: State, dossier: Dossier, technique: Str) -> List<Result> {
 }
 
 pub fn standing(state: State, dossier: Dossier, technique: Str) -> Standing {
+  claim result == replayed(on_record(state, dossier, technique))
+
   ladder.earned_by(results(state, dossier, technique))
 }
 
@@ -34,6 +39,12 @@ pub fn append(
   technique: Str,
   take inspection: Inspection,
 ) -> Int {
+  claim on_record(state, dossier, technique)
+    == on_record(old state, dossier, technique) + [inspection.to_result()]
+  claim every other: Text {
+    other == technique or on_record(state, dossier, other) == on_record(old state, dossier, other)
+  }
+
   number = length(state, dossier, technique) + 1
   state.inspections.insert(
     (dossier.knitter(), technique, number),
@@ -42,18 +53,59 @@ pub fn append(
   number
 }
 
-// Replaces an entry, which keeps its place.
-pub fn revise(
+// Saves an appeal with its entry, and makes any corrections. The entry keeps its place.
+pub fn save_appeal(
   edit state: State,
   dossier: Dossier,
   technique: Str,
   number: Int,
-  take inspection: Inspection,
+  appeal: Appeal,
+  corrections: Corrections,
 ) {
-  require state.inspections.has((dossier.knitter(), technique, number))
+  require 1 <= number <= length(state, dossier, technique)
 
-  state.inspections.put(
-    (dossier.knitter(), technique, number),
-    Private(dossier.knitter(), inspection),
+  // The history is the one that recording the corrected faults in the first place would have made.
+  claim on_record(state, dossier, technique).size == on_record(old state, dossier, technique).size
+  claim every at, now in on_record(state, dossier, technique) {
+    at == number - 1 or now == on_record(old state, dossier, technique)[at]
+  }
+
+  claim on_record(state, dossier, technique)[number - 1]
+    == entry(old state, dossier, technique, number).corrected(corrections).to_result()
+
+  claim is_no_lower(
+    replayed(on_record(state, dossier, technique)),
+    replayed(on_record(old state, dossier, technique)),
   )
+
+  claim every other: Text {
+    other == technique or on_record(state, dossier, other) == on_record(old state, dossier, other)
+  }
+
+  corrected = entry(state, dossier, technique, number).corrected(corrections)
+  spec right = corrected.to_result()
+  revised = Inspection { ..corrected, appeal }
+  prove revised.to_result() == right
+  state.inspections.put((dossier.knitter(), technique, number), Private(dossier.knitter(), revised))
+  prove result_on_record(state, dossier, technique, number) == right
+  prove on_record(state, dossier, technique)[number - 1] == right
+  proof better_verdicts_never_lower(
+    on_record(state, dossier, technique),
+    on_record(old state, dossier, technique),
+  )
+}
+
+// The results that are stored for one technique, oldest first.
+pub spec fn on_record(state: State, dossier: Dossier, technique: Str) -> [Result] {
+  if technique.size > Size.max_items() { return [] }
+  range_list(0, state.inspections.count_in(:under((dossier.knitter(), technique))))
+    .map(at => result_on_record(state, dossier, technique, at + 1))
+}
+
+// A spec needs a value even at a gap, where the code panics.
+spec fn result_on_record(state: State, dossier: Dossier, technique: Str, number: Int) -> Result {
+  gap = Result { verdict: :too_many_major_faults, runs: starting_thresholds.runs }
+  if not 0 <= number <= Size.largest() or technique.size > Size.max_items() { return gap }
+  stored = state.inspections.row((dossier.knitter(), technique, number)) else return gap
+  if stored.owner == dossier.knitter() { dossier.read(stored).to_result() } else { gap }
 }

@@ -81,7 +81,7 @@ pub fn Inspection.may_label(self, garments: [Tag]) -> List<Tag> {
 }
 
 // Positions in an inspection's faults: those to strike out, and those that were only minor.
-pub data Corrections { dismiss: Set<Int>, downgrade: Set<Int> }
+pub data Corrections { dismiss: Set<Int> = Set(), downgrade: Set<Int> = Set() }
 
 fn Fault.corrected(self, position: Int, corrections: Corrections) -> Fault {
   if corrections.dismiss.has(position) { return Fault { ..self, correction: :dismissed } }

@@ -41,7 +41,7 @@ test "a corrected inspection is judged as if it had been right all along" (
   pass_mark: PassMark,
 ) {
   var recorded = List<Fault>(), true_faults = List<Fault>()
-  var corrections = Corrections { dismiss: Set(), downgrade: Set() }
+  var corrections = Corrections {}
   for position, (severity, fate) in disputed {
     garment: Tag = "G{position}"
     recorded.push(Fault { garment, severity })
