@@ -10,6 +10,7 @@ import ./batch { Batch, Draw, Garments }
 import ./batch_views { batch_view, BatchList, BatchView }
 import ./history
 import ./sampling
+import ./ladder
 import ./queries { KnitterQuery, PageQuery }
 import ./state { database, State, TechniqueCode }
 
@@ -70,7 +71,9 @@ fn declare(caller: SignedIn<Text>, request: Request, declared: Declaration) -> R
   database.write(request, caller, (state, tx) => {
     viewer = access.writer_for(state, tx)
     viewer.must_be_member()
-    Created(save_draft(edit state, viewer.open(viewer.id), tx.new_id(), declared)).respond()
+    id = tx.new_id()
+    if state.batches.has(id) { panic("a new id is already in use") }
+    Created(save_draft(edit state, viewer.open(viewer.id), id, declared)).respond()
   })
 }
 
@@ -120,6 +123,15 @@ fn fix(caller: SignedIn<Text>, request: Request, id: Str) -> Response {
 }
 
 fn new_draw(state: State, dossier: Dossier, batch: Batch, now: Moment) -> Draw {
+  // A batch goes uninspected only if its knitter's history in its own technique has earned that.
+  claim if succeeds and result.sample.is_empty() {
+    ladder.replayed(history.on_record(state, dossier, batch.technique)).level is :self_labelling
+  }
+
+  claim if succeeds {
+    every tag in result.sample { batch.garments.has(tag) }
+  }
+
   in_force = state.charter.thresholds
   if batch.garments.size < in_force.sampling.smallest_batch {
     fail error.conflict("the members ask for a larger batch", code: "batch_too_small")

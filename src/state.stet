@@ -1,4 +1,4 @@
-// The stored data. data_rules.stet has the rules that every change to it follows.
+// The stored data, and the rules that every change to it follows.
 import server/private_rows { Private }
 import server/saved_state { Tx }
 import server/store
@@ -89,7 +89,83 @@ pub fn State.batches_waiting(self, knitter: Str, technique: Str) -> Int {
 pub State is saved_state.Stored {
   keeps_members = true
 
+  // This runs after every change, whichever route made it, and if a rule is broken nothing is
+  // saved. Those with a `proved require` are also proved of every route.
   fn rules(before: State, after: State, edit tx: Tx) {
-    data_rules.guard_all(before, after, edit tx)
+    // A new table won't compile until it's listed here. Give it a rule too.
+    State { roles, techniques, batches, proposals, charter, inspections: _, votes: _ } = after
+
+    user = tx.user_id
+    is_coordinator = tx.role >= coordinator_role
+    tx.guard_rule(
+      "only a coordinator gives roles",
+      roles.all_changes(before.roles, (_, _, _) => is_coordinator),
+    )
+    tx.guard_rule(
+      "only a coordinator lists a technique, and none is removed",
+      techniques.all_changes(before.techniques, (_, _, now) => is_coordinator and now is not none),
+    )
+
+    drafts_are_own = tx.keeps_rule(
+      "only its knitter declares, changes or fixes a draft",
+      data_rules.touches_own_drafts(before, after, user),
+    )
+    proved require drafts_are_own
+
+    samples_stay = tx.keeps_rule(
+      "a fixed batch keeps its garments and its sample",
+      data_rules.keeps_fixed_batches(before, after),
+    )
+    proved require samples_stay
+
+    inspector_is_impartial = tx.keeps_rule(
+      "a batch is inspected by an inspector who isn't its knitter",
+      data_rules.inspects_impartially(before, after, user),
+    )
+    proved require inspector_is_impartial
+
+    inspection_is_filed = tx.keeps_rule(
+      "an inspection is of a waiting batch, and extends its technique's history",
+      data_rules.files_with_its_batch(before, after),
+    )
+    proved require inspection_is_filed
+
+    tx.guard_rule("findings are never rewritten", data_rules.keeps_findings(before, after))
+
+    tx.guard_rule(
+      "its knitter appeals once, and a third person who is an inspector rules once",
+      data_rules.follows_appeal_procedure(before, after, user),
+    )
+
+    votes_are_own = tx.keeps_rule(
+      "a member casts only their own vote, on an open proposal",
+      data_rules.casts_own_votes(before, after, user),
+    )
+    proved require votes_are_own
+
+    proposals_stay = tx.keeps_rule(
+      "a member makes a proposal, which then only gains its decision",
+      data_rules.keeps_proposals(before, after, user),
+    )
+    proved require proposals_stay
+
+    tx.guard_rule(
+      "thresholds change only to an open proposal's, with most members in favour",
+      charter == before.charter or data_rules.has_mandate(before, after),
+    )
+
+    // A request may break these two, and then gets 409 with the message.
+    tx.guard_rule(
+      "a knitter has at most 10,000 batches and 100,000 garments",
+      batches.count_by(it => it.knitter, user) <= 10_000
+        and batches.sum_by(it => it.garments, user) <= 100_000,
+      message: "You have declared too many batches or garments.",
+    )
+
+    tx.guard_rule(
+      "a member makes at most 1,000 proposals",
+      proposals.count_by(it => it.proposer, user) <= 1_000,
+      message: "You have made too many proposals.",
+    )
   }
 }

@@ -1,10 +1,8 @@
-// These tests break each rule on purpose. The routes never do, so nothing else
+// These tests break each rule in `State.rules` on purpose. The routes never do, so nothing else
 // would notice if a rule were weakened or removed.
 import ./batch { Draw, Tag }
-import ./inspection { Faults, Ruling }
-import ./state { Roles, Technique }
+import ./inspection { Appeal, Fault, Faults, Ruling }
 import ./thresholds { Runs, starting_thresholds, Thresholds }
-import ./voting { Charter }
 
 // Returns the name of the rule that refuses this edit by `user_id`, or none if it's allowed.
 fn refusal(before: State, user_id: Str, make_edit: fn(edit State), role: Int = 0) -> Text? {
