@@ -1,0 +1,102 @@
+#!/usr/bin/env python3
+"""Runs the built server on its largest requests and a long history, and kills it in between.
+
+It starts in an empty folder, with the server's path in PROGRAM and a free port in PORT.
+"""
+import http.client
+import json
+import os
+import subprocess
+import time
+
+# A knitter may have 10,000 batches. HISTORY=9998 tries that, and takes longer.
+HISTORY = int(os.environ.get("HISTORY", 300))
+PASSWORD = "a long password"
+
+
+def start():
+    env = {**os.environ, "COORDINATOR_NAME": "rosa", "COORDINATOR_PASSWORD": PASSWORD}
+    server = subprocess.Popen(
+        [os.environ["PROGRAM"]], env=env, stdout=subprocess.PIPE, stderr=open("server.log", "a"))
+    assert server.stdout.readline(), "the server didn't start"
+    return server
+
+
+def call(person, method, path, body=None, status=200):
+    headers = {"Content-Type": "application/json"}
+    if person:
+        headers["Authorization"] = "Bearer " + person["token"]
+    connection = http.client.HTTPConnection("127.0.0.1", int(os.environ["PORT"]), timeout=60)
+    connection.request(method, path, None if body is None else json.dumps(body), headers)
+    reply = connection.getresponse()
+    text = reply.read()
+    connection.close()
+    assert reply.status == status, (method, path, reply.status, text[:300])
+    return json.loads(text)
+
+
+def admit(coordinator, name, is_inspector):
+    person = call(None, "POST", "/join", {"name": name, "password": PASSWORD})
+    roles = {"is_member": not is_inspector, "is_inspector": is_inspector}
+    call(coordinator, "PUT", f"/people/{person['id']}/roles", roles)
+    return person
+
+
+def fix(knitter, tags):
+    draft = call(knitter, "POST", "/batches", {"technique": "lace", "garments": tags}, 201)
+    return call(knitter, "POST", f"/batches/{draft['id']}/fix")
+
+
+def timed(what, action):
+    began = time.monotonic()
+    result = action()
+    print(f"{what}: {time.monotonic() - began:.3f} s")
+    return result
+
+
+server = start()
+try:
+    rosa = call(None, "POST", "/login", {"name": "rosa", "password": PASSWORD})
+    ana, ines, ivo = admit(rosa, "ana", False), admit(rosa, "ines", True), admit(rosa, "ivo", True)
+    call(rosa, "PUT", "/techniques/lace", {"name": "Lace"})
+
+    # Every garment of every batch is inspected.
+    thresholds = call(ana, "GET", "/thresholds")["thresholds"]
+    thresholds["sampling"].update(normal_sample=500, tightened_sample=500, check_one_in=1)
+    proposal = call(ana, "POST", "/proposals", {"thresholds": thresholds, "reason": "All"}, 201)
+    call(ana, "PUT", f"/proposals/{proposal['id']}/vote", {"in_favour": True})
+
+    for n in range(HISTORY):
+        batch = fix(ana, [f"{n}-{i}" for i in range(9)])
+        faults = [{"garment": f"{n}-{i}", "severity": "minor", "note": "n" * 80} for i in range(3)]
+        call(ines, "POST", f"/batches/{batch['id']}/inspection", {"faults": faults}, 201)
+
+    tags = [f"{n:032}" for n in range(500)]
+    largest = timed("fix the largest batch", lambda: fix(ana, tags))
+    assert sorted(largest["draw"]["sample"]) == tags
+    path = f"/batches/{largest['id']}"
+
+    faults = [{"garment": tag, "severity": "major", "note": "n" * 40} for tag in tags * 4]
+    call(ines, "POST", path + "/inspection", {"faults": faults + faults[:1]}, 400)
+    timed("record the most faults",
+          lambda: call(ines, "POST", path + "/inspection", {"faults": faults}, 201))
+    call(ana, "POST", path + "/appeal", {"reason": "r" * 2000}, 201)
+    waiting = fix(ana, ["LAST"])
+
+    server.kill()
+    server.wait()
+    server = timed("restart", start)
+    assert call(ana, "POST", f"/batches/{waiting['id']}/fix") == waiting
+    assert call(ana, "GET", "/standings")["standings"][0]["level"] == "tightened"
+
+    ruling = {"is_upheld": True, "reason": "r" * 2000, "dismiss": list(range(2000))}
+    ruled = timed("dismiss them all", lambda: call(ivo, "POST", path + "/ruling", ruling, 201))
+    assert ruled["may_label"] == tags
+    report = timed("show the evidence", lambda: call(ana, "GET", "/standings/lace?limit=200"))
+    assert report["standing"]["level"] == "self_labelling" and len(report["evidence"]) == 200
+    timed("list the batches", lambda: call(ana, "GET", "/batches?limit=200"))
+
+    server.terminate()
+    assert server.wait(30) == 0, "the server didn't stop cleanly"
+finally:
+    server.kill()
