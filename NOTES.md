@@ -9,6 +9,8 @@
   whole cooperative and not for each technique. The starting numbers are ours, until they vote.
 - **Who is a member or an inspector?** Here a coordinator says so, and is trusted to admit each
   person once. Someone with two admitted accounts has two votes and two histories.
+- **What if a knitter forgets their password?** There's no mail, and no way yet to reset or change
+  one. Letting a coordinator set it would let them vote and inspect as anyone.
 
 ## What must always hold
 1. My sample is drawn only once my batch is fixed, and asking again never redraws it.
@@ -19,3 +21,34 @@
 5. Nobody inspects their own work, or rules on an appeal that they're a party to.
 6. Thresholds change only when most members agree, and never for what has already been judged.
 7. Only I and the inspectors see my batches, my faults and my standing.
+
+## Other rules
+- A batch has 1 to 500 garments. Each has a tag of up to 32 capital letters, digits and hyphens.
+- A knitter uses a tag once, so a batch can't be declared again for another draw. Withdrawing a draft
+  frees its tags. A reworked garment needs a new one.
+- A fixed batch can't be withdrawn. If a sampled garment isn't presented, the inspector records that
+  as a fault.
+- While any of a knitter's batches in a technique waits for an inspector, each new one in that
+  technique is inspected too. Otherwise they could keep back the one that was picked for a check.
+- A batch smaller than the sample is inspected whole, and counts like any other. The members can
+  raise `smallest_batch` from 1, and a smaller batch then can't be fixed.
+- The limit on all faults counts major ones too, and allowances are rounded down. If the members
+  allow some major faults, the garments that have them still don't get the label.
+- A history goes in the order of inspection, not of fixing. A self-labelled batch adds nothing to it.
+- A batch keeps the sample and the pass mark from when it was fixed. Its result counts toward the
+  run that's in force when it's inspected, so a shorter run promotes at the next good batch.
+- Standing doesn't fade with time, and an appeal has no deadline.
+- Any inspection with a fault can be appealed, even a good one, and even by a former member. The
+  faults count until the ruling, which can only dismiss or downgrade them. It leaves every sample as
+  it was drawn, and gives the label to a batch that now passes.
+- Someone whose roles are taken away still sees their own records. Accounts can't be deleted.
+- A coordinator sees no batches or standings without the inspector's role, which they can give
+  themselves.
+- A proposer has to vote too. A member may change their vote while the proposal is open, and members
+  see the totals and their own vote.
+- A proposal is counted at each vote, among those who are members then. It's rejected once half are
+  against it, and lapses once another is adopted.
+- Thresholds stay within these bounds: samples of 1 to 500, with the tightened one no smaller; a check
+  of 1 batch in 1 to 100; 0 to 300 faults per 100 garments, with no more major ones; runs of 1 to 100.
+- Quotas: 10,000 batches, 100,000 garments and 1,000 proposals for each member, 2,000 faults in an
+  inspection, 2,000 bytes in a note or a reason, and 200 techniques.

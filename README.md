@@ -1,4 +1,106 @@
 # Earning the Cooperative Label
 
 An HTTP service where a cooperative's knitters earn the right to label their own work, technique by
-technique. SPEC.md has the brief, and NOTES.md the rules.
+technique. Knitters declare batches, the service draws samples, inspectors record faults, and the
+members vote on the thresholds. NOTES.md has the open questions and the finer rules.
+
+## How a standing moves
+Each knitter has a level in each technique, and starts at `normal`. The numbers are the starting
+thresholds, which the members can change.
+
+| Level | What's inspected | The way up |
+|-|-|-|
+| `tightened` | 10 garments of every batch | 3 good batches in a row |
+| `normal` | 5 garments of every batch | 5 good batches in a row |
+| `self_labelling` | 5 garments of about 1 batch in 4, picked by chance | |
+
+A good batch has no major fault, and at most 40 faults for each 100 garments sampled, which is 2 in
+a sample of 5. Too many faults cost one level, and too many major ones lead straight to
+`tightened`. Either way the run starts again, and the batch doesn't get the label.
+
+## Running it
+    stet build
+    COORDINATOR_NAME=rosa COORDINATOR_PASSWORD='a long password' tmp/main
+
+It listens on `HOST` and `PORT` (127.0.0.1:8080), and keeps its data in the folder `DATA` (data/).
+Set `HOSTS` to its public names when you deploy it. Then, in another shell:
+
+```sh
+api() { curl -s -X "$2" "127.0.0.1:8080$3" -H "Authorization: Bearer $1" ${4:+--json "$4"}; }
+field() { python3 -c "import json, sys; print(json.load(sys.stdin)['$1'])"; }
+enter() { curl -s "127.0.0.1:8080/$1" -d "name=$2&password=a+long+password" | field token; }
+
+rosa=$(enter login rosa) ana=$(enter join ana) ines=$(enter join ines)
+api $rosa PUT /people/$(api $ana GET /me | field id)/roles '{"is_member":true,"is_inspector":false}'
+api $rosa PUT /people/$(api $ines GET /me | field id)/roles '{"is_member":false,"is_inspector":true}'
+api $rosa PUT /techniques/lace '{"name":"Lace"}'
+
+batch=$(api $ana POST /batches '{"technique":"lace","garments":["A-1","A-2","A-3"]}' | field id)
+api $ana POST /batches/$batch/fix
+api $ines POST /batches/$batch/inspection '{"faults":[{"garment":"A-2","severity":"minor"}]}'
+api $ana GET /standings/lace    # "After 4 more good batches in a row, you may label your own work."
+```
+
+## Routes
+| Route | Who | What it takes or gives |
+|-|-|-|
+| `POST /join`, `POST /login` | anyone | `name` and `password`, for a bearer `token` |
+| `POST /logout`, `GET /me` | signed in | |
+| `GET /people` | coordinator | everyone who has signed up |
+| `PUT /people/:id/roles` | coordinator | `is_member`, `is_inspector` |
+| `PUT /techniques/:code` | coordinator | `name` |
+| `GET /techniques`, `GET /thresholds` | signed in | |
+| `POST /batches` | member | a draft: `technique`, and the tags of its `garments` |
+| `PUT /batches/:id`, `DELETE /batches/:id` | its knitter | replaces or withdraws a draft |
+| `POST /batches/:id/fix` | its knitter | fixes it, and gives its `draw.sample` |
+| `GET /batches`, `GET /batches/:id` | its knitter, inspector | `status`, faults, and the garments it `may_label` |
+| `GET /standings` | its knitter, inspector | the level and the way forward in each technique |
+| `GET /standings/:technique` | its knitter, inspector | the same, with each inspection as `evidence` |
+| `GET /queue/inspections`, `GET /queue/appeals` | inspector | what's waiting, oldest first |
+| `POST /batches/:id/inspection` | inspector | `faults`, each a `garment`, a `severity` (`major` or `minor`) and an optional `note` |
+| `POST /batches/:id/appeal` | its knitter | `reason` |
+| `POST /batches/:id/ruling` | another inspector | `is_upheld`, `reason`, and the faults to `dismiss` or to `downgrade` to minor, by position from 0 |
+| `POST /proposals` | member | `reason`, and `thresholds` in the form that `GET /thresholds` gives |
+| `GET /proposals`, `GET /proposals/:id` | member | `status`, the `count` and `my_vote` |
+| `PUT /proposals/:id/vote` | member | `in_favour` |
+| `GET /healthz` | anyone | |
+
+An inspector adds `?knitter=ID` to see someone's batches or standings. A long list comes in pages:
+pass `limit` (up to 200), and the last page's `next` as `from`. A refusal is
+`{"error": code, "message": …}`. Send an `idempotency-key` header to make a write safe to repeat.
+
+## What's proved
+The proofs take the store's and the sign-in's library code on trust, and cover calls that return.
+- No route changes a fixed batch's garments, technique, sample or pass mark, or removes the batch.
+- A sample comes from its batch. A draw is empty, so that the batch goes uninspected, only if the
+  knitter's stored history in that technique works out to `self_labelling`. That level takes a full
+  run of good batches, with no failed one since.
+- An inspection is by an inspector other than the knitter, and goes at the end of the history of its
+  batch's own technique. Saving one, or an appeal, leaves the knitter's other histories as they were.
+- A standing is the stored history replayed. A ruling puts the corrected result in the original's
+  place and moves no other, so the standing is the one that the corrected history earns. It's never
+  a lower level than before, nor a shorter run at the same level.
+- A verdict follows exactly from the counts of faults and the pass mark, and a sample with no faults
+  is always good.
+- A knitter's rows are opened only for that knitter or an inspector, apart from the store's indexes
+  and rules. What a route then does with them is only tested.
+- Only a member votes, only for themselves and only on an open proposal, whose wording never changes.
+
+## What's checked on every change
+A change that breaks one of these is refused, and saves nothing.
+- What an inspector recorded is never rewritten. A knitter appeals once, and an inspector who is
+  neither party rules once.
+- Thresholds change only to an open proposal's, with more than half of the members in favour.
+- Only a coordinator gives roles and lists techniques, no tag is in two of a knitter's batches, and
+  the quotas hold.
+
+## What's only tested
+- That the levels move as the table above says, that the way forward is exact, and that each batch
+  meets the right thresholds. A plain model checks these through appeals, votes and crashes.
+- That samples are even and have no repeats, how often checks come, and that a waiting batch
+  suspends self-labelling.
+- Counting the faults, that fixing saves the draw it made, that a ruling corrects the faults that its
+  request names, and what the replies show.
+- That simultaneous requests give one inspection, one ruling and one winning proposal, that a sample
+  outlasts crashes and disk faults, and that knitters learn nothing of each other's batches.
+- The largest requests, on the built server (test/largest.py).

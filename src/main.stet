@@ -1,4 +1,8 @@
-// A service where a cooperative's knitters earn the right to label their own work.
+// A service where a cooperative's knitters earn the right to label their own work. NOTES.md lists
+// what must always hold, and README.md what checks each rule.
+//
+// ladder, sampling, inspection and voting have the decisions, as plain functions. state and history
+// have the stored data, and access says who may see it. The modules added below have the routes.
 
 import cores
 import settings
