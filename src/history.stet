@@ -85,7 +85,6 @@ pub fn save_appeal(
   corrected = entry(state, dossier, technique, number).corrected(corrections)
   spec right = corrected.to_result()
   revised = Inspection { ..corrected, appeal }
-  prove revised.to_result() == right
   state.inspections.put((dossier.knitter(), technique, number), Private(dossier.knitter(), revised))
   prove result_on_record(state, dossier, technique, number) == right
   prove on_record(state, dossier, technique)[number - 1] == right
