@@ -58,6 +58,7 @@ fn appeal(caller: SignedIn<Text>, request: Request, id: Str, new: NewAppeal) -> 
     }
 
     lodged = Appeal { at: tx.now, reason: new.reason }
+
     // allow(slow-guard): it only counts a range of keys, without visiting the rows.
     history.save_appeal(edit state, dossier, batch.technique, number, lodged, Corrections {})
     Created(batch_view(state, dossier, id, batch)).respond()
@@ -114,6 +115,7 @@ fn rule(caller: SignedIn<Text>, request: Request, id: Str, new: NewRuling) -> Re
     }
 
     ruled = Appeal { ..open, ruling }
+
     // allow(slow-guard): it only counts a range of keys, without visiting the rows.
     history.save_appeal(
       edit state,
