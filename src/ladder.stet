@@ -50,6 +50,24 @@ pub fn Standing.after(self, latest: Result) -> Standing {
     result.level is not :self_labelling
   }
 
+  // Major faults lead to the bottom, and others cost one level. Either way the run starts again.
+  claim match latest.verdict {
+    :too_many_major_faults => result.level is :tightened and result.good_run == 0
+    :too_many_faults => result.level.rank == max(@level.rank - 1, 0) and result.good_run == 0
+    :good => true
+  }
+
+  // A good batch adds one to the run, and promotes by one level exactly when it completes the run.
+  claim if latest.verdict is :good {
+    if @level is :self_labelling {
+      result == self
+    } else if @good_run + 1 >= run_to_leave(@level, latest.runs) {
+      result.level.rank == @level.rank + 1 and result.good_run == 0
+    } else {
+      result.level == @level and result.good_run == @good_run + 1
+    }
+  }
+
   match latest.verdict {
     :too_many_major_faults => Standing { level: :tightened, good_run: 0 }
     :too_many_faults => Standing { level: level_below(@level), good_run: 0 }
@@ -59,6 +77,10 @@ pub fn Standing.after(self, latest: Result) -> Standing {
       some(_) => Standing { level: @level, good_run: @good_run + 1 }
     }
   }
+}
+
+spec fn run_to_leave(level: Level, runs: Runs) -> Int {
+  if level is :tightened { runs.to_normal } else { runs.to_self_labelling }
 }
 
 // The standing that a history earns, with its oldest result first.
@@ -121,4 +143,53 @@ pub proof fn self_labelling_is_earned(history: [Result]) {
   claim replayed(history).good_run <= good_streak(history)
 
   if history.size > 0 { self_labelling_is_earned(history[..history.size - 1]) }
+}
+
+spec fn after_good_batches(start: Standing, runs: Runs, count: Int) -> Standing {
+  if count <= 0 { return start }
+  after_good_batches(start, runs, count - 1).after(Result { verdict: :good, runs })
+}
+
+// While the runs stay as they are, the way forward is exact: that many good batches reach the next
+// level, and no fewer do. Everyone below the top has one.
+pub proof fn way_forward_is_exact(start: Standing, runs: Runs, count: Size) {
+  claim if start.way_forward(runs) is some(way) {
+    way.next_level.rank == start.level.rank + 1 and way.good_batches_needed >= 1
+  } else {
+    start.level is :self_labelling
+  }
+
+  claim if start.way_forward(runs) is some(way) and count < way.good_batches_needed {
+    after_good_batches(start, runs, count).level == start.level
+      and after_good_batches(start, runs, count).good_run == start.good_run + count
+  }
+
+  claim if start.way_forward(runs) is some(way) and count == way.good_batches_needed {
+    after_good_batches(start, runs, count).level == way.next_level
+  }
+
+  if count > 0 { way_forward_is_exact(start, runs, count - 1) }
+}
+
+// No past holds a knitter down. Whatever came before, both runs in a row earn self-labelling.
+pub proof fn no_past_bars_the_way(history: [Result], runs: Runs, count: Size) {
+  require count <= history.size
+  require every i in history.size - count..history.size {
+    history[i].verdict is :good and history[i].runs == runs
+  }
+
+  claim if count >= runs.to_normal + runs.to_self_labelling {
+    replayed(history).level is :self_labelling
+  }
+
+  claim match replayed(history).level {
+    :tightened => count <= replayed(history).good_run and count < runs.to_normal
+    :normal => count <= runs.to_normal + replayed(history).good_run
+      and count < runs.to_normal + runs.to_self_labelling
+    :self_labelling => true
+  }
+
+  if count > 0 {
+    no_past_bars_the_way(history[..history.size - 1], runs, count - 1)
+  }
 }
