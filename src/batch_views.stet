@@ -73,6 +73,19 @@ fn outcome(batch: Batch, inspected: Inspection?) -> (Status, List<Tag>) {
 }
 
 pub fn batch_view(state: State, dossier: Dossier, id: Str, batch: Batch) -> BatchView {
+  // A garment is shown as one to label exactly when it's in a fixed batch that needed no
+  // inspection, or whose stored inspection clears it.
+  claim every tag: Tag {
+    result.may_label.has(tag)
+      == (batch.garments.has(tag)
+        and batch.draw is some(draw)
+        and (draw.sample.is_empty()
+          or (batch.history_entry is some(number)
+            and history.entry(state, dossier, batch.technique, number).clears(tag))))
+  }
+
+  claim result.draw == batch.draw and result.garments == batch.garments
+
   inspected =
     batch.history_entry.map(number => history.entry(state, dossier, batch.technique, number))
   (status, may_label) = outcome(batch, inspected)

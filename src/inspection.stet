@@ -44,8 +44,27 @@ pub fn Inspection.open_appeal(self) -> Appeal? {
   if appeal.ruling is none { appeal } else { none }
 }
 
-pub fn Inspection.major_faults(self) -> Size { @faults.count(fault => fault.counts_as_major()) }
-pub fn Inspection.all_faults(self) -> Size { @faults.count(fault => fault.counts()) }
+// What a fault really was, once any appeal has had its say. It's none if there was no fault. This
+// doesn't call `counts` or `counts_as_major`, so that a slip in those can't be in the claims too.
+pub spec fn true_severity(fault: Fault) -> Severity? {
+  match fault.correction {
+    none => fault.severity
+    some(:downgraded) => :minor
+    some(:dismissed) => none
+  }
+}
+
+pub fn Inspection.major_faults(self) -> Size {
+  claim result == @faults.count(fault => true_severity(fault) == :major)
+
+  @faults.count(fault => fault.counts_as_major())
+}
+
+pub fn Inspection.all_faults(self) -> Size {
+  claim result == @faults.count(fault => true_severity(fault) is not none)
+
+  @faults.count(fault => fault.counts())
+}
 
 // How many whole faults a rate allows in a sample.
 pub fn allowance(faults_per_100: FaultRate, sampled: GarmentCount) -> Int {
@@ -75,9 +94,17 @@ pub fn Inspection.to_result(self) -> Result { Result { verdict: @verdict(), runs
 
 // Even in a good batch, a garment with a major fault doesn't get the label.
 pub fn Inspection.may_label(self, garments: [Tag]) -> List<Tag> {
+  claim every tag: Tag { result.has(tag) == (garments.has(tag) and @clears(tag)) }
+
   if @verdict() is not :good { return [] }
   unfit = Set.of(@faults.filter(fault => fault.counts_as_major()).map(fault => fault.garment))
   garments.filter(garment => not unfit.has(garment))
+}
+
+// The batch was good, and no major fault stands against this garment.
+pub spec fn Inspection.clears(self, tag: Tag) -> Bool {
+  @verdict() is :good
+    and every fault in @faults { fault.garment != tag or true_severity(fault) != :major }
 }
 
 // Positions in an inspection's faults: those to strike out, and those that were only minor.
@@ -105,6 +132,11 @@ pub fn Inspection.corrected(self, corrections: Corrections) -> Inspection {
 
   // A correction never makes a verdict worse.
   claim result.verdict().merit >= @verdict().merit
+
+  // Nor does it take the label from a garment.
+  claim every tag: Tag {
+    if @clears(tag) { result.clears(tag) }
+  }
 
   faults = List.filled_by(@faults.size, i => @faults[i].corrected(i, corrections))
   Inspection { ..self, faults }
