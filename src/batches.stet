@@ -125,7 +125,8 @@ fn fix(caller: SignedIn<Text>, request: Request, id: Str) -> Response {
 fn new_draw(state: State, dossier: Dossier, batch: Batch, now: Moment) -> Draw {
   // A batch goes uninspected only if its knitter's history in its own technique has earned that.
   claim if succeeds and result.sample.is_empty() {
-    ladder.replayed(history.on_record(state, dossier, batch.technique)).level is :self_labelling
+    ladder.replayed(history.on_record(state, dossier.knitter(), batch.technique)).level
+      is :self_labelling
   }
 
   claim if succeeds {

@@ -1,7 +1,9 @@
 // The tests that `State.rules` makes of every change. Each compares the data before and after it,
 // and `user` is who the change was made for.
 import server/private_rows { Private }
-import ./batch { Batch }
+import ./batch { Batch, Draw }
+import ./history
+import ./ladder
 import ./inspection { Appeal, Fault, Inspection }
 import ./state { State }
 import ./voting { Proposal }
@@ -28,6 +30,47 @@ pub fn keeps_fixed_batches(before: State, after: State) -> Bool {
         and batch.history_entry is none
         and Batch { ..opened(edited), history_entry: none } == batch)
   })
+}
+
+// Tests each draw that this change made, given its knitter and its batch.
+inline fn all_new_draws(before: State, after: State, rule: fn(Str, Batch, Draw) -> Bool) -> Bool {
+  after.batches.all_changes(before.batches, (_, was, now) => {
+    if was is some(earlier) and opened(earlier).draw is not none { return true }
+    stored = now else return true
+    draw = opened(stored).draw else return true
+    rule(stored.owner, opened(stored), draw)
+  })
+}
+
+// This works out what's due again, and not by sampling.stet, so that one slip can't be in both.
+pub fn draws_as_due(before: State, after: State) -> Bool {
+  all_new_draws(before, after, (knitter, batch, draw) => {
+    in_force = before.charter.thresholds
+    sampling = in_force.sampling
+    due = if draw.level is :tightened { sampling.tightened_sample } else { sampling.normal_sample }
+    is_excused = draw.sample.is_empty()
+      and draw.level is :self_labelling
+      and sampling.check_one_in > 1
+      and before.batches_waiting(knitter, batch.technique) == 0
+
+    (is_excused or draw.sample.size == min(due, batch.garments.size))
+      and draw.sample.all(tag => batch.garments.has(tag))
+      and Set.of(draw.sample).size == draw.sample.size
+      and draw.pass_mark == in_force.pass_mark
+      and batch.garments.size >= sampling.smallest_batch
+  })
+}
+
+pub spec fn draws_at_earned_level(before: State, after: State) -> Bool {
+  every id: Text {
+    if after.batches.row(id) is some(stored) and opened(stored).draw is some(draw) {
+      (before.batches.row(id) is some(earlier) and opened(earlier).draw is not none)
+        or draw.level
+          == ladder.replayed(
+            history.on_record(before, stored.owner, opened(stored).technique)
+          ).level
+    }
+  }
 }
 
 pub fn inspects_impartially(before: State, after: State, user: Str) -> Bool {

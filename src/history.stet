@@ -18,7 +18,7 @@ pub fn entry(state: State, dossier: Dossier, technique: Str, number: Int) -> Ins
 }
 
 pub fn results(state: State, dossier: Dossier, technique: Str) -> List<Result> {
-  claim result == on_record(state, dossier, technique)
+  claim result == on_record(state, dossier.knitter(), technique)
 
   List.filled_by(
     length(state, dossier, technique),
@@ -27,7 +27,7 @@ pub fn results(state: State, dossier: Dossier, technique: Str) -> List<Result> {
 }
 
 pub fn standing(state: State, dossier: Dossier, technique: Str) -> Standing {
-  claim result == replayed(on_record(state, dossier, technique))
+  claim result == replayed(on_record(state, dossier.knitter(), technique))
 
   ladder.earned_by(results(state, dossier, technique))
 }
@@ -39,10 +39,12 @@ pub fn append(
   technique: Str,
   take inspection: Inspection,
 ) -> Int {
-  claim on_record(state, dossier, technique)
-    == on_record(old state, dossier, technique) + [inspection.to_result()]
+  claim on_record(state, dossier.knitter(), technique)
+    == on_record(old state, dossier.knitter(), technique) + [inspection.to_result()]
   claim every other: Text {
-    other == technique or on_record(state, dossier, other) == on_record(old state, dossier, other)
+    other == technique
+      or on_record(state, dossier.knitter(), other)
+        == on_record(old state, dossier.knitter(), other)
   }
 
   number = length(state, dossier, technique) + 1
@@ -65,46 +67,51 @@ pub fn save_appeal(
   require 1 <= number <= length(state, dossier, technique)
 
   // The history is the one that recording the corrected faults in the first place would have made.
-  claim on_record(state, dossier, technique).size == on_record(old state, dossier, technique).size
-  claim every at, now in on_record(state, dossier, technique) {
-    at == number - 1 or now == on_record(old state, dossier, technique)[at]
+  claim on_record(state, dossier.knitter(), technique).size
+    == on_record(old state, dossier.knitter(), technique).size
+  claim every at, now in on_record(state, dossier.knitter(), technique) {
+    at == number - 1 or now == on_record(old state, dossier.knitter(), technique)[at]
   }
 
-  claim on_record(state, dossier, technique)[number - 1]
+  claim on_record(state, dossier.knitter(), technique)[number - 1]
     == entry(old state, dossier, technique, number).corrected(corrections).to_result()
 
   claim is_no_lower(
-    replayed(on_record(state, dossier, technique)),
-    replayed(on_record(old state, dossier, technique)),
+    replayed(on_record(state, dossier.knitter(), technique)),
+    replayed(on_record(old state, dossier.knitter(), technique)),
   )
 
   claim every other: Text {
-    other == technique or on_record(state, dossier, other) == on_record(old state, dossier, other)
+    other == technique
+      or on_record(state, dossier.knitter(), other)
+        == on_record(old state, dossier.knitter(), other)
   }
 
   corrected = entry(state, dossier, technique, number).corrected(corrections)
   spec right = corrected.to_result()
   revised = Inspection { ..corrected, appeal }
   state.inspections.put((dossier.knitter(), technique, number), Private(dossier.knitter(), revised))
-  prove result_on_record(state, dossier, technique, number) == right
-  prove on_record(state, dossier, technique)[number - 1] == right
+  prove result_on_record(state, dossier.knitter(), technique, number) == right
+  prove on_record(state, dossier.knitter(), technique)[number - 1] == right
   proof better_verdicts_never_lower(
-    on_record(state, dossier, technique),
-    on_record(old state, dossier, technique),
+    on_record(state, dossier.knitter(), technique),
+    on_record(old state, dossier.knitter(), technique),
   )
 }
 
-// The results that are stored for one technique, oldest first.
-pub spec fn on_record(state: State, dossier: Dossier, technique: Str) -> [Result] {
-  if technique.size > Size.max_items() { return [] }
-  range_list(0, state.inspections.count_in(:under((dossier.knitter(), technique))))
-    .map(at => result_on_record(state, dossier, technique, at + 1))
+// The results that are stored for one knitter and technique, oldest first.
+pub spec fn on_record(state: State, knitter: Str, technique: Str) -> [Result] {
+  if knitter.size > Size.max_items() or technique.size > Size.max_items() { return [] }
+  range_list(0, state.inspections.count_in(:under((knitter, technique))))
+    .map(at => result_on_record(state, knitter, technique, at + 1))
 }
 
 // A spec needs a value even at a gap, where the code panics.
-spec fn result_on_record(state: State, dossier: Dossier, technique: Str, number: Int) -> Result {
+spec fn result_on_record(state: State, knitter: Str, technique: Str, number: Int) -> Result {
   gap = Result { verdict: :too_many_major_faults, runs: starting_thresholds.runs }
-  if not 0 <= number <= Size.largest() or technique.size > Size.max_items() { return gap }
-  stored = state.inspections.row((dossier.knitter(), technique, number)) else return gap
-  if stored.owner == dossier.knitter() { dossier.read(stored).to_result() } else { gap }
+  if not 0 <= number <= Size.largest() { return gap }
+  if knitter.size > Size.max_items() or technique.size > Size.max_items() { return gap }
+  stored = state.inspections.row((knitter, technique, number)) else return gap
+  found = stored.read(private_rows.read_as(knitter)) else return gap
+  found.to_result()
 }

@@ -19,6 +19,7 @@ pub fn draw_sample(
   edit rng: Rng,
 ) -> List<Tag> {
   claim every tag in result { garments.has(tag) }
+  claim Set.of(result).size == result.size
   claim if result.is_empty() {
     level is :self_labelling and batches_waiting == 0 and sampling.check_one_in > 1
   } else if level is :tightened {

@@ -30,6 +30,10 @@ pub data BatchIndexes {
 
 pub BatchIndexes is store.Indexes<Text, Private<Batch>> {
   fn add_keys(edit self, _id: Text, stored: Private<Batch>) {
+    claim every technique: Text {
+      if waits_in(stored, technique) { @waiting.has((stored.owner, technique)) }
+    }
+
     batch = stored.read_for_index(@tag)
     @knitter.add(stored.owner)
     @garments.add_amount(stored.owner, batch.garments.size)
@@ -83,7 +87,22 @@ pub fn State.roles_of(self, person: Str) -> Roles {
 }
 
 pub fn State.batches_waiting(self, knitter: Str, technique: Str) -> Int {
+  // The route and the rule both call this, so only this claim would notice a batch that it missed.
+  claim every id: Text {
+    if result == 0 and @batches.row(id) is some(stored) and stored.owner == knitter {
+      not waits_in(stored, technique)
+    }
+  }
+
   @batches.count_by(it => it.waiting, (knitter, technique))
+}
+
+spec fn waits_in(stored: Private<Batch>, technique: Str) -> Bool {
+  stored.read(private_rows.read_as(stored.owner)) is some(batch)
+    and batch.technique == technique
+    and batch.draw is some(draw)
+    and draw.sample.size > 0
+    and batch.history_entry is none
 }
 
 pub State is saved_state.Stored {
@@ -117,6 +136,17 @@ pub State is saved_state.Stored {
       data_rules.keeps_fixed_batches(before, after),
     )
     proved require samples_stay
+
+    draws_are_due = tx.keeps_rule(
+      "a draw has the sample and the pass mark that are due",
+      data_rules.draws_as_due(before, after),
+    )
+    proved require draws_are_due
+
+    // This one is proved but not run, since it would replay the knitter's history a second time.
+    if not tx.skips_proof {
+      proved require data_rules.draws_at_earned_level(before, after)
+    }
 
     inspector_is_impartial = tx.keeps_rule(
       "a batch is inspected by an inspector who isn't its knitter",

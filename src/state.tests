@@ -1,8 +1,9 @@
 // These tests break each rule in `State.rules` on purpose. The routes never do, so nothing else
 // would notice if a rule were weakened or removed.
-import ./batch { Draw, Tag }
+import ./batch { Draw, Garments, Tag }
+import ./ladder { Level }
 import ./inspection { Appeal, Fault, Faults, Ruling }
-import ./thresholds { Runs, starting_thresholds, Thresholds }
+import ./thresholds { PassMark, Runs, starting_thresholds, Thresholds }
 
 // Returns the name of the rule that refuses this edit by `user_id`, or none if it's allowed.
 fn refusal(before: State, user_id: Str, make_edit: fn(edit State), role: Int = 0) -> Text? {
@@ -75,6 +76,52 @@ test "a fixed batch keeps its garments and its sample" {
   ] {
     expect refusal(before, "ana", state => state.batches.put("1", Private("ana", edited))) == rule
   }
+}
+
+const six_tags: Garments = ["A", "B", "C", "D", "E", "F"]
+
+fn drawn(level: Level, take sample: List<Tag>) -> Draw {
+  Draw { at: Moment.epoch(), level, sample, pass_mark: starting_thresholds.pass_mark }
+}
+
+// Ana saves a new lace batch of six garments that has this draw.
+fn refusal_to_draw(before: State, draw: Draw) -> Text? {
+  fixed = Batch { technique: "lace", garments: six_tags, draw }
+  refusal(before, "ana", state => state.batches.put("9", Private("ana", fixed)))
+}
+
+const draw_rule = "a draw has the sample and the pass mark that are due"
+
+test "a draw has the sample and the pass mark that are due" {
+  fair = drawn(:normal, six_tags[..5])
+  expect refusal_to_draw(State {}, fair) is none
+  expect refusal_to_draw(State {}, drawn(:tightened, six_tags)) is none
+  for unfair in [
+    drawn(:normal, six_tags[..4]),
+    drawn(:normal, six_tags),
+    drawn(:tightened, six_tags[..5]),
+    drawn(:self_labelling, six_tags[..1]),
+    drawn(:normal, ["A", "B", "C", "D", "Z"]),
+    drawn(:normal, ["A", "B", "C", "D", "D"]),
+    Draw { ..fair, pass_mark: PassMark { major_faults_per_100: 0, faults_per_100: 41 } },
+  ] {
+    expect refusal_to_draw(State {}, unfair) == draw_rule
+  }
+
+  var larger_batches = State {}
+  larger_batches.charter.thresholds.sampling.smallest_batch = 7
+  expect refusal_to_draw(larger_batches, fair) == draw_rule
+}
+
+test "a draw is empty only for a self-labelling knitter with no batch waiting" {
+  empty = drawn(:self_labelling, [])
+  expect refusal_to_draw(State {}, empty) is none
+  expect refusal_to_draw(State {}, drawn(each(Level.normal, :tightened), [])) == draw_rule
+  expect refusal_to_draw(with_waiting_batch(), empty) == draw_rule
+
+  var always_checked = State {}
+  always_checked.charter.thresholds.sampling.check_one_in = 1
+  expect refusal_to_draw(always_checked, empty) == draw_rule
 }
 
 // Ana's lace batch "1" waits, and her batch "2" is a draft. Ana, Ines and Ivo are inspectors.
