@@ -94,6 +94,31 @@ pub fn files_with_its_batch(before: State, after: State) -> Bool {
   })
 }
 
+// Otherwise a batch could leave the queue uninspected, or borrow another's verdict.
+pub fn points_at_own_inspection(before: State, after: State) -> Bool {
+  after.batches.all_changes(before.batches, (id, was, now) => {
+    stored = now else return true
+    number = opened(stored).history_entry else return true
+    if was is some(earlier) and opened(earlier).history_entry == number { return true }
+    after.inspections.get((stored.owner, opened(stored).technique, number)) is some(entry)
+      and opened(entry).batch == id
+  })
+}
+
+pub fn inspects_as_drawn(before: State, after: State) -> Bool {
+  after.inspections.all_changes(before.inspections, (_, was, now) => {
+    (none, some(added)) = (was, now) else return true
+    found = opened(added)
+    stored = before.batches.get(found.batch) else return false
+    draw = opened(stored).draw else return false
+    found.sampled == draw.sample.size
+      and found.pass_mark == draw.pass_mark
+      and found.runs == before.charter.thresholds.runs
+      and found.faults.all(fault => draw.sample.has(fault.garment) and fault.correction is none)
+      and found.appeal is none
+  })
+}
+
 pub fn keeps_findings(before: State, after: State) -> Bool {
   after.inspections.all_changes(before.inspections, (_, was, now) => {
     stored = was else return true

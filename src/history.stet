@@ -1,4 +1,6 @@
 // A knitter's history in one technique, which is its inspections in the order they were recorded.
+part history_edits
+
 import server/private_rows { Private }
 import ./access { Dossier }
 import ./inspection { Appeal, Corrections, Inspection }
@@ -39,14 +41,6 @@ pub fn append(
   technique: Str,
   take inspection: Inspection,
 ) -> Int {
-  claim on_record(state, dossier.knitter(), technique)
-    == on_record(old state, dossier.knitter(), technique) + [inspection.to_result()]
-  claim every other: Text {
-    other == technique
-      or on_record(state, dossier.knitter(), other)
-        == on_record(old state, dossier.knitter(), other)
-  }
-
   number = length(state, dossier, technique) + 1
   state.inspections.insert(
     (dossier.knitter(), technique, number),

@@ -160,6 +160,18 @@ pub State is saved_state.Stored {
     )
     proved require inspection_is_filed
 
+    inspection_is_own = tx.keeps_rule(
+      "a batch is marked as inspected only by an inspection of its own",
+      data_rules.points_at_own_inspection(before, after),
+    )
+    proved require inspection_is_own
+
+    inspection_is_as_drawn = tx.keeps_rule(
+      "a new inspection is of the sample, on the terms that are due, with nothing corrected",
+      data_rules.inspects_as_drawn(before, after),
+    )
+    proved require inspection_is_as_drawn
+
     tx.guard_rule("findings are never rewritten", data_rules.keeps_findings(before, after))
 
     tx.guard_rule(

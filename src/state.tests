@@ -185,6 +185,43 @@ test "an inspection is of a waiting batch, and extends its technique's history" 
   ) == rule
 }
 
+test "a batch is marked as inspected only by an inspection of its own" {
+  rule = "a batch is marked as inspected only by an inspection of its own"
+  var before = with_waiting_batch()
+  marked = Private("ana", Batch { ..fixed_batch("A"), history_entry: 1 })
+  expect refusal(before, "ana", state => state.batches.put("1", marked)) == rule
+
+  before.inspections.put(("ana", "lace", 1), Private("ana", inspection_by("ines", batch: "0")))
+  expect refusal(before, "ana", state => state.batches.put("1", marked)) == rule
+
+  marked_draft = Private("ana", Batch { technique: "lace", garments: ["E"], history_entry: 1 })
+  expect refusal(before, "ana", state => state.batches.put("3", marked_draft)) == rule
+}
+
+test "a new inspection is of the sample, on the terms that are due, with nothing corrected" {
+  rule = "a new inspection is of the sample, on the terms that are due, with nothing corrected"
+  var before = with_waiting_batch()
+  found = inspection_by("ines")
+  lax = PassMark { major_faults_per_100: 100, faults_per_100: 100 }
+  for unfair in [
+    Inspection { ..found, sampled: 2 },
+    Inspection { ..found, pass_mark: lax },
+    Inspection { ..found, runs: lenient.runs },
+    Inspection { ..found, faults: [Fault { garment: "B", severity: :minor }] },
+    Inspection { ..found, faults: dismissed_by("ivo").faults },
+    Inspection { ..found, appeal: Appeal { at: Moment.epoch(), reason: "Look again" } },
+  ] {
+    expect refusal_to_file(before, "ines", unfair) == rule
+  }
+
+  // After a vote, the pass mark is still the draw's, but the runs are the new ones.
+  before.charter.thresholds = Thresholds { ..lenient, pass_mark: lax }
+  on_new_runs = Inspection { ..found, runs: lenient.runs }
+  expect refusal_to_file(before, "ines", on_new_runs) is none
+  expect refusal_to_file(before, "ines", found) == rule
+  expect refusal_to_file(before, "ines", Inspection { ..on_new_runs, pass_mark: lax }) == rule
+}
+
 test "findings are never rewritten" {
   var before = with_waiting_batch()
   key: (Text, Text, Int) = ("ana", "lace", 1)
