@@ -57,10 +57,8 @@ fn appeal(caller: SignedIn<Text>, request: Request, id: Str, new: NewAppeal) -> 
       fail error.conflict("there are no faults to appeal", code: "no_faults")
     }
 
-    lodged = Appeal { at: tx.now, reason: new.reason }
-
-    // allow(slow-guard): it only counts a range of keys, without visiting the rows.
-    history.save_appeal(edit state, dossier, batch.technique, number, lodged, Corrections {})
+    lodged = history.with_appeal(found, Appeal { at: tx.now, reason: new.reason }, Corrections {})
+    history.revise(edit state, dossier, batch.technique, number, lodged)
     Created(batch_view(state, dossier, id, batch)).respond()
   })
 }
@@ -73,6 +71,15 @@ data NewRuling is Json {
 }
 
 fn NewRuling.corrections_to(self, found: Inspection) -> Corrections {
+  // The corrections are the ones that the request names, and there are some only if it's upheld.
+  claim if succeeds {
+    every i: Int {
+      result.dismiss.has(i) == @dismiss.has(i) and result.downgrade.has(i) == @downgrade.has(i)
+    }
+  }
+
+  claim if succeeds { result.agree_with(found, @is_upheld) }
+
   named = @dismiss + @downgrade
   error.check(
     @is_upheld != named.is_empty(),
@@ -114,17 +121,8 @@ fn rule(caller: SignedIn<Text>, request: Request, id: Str, new: NewRuling) -> Re
       reason: new.reason,
     }
 
-    ruled = Appeal { ..open, ruling }
-
-    // allow(slow-guard): it only counts a range of keys, without visiting the rows.
-    history.save_appeal(
-      edit state,
-      dossier,
-      batch.technique,
-      number,
-      ruled,
-      new.corrections_to(found),
-    )
+    ruled = history.with_appeal(found, Appeal { ..open, ruling }, new.corrections_to(found))
+    history.revise(edit state, dossier, batch.technique, number, ruled)
     Created(batch_view(state, dossier, id, batch)).respond()
   })
 }

@@ -129,7 +129,7 @@ pub fn keeps_findings(before: State, after: State) -> Bool {
 }
 
 // Everything but the appeal and its corrections is the same.
-fn has_same_findings(was: Inspection, now: Inspection) -> Bool {
+pub fn has_same_findings(was: Inspection, now: Inspection) -> Bool {
   Inspection { ..now, faults: was.faults, appeal: was.appeal } == was
     and now.faults.size == was.faults.size
     and every i in 0..was.faults.size {
@@ -151,6 +151,29 @@ pub fn follows_appeal_procedure(before: State, after: State, user: Str) -> Bool 
       and user != knitter
       and user != found.inspector
   })
+}
+
+pub fn corrects_as_ruled(before: State, after: State) -> Bool {
+  after.inspections.all_changes(before.inspections, (_, was, now) => {
+    (some(stored), some(edited)) = (was, now) else return true
+    is_corrected_as_ruled(opened(stored), opened(edited))
+  })
+}
+
+pub fn is_corrected_as_ruled(found: Inspection, revised: Inspection) -> Bool {
+  if revised.appeal?.ruling?.is_upheld != true { return revised.faults == found.faults }
+
+  revised.faults.any(fault => fault.correction is not none)
+    and revised.faults.size == found.faults.size
+    and (every i in 0..found.faults.size { is_fair_correction(found.faults[i], revised.faults[i]) })
+    and revised.verdict().merit >= found.verdict().merit
+}
+
+// Any fault can be dismissed, but only a major one can be downgraded.
+fn is_fair_correction(was: Fault, now: Fault) -> Bool {
+  now.correction == was.correction
+    or now.correction == :dismissed
+    or (now.correction == :downgraded and was.severity is :major and was.correction is none)
 }
 
 pub fn casts_own_votes(before: State, after: State, user: Str) -> Bool {

@@ -3,6 +3,7 @@ part history_edits
 
 import server/private_rows { Private }
 import ./access { Dossier }
+import ./data_rules
 import ./inspection { Appeal, Corrections, Inspection }
 import ./ladder { better_verdicts_never_lower, is_no_lower, replayed, Result, Standing }
 import ./state { State }
@@ -49,48 +50,27 @@ pub fn append(
   number
 }
 
-// Saves an appeal with its entry, and makes any corrections. The entry keeps its place.
-pub fn save_appeal(
+// The entry keeps its place. `revised` comes from `with_appeal`.
+pub fn revise(
   edit state: State,
   dossier: Dossier,
   technique: Str,
   number: Int,
-  appeal: Appeal,
-  corrections: Corrections,
+  take revised: Inspection,
 ) {
-  require 1 <= number <= length(state, dossier, technique)
-
-  // The history is the one that recording the corrected faults in the first place would have made.
-  claim on_record(state, dossier.knitter(), technique).size
-    == on_record(old state, dossier.knitter(), technique).size
-  claim every at, now in on_record(state, dossier.knitter(), technique) {
-    at == number - 1 or now == on_record(old state, dossier.knitter(), technique)[at]
-  }
-
-  claim on_record(state, dossier.knitter(), technique)[number - 1]
-    == entry(old state, dossier, technique, number).corrected(corrections).to_result()
-
-  claim is_no_lower(
-    replayed(on_record(state, dossier.knitter(), technique)),
-    replayed(on_record(old state, dossier.knitter(), technique)),
-  )
-
-  claim every other: Text {
-    other == technique
-      or on_record(state, dossier.knitter(), other)
-        == on_record(old state, dossier.knitter(), other)
-  }
-
-  corrected = entry(state, dossier, technique, number).corrected(corrections)
-  spec right = corrected.to_result()
-  revised = Inspection { ..corrected, appeal }
   state.inspections.put((dossier.knitter(), technique, number), Private(dossier.knitter(), revised))
-  prove result_on_record(state, dossier.knitter(), technique, number) == right
-  prove on_record(state, dossier.knitter(), technique)[number - 1] == right
-  proof better_verdicts_never_lower(
-    on_record(state, dossier.knitter(), technique),
-    on_record(old state, dossier.knitter(), technique),
-  )
+}
+
+pub fn with_appeal(found: Inspection, appeal: Appeal, corrections: Corrections) -> Inspection {
+  claim result.to_result() == found.corrected(corrections).to_result()
+
+  // These are what the proofs of `State.rules` need.
+  claim result.appeal == appeal and data_rules.has_same_findings(found, result)
+  claim if corrections.agree_with(found, appeal.ruling?.is_upheld == true) {
+    data_rules.is_corrected_as_ruled(found, result)
+  }
+
+  Inspection { ..found.corrected(corrections), appeal }
 }
 
 // The results that are stored for one knitter and technique, oldest first.

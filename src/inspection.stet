@@ -110,6 +110,15 @@ pub spec fn Inspection.clears(self, tag: Tag) -> Bool {
 // Positions in an inspection's faults: those to strike out, and those that were only minor.
 pub data Corrections { dismiss: Set<Int> = Set(), downgrade: Set<Int> = Set() }
 
+// An upheld appeal corrects at least one fault, and any other corrects none.
+pub spec fn Corrections.agree_with(self, found: Inspection, is_upheld: Bool) -> Bool {
+  opaque
+  if not is_upheld { return @dismiss.is_empty() and @downgrade.is_empty() }
+  any i in 0..found.faults.size {
+    @dismiss.has(i) or (@downgrade.has(i) and found.faults[i].counts_as_major())
+  }
+}
+
 fn Fault.corrected(self, position: Int, corrections: Corrections) -> Fault {
   if corrections.dismiss.has(position) { return Fault { ..self, correction: :dismissed } }
   if corrections.downgrade.has(position) and @counts_as_major() {
@@ -129,6 +138,21 @@ pub fn Inspection.corrected(self, corrections: Corrections) -> Inspection {
           and not corrections.dismiss.has(i)
           and not corrections.downgrade.has(i))
   }
+
+  // Only the corrections that were named are made, and nothing else about a fault changes.
+  claim every i in 0..@faults.size {
+    Fault { ..result.faults[i], correction: @faults[i].correction } == @faults[i]
+      and result.faults[i].correction
+        == if corrections.dismiss.has(i) {
+          some(Correction.dismissed)
+        } else if corrections.downgrade.has(i) and true_severity(@faults[i]) == :major {
+          some(Correction.downgraded)
+        } else {
+          @faults[i].correction
+        }
+  }
+
+  claim if corrections.dismiss.is_empty() and corrections.downgrade.is_empty() { result == self }
 
   // A correction never makes a verdict worse.
   claim result.verdict().merit >= @verdict().merit

@@ -172,12 +172,21 @@ pub State is saved_state.Stored {
     )
     proved require inspection_is_as_drawn
 
-    tx.guard_rule("findings are never rewritten", data_rules.keeps_findings(before, after))
+    findings_stay =
+      tx.keeps_rule("findings are never rewritten", data_rules.keeps_findings(before, after))
+    proved require findings_stay
 
-    tx.guard_rule(
+    appeal_is_in_order = tx.keeps_rule(
       "its knitter appeals once, and a third person who is an inspector rules once",
       data_rules.follows_appeal_procedure(before, after, user),
     )
+    proved require appeal_is_in_order
+
+    corrections_are_ruled = tx.keeps_rule(
+      "faults are corrected exactly when an appeal is upheld, and never for the worse",
+      data_rules.corrects_as_ruled(before, after),
+    )
+    proved require corrections_are_ruled
 
     votes_are_own = tx.keeps_rule(
       "a member casts only their own vote, on an open proposal",

@@ -2,7 +2,7 @@
 // would notice if a rule were weakened or removed.
 import ./batch { Draw, Garments, Tag }
 import ./ladder { Level }
-import ./inspection { Appeal, Fault, Faults, Ruling }
+import ./inspection { Appeal, Correction, Fault, Faults, Ruling }
 import ./thresholds { PassMark, Runs, starting_thresholds, Thresholds }
 
 // Returns the name of the rule that refuses this edit by `user_id`, or none if it's allowed.
@@ -266,6 +266,34 @@ test "its knitter appeals once, and a third person who is an inspector rules onc
   expect refusal_to_revise("ivo", found, dismissed_by("ivo")) == rule
   expect refusal_to_revise("ivo", dismissed_by("iris"), dismissed_by("ivo")) == rule
   expect refusal_to_revise("ana", dismissed_by("ivo"), appealed) == rule
+}
+
+test "faults are corrected exactly when an appeal is upheld, and never for the worse" {
+  rule = "faults are corrected exactly when an appeal is upheld, and never for the worse"
+  (major, minor) =
+    (Fault { garment: "A", severity: :major }, Fault { garment: "A", severity: :minor })
+  expect refusal_to_rule(major, true, :dismissed) is none
+  expect refusal_to_rule(minor, true, :dismissed) is none
+  expect refusal_to_rule(major, true, :downgraded) is none
+  expect refusal_to_rule(major, false, none) is none
+
+  expect refusal_to_rule(major, false, :dismissed) == rule
+  expect refusal_to_rule(major, false, :downgraded) == rule
+  expect refusal_to_rule(major, true, none) == rule
+  expect refusal_to_rule(minor, true, :downgraded) == rule
+  expect refusal_to_rule(Fault { ..major, correction: :dismissed }, true, :downgraded) == rule
+}
+
+// Ivo rules on the appeal of an inspection that has just this fault.
+fn refusal_to_rule(fault: Fault, is_upheld: Bool, correction: Correction?) -> Text? {
+  appeal = Appeal { at: Moment.epoch(), reason: "Look again" }
+  ruling = Ruling { inspector: "ivo", at: Moment.epoch(), is_upheld, reason: "I looked" }
+  appealed = Inspection { ..inspection_by("ines"), faults: [fault], appeal }
+  refusal_to_revise("ivo", appealed, Inspection {
+    ..appealed,
+    faults: [Fault { ..fault, correction }],
+    appeal: Appeal { ..appeal, ruling },
+  })
 }
 
 const lenient = Thresholds {
