@@ -6,7 +6,7 @@ import ./access { Dossier }
 import ./data_rules
 import ./inspection { Appeal, Corrections, Inspection }
 import ./ladder { better_verdicts_never_lower, is_no_lower, replayed, Result, Standing }
-import ./state { State }
+import ./state { EntryKey, State }
 import ./thresholds { starting_thresholds }
 
 fn length(state: State, dossier: Dossier, technique: Str) -> Int {

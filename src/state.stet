@@ -4,6 +4,7 @@ import server/saved_state { Tx }
 import server/store
 import ./batch { Batch }
 import ./data_rules
+import ./history
 import ./inspection { Inspection }
 import ./voting { Charter, Proposal }
 
@@ -143,11 +144,6 @@ pub State is saved_state.Stored {
     )
     proved require draws_are_due
 
-    // This one is proved but not run, since it would replay the knitter's history a second time.
-    if not tx.skips_proof {
-      proved require data_rules.draws_at_earned_level(before, after)
-    }
-
     inspector_is_impartial = tx.keeps_rule(
       "a batch is inspected by an inspector who isn't its knitter",
       data_rules.inspects_impartially(before, after, user),
@@ -204,6 +200,13 @@ pub State is saved_state.Stored {
       "thresholds change only to an open proposal's, with most members in favour",
       charter == before.charter or data_rules.has_mandate(before, after),
     )
+
+    // These two are proved but never run. The first would replay a whole history again, and the
+    // second is what `standing_falls_only_by_inspection` starts from.
+    if not tx.skips_proof {
+      proved require data_rules.draws_at_earned_level(before, after)
+      proved require history.results_only_improve(before, after)
+    }
 
     // A request may break these two, and then gets 409 with the message.
     tx.guard_rule(
