@@ -1,12 +1,16 @@
 // The tests that `State.rules` makes of every change. Each compares the data before and after it,
 // and `user` is who the change was made for.
 import server/private_rows { Private }
+import server/store
 import ./batch { Batch, Draw }
 import ./history
-import ./ladder
 import ./inspection { Appeal, Fault, Inspection }
-import ./state { State }
+import ./ladder
+import ./state { Roles, State }
 import ./voting { Proposal }
+
+type RoleTable = store.Table<Text, Roles>
+type VoteTable = store.Table<(Text, Text), Bool>
 
 // A rule has to see every knitter's rows.
 fn opened<T>(stored: Private<T>) -> read T {
@@ -196,16 +200,29 @@ pub fn keeps_proposals(before: State, after: State, user: Str) -> Bool {
   })
 }
 
-// This counts the votes again, and not by the route's code, so that one slip can't be in both.
 pub fn has_mandate(before: State, after: State) -> Bool {
   id = after.charter.proposal else return false
   proposal = before.proposals.get(id) else return false
-  var lead = 0
-  for row in before.roles.all() {
-    if row.value().is_member {
-      lead += if after.votes.get((id, row.key())) == true { 1 } else { -1 }
-    }
-  }
+  has_majority(before.roles, after.votes, id)
+    and proposal.is_open(before.charter)
+    and proposal.thresholds == after.charter.thresholds
+}
 
-  lead > 0 and proposal.is_open(before.charter) and proposal.thresholds == after.charter.thresholds
+// This counts the votes again, and not by the route's code, so that one slip can't be in both.
+fn has_majority(roles: RoleTable, votes: VoteTable, id: Str) -> Bool {
+  claim result == (lead(roles, votes, id) > 0)
+
+  margin = roles.all().to_list().sum(((person, held)) => {
+    if not held.is_member { 0 } else if votes.get((id, person)) == true { 1 } else { -1 }
+  })
+
+  margin > 0
+}
+
+// The members who are for a proposal, less all the other members.
+pub spec fn lead(roles: RoleTable, votes: VoteTable, id: Str) -> Int {
+  opaque
+  roles.entries().sum(((person, held)) => {
+    if not held.is_member { 0 } else if votes.row((id, person)) == true { 1 } else { -1 }
+  })
 }

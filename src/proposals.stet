@@ -4,6 +4,7 @@ import json { Json }
 import server/http { Created, Reply, Request, Response, SignedIn }
 import server/verbs { Verbs }
 import ./access { Viewer }
+import ./data_rules
 import ./inspection { Reason }
 import ./queries { PageQuery }
 import ./state { database, State }
@@ -27,8 +28,10 @@ fn show_charter(_: SignedIn<Text>) -> CharterView {
 }
 
 fn current_count(state: State, proposal: Str) -> Count {
-  members = state.roles.all().keys().filter(person => state.roles_of(person).is_member)
-  voting.count_of(members.map(member => state.votes.get((proposal, member))))
+  claim 2 * result.in_favour - result.members == data_rules.lead(state.roles, state.votes, proposal)
+
+  members = state.roles.all().to_list().filter(((_, roles)) => roles.is_member)
+  voting.count_of(members.map(((member, _)) => state.votes.get((proposal, member))))
 }
 
 type Status = open | adopted | rejected | lapsed

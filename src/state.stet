@@ -196,10 +196,11 @@ pub State is saved_state.Stored {
     )
     proved require proposals_stay
 
-    tx.guard_rule(
+    charter_has_mandate = tx.keeps_rule(
       "thresholds change only to an open proposal's, with most members in favour",
       charter == before.charter or data_rules.has_mandate(before, after),
     )
+    proved require charter_has_mandate
 
     // These two are proved but never run. The first would replay a whole history again, and the
     // second is what `standing_falls_only_by_inspection` starts from.

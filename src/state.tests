@@ -348,6 +348,22 @@ test "thresholds change only to an open proposal's, with most members in favour"
   expect refusal(before, "ana", state => state.charter.proposal = "p") == rule
 }
 
+test "only the votes of those who are members count toward a majority" {
+  var before = with_open_proposal()
+  rule = "thresholds change only to an open proposal's, with most members in favour"
+  adopted = Charter { thresholds: lenient, proposal: "p" }
+  before.roles.put("ines", Roles { is_member: false, is_inspector: true })
+  for outsider in ["ines", "eve"] { before.votes.put(("p", outsider), true) }
+  expect refusal(before, "ana", state => state.charter = adopted) == rule
+
+  before.roles.put("bo", Roles { is_member: false, is_inspector: false })
+  expect refusal(before, "ana", state => state.charter = adopted) is none
+
+  // Even a proposal that everyone is for can't be adopted once it has lapsed.
+  before.charter.proposal = "another"
+  expect refusal(before, "ana", state => state.charter = adopted) == rule
+}
+
 test "a member makes at most 1,000 proposals" {
   var before = with_open_proposal()
   for n in 2..1_000 { before.proposals.put("{n}", proposal_from("ana")) }
