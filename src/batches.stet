@@ -111,6 +111,10 @@ fn withdraw(caller: SignedIn<Text>, request: Request, id: Str) -> Response {
 // Fixes the batch and draws its sample in one change. Asking again returns the same sample.
 fn fix(caller: SignedIn<Text>, request: Request, id: Str) -> Response {
   database.write(request, caller, (state, tx) => {
+    // It draws once, and the batch that it stores has that draw.
+    claim new_draw.calls.size <= 1
+    claim before Private<Batch>.new(_, saved) { last new_draw returned made and saved.draw == made }
+
     (dossier, batch) = own_batch(state, access.writer_for(state, tx), id)
     if batch.draw is not none {
       return http.json_of(200, batch_view(state, dossier, id, batch))
@@ -131,6 +135,21 @@ fn new_draw(state: State, dossier: Dossier, batch: Batch, now: Moment) -> Draw {
 
   claim if succeeds {
     every tag in result.sample { batch.garments.has(tag) }
+  }
+
+  // The sample is drawn once, from a seed that is 64 bits which the system has only just made. So
+  // nothing that the knitter knew before fixing has a part in it.
+  claim before random.new(seed) {
+    last Random.bytes(8) returned fresh and seed == fresh.load_le64(0)
+  }
+
+  claim before sampling.draw_sample(_, _, _, _, rng) {
+    last random.new returned fresh and identical(rng, fresh)
+  }
+
+  claim sampling.draw_sample.calls.size <= 1
+  claim if succeeds {
+    last sampling.draw_sample returned drawn and result.sample == drawn
   }
 
   in_force = state.charter.thresholds

@@ -1,8 +1,13 @@
+import clock { FakeRandom }
 import tasks
+import server/saved_state
 import server/scenarios { kill, start }
+import ./batch { Tag }
+import ./inspection { Inspection }
 import ./scenes {
   declaration, new_inspector, new_member, roles_json, sign_up, tags, with_cooperative,
 }
+import ./thresholds { starting_thresholds, Thresholds }
 
 test "a member declares, amends and withdraws a draft" with scenarios {
   with_cooperative(coordinator => {
@@ -70,6 +75,47 @@ test "a sample is drawn when the batch is fixed, and then nothing changes it" wi
     start([])
     expect ana.post("{path}/fix", "").body == fixed.body and ana.get(path).body == fixed.body
   })
+}
+
+// Draws 200 times from one batch of a self-labelling knitter, while the system's random numbers
+// come from `seed`. Returns the places of each sample's garments, so that batches can be compared.
+fn many_draws(
+  seed: u64,
+  knitter: Str,
+  technique: Str,
+  prefix: Str,
+  now: Moment,
+) -> List<List<Int>> {
+  var state = State {}
+  dossier = access.writer_for(state, saved_state.fake_tx(knitter, now)).open(knitter)
+  Thresholds { pass_mark, runs, .. } = starting_thresholds
+  good = Inspection {
+    batch: "1",
+    inspector: "ines",
+    at: now,
+    sampled: 5,
+    faults: [],
+    pass_mark,
+    runs,
+  }
+
+  for _ in 0..5 { _ = history.append(edit state, dossier, technique, good) }
+
+  batch = Batch { technique, garments: List.filled_by<Tag>(50, n => "{prefix}-{n}") }
+  with Random = FakeRandom { seed } {
+    List.filled_by(200, _ => {
+      new_draw(state, dossier, batch, now).sample.filter_map(tag => batch.garments.find(tag))
+    })
+  }
+}
+
+test "nothing that a knitter knows tells whether a check is coming, or of which garments" {
+  draws = many_draws(1, "ana", "lace", "A", Moment.epoch())
+  checks = draws.filter(sample => not sample.is_empty())
+  expect 30 <= checks.size <= 70 and Set.of(checks).size == checks.size
+
+  expect many_draws(1, "bo", "cables", "B", Moment.epoch() + 1h) == draws
+  expect many_draws(2, "ana", "lace", "A", Moment.epoch()) != draws
 }
 
 test "whatever fails, everyone who is shown a sample is shown the same one" with scenarios {
