@@ -1,139 +1,295 @@
 // The server against a plain model of README.md's rules, which calls none of the server's code.
 // When an appeal is won, the model just rewrites its history as if the faults had been right.
-import random
+import json { Json }
+import random { Rng }
 import server/scenarios { Reply, kill, start }
 import ./scenes {
-  appeal_by, fixed_batch, inspect, new_inspector, new_member, Person, proposal_by, ruling_by,
-  vote_by, with_cooperative,
+  appeal_by, declaration, new_inspector, new_member, Person, proposal_by, ruling_by, tags, vote_by,
+  with_cooperative,
 }
 import ./thresholds { PassMark, Runs, Sampling, Thresholds }
 
 const techniques: List<Text> = ["lace", "cables"]
+const levels: List<Text> = ["tightened", "normal", "self_labelling"]
 
-data Terms { run: Int, faults_per_100: Int }
+// ## The model
 
-// `faults` has an M for each major fault, and then an m for each minor one.
-data Seen { technique: Text, sampled: Int, faults: Text, terms: Terms, is_appealed: Bool = false }
-data Waiting { batch: Reply, technique: Text, sampled: Int, faults_per_100: Int }
+data Flaw is Json { garment: Text, severity: Text }
+type Stage = self_labelled | waiting | inspected | appealed | ruled
 
-// Levels go from 0 for tightened to 2 for self-labelling.
-fn level_and_run(history: [Seen], technique: Str) -> (Int, Int) {
-  var level = 1, run = 0
-  for seen in history.filter(seen => seen.technique == technique) {
-    if seen.faults.contains("M") {
-      level = 0
-      run = 0
-    } else if seen.faults.size * 100 > seen.terms.faults_per_100 * seen.sampled {
-      level = max(level - 1, 0)
+// A fixed batch. `runs` only matters once it has been inspected.
+data Lot {
+  reply: Reply,
+  knitter: Size,
+  technique: Text,
+  garments: List<Text>,
+  sample: List<Text>,
+  pass_mark: PassMark,
+  runs: Runs,
+  stage: Stage,
+  flaws: List<Flaw> = [],
+}
+
+fn Lot.majors(self) -> Int { @flaws.count(flaw => flaw.severity == "major") }
+
+fn Lot.verdict(self) -> Text {
+  if @majors() * 100 > @pass_mark.major_faults_per_100 * @sample.size {
+    return "too_many_major_faults"
+  }
+
+  if @flaws.size * 100 > @pass_mark.faults_per_100 * @sample.size {
+    "too_many_faults"
+  } else {
+    "good"
+  }
+}
+
+data ShownBatch is Json { status: Text, may_label: List<Text> }
+
+fn Lot.shown(self) -> ShownBatch {
+  if @stage is :self_labelled {
+    return ShownBatch { status: "self_labelled", may_label: @garments }
+  }
+
+  if @stage is :waiting {
+    return ShownBatch { status: "awaiting_inspection", may_label: [] }
+  }
+
+  if @verdict() != "good" { return ShownBatch { status: "failed", may_label: [] } }
+  may_label = @garments.filter(garment => not @flaws.has(Flaw { garment, severity: "major" }))
+  ShownBatch { status: "passed", may_label }
+}
+
+data Rung { level: Text, good_run: Int }
+
+data Tally {
+  sampled: Int,
+  major_faults: Int,
+  major_faults_allowed: Int,
+  all_faults: Int,
+  all_faults_allowed: Int,
+}
+
+data Evidence { batch: Text, verdict: Text, tally: Tally, standing_after: Rung }
+data Way { next_level: Text, good_batches_needed: Int }
+
+data ShownStanding {
+  level: Text,
+  good_run: Int,
+  may_self_label: Bool,
+  batches_waiting: Int,
+  way_forward: Way?,
+}
+
+data Report is Json { standing: ShownStanding, evidence: List<Evidence> }
+
+fn Lot.evidence(self, standing_after: Rung) -> Evidence {
+  tally = Tally {
+    sampled: @sample.size,
+    major_faults: @majors(),
+    major_faults_allowed: @pass_mark.major_faults_per_100 * @sample.size / 100,
+    all_faults: @flaws.size,
+    all_faults_allowed: @pass_mark.faults_per_100 * @sample.size / 100,
+  }
+
+  Evidence { batch: @reply.text_at("id"), verdict: @verdict(), tally, standing_after }
+}
+
+// `inspected` has positions in `lots`, in the order of inspection.
+data Model { thresholds: Thresholds, lots: List<Lot> = [], inspected: List<Size> = [] }
+
+fn run_needed(runs: Runs, level: Int) -> Int { [runs.to_normal, runs.to_self_labelling][level] }
+
+fn Model.report(self, knitter: Size, technique: Str) -> Report {
+  var level = 1, run = 0, evidence = List<Evidence>()
+  for at in @inspected {
+    lot = @lots[at]
+    if lot.knitter != knitter or lot.technique != technique { continue }
+    if lot.verdict() != "good" {
+      level = if lot.verdict() == "too_many_faults" { max(level - 1, 0) } else { 0 }
       run = 0
     } else if level < 2 {
       run += 1
-      if run >= seen.terms.run + level {
+      if run >= run_needed(lot.runs, level) {
         level += 1
         run = 0
       }
     }
+
+    evidence.insert(0, lot.evidence(Rung { level: levels[level], good_run: run }))
   }
 
-  (level, run)
+  waiting = @lots.count(
+    lot => lot.knitter == knitter and lot.technique == technique and lot.stage is :waiting
+  )
+  standing = ShownStanding {
+    level: levels[level],
+    good_run: run,
+    may_self_label: level == 2 and waiting == 0,
+    batches_waiting: waiting,
+    way_forward: levels.get(level + 1).map(next_level => Way {
+      next_level,
+      good_batches_needed: max(run_needed(@thresholds.runs, level) - run, 1),
+    }),
+  }
+
+  Report { standing, evidence }
 }
 
-fn adopt(member: Person, terms: Terms) {
+// Picks the position of a lot that is wanted.
+fn Model.any_lot(self, edit rng: Rng, is_wanted: fn(Lot) -> Bool) -> Size? {
+  rng.choice(List.filled_by<Size>(@lots.size, at => at).filter(at => is_wanted(@lots[at])))
+}
+
+// ## The steps, each taken in both
+
+data Cast { knitters: List<Person>, inspector: Person, judge: Person }
+
+fn adopt_any_thresholds(cast: Cast, edit rng: Rng) -> Thresholds {
+  (normal_sample, major_faults_per_100) = (rng.between(2, 5), [0, 0, 25, 50][rng.below(4)])
   thresholds = Thresholds {
     sampling: Sampling {
-      smallest_batch: 1,
-      normal_sample: 4,
-      tightened_sample: 8,
-      check_one_in: 2,
+      smallest_batch: rng.between(1, 2),
+      normal_sample,
+      tightened_sample: normal_sample + rng.below(5),
+      check_one_in: [1, 2, 2, 3][rng.below(4)],
     },
-    pass_mark: PassMark { major_faults_per_100: 0, faults_per_100: terms.faults_per_100 },
-    runs: Runs { to_normal: terms.run, to_self_labelling: terms.run + 1 },
+    pass_mark: PassMark {
+      major_faults_per_100,
+      faults_per_100: major_faults_per_100 + 25 * rng.below(3),
+    },
+    runs: Runs { to_normal: rng.between(1, 3), to_self_labelling: rng.between(1, 3) },
   }
 
-  expect vote_by(member, proposal_by(member, thresholds), true).text_at("status") == "adopted"
+  proposal = proposal_by(cast.knitters[0], thresholds)
+  expect cast.knitters.map(member => vote_by(member, proposal, true).text_at("status"))
+    == ["open", "adopted"]
+  thresholds
 }
 
-fn play(seed: Int, ana: Person, ines: Person, ivo: Person) {
-  var rng = random.new(seed), terms = Terms { run: 1, faults_per_100: 25 }
-  var waiting = List<Waiting>(), history = List<Seen>(), inspected = List<Reply>()
-  adopt(ana, terms)
-  for step in 0..60 {
-    match rng.below(20) {
-      0..=7 => {
-        technique = techniques[rng.below(2)]
-        (level, _) = level_and_run(history, technique)
-        batch = fixed_batch(ana, technique, "S{step}")
-        if batch.text_at("status") == "self_labelled" {
-          expect level == 2 and not waiting.any(other => other.technique == technique)
-        } else {
-          sampled = if level == 0 { 8 } else { 4 }
-          expect batch.int_at("draw.sample.size") == sampled
-          waiting.push(Waiting { batch, technique, sampled, faults_per_100: terms.faults_per_100 })
-        }
-      }
-      8..=14 => if not waiting.is_empty() {
-        next = waiting.remove(rng.below(waiting.size))
-        faults = ["", "", "", "m", "mm", "mmm", "M", "Mm"][rng.below(8)]
-        inspected.push(
-          inspect(ines, next.batch, majors: faults.count("M"), minors: faults.count("m"))
-        )
-        judged_by = Terms { run: terms.run, faults_per_100: next.faults_per_100 }
-        history.push(Seen {
-          technique: next.technique,
-          sampled: next.sampled,
-          faults,
-          terms: judged_by,
-        })
-      }
-      15..=17 => {
-        at = history.find_where(seen => not seen.is_appealed and not seen.faults.is_empty())
-          else continue
-        edit seen = history[at]
-        seen.is_appealed = true
-        expect appeal_by(ana, inspected[at]).status() == 201
-        var ruling = `{"reason":"r","is_upheld":false}`
-        if seen.faults.starts_with("M") and rng.below(2) == 0 {
-          ruling = `{"reason":"r","is_upheld":true,"downgrade":[0]}`
-          seen.faults = seen.faults.replace("M", "m")
-        } else if rng.below(4) != 0 {
-          ruling = `{"reason":"r","is_upheld":true,"dismiss":[0]}`
-          seen.faults = copy seen.faults[1..]
-        }
+data ShownDraw is Json { level: Text, sample: List<Text> }
 
-        expect ruling_by(ivo, inspected[at], ruling).status() == 201
-      }
-      18 => {
-        terms = Terms { run: 1 + rng.below(3), faults_per_100: 25 * rng.below(3) }
-        adopt(ana, terms)
-      }
+fn Model.fix_batch(edit self, cast: Cast, prefix: Str, edit rng: Rng) {
+  // Most batches go to one history, so that it gets long.
+  (knitter, technique) = (rng.below(4) / 3, techniques[rng.below(4) / 3])
+  (client, garments) = (cast.knitters[knitter].client, tags(prefix, rng.between(1, 12)))
+  id = client.post("/batches", declaration(technique, garments)).text_at("id")
+  reply = client.post("/batches/{id}/fix", "")
+  Thresholds { sampling, pass_mark, runs } = @thresholds
+  if garments.size < sampling.smallest_batch {
+    expect reply.text_at("error") == "batch_too_small"
+    return
+  }
+
+  standing = @report(knitter, technique).standing
+  ShownDraw { level, sample } = json.decode<ShownDraw>(reply.json_at("draw"))
+  expect level == standing.level
+  if sample.is_empty() {
+    expect standing.may_self_label and sampling.check_one_in > 1
+  } else {
+    due = if level == "tightened" { sampling.tightened_sample } else { sampling.normal_sample }
+    expect sample.size == min(due, garments.size)
+    expect garments.count(garment => sample.has(garment)) == sample.size
+  }
+
+  stage: Stage = if sample.is_empty() { :self_labelled } else { :waiting }
+  @lots.push(Lot { reply, knitter, technique, garments, sample, pass_mark, runs, stage })
+  expect_shown(reply, @lots[@lots.size - 1])
+}
+
+fn Model.inspect(edit self, cast: Cast, edit rng: Rng) {
+  at = @any_lot(edit rng, lot => lot.stage is :waiting) else return
+  edit lot = @lots[at]
+  for _ in 0..[0, 0, 0, 0, 1, 1, 2, 3][rng.below(8)] {
+    severity = if rng.below(3) == 0 { "major" } else { "minor" }
+    lot.flaws.push(Flaw { garment: lot.sample[rng.below(lot.sample.size)], severity })
+  }
+
+  (lot.stage, lot.runs) = (:inspected, @thresholds.runs)
+  @inspected.push(at)
+  findings = json.object().put("faults", lot.flaws).finish()
+  expect_shown(
+    cast.inspector.client.post("/batches/{lot.reply.text_at("id")}/inspection", findings),
+    lot,
+  )
+}
+
+fn Model.appeal(edit self, cast: Cast, edit rng: Rng) {
+  at = @any_lot(edit rng, lot => lot.stage is :inspected and not lot.flaws.is_empty()) else return
+  edit lot = @lots[at]
+  lot.stage = :appealed
+  expect_shown(appeal_by(cast.knitters[lot.knitter], lot.reply), lot)
+}
+
+fn Model.rule(edit self, cast: Cast, edit rng: Rng) {
+  at = @any_lot(edit rng, lot => lot.stage is :appealed) else return
+  edit lot = @lots[at]
+  var true_flaws = List<Flaw>(), dismiss = List<Int>(), downgrade = List<Int>()
+  for position, flaw in lot.flaws {
+    if flaw.severity == "major" and rng.below(2) == 0 {
+      downgrade.push(position)
+      true_flaws.push(Flaw { ..flaw, severity: "minor" })
+    } else if rng.below(3) != 0 {
+      dismiss.push(position)
+    } else {
+      true_flaws.push(flaw)
+    }
+  }
+
+  ruling = json.object()
+    .put("reason", "r")
+    .put("is_upheld", true_flaws != lot.flaws)
+    .put("dismiss", dismiss)
+    .put("downgrade", downgrade)
+    .finish()
+  (lot.stage, lot.flaws) = (:ruled, true_flaws)
+  expect_shown(ruling_by(cast.judge, lot.reply, ruling), lot)
+}
+
+fn expect_shown(reply: Reply, lot: Lot) {
+  expect json.decode<ShownBatch>(reply.body) == lot.shown()
+  expect reply.json_at("draw") == lot.reply.json_at("draw")
+}
+
+fn play(seed: Int, cast: Cast) {
+  var rng = random.new(seed)
+  var model = Model { thresholds: adopt_any_thresholds(cast, edit rng) }
+  for step in 0..80 {
+    match rng.below(24) {
+      0..=7 => model.fix_batch(cast, "S{step}", edit rng)
+      8..=16 => model.inspect(cast, edit rng)
+      17..=19 => model.appeal(cast, edit rng)
+      20..=21 => model.rule(cast, edit rng)
+      22 => model.thresholds = adopt_any_thresholds(cast, edit rng)
       else => {
         kill()
         start([])
       }
     }
 
-    for technique in techniques {
-      (level, run) = level_and_run(history, technique)
-      shown = ana.client.get("/standings/{technique}?limit=1")
-      expect shown.text_at("standing.level") == ["tightened", "normal", "self_labelling"][level]
-      expect shown.int_at("standing.good_run") == run
-      if level < 2 {
-        expect shown.int_at("standing.way_forward.good_batches_needed")
-          == max(terms.run + level - run, 1)
+    for knitter, person in cast.knitters {
+      for technique in techniques {
+        shown = person.client.get("/standings/{technique}?limit=200")
+        expect json.decode<Report>(shown.body) == model.report(knitter, technique)
       }
     }
   }
+
+  // Nothing that came later has changed a batch's draw or its labels.
+  for lot in model.lots {
+    expect_shown(cast.knitters[lot.knitter].client.get("/batches/{lot.reply.text_at("id")}"), lot)
+  }
 }
 
-test "standings agree with a plain model through appeals, votes and crashes" (seed: Int)
-    with scenarios {
+test "standings, evidence and labels agree with a plain model through appeals, votes and crashes" (
+  seed: Int,
+) with scenarios {
   set_time_limit(5m)
   with_cooperative(coordinator => {
-    play(
-      seed,
-      new_member(coordinator, "ana"),
-      new_inspector(coordinator, "ines"),
-      new_inspector(coordinator, "ivo"),
-    )
+    play(seed, Cast {
+      knitters: [new_member(coordinator, "ana"), new_member(coordinator, "bo")],
+      inspector: new_inspector(coordinator, "ines"),
+      judge: new_inspector(coordinator, "ivo"),
+    })
   })
 }
