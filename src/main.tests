@@ -1,11 +1,10 @@
 // Tests of the whole server. They find each route by themselves, including any that's added.
 import server/access_test { Customer }
 import server/request_search
-import server/scenarios { anonymous }
-import server/two_worlds
+import server/scenarios
 import ./scenes {
   appeal_by, proposal_by, vote_by, declaration, dismiss_first, ruling_by, fixed_batch, inspect,
-  log_in, new_inspector, new_member, roles_json, sign_up, with_server,
+  log_in, new_inspector, roles_json, sign_up, with_server,
 }
 import ./thresholds { starting_thresholds }
 
@@ -53,29 +52,4 @@ test "each route keeps knitters apart" with scenarios {
 test "no sequence of requests breaks a rule" (seed: request_search.Seed) with scenarios {
   set_time_limit(5m)
   request_search.run(with_server, seed, set_up_knitter)
-}
-
-// Ana's batch fails in only one of two worlds. The others then try every route, and the test fails
-// if they're sent anything different.
-test "nobody but Ana and the inspectors can tell that her batch failed" with scenarios {
-  two_worlds.run(with_server, worlds => {
-    coordinator = log_in("coordinator").client
-    expect coordinator.put("/techniques/lace", `{"name":"Lace"}`).status() == 200
-    (ana, bo) = (new_member(coordinator, "ana"), new_member(coordinator, "bo"))
-    ines = new_inspector(coordinator, "ines")
-    batch = fixed_batch(ana, "lace", "A")
-    _ = worlds.secretly(
-      owner: ana.client,
-      outsiders: [bo.client, anonymous()],
-      () => inspect(ines, batch, majors: 1),
-    )
-
-    path = "/batches/{batch.text_at("id")}"
-    for outsider in [bo.client, anonymous()] {
-      _ = outsider.put(path, declaration("lace", ["B"]))
-      _ = outsider.delete(path)
-    }
-
-    worlds.also_get(["/standings?knitter={ana.id}", "/standings/lace?knitter={ana.id}"])
-  })
 }

@@ -1,0 +1,85 @@
+// That only a knitter and the inspectors learn anything of that knitter's work.
+import server/scenarios { anonymous, Reply }
+import server/two_worlds
+import ./scenes {
+  appeal_by, declaration, dismiss_first, fixed_batch, inspect, log_in, new_inspector, new_member,
+  roles_json, ruling_by, with_cooperative, with_server,
+}
+
+type Secret = draft | tag | fixing | failed_inspection | verdict | appeal | ruling
+
+// Ana's secret is there in only one of two worlds. The others then try every route, and the test
+// fails if they're sent anything different.
+test "nobody but Ana and today's inspectors can tell anything of her batches" with scenarios {
+  set_time_limit(5m)
+  secret = each(Secret.all)
+  two_worlds.run(with_server, worlds => {
+    coordinator = log_in("coordinator").client
+    expect coordinator.put("/techniques/lace", `{"name":"Lace"}`).status() == 200
+    (ana, bo) = (new_member(coordinator, "ana"), new_member(coordinator, "bo"))
+    (ines, former) = (new_inspector(coordinator, "ines"), new_inspector(coordinator, "former"))
+
+    // The former inspector failed two of Ana's batches, and one of those is under appeal.
+    (failed, appealed) = (
+      inspect(former, fixed_batch(ana, "lace", "A"), majors: 1),
+      inspect(former, fixed_batch(ana, "lace", "B"), majors: 1),
+    )
+    expect appeal_by(ana, appealed).status() == 201
+    expect coordinator.put("/people/{former.id}/roles", roles_json(true, false)).status() == 200
+    waiting = fixed_batch(ana, "lace", "C")
+    draft = path_of(ana.client.post("/batches", declaration("lace", ["D"])))
+
+    (owner, outsiders) = (ana.client, [bo.client, former.client, coordinator, anonymous()])
+    hidden = match secret {
+      :draft => worlds.secretly(owner, outsiders, () => owner.post("/batches", declaration("lace", [
+        "SECRET",
+      ])))
+      :tag =>
+        worlds.secretly(owner, outsiders, () => owner.put(draft, declaration("lace", ["SECRET"])))
+      :fixing => worlds.secretly(owner, outsiders, () => owner.post("{draft}/fix", ""))
+      :failed_inspection =>
+        worlds.secretly(owner, outsiders, () => inspect(ines, waiting, majors: 1))
+      :verdict => worlds.secretly_either(
+        owner,
+        outsiders,
+        () => inspect(ines, waiting, majors: 1),
+        () => inspect(ines, waiting),
+      )
+      :appeal => worlds.secretly(owner, outsiders, () => appeal_by(ana, failed))
+      :ruling => worlds.secretly(owner, outsiders, () => ruling_by(ines, appealed, dismiss_first))
+    }
+
+    // Each write to that batch, with a body that would do, and a guess at the tag.
+    path = path_of(hidden)
+    for outsider in outsiders {
+      _ = outsider.put(path, declaration("lace", ["E"]))
+      _ = outsider.post("{path}/fix", "")
+      _ = outsider.post("{path}/inspection", `{"faults":[]}`)
+      _ = outsider.post("{path}/appeal", `{"reason":"Please look again"}`)
+      _ = outsider.post("{path}/ruling", dismiss_first)
+      _ = outsider.delete(path)
+      _ = outsider.post("/batches", declaration("lace", ["SECRET"]))
+    }
+
+    // Bo's own sample and standing mustn't depend on Ana's work either.
+    _ = fixed_batch(bo, "lace", "F")
+    worlds.also_get(
+      ["/batches", "/standings", "/standings/lace"].map(list => "{list}?knitter={ana.id}")
+    )
+  })
+}
+
+fn path_of(batch: Reply) -> Text { "/batches/{batch.text_at("id")}" }
+
+test "a former inspector can't see a batch again by repeating an idempotency key" with scenarios {
+  with_cooperative(coordinator => {
+    (ana, ines) = (new_member(coordinator, "ana"), new_inspector(coordinator, "ines"))
+    path = "{path_of(fixed_batch(ana, "lace", "SECRET"))}/inspection"
+    keyed = ines.client.with_header("idempotency-key", "first-try")
+    recorded = keyed.post(path, `{"faults":[]}`)
+    expect recorded.contains("SECRET") and keyed.post(path, `{"faults":[]}`).body == recorded.body
+
+    expect coordinator.put("/people/{ines.id}/roles", roles_json(true, false)).status() == 200
+    expect not keyed.post(path, `{"faults":[]}`).contains("SECRET")
+  })
+}
