@@ -7,7 +7,7 @@ import ./batch { Batch }
 import ./state { Roles, State }
 
 // Who is asking, with the roles that they have now.
-pub check Viewer { pub readonly id: Text, roles: Roles }
+pub check Viewer { pub readonly id: Text, pub readonly roles: Roles }
 
 pub fn viewer_for(state: State, caller: http.SignedIn<Text>) -> Viewer {
   claim result.id == caller.id and result.roles == state.roles_of(caller.id)

@@ -5,7 +5,7 @@ import server/http { Created, Reply, Request, Response, SignedIn }
 import server/verbs { Verbs }
 import ./access { Dossier }
 import ./batch { Batch }
-import ./batch_views { batch_view, BatchList }
+import ./batch_views { batch_view, BatchList, show_batch }
 import ./history
 import ./inspection { Appeal, Corrections, Inspection, Reason, Ruling }
 import ./queries { PageQuery }
@@ -24,9 +24,7 @@ fn list_open(caller: SignedIn<Text>, request: Request, query: PageQuery) -> Batc
     viewer.must_be_inspector()
     rows = state.inspections.all_by(it => it.open_appeal_since)
     page = rows.page(query.from, query.limit, (_, stored) => {
-      id = viewer.open(stored.owner).read(stored).batch
-      (dossier, batch) = viewer.find_batch(state, id)
-      batch_view(state, dossier, id, batch)
+      show_batch(state, viewer, viewer.open(stored.owner).read(stored).batch)
     })
 
     BatchList { batches: page.items, next: page.next }

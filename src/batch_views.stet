@@ -1,6 +1,6 @@
 // How a batch is shown to its knitter and to inspectors.
 import json { Json }
-import ./access { Dossier }
+import ./access { Dossier, Viewer }
 import ./batch { Batch, Draw, Tag }
 import ./history
 import ./inspection { allowance, Appeal, Faults, Inspection }
@@ -99,4 +99,9 @@ pub fn batch_view(state: State, dossier: Dossier, id: Str, batch: Batch) -> Batc
     draw: batch.draw,
     inspection: inspected.map(found => inspection_view(found)),
   }
+}
+
+pub fn show_batch(state: State, viewer: Viewer, id: Str) -> BatchView {
+  (dossier, batch) = viewer.find_batch(state, id)
+  batch_view(state, dossier, id, batch)
 }

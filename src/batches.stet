@@ -7,7 +7,7 @@ import server/private_rows { Private }
 import server/verbs { Verbs }
 import ./access { Dossier, Viewer }
 import ./batch { Batch, Draw, Garments }
-import ./batch_views { batch_view, BatchList, BatchView }
+import ./batch_views { batch_view, BatchList, BatchView, show_batch }
 import ./history
 import ./sampling
 import ./ladder
@@ -43,10 +43,7 @@ fn list(
 }
 
 fn show(caller: SignedIn<Text>, request: Request, id: Str) -> BatchView {
-  database.read(request, state => {
-    (dossier, batch) = access.viewer_for(state, caller).find_batch(state, id)
-    batch_view(state, dossier, id, batch)
-  })
+  database.read(request, state => show_batch(state, access.viewer_for(state, caller), id))
 }
 
 data Declaration is Json { technique: TechniqueCode, garments: Garments }

@@ -19,6 +19,7 @@ import ./appeals
 import ./batches
 import ./inspections
 import ./people
+import ./privacy
 import ./proposals
 import ./standings
 import ./state { coordinator_role, database }

@@ -18,7 +18,7 @@ pub fn add_routes(edit router: http.Router<Text>) {
   router.read("GET /standings/:technique", show)
 }
 
-data StandingView {
+pub data StandingView {
   technique: Text,
   level: Level,
   good_run: Int,
@@ -28,7 +28,7 @@ data StandingView {
   advice: Text,
 }
 
-fn standing_view(state: State, dossier: Dossier, technique: Str) -> StandingView {
+pub fn standing_view(state: State, dossier: Dossier, technique: Str) -> StandingView {
   in_force = state.charter.thresholds
   standing = history.standing(state, dossier, technique)
   batches_waiting = state.batches_waiting(dossier.knitter(), technique)

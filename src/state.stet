@@ -31,8 +31,9 @@ pub data BatchIndexes {
 
 pub BatchIndexes is store.Indexes<Text, Private<Batch>> {
   fn add_keys(edit self, _id: Text, stored: Private<Batch>) {
-    claim every technique: Text {
-      if waits_in(stored, technique) { @waiting.has((stored.owner, technique)) }
+    claim every key: (Text, Text) {
+      @waiting.has(key)
+        == ((old @waiting).has(key) or (key.0 == stored.owner and waits_in(stored, key.1)))
     }
 
     batch = stored.read_for_index(@tag)
