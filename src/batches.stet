@@ -8,6 +8,7 @@ import server/verbs { Verbs }
 import ./access { Dossier, Viewer }
 import ./batch { Batch, Draw, Garments }
 import ./batch_views { batch_view, BatchList, BatchView, show_batch }
+import ./data_rules
 import ./history
 import ./sampling
 import ./ladder
@@ -132,6 +133,16 @@ fn new_draw(state: State, dossier: Dossier, batch: Batch, now: Moment) -> Draw {
 
   claim if succeeds {
     every tag in result.sample { batch.garments.has(tag) }
+  }
+
+  // These are what the proofs of `State.rules` need.
+  claim if succeeds {
+    data_rules.is_due(state, dossier.knitter(), batch.technique, batch.garments, result)
+  }
+
+  claim if succeeds {
+    result.level
+      == ladder.replayed(history.on_record(state, dossier.knitter(), batch.technique)).level
   }
 
   // The sample is drawn once, from a seed that is 64 bits which the system has only just made. So

@@ -2,7 +2,7 @@
 // and `user` is who the change was made for.
 import server/private_rows { Private }
 import server/store
-import ./batch { Batch, Draw }
+import ./batch { Batch, Draw, Garments }
 import ./history
 import ./inspection { Appeal, Fault, Inspection }
 import ./ladder
@@ -36,33 +36,31 @@ pub fn keeps_fixed_batches(before: State, after: State) -> Bool {
   })
 }
 
-// Tests each draw that this change made, given its knitter and its batch.
-inline fn all_new_draws(before: State, after: State, rule: fn(Str, Batch, Draw) -> Bool) -> Bool {
+pub fn draws_as_due(before: State, after: State) -> Bool {
   after.batches.all_changes(before.batches, (_, was, now) => {
     if was is some(earlier) and opened(earlier).draw is not none { return true }
     stored = now else return true
-    draw = opened(stored).draw else return true
-    rule(stored.owner, opened(stored), draw)
+    batch = opened(stored)
+    draw = batch.draw else return true
+    is_due(before, stored.owner, batch.technique, batch.garments, draw)
   })
 }
 
 // This works out what's due again, and not by sampling.stet, so that one slip can't be in both.
-pub fn draws_as_due(before: State, after: State) -> Bool {
-  all_new_draws(before, after, (knitter, batch, draw) => {
-    in_force = before.charter.thresholds
-    sampling = in_force.sampling
-    due = if draw.level is :tightened { sampling.tightened_sample } else { sampling.normal_sample }
-    is_excused = draw.sample.is_empty()
-      and draw.level is :self_labelling
-      and sampling.check_one_in > 1
-      and before.batches_waiting(knitter, batch.technique) == 0
+pub fn is_due(state: State, knitter: Str, technique: Str, garments: Garments, draw: Draw) -> Bool {
+  in_force = state.charter.thresholds
+  sampling = in_force.sampling
+  size = if draw.level is :tightened { sampling.tightened_sample } else { sampling.normal_sample }
+  is_excused = draw.sample.is_empty()
+    and draw.level is :self_labelling
+    and sampling.check_one_in > 1
+    and state.batches_waiting(knitter, technique) == 0
 
-    (is_excused or draw.sample.size == min(due, batch.garments.size))
-      and draw.sample.all(tag => batch.garments.has(tag))
-      and Set.of(draw.sample).size == draw.sample.size
-      and draw.pass_mark == in_force.pass_mark
-      and batch.garments.size >= sampling.smallest_batch
-  })
+  (is_excused or draw.sample.size == min(size, garments.size))
+    and draw.sample.all(tag => garments.has(tag))
+    and Set.of(draw.sample).size == draw.sample.size
+    and draw.pass_mark == in_force.pass_mark
+    and garments.size >= sampling.smallest_batch
 }
 
 pub spec fn draws_at_earned_level(before: State, after: State) -> Bool {
