@@ -71,36 +71,63 @@ pass `limit` (up to 200), and the last page's `next` as `from`. A refusal is
 
 ## What's proved
 The proofs take the store's and the sign-in's library code on trust, and cover calls that return.
-- No route changes a fixed batch's garments, technique, sample or pass mark, or removes the batch.
-- A sample comes from its batch. A draw is empty, so that the batch goes uninspected, only if the
-  knitter's stored history in that technique works out to `self_labelling`. That level takes a full
-  run of good batches, with no failed one since.
-- An inspection is by an inspector other than the knitter, and goes at the end of the history of its
-  batch's own technique. Saving one, or an appeal, leaves the knitter's other histories as they were.
-- A standing is the stored history replayed. A ruling puts the corrected result in the original's
-  place and moves no other, so the standing is the one that the corrected history earns. It's never
-  a lower level than before, nor a shorter run at the same level.
-- A verdict follows exactly from the counts of faults and the pass mark, and a sample with no faults
-  is always good.
-- A knitter's rows are opened only for that knitter or an inspector, apart from the store's indexes
-  and rules. What a route then does with them is only tested.
+
+**Of every route, including any that's added later** (src/state.stet). These say what can't be saved.
+That a valid request is accepted is only tested.
+- Only its knitter declares, changes or fixes a draft. No route changes a fixed batch's garments,
+  technique, sample or pass mark, or removes the batch.
+- A draw is made at the level that the knitter's stored history in that technique works out to, with
+  the pass mark in force. Its sample has the size that's due, and is of different garments from the
+  batch. It's empty, so that the batch goes uninspected, only at `self_labelling` and while none of
+  the knitter's batches in that technique is waiting.
+- An inspection is of a waiting batch, by an inspector other than the knitter, and goes at the end of
+  the history of that batch's technique. It has its draw's sample size and pass mark, the runs in
+  force, faults only in the sample, and no appeal or correction yet. A batch is marked as inspected
+  only by an inspection of its own.
+- What an inspector recorded is never rewritten. A knitter appeals once, and an inspector who is
+  neither party rules once. An upheld ruling leaves at least one fault dismissed or downgraded, and
+  nothing else corrects any.
+- A standing falls only when that knitter's history in that technique gains an inspection. So no
+  appeal, vote or fault in another technique lowers its level, or shortens its run at the same level.
 - Only a member votes, only for themselves and only on an open proposal, whose wording never changes.
+  Thresholds change only to an open proposal's, with more than half of the members in favour.
+
+**Of the functions that the routes call.** Except where it says so, that a route passes them the right
+values and sends their answer is only tested.
+- A verdict follows exactly from the faults that still stand and the pass mark, and a sample with no
+  faults is always good.
+- A standing is the stored history replayed, and each batch moves it exactly as described above.
+  `self_labelling` takes a full run of good batches, with no failed one since. While the runs stay the
+  same, the way forward is exact, and both runs in a row reach `self_labelling` whatever came before.
+- A ruling makes just the corrections that its request names. It puts the corrected result in the
+  original's place and moves no other, so the standing is the one that the corrected history earns.
+  It never takes the label from a garment.
+- `may_label` has all of a self-labelled batch's garments, those of a good batch that have no major
+  fault standing, and no others.
+- The route that fixes a batch draws once, from a seed of 64 bits that it has just asked the system
+  for, and stores that draw. So the seed owes nothing to an id, a time or anything else that the
+  knitter knows. That the system's numbers can't be guessed is taken on trust.
+- For anyone who isn't an inspector, no other knitter's batch or inspection makes a difference to how
+  a batch or a standing is shown to them, or to the refusal (src/privacy.stet). That leaves out the
+  lists of batches, the evidence, the replies to writes, and how long a reply takes.
+- Anywhere in the server, a knitter's rows are opened only for that knitter or an inspector, apart
+  from the store's indexes and rules.
 
 ## What's checked on every change
 A change that breaks one of these is refused, and saves nothing.
-- What an inspector recorded is never rewritten. A knitter appeals once, and an inspector who is
-  neither party rules once.
-- Thresholds change only to an open proposal's, with more than half of the members in favour.
-- Only a coordinator gives roles and lists techniques, no tag is in two of a knitter's batches, and
-  the quotas hold.
+- All that's proved of every route, except a draw's level and when a standing falls.
+- These aren't proved: only a coordinator gives roles and lists techniques, no technique is removed,
+  no tag is in two of a knitter's batches, and a member's quotas hold.
 
 ## What's only tested
-- That the levels move as the table above says, that the way forward is exact, and that each batch
-  meets the right thresholds. A plain model checks these through appeals, votes and crashes.
-- That samples are even and have no repeats, how often checks come, and that a waiting batch
-  suspends self-labelling.
-- Counting the faults, that fixing saves the draw it made, that a ruling corrects the faults that its
-  request names, and what the replies show.
-- That simultaneous requests give one inspection, one ruling and one winning proposal, that a sample
-  outlasts crashes and disk faults, and that knitters learn nothing of each other's batches.
+- That valid requests are accepted, and what the replies show. A plain model follows two knitters'
+  standings, evidence and labels through batches of 1 to 12, appeals, votes and crashes.
+- That samples are even, and how often checks come.
+- That only a member declares batches, when a proposal is rejected, the totals that voters are shown,
+  and the limit of 200 techniques.
+- That simultaneous requests give one inspection, one ruling and one winning proposal, and that a
+  sample outlasts crashes and disk faults.
+- That no route tells another member, a coordinator, a former inspector or a stranger of a knitter's
+  draft, tag, fixing, inspection, verdict, appeal or ruling. A coordinator can still make themselves
+  an inspector.
 - The largest requests, on the built server (test/largest.py).
