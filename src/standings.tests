@@ -1,5 +1,8 @@
 import server/scenarios
-import ./scenes { fixed_batch, inspect, new_inspector, new_member, with_cooperative }
+import ./scenes {
+  fixed_batch, inspect, new_inspector, new_member, proposal_by, roles_json, vote_by,
+  with_cooperative,
+}
 import ./ladder { GoodRun }
 import ./thresholds { starting_thresholds }
 
@@ -52,5 +55,36 @@ test "faults in one technique leave the standing in another alone" with scenario
     standings = ana.client.get("/standings")
     expect standings.json_at("standings.0") == cables
     expect standings.text_at("standings.1.level") == "tightened"
+  })
+}
+
+test "a knitter whose every batch would be refused or inspected isn't told to label"
+    with scenarios {
+  has_left = each(true, false)
+  with_cooperative(coordinator => {
+    (ana, ines) = (new_member(coordinator, "ana"), new_inspector(coordinator, "ines"))
+    for n in 0..5 { _ = inspect(ines, fixed_batch(ana, "lace", "A{n}")) }
+    if has_left {
+      expect coordinator.put("/people/{ana.id}/roles", roles_json(false, false)).status() == 200
+    } else {
+      var always_checked = starting_thresholds
+      always_checked.sampling.check_one_in = 1
+      expect vote_by(ana, proposal_by(ana, always_checked), true).text_at("status") == "adopted"
+    }
+
+    report = ines.client.get("/standings/lace?knitter={ana.id}")
+    expect report.text_at("standing.level") == "self_labelling"
+    expect report.json_at("standing.may_self_label") == "false"
+    expect not report.contains("may label your own work")
+  })
+}
+
+test "the way forward mentions the waiting batches that stand in it" with scenarios {
+  with_cooperative(coordinator => {
+    (ana, ines) = (new_member(coordinator, "ana"), new_inspector(coordinator, "ines"))
+    batches = List.filled_by(7, n => fixed_batch(ana, "lace", "A{n}"))
+    for batch in batches[..4] { _ = inspect(ines, batch) }
+    expect ana.client.get("/standings/lace").text_at("standing.advice")
+      == "After 1 more good batch, and once your waiting batches have passed, you may label your own work."
   })
 }
