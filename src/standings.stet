@@ -4,7 +4,9 @@ import json { Json }
 import server/http { Request, SignedIn }
 import server/verbs { Verbs }
 import ./access { Dossier }
+import ./batch { Draw, Garments }
 import ./batch_views { Tally, tally_of }
+import ./data_rules
 import ./history
 import ./inspection { Appeal }
 import ./ladder { Level, Standing, Verdict, WayForward }
@@ -29,6 +31,17 @@ pub data StandingView {
 }
 
 pub fn standing_view(state: State, dossier: Dossier, technique: Str) -> StandingView {
+  spec earned = ladder.replayed(history.on_record(state, dossier.knitter(), technique))
+  claim result.level == earned.level and result.good_run == earned.good_run
+
+  // A knitter is told that they may label exactly when a batch of theirs could go uninspected.
+  claim every garments: Garments {
+    if garments.size >= state.charter.thresholds.sampling.smallest_batch {
+      result.may_self_label
+        == could_go_uninspected(state, dossier.knitter(), technique, garments, earned.level)
+    }
+  }
+
   in_force = state.charter.thresholds
   standing = history.standing(state, dossier, technique)
   batches_waiting = state.batches_waiting(dossier.knitter(), technique)
@@ -41,6 +54,20 @@ pub fn standing_view(state: State, dossier: Dossier, technique: Str) -> Standing
     way_forward: standing.way_forward(in_force.runs),
     advice: advice(standing, batches_waiting, in_force),
   }
+}
+
+// Only a member can fix a batch, and `State.rules` says whether its sample may be empty.
+spec fn could_go_uninspected(
+  state: State,
+  knitter: Str,
+  technique: Str,
+  garments: Garments,
+  level: Level,
+) -> Bool {
+  pass_mark = state.charter.thresholds.pass_mark
+  unchecked = Draw { at: Moment.epoch(), level, sample: [], pass_mark }
+  state.roles_of(knitter).is_member
+    and data_rules.is_due(state, knitter, technique, garments, unchecked)
 }
 
 fn advice(standing: Standing, batches_waiting: Int, in_force: Thresholds) -> Text {

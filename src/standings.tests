@@ -1,7 +1,7 @@
 import server/scenarios
 import ./scenes {
-  fixed_batch, inspect, new_inspector, new_member, proposal_by, roles_json, vote_by,
-  with_cooperative,
+  declaration, Person, fixed_batch, inspect, new_inspector, new_member, proposal_by, roles_json,
+  vote_by, with_cooperative,
 }
 import ./ladder { GoodRun }
 import ./thresholds { starting_thresholds }
@@ -86,5 +86,47 @@ test "the way forward mentions the waiting batches that stand in it" with scenar
     for batch in batches[..4] { _ = inspect(ines, batch) }
     expect ana.client.get("/standings/lace").text_at("standing.advice")
       == "After 1 more good batch, and once your waiting batches have passed, you may label your own work."
+  })
+}
+
+// Fixes up to five batches, and has each one that's picked for a check passed.
+fn gets_to_self_label(knitter: Person, inspector: Person) -> Bool {
+  if knitter.client.post("/batches", declaration("lace", ["TRIAL"])).status() == 403 {
+    return false
+  }
+
+  for n in 0..5 {
+    batch = fixed_batch(knitter, "lace", "TRIAL{n}")
+    if batch.text_at("status") == "self_labelled" { return true }
+    expect inspect(inspector, batch).status() == 201
+  }
+
+  false
+}
+
+test "a knitter who does just what the advice says gets to label exactly if it promised that"
+    with scenarios {
+  (is_member, check_one_in) = (each(true, false), each(1, 100))
+  (good_count, waiting_count) = (each(0, 4, 5), each(0, 1, 3))
+  with_cooperative(coordinator => {
+    (ana, ines) = (new_member(coordinator, "ana"), new_inspector(coordinator, "ines"))
+    var chosen = starting_thresholds
+    chosen.sampling.check_one_in = check_one_in
+    expect vote_by(ana, proposal_by(ana, chosen), true).text_at("status") == "adopted"
+    waiting = List.filled_by(waiting_count, n => fixed_batch(ana, "lace", "W{n}"))
+    for n in 0..good_count { _ = inspect(ines, fixed_batch(ana, "lace", "G{n}")) }
+    expect coordinator.put("/people/{ana.id}/roles", roles_json(is_member, false)).status() == 200
+
+    told = ana.client.get("/standings/lace").text_at("standing.advice")
+    if is_member and told.strip_prefix("After ") is some(rest) {
+      needed = rest.cut(' ').0.to_int() else panic("the advice says how many batches")
+      for n in 0..needed { _ = inspect(ines, fixed_batch(ana, "lace", "N{n}")) }
+    }
+
+    if told.contains("waiting batches") {
+      for batch in waiting { _ = inspect(ines, batch) }
+    }
+
+    expect told.contains("may label your own work") == gets_to_self_label(ana, ines)
   })
 }
