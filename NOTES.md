@@ -30,6 +30,8 @@
   as a fault.
 - While any of a knitter's batches in a technique waits for an inspector, each new one in that
   technique is inspected too. Otherwise they could keep back the one that was picked for a check.
+- `may_self_label` is true only if the knitter's next batch could go uninspected. So it's false for a
+  former member, who keeps their level, and while `check_one_in` is 1. The advice says why.
 - A batch smaller than the sample is inspected whole, and counts like any other. The members can
   raise `smallest_batch` from 1, and a smaller batch then can't be fixed.
 - The limit on all faults counts major ones too, and allowances are rounded down. If the members

@@ -125,7 +125,7 @@ fn Model.report(self, knitter: Size, technique: Str) -> Report {
   standing = ShownStanding {
     level: levels[level],
     good_run: run,
-    may_self_label: level == 2 and waiting == 0,
+    may_self_label: level == 2 and waiting == 0 and @thresholds.sampling.check_one_in > 1,
     batches_waiting: waiting,
     way_forward: levels.get(level + 1).map(next_level => Way {
       next_level,
@@ -185,7 +185,7 @@ fn Model.fix_batch(edit self, cast: Cast, prefix: Str, edit rng: Rng) {
   ShownDraw { level, sample } = json.decode<ShownDraw>(reply.json_at("draw"))
   expect level == standing.level
   if sample.is_empty() {
-    expect standing.may_self_label and sampling.check_one_in > 1
+    expect standing.may_self_label
   } else {
     due = if level == "tightened" { sampling.tightened_sample } else { sampling.normal_sample }
     expect sample.size == min(due, garments.size)

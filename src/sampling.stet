@@ -6,7 +6,7 @@ import ./thresholds { Sampling }
 
 // A knitter who keeps back a batch that was picked for a check would never lose their right. So
 // they can't use it while any batch of theirs in that technique waits for an inspector.
-pub fn may_self_label(level: Level, batches_waiting: Int) -> Bool {
+fn may_self_label(level: Level, batches_waiting: Int) -> Bool {
   level is :self_labelling and batches_waiting == 0
 }
 

@@ -11,7 +11,6 @@ import ./history
 import ./inspection { Appeal }
 import ./ladder { Level, Standing, Verdict, WayForward }
 import ./queries { KnitterQuery, PageQuery }
-import ./sampling
 import ./state { database, State }
 import ./thresholds { Thresholds }
 
@@ -45,14 +44,16 @@ pub fn standing_view(state: State, dossier: Dossier, technique: Str) -> Standing
   in_force = state.charter.thresholds
   standing = history.standing(state, dossier, technique)
   batches_waiting = state.batches_waiting(dossier.knitter(), technique)
+  is_member = state.roles_of(dossier.knitter()).is_member
+  obstacle = obstacle_for(is_member, in_force.sampling.check_one_in, batches_waiting)
   StandingView {
     technique,
     level: standing.level,
     good_run: standing.good_run,
-    may_self_label: sampling.may_self_label(standing.level, batches_waiting),
+    may_self_label: standing.level is :self_labelling and obstacle is none,
     batches_waiting,
     way_forward: standing.way_forward(in_force.runs),
-    advice: advice(standing, batches_waiting, in_force),
+    advice: advice(standing, obstacle, in_force),
   }
 }
 
@@ -70,9 +71,27 @@ spec fn could_go_uninspected(
     and data_rules.is_due(state, knitter, technique, garments, unchecked)
 }
 
-fn advice(standing: Standing, batches_waiting: Int, in_force: Thresholds) -> Text {
+// What keeps a knitter from labelling their own work, whatever their level.
+type Obstacle = not_a_member | every_batch_checked | waiting_batches
+
+table obstacle_for(is_member: Bool, check_one_in: Int, batches_waiting: Int) -> Obstacle? {
+  false | _ | _ => :not_a_member
+  _     | 1 | _ => :every_batch_checked
+  _     | _ | 0 => none
+  _     | _ | _ => :waiting_batches
+}
+
+fn advice(standing: Standing, obstacle: Obstacle?, in_force: Thresholds) -> Text {
+  if obstacle == :not_a_member {
+    return "Only members' work gets the label. Ask a coordinator to admit you."
+  }
+
   way = standing.way_forward(in_force.runs) else {
-    if batches_waiting > 0 {
+    if obstacle == :every_batch_checked {
+      return "You're at the top level, but the members have chosen to check every batch."
+    }
+
+    if obstacle == :waiting_batches {
       return "Have your waiting batches inspected, and you may label your own work again."
     }
 
@@ -80,10 +99,14 @@ fn advice(standing: Standing, batches_waiting: Int, in_force: Thresholds) -> Tex
   }
 
   run = way.good_batches_needed.with_noun("more good batch", "more good batches in a row")
-  if way.next_level is :self_labelling {
-    "After {run}, you may label your own work."
-  } else {
+  if way.next_level is :normal {
     "After {run}, you return to normal inspection."
+  } else if obstacle == :every_batch_checked {
+    "After {run}, you reach the top level, but the members have chosen to check every batch."
+  } else if obstacle == :waiting_batches {
+    "After {run}, and once your waiting batches have passed, you may label your own work."
+  } else {
+    "After {run}, you may label your own work."
   }
 }
 

@@ -6,15 +6,19 @@ import ./scenes {
 import ./ladder { GoodRun }
 import ./thresholds { starting_thresholds }
 
-fn advice_at(level: Level, good_run: GoodRun, batches_waiting: Int) -> Text {
-  advice(Standing { level, good_run }, batches_waiting, starting_thresholds)
+fn advice_at(level: Level, good_run: GoodRun, obstacle: Obstacle?) -> Text {
+  advice(Standing { level, good_run }, obstacle, starting_thresholds)
 }
 
 test advice_at {
-  :tightened, 0, 0      => "After 3 more good batches in a row, you return to normal inspection."
-  :normal, 4, 1         => "After 1 more good batch, you may label your own work."
-  :self_labelling, 0, 0 => "You may label your own work. About 1 batch in 4 is picked for a check."
-  :self_labelling, 0, 1 => "Have your waiting batches inspected, and you may label your own work again."
+  :tightened, 0, none                      => "After 3 more good batches in a row, you return to normal inspection."
+  :normal, 4, none                         => "After 1 more good batch, you may label your own work."
+  :normal, 4, :waiting_batches             => "After 1 more good batch, and once your waiting batches have passed, you may label your own work."
+  :normal, 4, :every_batch_checked         => "After 1 more good batch, you reach the top level, but the members have chosen to check every batch."
+  :self_labelling, 0, none                 => "You may label your own work. About 1 batch in 4 is picked for a check."
+  :self_labelling, 0, :waiting_batches     => "Have your waiting batches inspected, and you may label your own work again."
+  :self_labelling, 0, :every_batch_checked => "You're at the top level, but the members have chosen to check every batch."
+  :self_labelling, 0, :not_a_member        => "Only members' work gets the label. Ask a coordinator to admit you."
 }
 
 test "a knitter sees their standing, its evidence and the way forward" with scenarios {
