@@ -113,6 +113,15 @@ fn fix(caller: SignedIn<Text>, request: Request, id: Str) -> Response {
     claim new_draw.calls.size <= 1
     claim before Private<Batch>.new(_, saved) { last new_draw returned made and saved.draw == made }
 
+    // The batch that it shows is fixed and stored. A sample that was shown and not stored would be
+    // drawn again.
+    claim if succeeds {
+      last batch_view returned shown
+        and shown.draw is not none
+        and state.batches.row(id) is some(stored)
+        and stored.read(private_rows.read_as(stored.owner))?.draw == shown.draw
+    }
+
     (dossier, batch) = own_batch(state, access.writer_for(state, tx), id)
     if batch.draw is not none {
       return http.json_of(200, batch_view(state, dossier, id, batch))
