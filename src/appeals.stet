@@ -7,7 +7,7 @@ import ./access { Dossier }
 import ./batch { Batch }
 import ./batch_views { batch_view, BatchList, show_batch }
 import ./history
-import ./inspection { Appeal, Corrections, Inspection, Reason, Ruling }
+import ./inspection { Appeal, Correction, Corrections, Inspection, Reason, Ruling }
 import ./queries { PageQuery }
 import ./state { database, State }
 
@@ -103,6 +103,27 @@ fn NewRuling.corrections_to(self, found: Inspection) -> Corrections {
 // The corrected inspection keeps its place in the history, so the standing needs no update.
 fn rule(caller: SignedIn<Text>, request: Request, id: Str, new: NewRuling) -> Response {
   database.write(request, caller, (state, tx) => {
+    // A ruling that's accepted is stored with this batch's inspection, corrected as it asks.
+    claim if succeeds {
+      history.inspection_on_record(state, id)?.appeal?.ruling?.is_upheld == new.is_upheld
+    }
+
+    claim if succeeds {
+      history.inspection_on_record(old state, id) is some(was)
+        and history.inspection_on_record(state, id) is some(now)
+        and now.faults.size == was.faults.size
+        and every i, fault in now.faults {
+          fault.correction
+            == if new.dismiss.has(i) {
+              some(Correction.dismissed)
+            } else if new.downgrade.has(i) and was.faults[i].counts_as_major() {
+              some(Correction.downgraded)
+            } else {
+              was.faults[i].correction
+            }
+        }
+    }
+
     viewer = access.writer_for(state, tx)
     viewer.must_be_inspector()
     (dossier, batch) = viewer.find_batch(state, id)
@@ -119,6 +140,7 @@ fn rule(caller: SignedIn<Text>, request: Request, id: Str, new: NewRuling) -> Re
       reason: new.reason,
     }
 
+    prove history.inspection_on_record(state, id) is some(stored) and identical(stored, found)
     ruled = history.with_appeal(found, Appeal { ..open, ruling }, new.corrections_to(found))
     history.revise(edit state, dossier, batch.technique, number, ruled)
     Created(batch_view(state, dossier, id, batch)).respond()

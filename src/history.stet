@@ -63,6 +63,7 @@ pub fn revise(
 
 pub fn with_appeal(found: Inspection, appeal: Appeal, corrections: Corrections) -> Inspection {
   claim result.to_result() == found.corrected(corrections).to_result()
+  claim result.faults == found.corrected(corrections).faults
 
   // These are what the proofs of `State.rules` need.
   claim result.appeal == appeal and data_rules.has_same_findings(found, result)
@@ -88,4 +89,12 @@ spec fn result_on_record(state: State, knitter: Str, technique: Str, number: Int
   stored = state.inspections.row((knitter, technique, number)) else return gap
   found = stored.read(private_rows.read_as(knitter)) else return gap
   found.to_result()
+}
+
+// The inspection that is stored for a batch.
+pub spec fn inspection_on_record(state: State, id: Str) -> Inspection? {
+  stored = try state.batches.row(id)
+  reader = private_rows.read_as(stored.owner)
+  batch = try stored.read(reader)
+  (try state.inspections.row((stored.owner, batch.technique, try batch.history_entry))).read(reader)
 }

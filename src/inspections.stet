@@ -41,6 +41,15 @@ data Findings is Json { faults: FoundFaults }
 
 fn record(caller: SignedIn<Text>, request: Request, id: Str, findings: Findings) -> Response {
   database.write(request, caller, (state, tx) => {
+    // Findings that are accepted are stored with this batch, each fault as the inspector sent it.
+    claim if succeeds {
+      history.inspection_on_record(state, id) is some(saved)
+        and saved.faults.size == findings.faults.size
+        and every i, sent in findings.faults {
+          saved.faults[i].garment == sent.garment and saved.faults[i].severity == sent.severity
+        }
+    }
+
     viewer = access.writer_for(state, tx)
     viewer.must_be_inspector()
     (dossier, batch) = viewer.find_batch(state, id)
