@@ -81,14 +81,15 @@ pub spec fn on_record(state: State, knitter: Str, technique: Str) -> [Result] {
     .map(at => result_on_record(state, knitter, technique, at + 1))
 }
 
-// A spec needs a value even at a gap, where the code panics.
+// A spec needs a value even at a gap, where the code panics. This doesn't call `to_result`, so that
+// a slip there can't be in the claims too.
 spec fn result_on_record(state: State, knitter: Str, technique: Str, number: Int) -> Result {
   gap = Result { verdict: :too_many_major_faults, runs: starting_thresholds.runs }
   if not 0 <= number <= Size.largest() { return gap }
   if knitter.size > Size.max_items() or technique.size > Size.max_items() { return gap }
   stored = state.inspections.row((knitter, technique, number)) else return gap
   found = stored.read(private_rows.read_as(knitter)) else return gap
-  found.to_result()
+  Result { verdict: found.verdict(), runs: found.runs }
 }
 
 // The inspection that is stored for a batch.

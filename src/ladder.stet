@@ -86,6 +86,7 @@ spec fn run_to_leave(level: Level, runs: Runs) -> Int {
 // The standing that a history earns, with its oldest result first.
 pub fn earned_by(history: [Result]) -> Standing {
   claim result == replayed(history)
+  claim if history.is_empty() { result.level is :normal and result.good_run == 0 }
 
   var standing = newcomer
   for done, past in history {

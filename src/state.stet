@@ -88,6 +88,12 @@ pub fn State.roles_of(self, person: Str) -> Roles {
   @roles.get(person) else Roles { is_member: false, is_inspector: false }
 }
 
+// The routes and the rules both call `roles_of`, so only this would notice if it made up a role.
+pub proof fn roles_are_as_given(state: State, person: Text) {
+  claim state.roles_of(person).is_member == (state.roles.row(person)?.is_member == true)
+  claim state.roles_of(person).is_inspector == (state.roles.row(person)?.is_inspector == true)
+}
+
 pub fn State.batches_waiting(self, knitter: Str, technique: Str) -> Int {
   // The route and the rule both call this, so only this claim would notice a batch that it missed.
   claim every id: Text {

@@ -26,6 +26,14 @@ pub fn Proposal.is_open(self, charter: Charter) -> Bool {
   @decision is none and @replaces == charter.proposal
 }
 
+// No proposal stays open through its own decision or another's adoption. The routes and the rules
+// both call `is_open`, so only this would notice.
+pub proof fn voting_ends(proposal: Proposal, before: Charter, after: Charter) {
+  claim if proposal.is_open(before) and proposal.is_open(after) {
+    proposal.decision is none and after.proposal == before.proposal
+  }
+}
+
 // Takes each member's vote, or none if they haven't voted.
 pub fn count_of(votes: [Bool?]) -> Count {
   Count {
