@@ -53,4 +53,5 @@
 - Thresholds stay within these bounds: samples of 1 to 500, with the tightened one no smaller; a check
   of 1 batch in 1 to 100; 0 to 300 faults per 100 garments, with no more major ones; runs of 1 to 100.
 - Quotas: 10,000 batches, 100,000 garments and 1,000 proposals for each member, 2,000 faults in an
-  inspection, 2,000 bytes in a note or a reason, and 200 techniques.
+  inspection, 2,000 bytes in a note or a reason, and 200 techniques. An inspection's whole request
+  has to fit in 256 KiB, which is about 127 faults with the longest notes.

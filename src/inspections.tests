@@ -79,3 +79,21 @@ test "a self-labelling knitter is checked on every batch while one waits" with s
     expect statuses.size == 2
   })
 }
+
+test "findings may take 256 KiB, and longer ones leave the batch waiting" with scenarios {
+  with_cooperative(coordinator => {
+    ines = new_inspector(coordinator, "ines").client
+    batch = fixed_batch(new_member(coordinator, "ana"), "lace", "A")
+    path = "/batches/{batch.text_at("id")}"
+    fault = json.object()
+      .put("garment", batch.text_at("draw.sample.0"))
+      .put("severity", "minor")
+      .put("note", "n".repeat(2_000))
+      .finish()
+    longest = "\{\"faults\":[{List.filled(127, fault).join(",")}]}".pad_end(256 * 1_024)
+
+    expect ines.post("{path}/inspection", "{longest} ").status() == 413
+    expect ines.get(path).text_at("status") == "awaiting_inspection"
+    expect ines.post("{path}/inspection", longest).int_at("inspection.faults.size") == 127
+  })
+}
