@@ -5,12 +5,29 @@
   the same inspections, with the appealed faults corrected. A later batch may have been checked, or
   given a larger sample, only because of the wrong finding, but its faults are real and stay. So
   that no stricter pass mark outlives an appeal, the pass mark is the same at every level.
+- **Does a run go by the order of inspection, or of fixing?** Here, of inspection. A knitter knows
+  each sample, so one who fails every third batch can present the bad ones first, and earn
+  self-labelling with the rest. Or they can keep a bad one back, and climb out of `tightened`. Going
+  by fixing would stop both, but one slow inspection would then hold up every later one's credit.
+- **Should a tiny batch count as much as a large one?** Here it does, so five single garments earn the
+  right to label batches of 500. The members can raise `smallest_batch`, or it could start higher.
+- **What stops a garment from being declared twice?** Only its tag, and only for one knitter. Under
+  new tags it gets a new draw, and another member can declare a failed batch under the same ones.
+  Tags that the cooperative issues, unique among all knitters, would stop that.
 - **How do the members choose thresholds?** Here, by more than half of all current members, for the
   whole cooperative and not for each technique. The starting numbers are ours, until they vote.
+- **Should a member's leaving settle a vote?** Here only a vote does. With 2 of 4 in favour, a
+  proposal stays open when one of the others leaves, and the next vote adopts it, even one against.
+  Counting at each change of roles would instead let a coordinator's edit adopt it.
 - **Who is a member or an inspector?** Here a coordinator says so, and is trusted to admit each
-  person once. Someone with two admitted accounts has two votes and two histories.
-- **What if a knitter forgets their password?** There's no mail, and no way yet to reset or change
-  one. Letting a coordinator set it would let them vote and inspect as anyone.
+  person once. Someone with two admitted accounts has two votes and two histories, and could inspect
+  their own work. A coordinator can also remove every member, adopt thresholds alone and admit them
+  all again. The alternative is for a second person to approve each change of roles.
+- **How does a coordinator leave office?** Here they can't. Another can be added, but the first keeps
+  every power. A setting could name the only coordinator, or the members could elect one.
+- **What if a password is forgotten or stolen?** There's no mail, and no way yet to reset or change
+  one, even a coordinator's. A route could let people change their own. Letting a coordinator set
+  one would let them vote and inspect as anyone.
 
 ## What must always hold
 1. My sample is drawn only once my batch is fixed, and asking again never redraws it.
@@ -24,8 +41,8 @@
 
 ## Other rules
 - A batch has 1 to 500 garments. Each has a tag of up to 32 capital letters, digits and hyphens.
-- A knitter uses a tag once, so a batch can't be declared again for another draw. Withdrawing a draft
-  frees its tags. A reworked garment needs a new one.
+- A knitter uses a tag once, so they can't declare the same tags for another draw. Withdrawing a
+  draft frees its tags. A reworked garment needs a new one.
 - A fixed batch can't be withdrawn. If a sampled garment isn't presented, the inspector records that
   as a fault.
 - While any of a knitter's batches in a technique waits for an inspector, each new one in that
@@ -36,7 +53,7 @@
   raise `smallest_batch` from 1, and a smaller batch then can't be fixed.
 - The limit on all faults counts major ones too, and allowances are rounded down. If the members
   allow some major faults, the garments that have them still don't get the label.
-- A history goes in the order of inspection, not of fixing. A self-labelled batch adds nothing to it.
+- A self-labelled batch adds nothing to a history.
 - A batch keeps the sample and the pass mark from when it was fixed. Its result counts toward the
   run that's in force when it's inspected, so a shorter run promotes at the next good batch.
 - Standing doesn't fade with time, and an appeal has no deadline.

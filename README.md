@@ -23,7 +23,9 @@ a sample of 5. Too many faults cost one level, and too many major ones lead stra
     COORDINATOR_NAME=rosa COORDINATOR_PASSWORD='a long password' tmp/main
 
 It listens on `HOST` and `PORT` (127.0.0.1:8080), and keeps its data in the folder `DATA` (data/).
-Set `HOSTS` to its public names when you deploy it. Then, in another shell:
+Set `HOSTS` to its public names when you deploy it. A coordinator's name and password only create that
+account: a later password doesn't replace the first, and a new name adds a second coordinator. Then,
+in another shell:
 
 ```sh
 api() { curl -s -X "$2" "127.0.0.1:8080$3" -H "Authorization: Bearer $1" ${4:+--json "$4"}; }
@@ -96,17 +98,19 @@ That a valid request is accepted is only tested.
 values and sends their answer is only tested.
 - A verdict follows exactly from the faults that still stand and the pass mark, and a sample with no
   faults is always good.
-- A standing is the stored history replayed, and each batch moves it exactly as described above.
+- A standing is the stored history replayed from `normal`, and each batch moves it just as above.
   `self_labelling` takes a full run of good batches, with no failed one since. While the runs stay the
-  same, the way forward is exact, and both runs in a row reach `self_labelling` whatever came before.
-- A ruling makes just the corrections that its request names. It puts the corrected result in the
-  original's place and moves no other, so the standing is the one that the corrected history earns.
-  It never takes the label from a garment.
+  same, `way_forward` is exact, and both runs in a row reach `self_labelling` whatever came before.
+- `may_self_label` is true exactly for a member whose next batch the rules would let go uninspected.
+- When the route accepts an inspection, it stores each fault with the garment and severity sent.
+- When the route accepts a ruling, it stores it, with just the corrections that its request names. The
+  corrected result takes the original's place and moves no other, so the standing is the one that the
+  corrected history earns. A ruling never takes the label from a garment.
 - `may_label` has all of a self-labelled batch's garments, those of a good batch that have no major
   fault standing, and no others.
 - The route that fixes a batch draws once, from a seed of 64 bits that it has just asked the system
-  for, and stores that draw. So the seed owes nothing to an id, a time or anything else that the
-  knitter knows. That the system's numbers can't be guessed is taken on trust.
+  for. So the seed owes nothing to an id, a time or anything else that the knitter knows. It stores
+  that draw, and shows the stored one. That the system's numbers can't be guessed is taken on trust.
 - For anyone who isn't an inspector, no other knitter's batch or inspection makes a difference to how
   a batch or a standing is shown to them, or to the refusal (src/privacy.stet). That leaves out the
   lists of batches, the evidence, the replies to writes, and how long a reply takes.
@@ -122,6 +126,7 @@ A change that breaks one of these is refused, and saves nothing.
 ## What's only tested
 - That valid requests are accepted, and what the replies show. A plain model follows two knitters'
   standings, evidence and labels through batches of 1 to 12, appeals, votes and crashes.
+- That a knitter who follows the `advice` gets to label their work exactly if it promised that.
 - That samples are even, and how often checks come.
 - That only a member declares batches, when a proposal is rejected, the totals that voters are shown,
   and the limit of 200 techniques.
