@@ -140,7 +140,6 @@ fn rule(caller: SignedIn<Text>, request: Request, id: Str, new: NewRuling) -> Re
       reason: new.reason,
     }
 
-    prove history.inspection_on_record(state, id) is some(stored) and identical(stored, found)
     ruled = history.with_appeal(found, Appeal { ..open, ruling }, new.corrections_to(found))
     history.revise(edit state, dossier, batch.technique, number, ruled)
     Created(batch_view(state, dossier, id, batch)).respond()
