@@ -1,7 +1,8 @@
 import tasks
 import server/scenarios
 import ./scenes {
-  admit, declaration, fixed_batch, inspect, new_inspector, new_member, with_cooperative,
+  admit, appeal_by, declaration, dismiss_first, fixed_batch, inspect, new_inspector, new_member,
+  Person, queued_ids, ruling_by, with_cooperative,
 }
 
 test "a good batch gets the label, and a failed one tightens the next sample" with scenarios {
@@ -95,5 +96,57 @@ test "findings may take 256 KiB, and longer ones leave the batch waiting" with s
     expect ines.post("{path}/inspection", "{longest} ").status() == 413
     expect ines.get(path).text_at("status") == "awaiting_inspection"
     expect ines.post("{path}/inspection", longest).int_at("inspection.faults.size") == 127
+  })
+}
+
+fn expect_held_up_by(refusal: scenarios.Reply, next: scenarios.Reply) {
+  expect refusal.status() == 409 and refusal.text_at("error") == "earlier_batch_waiting"
+  expect refusal.text_at("message").contains(next.text_at("id"))
+}
+
+fn lace_standing(knitter: Person) -> (Text, Int) {
+  report = knitter.client.get("/standings/lace")
+  (report.text_at("standing.level"), report.int_at("standing.good_run"))
+}
+
+test "a knitter can't have her bad batch inspected ahead of her good ones" with scenarios {
+  with_cooperative(coordinator => {
+    (ana, ines) = (new_member(coordinator, "ana"), new_inspector(coordinator, "ines"))
+    batches = List.filled_by(9, n => fixed_batch(ana, "lace", "B{n}", size: 20))
+    expect_held_up_by(inspect(ines, batches[8], majors: 1), batches[0])
+    report = ana.client.get("/standings/lace")
+    expect report.int_at("standing.batches_waiting") == 9 and report.json_at("evidence") == "[]"
+
+    for batch in batches[..8] { expect inspect(ines, batch).status() == 201 }
+    expect inspect(ines, batches[8], majors: 1).status() == 201
+    expect lace_standing(ana) == ("tightened", 0)
+  })
+}
+
+test "a batch's turn comes from its first fixing, and not from its declaration" with scenarios {
+  with_cooperative(coordinator => {
+    (ana, ines) = (new_member(coordinator, "ana").client, new_inspector(coordinator, "ines"))
+    ids = ["X", "Y", "Z"].map(tag => ana.post("/batches", declaration("lace", [tag])).text_at("id"))
+    (z, y) = (ana.post("/batches/{ids[2]}/fix", ""), ana.post("/batches/{ids[1]}/fix", ""))
+    expect ana.post("/batches/{ids[2]}/fix", "").body == z.body
+
+    expect queued_ids(ines) == [ids[2], ids[1]]
+    expect_held_up_by(inspect(ines, y), z)
+    expect inspect(ines, z).status() == 201 and inspect(ines, y).status() == 201
+  })
+}
+
+test "other knitters, other techniques and open appeals hold nothing up" with scenarios {
+  with_cooperative(coordinator => {
+    (ana, bea) = (new_member(coordinator, "ana"), new_member(coordinator, "bea"))
+    (ines, ivo) = (new_inspector(coordinator, "ines"), new_inspector(coordinator, "ivo"))
+    (l1, l2) = (fixed_batch(ana, "lace", "L1"), fixed_batch(bea, "lace", "L2"))
+    (c1, l3) = (fixed_batch(ana, "cables", "C1"), fixed_batch(ana, "lace", "L3"))
+    expect inspect(ines, c1).status() == 201 and inspect(ines, l2).status() == 201
+
+    expect inspect(ines, l1, majors: 1).status() == 201 and appeal_by(ana, l1).status() == 201
+    expect inspect(ines, l3).status() == 201
+    expect ruling_by(ivo, l1, dismiss_first).status() == 201
+    expect lace_standing(ana) == ("normal", 2)
   })
 }

@@ -56,10 +56,15 @@ pub fn declaration(technique: Str, garments: [Text]) -> Text {
   json.object().put("technique", technique).put("garments", garments).finish()
 }
 
-// Declares and fixes a batch of twelve garments, whose tags begin with `prefix`.
-pub fn fixed_batch(knitter: Person, technique: Str, prefix: Str) -> Reply {
-  id = knitter.client.post("/batches", declaration(technique, tags(prefix, 12))).text_at("id")
+// Declares and fixes a batch whose tags begin with `prefix`.
+pub fn fixed_batch(knitter: Person, technique: Str, prefix: Str, size: Size = 12) -> Reply {
+  id = knitter.client.post("/batches", declaration(technique, tags(prefix, size))).text_at("id")
   knitter.client.post("/batches/{id}/fix", "")
+}
+
+pub fn queued_ids(inspector: Person) -> List<Text> {
+  queue = inspector.client.get("/queue/inspections?limit=200")
+  List.filled_by(queue.int_at("batches.size"), at => queue.text_at("batches.{at}.id"))
 }
 
 // Records faults on the sample's first garment, with the major ones first.
