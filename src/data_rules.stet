@@ -75,6 +75,15 @@ pub spec fn draws_at_earned_level(before: State, after: State) -> Bool {
   }
 }
 
+pub fn fixes_with_new_turn(before: State, after: State) -> Bool {
+  after.last_turn >= before.last_turn
+    and after.batches.all_changes(before.batches, (_, was, now) => {
+      if was is some(earlier) and opened(earlier).draw is not none { return true }
+      batch = opened(now else return true)
+      batch.draw is none or before.last_turn < batch.turn <= after.last_turn
+    })
+}
+
 pub fn inspects_impartially(before: State, after: State, user: Str) -> Bool {
   after.inspections.all_changes(before.inspections, ((knitter, _, _), was, now) => {
     (none, some(added)) = (was, now) else return true
@@ -119,6 +128,23 @@ pub fn inspects_as_drawn(before: State, after: State) -> Bool {
       and found.faults.all(fault => draw.sample.has(fault.garment) and fault.correction is none)
       and found.appeal is none
   })
+}
+
+pub fn inspects_in_turn(before: State, after: State) -> Bool {
+  after.inspections.all_changes(before.inspections, ((knitter, technique, _), was, now) => {
+    (none, some(added)) = (was, now) else return true
+    id = opened(added).batch
+    stored = before.batches.get(id) else return false
+    waiting = before.batches.all_with_key(it => it.waiting, (knitter, technique)).to_list()
+    waiting.all(((other_id, other)) => not is_ahead(other_id, opened(other), id, opened(stored)))
+  })
+}
+
+// Batches that have no turn go by their time of fixing, and then by id.
+fn is_ahead(id: Str, batch: Batch, other_id: Str, other: Batch) -> Bool {
+  (some(at), some(other_at)) = (batch.draw?.at, other.draw?.at) else return false
+  if batch.turn != other.turn { return batch.turn < other.turn }
+  if at != other_at { at < other_at } else { id < other_id }
 }
 
 pub fn keeps_findings(before: State, after: State) -> Bool {

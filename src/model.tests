@@ -2,10 +2,10 @@
 // When an appeal is won, the model just rewrites its history as if the faults had been right.
 import json { Json }
 import random { Rng }
-import server/scenarios { Reply, kill, start }
+import server/scenarios { Reply, kill, move_clock, start }
 import ./scenes {
-  appeal_by, declaration, new_inspector, new_member, Person, proposal_by, ruling_by, tags, vote_by,
-  with_cooperative,
+  appeal_by, declaration, new_inspector, new_member, Person, proposal_by, queued_ids, ruling_by,
+  tags, vote_by, with_cooperative,
 }
 import ./thresholds { PassMark, Runs, Sampling, Thresholds }
 
@@ -28,6 +28,10 @@ data Lot {
   runs: Runs,
   stage: Stage,
   flaws: List<Flaw> = [],
+}
+
+fn Lot.waits_in(self, knitter: Size, technique: Str) -> Bool {
+  @knitter == knitter and @technique == technique and @stage is :waiting
 }
 
 fn Lot.majors(self) -> Int { @flaws.count(flaw => flaw.severity == "major") }
@@ -95,15 +99,15 @@ fn Lot.evidence(self, standing_after: Rung) -> Evidence {
   Evidence { batch: @reply.text_at("id"), verdict: @verdict(), tally, standing_after }
 }
 
-// `inspected` has positions in `lots`, in the order of inspection.
-data Model { thresholds: Thresholds, lots: List<Lot> = [], inspected: List<Size> = [] }
+// The lots are in the order of their fixing, which is the order that they count in.
+data Model { thresholds: Thresholds, lots: List<Lot> = [] }
 
 fn run_needed(runs: Runs, level: Int) -> Int { [runs.to_normal, runs.to_self_labelling][level] }
 
 fn Model.report(self, knitter: Size, technique: Str) -> Report {
   var level = 1, run = 0, evidence = List<Evidence>()
-  for at in @inspected {
-    lot = @lots[at]
+  for lot in @lots {
+    if lot.stage is :self_labelled | :waiting { continue }
     if lot.knitter != knitter or lot.technique != technique { continue }
     if lot.verdict() != "good" {
       level = if lot.verdict() == "too_many_faults" { max(level - 1, 0) } else { 0 }
@@ -119,9 +123,7 @@ fn Model.report(self, knitter: Size, technique: Str) -> Report {
     evidence.insert(0, lot.evidence(Rung { level: levels[level], good_run: run }))
   }
 
-  waiting = @lots.count(
-    lot => lot.knitter == knitter and lot.technique == technique and lot.stage is :waiting
-  )
+  waiting = @lots.count(lot => lot.waits_in(knitter, technique))
   standing = ShownStanding {
     level: levels[level],
     good_run: run,
@@ -197,8 +199,16 @@ fn Model.fix_batch(edit self, cast: Cast, prefix: Str, edit rng: Rng) {
   expect_shown(reply, @lots[@lots.size - 1])
 }
 
+// The knitter presents any waiting batch, and if that's refused, the one whose turn it is.
 fn Model.inspect(edit self, cast: Cast, edit rng: Rng) {
-  at = @any_lot(edit rng, lot => lot.stage is :waiting) else return
+  presented = @any_lot(edit rng, lot => lot.stage is :waiting) else return
+  Lot { knitter, technique, reply, .. } = @lots[presented]
+  at = @lots.find_where(lot => lot.waits_in(knitter, technique)) else panic("one is waiting")
+  if at != presented {
+    refusal = scenes.inspect(cast.inspector, reply)
+    expect refusal.status() == 409 and refusal.contains(@lots[at].reply.text_at("id"))
+  }
+
   edit lot = @lots[at]
   for _ in 0..[0, 0, 0, 0, 1, 1, 2, 3][rng.below(8)] {
     severity = if rng.below(3) == 0 { "major" } else { "minor" }
@@ -206,7 +216,6 @@ fn Model.inspect(edit self, cast: Cast, edit rng: Rng) {
   }
 
   (lot.stage, lot.runs) = (:inspected, @thresholds.runs)
-  @inspected.push(at)
   findings = json.object().put("faults", lot.flaws).finish()
   expect_shown(
     cast.inspector.client.post("/batches/{lot.reply.text_at("id")}/inspection", findings),
@@ -255,12 +264,13 @@ fn play(seed: Int, cast: Cast) {
   var rng = random.new(seed)
   var model = Model { thresholds: adopt_any_thresholds(cast, edit rng) }
   for step in 0..80 {
-    match rng.below(24) {
+    match rng.below(25) {
       0..=7 => model.fix_batch(cast, "S{step}", edit rng)
       8..=16 => model.inspect(cast, edit rng)
       17..=19 => model.appeal(cast, edit rng)
       20..=21 => model.rule(cast, edit rng)
       22 => model.thresholds = adopt_any_thresholds(cast, edit rng)
+      23 => move_clock(-1h)
       else => {
         kill()
         start([])
@@ -273,6 +283,9 @@ fn play(seed: Int, cast: Cast) {
         expect json.decode<Report>(shown.body) == model.report(knitter, technique)
       }
     }
+
+    expect queued_ids(cast.inspector)
+      == model.lots.filter(lot => lot.stage is :waiting).map(lot => lot.reply.text_at("id"))
   }
 
   // Nothing that came later has changed a batch's draw or its labels.

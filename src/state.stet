@@ -74,6 +74,7 @@ pub type State {
   pub proposals: store.Table<Text, Proposal, store.InMemory, ProposalIndexes> = store.Table(),
   pub votes: store.Table<(Text, Text), Bool> = store.Table(),  // by proposal and member
   pub batches: store.Table<Text, Private<Batch>, store.InMemory, BatchIndexes> = store.Table(),
+  pub last_turn: Int = 0,  // that of the batch that was fixed last
 
   // These are all that a standing depends on.
   pub inspections: store.Table<EntryKey, Private<Inspection>, store.InMemory, InspectionIndexes> =
@@ -120,7 +121,16 @@ pub State is saved_state.Stored {
   // saved. Those with a `proved require` are also proved of every route.
   fn rules(before: State, after: State, edit tx: Tx) {
     // A new table won't compile until it's listed here. Give it a rule too.
-    State { roles, techniques, batches, proposals, charter, inspections: _, votes: _ } = after
+    State {
+      roles,
+      techniques,
+      batches,
+      proposals,
+      charter,
+      last_turn: _,
+      inspections: _,
+      votes: _,
+    } = after
 
     user = tx.user_id
     is_coordinator = tx.role >= coordinator_role
@@ -151,6 +161,12 @@ pub State is saved_state.Stored {
     )
     proved require draws_are_due
 
+    turn_is_next = tx.keeps_rule(
+      "a batch takes a new turn as it's fixed",
+      data_rules.fixes_with_new_turn(before, after),
+    )
+    proved require turn_is_next
+
     inspector_is_impartial = tx.keeps_rule(
       "a batch is inspected by an inspector who isn't its knitter",
       data_rules.inspects_impartially(before, after, user),
@@ -174,6 +190,12 @@ pub State is saved_state.Stored {
       data_rules.inspects_as_drawn(before, after),
     )
     proved require inspection_is_as_drawn
+
+    inspection_is_in_turn = tx.keeps_rule(
+      "a knitter's batches in one technique are inspected in turn",
+      data_rules.inspects_in_turn(before, after),
+    )
+    proved require inspection_is_in_turn
 
     findings_stay =
       tx.keeps_rule("findings are never rewritten", data_rules.keeps_findings(before, after))

@@ -73,6 +73,7 @@ test "a fixed batch keeps its garments and its sample" {
     Batch { ..fixed_batch("A"), draw: none },
     Batch { ..fixed_batch("A"), garments: ["A", "C"] },
     Batch { ..fixed_batch("A"), technique: "cables" },
+    Batch { ..fixed_batch("A"), turn: 1 },
   ] {
     expect refusal(before, "ana", state => state.batches.put("1", Private("ana", edited))) == rule
   }
@@ -85,9 +86,12 @@ fn drawn(level: Level, take sample: List<Tag>) -> Draw {
 }
 
 // Ana saves a new lace batch of six garments that has this draw.
-fn refusal_to_draw(before: State, draw: Draw) -> Text? {
-  fixed = Batch { technique: "lace", garments: six_tags, draw }
-  refusal(before, "ana", state => state.batches.put("9", Private("ana", fixed)))
+fn refusal_to_draw(before: State, draw: Draw, turn: Int = 1) -> Text? {
+  fixed = Batch { technique: "lace", garments: six_tags, draw, turn }
+  refusal(before, "ana", state => {
+    state.last_turn += 1
+    state.batches.put("9", Private("ana", fixed))
+  })
 }
 
 const draw_rule = "a draw has the sample and the pass mark that are due"
@@ -122,6 +126,14 @@ test "a draw is empty only for a self-labelling knitter with no batch waiting" {
   var always_checked = State {}
   always_checked.charter.thresholds.sampling.check_one_in = 1
   expect refusal_to_draw(always_checked, empty) == draw_rule
+}
+
+test "a batch takes a new turn as it's fixed" {
+  rule = "a batch takes a new turn as it's fixed"
+  (before, draw) = (State { last_turn: 7 }, drawn(:normal, six_tags[..5]))
+  expect refusal_to_draw(before, draw, turn: 8) is none
+  for turn in [0, 7, 9] { expect refusal_to_draw(before, draw, turn) == rule }
+  expect refusal(before, "ana", state => state.last_turn = 6) == rule
 }
 
 // Ana's lace batch "1" waits, and her batch "2" is a draft. Ana, Ines and Ivo are inspectors.
@@ -220,6 +232,38 @@ test "a new inspection is of the sample, on the terms that are due, with nothing
   expect refusal_to_file(before, "ines", on_new_runs) is none
   expect refusal_to_file(before, "ines", found) == rule
   expect refusal_to_file(before, "ines", Inspection { ..on_new_runs, pass_mark: lax }) == rule
+}
+
+test "a knitter's batches in one technique are inspected in turn" {
+  rule = "a knitter's batches in one technique are inspected in turn"
+  expect refusal_beside("0", turn: 6, fixed_after: -1s) is none
+  expect refusal_beside("3", turn: 4, fixed_after: 1s) == rule
+  expect refusal_beside("3", turn: 4, knitter: "bo") is none
+  expect refusal_beside("3", turn: 4, technique: "cables") is none
+
+  expect refusal_beside("0", turn: 5, fixed_after: 1ms) is none
+  expect refusal_beside("3", turn: 5, fixed_after: -1ms) == rule
+  expect refusal_beside("3", turn: 5) is none
+  expect refusal_beside("0", turn: 5) == rule
+}
+
+// Ines inspects Ana's lace batch "1", whose turn is 5, while this other batch waits.
+fn refusal_beside(
+  id: Str,
+  turn: Int,
+  fixed_after: Duration = 0s,
+  knitter: Str = "ana",
+  technique: Str = "lace",
+) -> Text? {
+  var before = with_waiting_batch()
+  presented = Batch { ..fixed_batch("A"), turn: 5 }
+  before.batches.put("1", Private("ana", presented))
+  draw = Draw { ..drawn(:normal, ["Z"]), at: Moment.epoch() + fixed_after }
+  before.batches.put(id, Private(knitter, Batch { technique, garments: ["Z"], draw, turn }))
+  refusal(before, "ines", state => {
+    state.inspections.put(("ana", "lace", 1), Private("ana", inspection_by("ines")))
+    state.batches.put("1", Private("ana", Batch { ..presented, history_entry: 1 }))
+  })
 }
 
 test "findings are never rewritten" {
