@@ -5,10 +5,6 @@
   the same inspections, with the appealed faults corrected. A later batch may have been checked, or
   given a larger sample, only because of the wrong finding, but its faults are real and stay. So
   that no stricter pass mark outlives an appeal, the pass mark is the same at every level.
-- **Does a run go by the order of inspection, or of fixing?** Here, of inspection. A knitter knows
-  each sample, so one who fails every third batch can present the bad ones first, and earn
-  self-labelling with the rest. Or they can keep a bad one back, and climb out of `tightened`. Going
-  by fixing would stop both, but one slow inspection would then hold up every later one's credit.
 - **Should a tiny batch count as much as a large one?** Here it does, so five single garments earn the
   right to label batches of 500. The members can raise `smallest_batch`, or it could start higher.
 - **What stops a garment from being declared twice?** Only its tag, and only for one knitter. Under
@@ -38,6 +34,7 @@
 5. Nobody inspects their own work, or rules on an appeal that they're a party to.
 6. Thresholds change only when most members agree, and never for what has already been judged.
 7. Only I and the inspectors see my batches, my faults and my standing.
+8. Once I've seen my samples, I can't change the order in which my batches count.
 
 ## Other rules
 - A batch has 1 to 500 garments. Each has a tag of up to 32 capital letters, digits and hyphens.
@@ -45,6 +42,11 @@
   draft frees its tags. A reworked garment needs a new one.
 - A fixed batch can't be withdrawn. If a sampled garment isn't presented, the inspector records that
   as a fault.
+- One knitter's batches in one technique are inspected in the order in which the service accepted
+  their fixing, whatever the clock said. Fixing again doesn't move a batch. Drafts, self-labelled
+  batches, open appeals, other techniques and other knitters hold nothing up.
+- In data from a release that let batches be inspected in any order, inspections keep their order.
+  Its waiting batches come before new ones, by their time of fixing, and then of declaration.
 - While any of a knitter's batches in a technique waits for an inspector, each new one in that
   technique is inspected too. Otherwise they could keep back the one that was picked for a check.
 - `may_self_label` is true only if the knitter's next batch could go uninspected. So it's false for a

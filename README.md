@@ -18,6 +18,10 @@ A good batch has no major fault, and at most 40 faults for each 100 garments sam
 a sample of 5. Too many faults cost one level, and too many major ones lead straight to
 `tightened`. Either way the run starts again, and the batch doesn't get the label.
 
+A knitter's batches in one technique are inspected in the order that they were fixed, as
+`GET /queue/inspections` lists them. An inspection that's valid but out of turn saves nothing, and
+gets 409 `earlier_batch_waiting`, whose message has the id of the batch to inspect next.
+
 ## Running it
     stet build
     COORDINATOR_NAME=rosa COORDINATOR_PASSWORD='a long password' tmp/main
@@ -77,7 +81,9 @@ The proofs take the store's and the sign-in's library code on trust, and cover c
 **Of every route, including any that's added later** (src/state.stet). These say what can't be saved.
 That a valid request is accepted is only tested.
 - Only its knitter declares, changes or fixes a draft. No route changes a fixed batch's garments,
-  technique, sample or pass mark, or removes the batch.
+  technique, sample, pass mark or turn, or removes the batch.
+- A batch that's fixed takes a later turn than any that was given before. That inspections go by
+  those turns is checked on every change, and not proved.
 - A draw is made at the level that the knitter's stored history in that technique works out to, with
   the pass mark in force. Its sample has the size that's due, and is of different garments from the
   batch. It's empty, so that the batch goes uninspected, only at `self_labelling` and while none of
@@ -122,10 +128,13 @@ A change that breaks one of these is refused, and saves nothing.
 - All that's proved of every route, except a draw's level and when a standing falls.
 - These aren't proved: only a coordinator gives roles and lists techniques, no technique is removed,
   no tag is in two of a knitter's batches, and a member's quotas hold.
+- Nor is this: only the first of a knitter's waiting batches in a technique is inspected. Finding the
+  first is only tested.
 
 ## What's only tested
 - That valid requests are accepted, and what the replies show. A plain model follows two knitters'
-  standings, evidence and labels through batches of 1 to 12, appeals, votes and crashes.
+  standings, evidence and labels, and the queue, through batches of 1 to 12, inspections out of turn,
+  appeals, votes, crashes and a clock that goes back.
 - That a knitter who follows the `advice` gets to label their work exactly if it promised that.
 - That samples are even, and how often checks come.
 - That only a member declares batches, when a proposal is rejected, the totals that voters are shown,

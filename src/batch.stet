@@ -34,3 +34,8 @@ pub fn Batch.awaited_draw(self) -> Draw? {
   draw = try @draw
   if draw.sample.is_empty() or @history_entry is not none { none } else { draw }
 }
+
+// A waiting batch's turn and time of fixing. Batches that have the same place go by id.
+pub type QueuePlace = (Int, Moment)
+
+pub fn Batch.queue_place(self) -> QueuePlace? { (@turn, (try @awaited_draw()).at) }

@@ -127,7 +127,9 @@ fn fix(caller: SignedIn<Text>, request: Request, id: Str) -> Response {
       return http.json_of(200, batch_view(state, dossier, id, batch))
     }
 
-    fixed = Batch { ..batch, draw: new_draw(state, dossier, batch, tx.now) }
+    draw = new_draw(state, dossier, batch, tx.now)
+    state.last_turn += 1
+    fixed = Batch { ..batch, draw, turn: state.last_turn }
     state.batches.put(id, Private(dossier.knitter(), fixed))
     http.json_of(200, batch_view(state, dossier, id, fixed))
   })

@@ -133,18 +133,8 @@ pub fn inspects_as_drawn(before: State, after: State) -> Bool {
 pub fn inspects_in_turn(before: State, after: State) -> Bool {
   after.inspections.all_changes(before.inspections, ((knitter, technique, _), was, now) => {
     (none, some(added)) = (was, now) else return true
-    id = opened(added).batch
-    stored = before.batches.get(id) else return false
-    waiting = before.batches.all_with_key(it => it.waiting, (knitter, technique)).to_list()
-    waiting.all(((other_id, other)) => not is_ahead(other_id, opened(other), id, opened(stored)))
+    before.next_in_turn(knitter, technique) == opened(added).batch
   })
-}
-
-// Batches that have no turn go by their time of fixing, and then by id.
-fn is_ahead(id: Str, batch: Batch, other_id: Str, other: Batch) -> Bool {
-  (some(at), some(other_at)) = (batch.draw?.at, other.draw?.at) else return false
-  if batch.turn != other.turn { return batch.turn < other.turn }
-  if at != other_at { at < other_at } else { id < other_id }
 }
 
 pub fn keeps_findings(before: State, after: State) -> Bool {

@@ -1,4 +1,5 @@
 // A knitter's history in one technique, which is its inspections in the order they were recorded.
+// Batches are inspected in turn, so the knitter can't choose that order once they're fixed.
 part history_edits
 
 import server/private_rows { Private }

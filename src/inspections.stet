@@ -19,17 +19,15 @@ pub fn add_routes(edit router: http.Router<Text>) {
   })
 }
 
-// The batch that has waited longest comes first.
+// The batches come in the order of their fixing.
 fn list_waiting(caller: SignedIn<Text>, request: Request, query: PageQuery) -> BatchList {
   database.read(request, state => {
     viewer = access.viewer_for(state, caller)
     viewer.must_be_inspector()
-    page = state.batches
-      .all_by(it => it.waiting_since)
-      .page(query.from, query.limit, (id, stored) => {
-        dossier = viewer.open(stored.owner)
-        batch_view(state, dossier, id, dossier.read(stored))
-      })
+    page = state.batches.all_by(it => it.queue).page(query.from, query.limit, (id, stored) => {
+      dossier = viewer.open(stored.owner)
+      batch_view(state, dossier, id, dossier.read(stored))
+    })
 
     BatchList { batches: page.items, next: page.next }
   })
@@ -62,6 +60,15 @@ fn record(caller: SignedIn<Text>, request: Request, id: Str, findings: Findings)
       "a fault is on a garment that isn't in the sample",
       code: "not_sampled",
     )
+
+    // A knitter knows their samples, so they mustn't get to choose the order that those count in.
+    next =
+      state.next_in_turn(dossier.knitter(), batch.technique) else panic("this batch is waiting")
+    if next != id {
+      // The service made that id, so it's safe to log.
+      reason = error.any_text("batch {next} has to be inspected first")
+      fail error.conflict(reason, code: "earlier_batch_waiting")
+    }
 
     inspection = Inspection {
       batch: id,

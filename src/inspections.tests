@@ -150,3 +150,33 @@ test "other knitters, other techniques and open appeals hold nothing up" with sc
     expect lace_standing(ana) == ("normal", 2)
   })
 }
+
+test "an inspection that has something else wrong with it is told that first" with scenarios {
+  with_cooperative(coordinator => {
+    (ana, ines) = (admit(coordinator, "ana", true, true), new_inspector(coordinator, "ines"))
+    (_, second) = (fixed_batch(ana, "lace", "A"), fixed_batch(ana, "lace", "B"))
+    expect inspect(ana, second).text_at("error") == "own_work"
+
+    unsampled = `{"faults":[{"garment":"Z","severity":"minor"}]}`
+    refusal = ines.client.post("/batches/{second.text_at("id")}/inspection", unsampled)
+    expect refusal.text_at("error") == "not_sampled"
+  })
+}
+
+test "batches that are fixed at once, and inspected at once, count as the queue had them"
+    with scenarios {
+  with_cooperative(coordinator => {
+    (ana, ines) = (new_member(coordinator, "ana"), new_inspector(coordinator, "ines"))
+    simulate(only: [], () => {
+      batches = tasks.map_index(3, n => fixed_batch(ana, "lace", "B{n}"))
+      queue = queued_ids(ines)
+      replies = tasks.map_index(3, n => inspect(ines, batches[2 - n]))
+      accepted = replies.count(reply => reply.status() == 201)
+      expect accepted >= 1 and replies.count(reply => reply.status() == 409) == 3 - accepted
+
+      report = ana.client.get("/standings/lace")
+      counted = List.filled_by(accepted, at => report.text_at("evidence.{at}.batch")).reversed()
+      expect counted + queued_ids(ines) == queue
+    })
+  })
+}

@@ -93,8 +93,13 @@ test "the way forward mentions the waiting batches that stand in it" with scenar
   })
 }
 
-// Fixes up to five batches, and has each one that's picked for a check passed.
-fn gets_to_self_label(knitter: Person, inspector: Person) -> Bool {
+// Fixes up to five batches, and has the next in turn passed for each that's picked for a check. So
+// it leaves as many waiting as there were.
+fn gets_to_self_label(
+  knitter: Person,
+  inspector: Person,
+  edit waiting: List<scenarios.Reply>,
+) -> Bool {
   if knitter.client.post("/batches", declaration("lace", ["TRIAL"])).status() == 403 {
     return false
   }
@@ -102,7 +107,8 @@ fn gets_to_self_label(knitter: Person, inspector: Person) -> Bool {
   for n in 0..5 {
     batch = fixed_batch(knitter, "lace", "TRIAL{n}")
     if batch.text_at("status") == "self_labelled" { return true }
-    expect inspect(inspector, batch).status() == 201
+    waiting.push(batch)
+    expect inspect(inspector, waiting.remove(0)).status() == 201
   }
 
   false
@@ -117,20 +123,23 @@ test "a knitter who does just what the advice says gets to label exactly if it p
     var chosen = starting_thresholds
     chosen.sampling.check_one_in = check_one_in
     expect vote_by(ana, proposal_by(ana, chosen), true).text_at("status") == "adopted"
-    waiting = List.filled_by(waiting_count, n => fixed_batch(ana, "lace", "W{n}"))
-    for n in 0..good_count { _ = inspect(ines, fixed_batch(ana, "lace", "G{n}")) }
+    var waiting = List.filled_by(good_count + waiting_count, n => fixed_batch(ana, "lace", "W{n}"))
+    for _ in 0..good_count { expect inspect(ines, waiting.remove(0)).status() == 201 }
     expect coordinator.put("/people/{ana.id}/roles", roles_json(is_member, false)).status() == 200
 
     told = ana.client.get("/standings/lace").text_at("standing.advice")
     if is_member and told.strip_prefix("After ") is some(rest) {
       needed = rest.cut(' ').0.to_int() else panic("the advice says how many batches")
-      for n in 0..needed { _ = inspect(ines, fixed_batch(ana, "lace", "N{n}")) }
+      for n in 0..needed {
+        next = if waiting.is_empty() { fixed_batch(ana, "lace", "N{n}") } else { waiting.remove(0) }
+        expect inspect(ines, next).status() == 201
+      }
     }
 
     if told.contains("waiting batches") {
-      for batch in waiting { _ = inspect(ines, batch) }
+      while not waiting.is_empty() { expect inspect(ines, waiting.remove(0)).status() == 201 }
     }
 
-    expect told.contains("may label your own work") == gets_to_self_label(ana, ines)
+    expect told.contains("may label your own work") == gets_to_self_label(ana, ines, edit waiting)
   })
 }

@@ -2,7 +2,7 @@
 import server/private_rows { Private }
 import server/saved_state { Tx }
 import server/store
-import ./batch { Batch }
+import ./batch { Batch, QueuePlace }
 import ./data_rules
 import ./history
 import ./inspection { Inspection }
@@ -26,7 +26,8 @@ pub data BatchIndexes {
   garments: store.Index<Text>,         // how many each knitter has declared
   tag: store.Index<(Text, Text)>,      // by knitter, so that no garment is in two batches
   waiting: store.Index<(Text, Text)>,  // for an inspector, by knitter and technique
-  waiting_since: store.Index<Moment>,
+  queue: store.Index<QueuePlace>,
+  own_queue: store.Index<(Text, Text, QueuePlace)>,  // the same, by knitter and technique
 }
 
 pub BatchIndexes is store.Indexes<Text, Private<Batch>> {
@@ -40,9 +41,10 @@ pub BatchIndexes is store.Indexes<Text, Private<Batch>> {
     @knitter.add(stored.owner)
     @garments.add_amount(stored.owner, batch.garments.size)
     for tag in batch.garments { @tag.add_unique((stored.owner, tag)) }
-    if batch.awaited_draw() is some(draw) {
+    if batch.queue_place() is some(place) {
       @waiting.add((stored.owner, batch.technique))
-      @waiting_since.add(draw.at)
+      @queue.add(place)
+      @own_queue.add((stored.owner, batch.technique, place))
     }
   }
 }
@@ -104,6 +106,11 @@ pub fn State.batches_waiting(self, knitter: Str, technique: Str) -> Int {
   }
 
   @batches.count_by(it => it.waiting, (knitter, technique))
+}
+
+// Returns the id of the knitter's first waiting batch in this technique.
+pub fn State.next_in_turn(self, knitter: Str, technique: Str) -> Text? {
+  @batches.all_by(it => it.own_queue).under((knitter, technique)).limit(1).keys().first()
 }
 
 spec fn waits_in(stored: Private<Batch>, technique: Str) -> Bool {
@@ -191,11 +198,12 @@ pub State is saved_state.Stored {
     )
     proved require inspection_is_as_drawn
 
-    inspection_is_in_turn = tx.keeps_rule(
+    // A proof can't follow the order of an index. It could follow a search of all the waiting
+    // batches, but that would hold up every other write when many wait.
+    tx.guard_rule(
       "a knitter's batches in one technique are inspected in turn",
       data_rules.inspects_in_turn(before, after),
     )
-    proved require inspection_is_in_turn
 
     findings_stay =
       tx.keeps_rule("findings are never rewritten", data_rules.keeps_findings(before, after))
