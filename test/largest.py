@@ -1,50 +1,12 @@
 #!/usr/bin/env python3
-"""Runs the built server on its largest requests and a long history, and kills it in between.
-
-It starts in an empty folder, with the server's path in PROGRAM and a free port in PORT.
-"""
-import http.client
-import json
+"""Runs the built server on its largest requests and a long history, and kills it in between."""
 import os
-import subprocess
 import time
+
+from service import admit, call, fix, log_in, start
 
 # A knitter may have 10,000 batches. HISTORY=9998 tries that, and takes longer.
 HISTORY = int(os.environ.get("HISTORY", 300))
-PASSWORD = "a long password"
-
-
-def start():
-    env = {**os.environ, "COORDINATOR_NAME": "rosa", "COORDINATOR_PASSWORD": PASSWORD}
-    server = subprocess.Popen(
-        [os.environ["PROGRAM"]], env=env, stdout=subprocess.PIPE, stderr=open("server.log", "a"))
-    assert server.stdout.readline(), "the server didn't start"
-    return server
-
-
-def call(person, method, path, body=None, status=200):
-    headers = {"Content-Type": "application/json"}
-    if person:
-        headers["Authorization"] = "Bearer " + person["token"]
-    connection = http.client.HTTPConnection("127.0.0.1", int(os.environ["PORT"]), timeout=60)
-    connection.request(method, path, None if body is None else json.dumps(body), headers)
-    reply = connection.getresponse()
-    text = reply.read()
-    connection.close()
-    assert reply.status == status, (method, path, reply.status, text[:300])
-    return json.loads(text)
-
-
-def admit(coordinator, name, is_inspector):
-    person = call(None, "POST", "/join", {"name": name, "password": PASSWORD})
-    roles = {"is_member": not is_inspector, "is_inspector": is_inspector}
-    call(coordinator, "PUT", f"/people/{person['id']}/roles", roles)
-    return person
-
-
-def fix(knitter, tags):
-    draft = call(knitter, "POST", "/batches", {"technique": "lace", "garments": tags}, 201)
-    return call(knitter, "POST", f"/batches/{draft['id']}/fix")
 
 
 def timed(what, action):
@@ -56,7 +18,7 @@ def timed(what, action):
 
 server = start()
 try:
-    rosa = call(None, "POST", "/login", {"name": "rosa", "password": PASSWORD})
+    rosa = log_in("rosa")
     ana, ines, ivo = admit(rosa, "ana", False), admit(rosa, "ines", True), admit(rosa, "ivo", True)
     call(rosa, "PUT", "/techniques/lace", {"name": "Lace"})
 

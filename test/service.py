@@ -1,0 +1,47 @@
+"""Helpers for the scripts that run the built server.
+
+A script starts in an empty folder, with the server's path in PROGRAM and a free port in PORT.
+"""
+import http.client
+import json
+import os
+import subprocess
+
+PASSWORD = "a long password"
+
+
+def start(coordinator="rosa"):
+    env = {**os.environ, "COORDINATOR_NAME": coordinator, "COORDINATOR_PASSWORD": PASSWORD}
+    server = subprocess.Popen(
+        [os.environ["PROGRAM"]], env=env, stdout=subprocess.PIPE, stderr=open("server.log", "a"))
+    assert server.stdout.readline(), "the server didn't start"
+    return server
+
+
+def call(person, method, path, body=None, status=200):
+    headers = {"Content-Type": "application/json"}
+    if person:
+        headers["Authorization"] = "Bearer " + person["token"]
+    connection = http.client.HTTPConnection("127.0.0.1", int(os.environ["PORT"]), timeout=60)
+    connection.request(method, path, None if body is None else json.dumps(body), headers)
+    reply = connection.getresponse()
+    text = reply.read()
+    connection.close()
+    assert reply.status == status, (method, path, reply.status, text[:300])
+    return json.loads(text)
+
+
+def log_in(name):
+    return call(None, "POST", "/login", {"name": name, "password": PASSWORD})
+
+
+def admit(coordinator, name, is_inspector):
+    person = call(None, "POST", "/join", {"name": name, "password": PASSWORD})
+    roles = {"is_member": not is_inspector, "is_inspector": is_inspector}
+    call(coordinator, "PUT", f"/people/{person['id']}/roles", roles)
+    return person
+
+
+def fix(knitter, tags):
+    draft = call(knitter, "POST", "/batches", {"technique": "lace", "garments": tags}, 201)
+    return call(knitter, "POST", f"/batches/{draft['id']}/fix")
