@@ -1,29 +1,7 @@
 # Notes
 
 ## Open questions
-- **After an appeal, do later inspections still count?** Here they do. The "corrected history" is
-  the same inspections, with the appealed faults corrected. A later batch may have been checked, or
-  given a larger sample, only because of the wrong finding, but its faults are real and stay. So
-  that no stricter pass mark outlives an appeal, the pass mark is the same at every level.
-- **Should a tiny batch count as much as a large one?** Here it does, so five single garments earn the
-  right to label batches of 500. The members can raise `smallest_batch`, or it could start higher.
-- **What stops a garment from being declared twice?** Only its tag, and only for one knitter. Under
-  new tags it gets a new draw, and another member can declare a failed batch under the same ones.
-  Tags that the cooperative issues, unique among all knitters, would stop that.
-- **How do the members choose thresholds?** Here, by more than half of all current members, for the
-  whole cooperative and not for each technique. The starting numbers are ours, until they vote.
-- **Should a member's leaving settle a vote?** Here only a vote does. With 2 of 4 in favour, a
-  proposal stays open when one of the others leaves, and the next vote adopts it, even one against.
-  Counting at each change of roles would instead let a coordinator's edit adopt it.
-- **Who is a member or an inspector?** Here a coordinator says so, and is trusted to admit each
-  person once. Someone with two admitted accounts has two votes and two histories, and could inspect
-  their own work. A coordinator can also remove every member, adopt thresholds alone and admit them
-  all again. The alternative is for a second person to approve each change of roles.
-- **How does a coordinator leave office?** Here they can't. Another can be added, but the first keeps
-  every power. A setting could name the only coordinator, or the members could elect one.
-- **What if a password is forgotten or stolen?** There's no mail, and no way yet to reset or change
-  one, even a coordinator's. A route could let people change their own. Letting a coordinator set
-  one would let them vote and inspect as anyone.
+None.
 
 ## What must always hold
 1. My sample is drawn only once my batch is fixed, and asking again never redraws it.
@@ -35,11 +13,15 @@
 6. Thresholds change only when most members agree, and never for what has already been judged.
 7. Only I and the inspectors see my batches, my faults and my standing.
 8. Once I've seen my samples, I can't change the order in which my batches count.
+9. Only I can change my password, and doing so signs out whoever had the old one.
+10. After a handover there's exactly one coordinator, the new one.
 
 ## Other rules
 - A batch has 1 to 500 garments. Each has a tag of up to 32 capital letters, digits and hyphens.
 - A knitter uses a tag once, so they can't declare the same tags for another draw. Withdrawing a
   draft frees its tags. A reworked garment needs a new one.
+- A tag is unique only for its knitter. The service can't recognize a garment under another tag or
+  another knitter.
 - A fixed batch can't be withdrawn. If a sampled garment isn't presented, the inspector records that
   as a fault.
 - One knitter's batches in one technique are inspected in the order in which the service accepted
@@ -51,8 +33,8 @@
   technique is inspected too. Otherwise they could keep back the one that was picked for a check.
 - `may_self_label` is true only if the knitter's next batch could go uninspected. So it's false for a
   former member, who keeps their level, and while `check_one_in` is 1. The advice says why.
-- A batch smaller than the sample is inspected whole, and counts like any other. The members can
-  raise `smallest_batch` from 1, and a smaller batch then can't be fixed.
+- A batch smaller than the sample is inspected whole, and counts as much as a large one. The members
+  can raise `smallest_batch` from 1, and a smaller batch then can't be fixed.
 - The limit on all faults counts major ones too, and allowances are rounded down. If the members
   allow some major faults, the garments that have them still don't get the label.
 - A self-labelled batch adds nothing to a history.
@@ -62,13 +44,22 @@
 - Any inspection with a fault can be appealed, even a good one, and even by a former member. The
   faults count until the ruling, which can only dismiss or downgrade them. It leaves every sample as
   it was drawn, and gives the label to a batch that now passes.
+- After an appeal, later inspections still count, even one that took place, or had a larger sample,
+  only because of the wrong finding. The pass mark is the same at every level.
+- The coordinator is trusted to admit each person once, and to keep the roll of members honestly.
+- A start that creates a coordinator's account makes that the only coordinator. Earlier ones keep
+  their account, password, records and other roles. Any other start changes nobody's office.
+- Changing a password takes the old one, with guesses limited as at login, and a new one that signing
+  up would accept. A refusal changes nothing. A forgotten password can't be reset.
 - Someone whose roles are taken away still sees their own records. Accounts can't be deleted.
 - A coordinator sees no batches or standings without the inspector's role, which they can give
   themselves.
 - A proposer has to vote too. A member may change their vote while the proposal is open, and members
   see the totals and their own vote.
-- A proposal is counted at each vote, among those who are members then. It's rejected once half are
-  against it, and lapses once another is adopted.
+- Thresholds are for the whole cooperative, and need more than half of its current members.
+- Only a vote settles a proposal, even a vote against that finds the majority in favour. It's counted
+  among those who are members then, is rejected once half are against it, and lapses once another is
+  adopted.
 - Thresholds stay within these bounds: samples of 1 to 500, with the tightened one no smaller; a check
   of 1 batch in 1 to 100; 0 to 300 faults per 100 garments, with no more major ones; runs of 1 to 100.
 - Quotas: 10,000 batches, 100,000 garments and 1,000 proposals for each member, 2,000 faults in an

@@ -75,6 +75,14 @@ An inspector adds `?knitter=ID` to see someone's batches or standings. A long li
 pass `limit` (up to 200), and the last page's `next` as `from`. A refusal is
 `{"error": code, "message": …}`. Send an `idempotency-key` header to make a write safe to repeat.
 
+## Limits
+- A tiny batch counts as much as a large one, until the members raise `smallest_batch`. So five single
+  garments can earn the right to label batches of 500.
+- A tag is unique only for its knitter. The service can't recognize a garment under another tag or
+  another knitter, and gives it a new draw.
+- The coordinator is trusted to admit each person once, and to keep the roll of members honestly.
+  Someone with two accounts has two votes, and a majority is of whoever is on the roll.
+
 ## What's proved
 The proofs take the store's and the sign-in's library code on trust, and cover calls that return.
 
