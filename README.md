@@ -52,6 +52,7 @@ api $ana GET /standings/lace    # "After 4 more good batches in a row, you may l
 |-|-|-|
 | `POST /join`, `POST /login` | anyone | `name` and `password`, for a bearer `token` |
 | `POST /logout`, `GET /me` | signed in | |
+| `POST /password` | signed in | `old_password` and `new_password`, for a new `token`. All their earlier tokens end |
 | `GET /people` | coordinator | everyone who has signed up |
 | `PUT /people/:id/roles` | coordinator | `is_member`, `is_inspector` |
 | `PUT /techniques/:code` | coordinator | `name` |
@@ -74,6 +75,10 @@ api $ana GET /standings/lace    # "After 4 more good batches in a row, you may l
 An inspector adds `?knitter=ID` to see someone's batches or standings. A long list comes in pages:
 pass `limit` (up to 200), and the last page's `next` as `from`. A refusal is
 `{"error": code, "message": …}`. Send an `idempotency-key` header to make a write safe to repeat.
+
+A wrong `old_password` gets 403 `bad_password`. Guesses are slowed as at login, and after ten an
+account gets one try every 30 seconds, with 429 in between. A `new_password` is refused as it would be
+at `POST /join`. Nobody can set another's password, so a forgotten one can't be reset.
 
 ## Limits
 - A tiny batch counts as much as a large one, until the members raise `smallest_batch`. So five single
@@ -152,4 +157,7 @@ A change that breaks one of these is refused, and saves nothing.
 - That no route tells another member, a coordinator, a former inspector or a stranger of a knitter's
   draft, tag, fixing, inspection, verdict, appeal or ruling. A coordinator can still make themselves
   an inspector.
+- That a new password takes the old one, and ends it and every earlier token, even in a race with
+  another change or a login.
+- That data from before batches had turns still opens, and in order (test/upgrade.py).
 - The largest requests, on the built server (test/largest.py).

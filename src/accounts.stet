@@ -1,4 +1,9 @@
-// Signing up and logging in. An account can't be deleted, since its batches carry the label.
+// Signing up, logging in and changing a password. An account can't be deleted, since its batches
+// carry the label.
+import error
+import json
+import unicode
+import server/account
 import server/http { Anyone, NoLimit, Request, Response, SignedIn }
 import server/members
 import server/verbs { Verbs }
@@ -11,6 +16,7 @@ pub fn add_routes(edit router: http.Router<Text>) {
   router.with(members.slow, group => {
     group.write("POST /join", join)
     group.write("POST /login", log_in)
+    group.write("POST /password", change_password)
   })
 }
 
@@ -25,4 +31,28 @@ fn log_in(_: Anyone<NoLimit>, request: Request) -> Response {
 
 fn log_out(caller: SignedIn<Text>, request: Request) -> Response {
   members.log_out(request, caller, database)
+}
+
+// This ends all of the caller's sessions, and begins a new one.
+fn change_password(caller: SignedIn<Text>, request: Request, body: json.Doc) -> Response {
+  old_password = account.password_in(request, "old_password")
+  new_password = account.password_in(request, "new_password")
+
+  // server/members makes this test only at signing up.
+  name = error.found(database.members().get(caller.id)).name
+  error.check(
+    without_case(body.at("new_password").text()) != without_case(name),
+    "the password can't be the name that you sign in with",
+    code: "bad_password",
+  )
+
+  members.new_password(request, caller, old_password, new_password, database, (_, member) => {
+    member.to_response()
+  })
+}
+
+// This follows signing up, which differs from `unicode.name_key` on Turkish letters and ligatures.
+fn without_case(text: Str) -> Text {
+  lower = unicode.lower_simple(unicode.nfc(unicode.trim(text)))
+  unicode.fold_simple(lower).replace("ß", "ss").replace("ı", "i")
 }

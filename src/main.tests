@@ -4,13 +4,14 @@ import server/request_search
 import server/scenarios
 import ./scenes {
   appeal_by, proposal_by, vote_by, declaration, dismiss_first, ruling_by, fixed_batch, inspect,
-  log_in, new_inspector, roles_json, sign_up, with_server,
+  log_in, new_inspector, password_change, roles_json, sign_up, with_server,
 }
 import ./thresholds { starting_thresholds }
 
 // The customers that the server keeps apart are its knitters.
 fn set_up_knitter(name: Str) -> Customer {
-  (coordinator, knitter) = (log_in("coordinator").client, sign_up(name))
+  expect password_change(sign_up(name).client, "{name} password", "{name} password").status() == 200
+  (coordinator, knitter) = (log_in("coordinator").client, log_in(name))
   expect coordinator.put("/people/{knitter.id}/roles", roles_json(true, false)).status() == 200
   expect coordinator.put("/techniques/lace", `{"name":"Lace"}`).status() == 200
   (inspector, prefix) = (new_inspector(coordinator, "inspector-{name[..1]}"), name.upper_ascii())

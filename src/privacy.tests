@@ -3,7 +3,7 @@ import server/scenarios { anonymous, Reply }
 import server/two_worlds
 import ./scenes {
   appeal_by, declaration, dismiss_first, fixed_batch, inspect, log_in, new_inspector, new_member,
-  roles_json, ruling_by, with_cooperative, with_server,
+  password_change, roles_json, ruling_by, with_cooperative, with_server,
 }
 
 type Secret = draft | tag | fixing | failed_inspection | verdict | appeal | ruling
@@ -49,7 +49,8 @@ test "nobody but Ana and today's inspectors can tell anything of her batches" wi
       :ruling => worlds.secretly(owner, outsiders, () => ruling_by(ines, appealed, dismiss_first))
     }
 
-    // Each write to that batch, with a body that would do, and a guess at the tag.
+    // Each write to that batch, with a body that would do, a guess at the tag and a try for Ana's
+    // account.
     path = path_of(hidden)
     for outsider in outsiders {
       _ = outsider.put(path, declaration("lace", ["E"]))
@@ -59,6 +60,7 @@ test "nobody but Ana and today's inspectors can tell anything of her batches" wi
       _ = outsider.post("{path}/ruling", dismiss_first)
       _ = outsider.delete(path)
       _ = outsider.post("/batches", declaration("lace", ["SECRET"]))
+      _ = password_change(outsider, "ana password", "another long password")
     }
 
     // Bo's own sample and standing mustn't depend on Ana's work either.

@@ -19,6 +19,10 @@ fn enter(path: Str, name: Str) -> Person {
 pub fn sign_up(name: Str) -> Person { enter("/join", name) }
 pub fn log_in(name: Str) -> Person { enter("/login", name) }
 
+pub fn password_change(client: TestClient, from: Str, to: Str) -> Reply {
+  client.post("/password", json.object().put("old_password", from).put("new_password", to).finish())
+}
+
 pub fn roles_json(is_member: Bool, is_inspector: Bool) -> Text {
   json.object().put("is_member", is_member).put("is_inspector", is_inspector).finish()
 }
