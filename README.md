@@ -27,9 +27,7 @@ gets 409 `earlier_batch_waiting`, whose message has the id of the batch to inspe
     COORDINATOR_NAME=rosa COORDINATOR_PASSWORD='a long password' tmp/main
 
 It listens on `HOST` and `PORT` (127.0.0.1:8080), and keeps its data in the folder `DATA` (data/).
-Set `HOSTS` to its public names when you deploy it. A coordinator's name and password only create that
-account: a later password doesn't replace the first, and a new name adds a second coordinator. Then,
-in another shell:
+Set `HOSTS` to its public names when you deploy it. Then, in another shell:
 
 ```sh
 api() { curl -s -X "$2" "127.0.0.1:8080$3" -H "Authorization: Bearer $1" ${4:+--json "$4"}; }
@@ -46,6 +44,20 @@ api $ana POST /batches/$batch/fix
 api $ines POST /batches/$batch/inspection '{"faults":[{"garment":"A-2","severity":"minor"}]}'
 api $ana GET /standings/lace    # "After 4 more good batches in a row, you may label your own work."
 ```
+
+## Handing over the coordinator's office
+Stop the service, and start it with a name that no account has, and a password that `POST /join` would
+accept:
+
+    COORDINATOR_NAME=marta COORDINATOR_PASSWORD='another long password' tmp/main
+
+That creates Marta's account, and makes her the only coordinator. She can then change the password by
+`POST /password`. Every earlier coordinator gets 403 on the coordinator's routes, even with a token from
+before. They keep their account, password, records and any role as member or inspector.
+
+A start that creates no account changes nobody's office or password, as with no name, a name that's
+taken or a password that's too short. The service still starts, so check that the new coordinator can
+`GET /people`. Someone who already has an account needs another, under a new name, for the office.
 
 ## Routes
 | Route | Who | What it takes or gives |
@@ -159,5 +171,6 @@ A change that breaks one of these is refused, and saves nothing.
   an inspector.
 - That a new password takes the old one, and ends it and every earlier token, even in a race with
   another change or a login.
+- That a handover leaves exactly one coordinator, even through crashes and disk faults.
 - That data from before batches had turns still opens, and in order (test/upgrade.py).
 - The largest requests, on the built server (test/largest.py).

@@ -10,3 +10,6 @@ limits src/main.stet
   nobody may use saved_state.Tx.skip_proof
   // A password is only ever changed by giving the old one.
   nobody may use members.set_password
+  // No route appoints or dismisses a coordinator.
+  only src/handover may use members.set_role, members.allowed_by_app
+  only src/main may use src/handover.stet

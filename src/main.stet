@@ -17,6 +17,7 @@ import ./access
 import ./accounts
 import ./appeals
 import ./batches
+import ./handover
 import ./inspections
 import ./people
 import ./privacy
@@ -59,12 +60,7 @@ pub fn main() {
   // Check the settings first, since opening the data may upgrade it, and that can't be undone.
   http_config.validate(host)
   with saved_state.Store = database.open() {
-    members.add_admin_from_env(
-      "COORDINATOR_NAME",
-      "COORDINATOR_PASSWORD",
-      database,
-      coordinator_role,
-    )
+    handover.appoint_from_settings()
     cores.each(config.core_count(port), _ => {
       http.serve(
         host,

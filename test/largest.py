@@ -3,7 +3,7 @@
 import os
 import time
 
-from service import admit, call, fix, log_in, start
+from service import PASSWORD, admit, call, fix, log_in, start
 
 # A knitter may have 10,000 batches. HISTORY=9998 tries that, and takes longer.
 HISTORY = int(os.environ.get("HISTORY", 300))
@@ -28,8 +28,8 @@ try:
     proposal = call(ana, "POST", "/proposals", {"thresholds": thresholds, "reason": "All"}, 201)
     call(ana, "PUT", f"/proposals/{proposal['id']}/vote", {"in_favour": True})
 
-    for n in range(HISTORY):
-        batch = fix(ana, [f"{n}-{i}" for i in range(9)])
+    # They all wait at once, to make the longest queue.
+    for n, batch in enumerate([fix(ana, [f"{n}-{i}" for i in range(9)]) for n in range(HISTORY)]):
         faults = [{"garment": f"{n}-{i}", "severity": "minor", "note": "n" * 80} for i in range(3)]
         call(ines, "POST", f"/batches/{batch['id']}/inspection", {"faults": faults}, 201)
 
@@ -57,6 +57,12 @@ try:
     report = timed("show the evidence", lambda: call(ana, "GET", "/standings/lace?limit=200"))
     assert report["standing"]["level"] == "self_labelling" and len(report["evidence"]) == 200
     timed("list the batches", lambda: call(ana, "GET", "/batches?limit=200"))
+
+    # JSON takes six bytes for each of these characters.
+    longest = "\x01" * 4096
+    for old in PASSWORD, longest:
+        change = {"old_password": old, "new_password": longest}
+        ana = timed("take the longest password", lambda: call(ana, "POST", "/password", change))
 
     server.terminate()
     assert server.wait(30) == 0, "the server didn't stop cleanly"

@@ -38,5 +38,17 @@ try:
     for batch in p, q, s:
         inspect(batch, 201)
     assert lace() == ("normal", 4, [r, p, q, s])
+
+    # Both coordinators stay until a handover, which replaces them both.
+    rosa, rita = log_in("rosa"), log_in("rita")
+    for person in rosa, rita:
+        call(person, "GET", "/people")
+
+    server.kill()
+    server.wait()
+    server = start("marta")
+    call(log_in("marta"), "GET", "/people")
+    for person in rosa, rita:
+        call(person, "GET", "/people", status=403)
 finally:
     server.kill()

@@ -1,0 +1,77 @@
+import server/scenarios { anonymous, start }
+import ./scenes { fixed_batch, log_in, Person, roles_json, sign_up, with_cooperative, with_server }
+
+fn restart_with(name: Str, password: Str) {
+  start(["COORDINATOR_NAME={name}", "COORDINATOR_PASSWORD={password}"])
+}
+
+// Tries each of the coordinator's routes, which have to agree.
+fn is_in_office(person: Person, applicant: Person) -> Bool {
+  statuses = [
+    person.client.get("/people"),
+    person.client.put("/people/{applicant.id}/roles", roles_json(true, false)),
+    person.client.put("/techniques/lace", `{"name":"Lace"}`),
+  ].map(reply => reply.status())
+  expect statuses == [200, 200, 200] or statuses == [403, 403, 403]
+  statuses[0] == 200
+}
+
+test "a new coordinator replaces the last, who keeps everything else" with scenarios {
+  with_cooperative(coordinator => {
+    (rosa, ana) = (log_in("coordinator"), sign_up("ana"))
+    keyed = coordinator.with_header("idempotency-key", "own-roles")
+    shown = keyed.put("/people/{rosa.id}/roles", roles_json(true, true)).body
+    batch = fixed_batch(rosa, "lace", "R")
+
+    for name in ["marta", "coordinator", "", "marta"] {
+      restart_with(name, "{name} password")
+      expect is_in_office(log_in("marta"), ana)
+      expect keyed.put("/people/{rosa.id}/roles", roles_json(true, true)).status() == 403
+      for former in [rosa, log_in("coordinator")] {
+        expect not is_in_office(former, ana)
+        expect former.client.get("/me").body == shown
+        expect former.client.get("/batches/{batch.text_at("id")}").body == batch.body
+      }
+    }
+
+    restart_with("nina", "nina password")
+    expect ["coordinator", "ana", "marta", "nina"].map(name => is_in_office(log_in(name), ana))
+      == [false, false, false, true]
+  })
+}
+
+test "a start that creates no account changes nobody's office or password" with scenarios {
+  with_server(() => {
+    ana = sign_up("ana")
+    for (name, password) in [
+      ("ana", "another long password"),
+      ("ANA", "ana password"),
+      ("Coordinator", "another long password"),
+      ("marta", "short"),
+      ("marta", ""),
+      ("bad/name", "another long password"),
+      ("", "another long password"),
+    ] {
+      restart_with(name, password)
+      expect is_in_office(log_in("coordinator"), ana) and not is_in_office(log_in("ana"), ana)
+      expect log_in("coordinator").client.get("/people").int_at("people.size") == 2
+    }
+
+    // A failed try doesn't use up the name.
+    restart_with("marta", "marta password")
+    expect is_in_office(log_in("marta"), ana)
+  })
+}
+
+test "whatever fails during a handover, there's exactly one coordinator" with scenarios {
+  with_server(() => {
+    (rosa, ana) = (log_in("coordinator"), sign_up("ana"))
+    simulate(() => restart_with("marta", "marta password"))
+
+    restart_with("", "")
+    has_account =
+      anonymous().post("/login", "name=marta&password=marta+password", :form).status() == 200
+    expect is_in_office(rosa, ana) != has_account
+    if has_account { expect is_in_office(log_in("marta"), ana) }
+  })
+}
