@@ -1,7 +1,10 @@
 # Notes
 
 ## Open questions
-None.
+- **Should someone be able to end all their sessions without changing their password?** Here they
+  can't. Beyond the limits at login, an account gets ten wrong old passwords and then one try every 30
+  seconds. So a thief who has a token and keeps guessing can hold up its owner's change with 429s. A
+  route that signs out everywhere would stop one who has only a token.
 
 ## What must always hold
 1. My sample is drawn only once my batch is fixed, and asking again never redraws it.
