@@ -1,10 +1,10 @@
 # Notes
 
 ## Open questions
-- **Should someone be able to end all their sessions without changing their password?** Here they
-  can't. Beyond the limits at login, an account gets ten wrong old passwords and then one try every 30
-  seconds. So a thief who has a token and keeps guessing can hold up its owner's change with 429s. A
-  route that signs out everywhere would stop one who has only a token.
+- **Should a former member be able to present again what a ruling cancelled?** Here they can't, since
+  only members present. They can still appeal, and a ruling that labels part of their waiting rework
+  cancels all of it, so the rest is never rechecked. They lose no label and no standing, which is how
+  "worse off" in rule 3 is read.
 
 ## What must always hold
 1. My sample is drawn only once my batch is fixed, and asking again never redraws it.
@@ -18,15 +18,19 @@
 8. Once I've seen my samples, I can't change the order in which my batches count.
 9. Only I can change my password, and doing so signs out whoever had the old one.
 10. After a handover there's exactly one coordinator, the new one.
+11. While my batch stands as failed, a garment of it has the label only if an inspector other than me
+    has rechecked and cleared that very garment.
+12. Reworking never changes my standing, for better or worse.
+13. A garment that has the label never loses it.
 
 ## Other rules
 - A batch has 1 to 500 garments. Each has a tag of up to 32 capital letters, digits and hyphens.
 - A knitter uses a tag once, so they can't declare the same tags for another draw. Withdrawing a
-  draft frees its tags. A reworked garment needs a new one.
+  draft frees its tags. A reworked garment keeps its tag, which stays in use.
 - A tag is unique only for its knitter. The service can't recognize a garment under another tag or
   another knitter.
-- A fixed batch can't be withdrawn. If a sampled garment isn't presented, the inspector records that
-  as a fault.
+- A fixed batch can't be withdrawn, and nor can a rework. If a sampled garment isn't presented, the
+  inspector records that as a fault. At a recheck, a missing garment is a major fault.
 - One knitter's batches in one technique are inspected in the order in which the service accepted
   their fixing, whatever the clock said. Fixing again doesn't move a batch. Drafts, self-labelled
   batches, open appeals, other techniques and other knitters hold nothing up.
@@ -39,21 +43,36 @@
 - A batch smaller than the sample is inspected whole, and counts as much as a large one. The members
   can raise `smallest_batch` from 1, and a smaller batch then can't be fixed.
 - The limit on all faults counts major ones too, and allowances are rounded down. If the members
-  allow some major faults, the garments that have them still don't get the label.
+  allow some major faults, the garments that have them still get the label only by a rework.
 - A self-labelled batch adds nothing to a history.
 - A batch keeps the sample and the pass mark from when it was fixed. Its result counts toward the
   run that's in force when it's inspected, so a shorter run promotes at the next good batch.
 - Standing doesn't fade with time, and an appeal has no deadline.
 - Any inspection with a fault can be appealed, even a good one, and even by a former member. The
   faults count until the ruling, which can only dismiss or downgrade them. It leaves every sample as
-  it was drawn, and gives the label to a batch that now passes.
+  it was drawn, and gives the label to a batch that now passes. But a garment in which a recheck found
+  a major fault gets the label only by being cleared later.
 - After an appeal, later inspections still count, even one that took place, or had a larger sample,
   only because of the wrong finding. The pass mark is the same at every level.
+- A member may present unlabelled garments of any inspected batch of theirs, failed or passed. A batch
+  has one rework waiting at a time, and three in all. A rework that was accepted is still rechecked
+  once its knitter has left.
+- A recheck looks at every garment presented. It clears those with no fault, and never one with a major
+  fault. It clears those with only minor faults if all its faults are within `faults_per_100` for the
+  number presented, at the rate from when the batch was fixed. It can't be changed or appealed.
+- A rework's `garments` and `cleared` are in the order presented, and its `note` is "" if none was sent.
+- Reworks queue in the order in which the service accepted them, whatever the clock said, and may be
+  rechecked in any order. They hold up no inspection and no self-labelling.
+- A ruling that gives the label to any garment of a waiting rework cancels that whole rework, which
+  keeps its number and doesn't count toward the three.
+- The inspector who failed a batch may recheck it. Rechecking doesn't make someone a party to the
+  appeal of its inspection.
 - The coordinator is trusted to admit each person once, and to keep the roll of members honestly.
 - A start that creates a coordinator's account makes that the only coordinator. Earlier ones keep
   their account, password, records and other roles. Any other start changes nobody's office.
 - Changing a password takes the old one, with guesses limited as at login, and a new one that signing
-  up would accept. A refusal changes nothing. A forgotten password can't be reset.
+  up would accept. A refusal changes nothing. A forgotten password can't be reset. No other route
+  signs someone out everywhere.
 - Someone whose roles are taken away still sees their own records. Accounts can't be deleted.
 - A coordinator sees no batches or standings without the inspector's role, which they can give
   themselves.
@@ -66,5 +85,5 @@
 - Thresholds stay within these bounds: samples of 1 to 500, with the tightened one no smaller; a check
   of 1 batch in 1 to 100; 0 to 300 faults per 100 garments, with no more major ones; runs of 1 to 100.
 - Quotas: 10,000 batches, 100,000 garments and 1,000 proposals for each member, 2,000 faults in an
-  inspection, 2,000 bytes in a note or a reason, and 200 techniques. An inspection's whole request
-  has to fit in 256 KiB, which is about 127 faults with the longest notes.
+  inspection or a recheck, 2,000 bytes in a note or a reason, and 200 techniques. The whole request of
+  an inspection or a recheck has to fit in 256 KiB, which is about 127 faults with the longest notes.
