@@ -75,7 +75,7 @@ taken or a password that's too short. The service still starts, so check that th
 | `GET /batches`, `GET /batches/:id` | its knitter, inspector | `status`, faults, and the garments it `may_label` |
 | `GET /standings` | its knitter, inspector | the level and the way forward in each technique |
 | `GET /standings/:technique` | its knitter, inspector | the same, with each inspection as `evidence` |
-| `GET /queue/inspections`, `GET /queue/appeals` | inspector | what's waiting, oldest first |
+| `GET /queue/inspections`, `GET /queue/appeals` | inspector | what's waiting, oldest first, each with its `knitter_name` |
 | `POST /batches/:id/inspection` | inspector | `faults`, each a `garment`, a `severity` (`major` or `minor`) and an optional `note` |
 | `POST /batches/:id/appeal` | its knitter | `reason` |
 | `POST /batches/:id/ruling` | another inspector | `is_upheld`, `reason`, and the faults to `dismiss` or to `downgrade` to minor, by position from 0 |

@@ -9,6 +9,7 @@ import ./batch_views { batch_view, BatchList, show_batch }
 import ./history
 import ./inspection { Appeal, Correction, Corrections, Inspection, Reason, Ruling }
 import ./queries { PageQuery }
+import ./queues { Queue }
 import ./state { database, State }
 
 pub fn add_routes(edit router: http.Router<Text>) {
@@ -18,8 +19,8 @@ pub fn add_routes(edit router: http.Router<Text>) {
 }
 
 // The appeal that has waited longest comes first.
-fn list_open(caller: SignedIn<Text>, request: Request, query: PageQuery) -> BatchList {
-  database.read(request, state => {
+fn list_open(caller: SignedIn<Text>, request: Request, query: PageQuery) -> Queue {
+  queues.with_names(database.read(request, state => {
     viewer = access.viewer_for(state, caller)
     viewer.must_be_inspector()
     rows = state.inspections.all_by(it => it.open_appeal_since)
@@ -28,7 +29,7 @@ fn list_open(caller: SignedIn<Text>, request: Request, query: PageQuery) -> Batc
     })
 
     BatchList { batches: page.items, next: page.next }
-  })
+  }))
 }
 
 // Returns the batch's inspection, and its number in the history.

@@ -10,6 +10,7 @@ import ./batch_views { batch_view, BatchList }
 import ./history
 import ./inspection { Fault, Inspection, max_faults, Remark, Severity }
 import ./queries { PageQuery }
+import ./queues { Queue }
 import ./state { database }
 
 pub fn add_routes(edit router: http.Router<Text>) {
@@ -20,8 +21,8 @@ pub fn add_routes(edit router: http.Router<Text>) {
 }
 
 // The batches come in the order of their fixing.
-fn list_waiting(caller: SignedIn<Text>, request: Request, query: PageQuery) -> BatchList {
-  database.read(request, state => {
+fn list_waiting(caller: SignedIn<Text>, request: Request, query: PageQuery) -> Queue {
+  queues.with_names(database.read(request, state => {
     viewer = access.viewer_for(state, caller)
     viewer.must_be_inspector()
     page = state.batches.all_by(it => it.queue).page(query.from, query.limit, (id, stored) => {
@@ -30,7 +31,7 @@ fn list_waiting(caller: SignedIn<Text>, request: Request, query: PageQuery) -> B
     })
 
     BatchList { batches: page.items, next: page.next }
-  })
+  }))
 }
 
 data FoundFault { garment: Tag, severity: Severity, note: Remark = "" }
