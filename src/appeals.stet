@@ -33,7 +33,7 @@ fn list_open(caller: SignedIn<Text>, request: Request, query: PageQuery) -> Queu
 }
 
 // Returns the batch's inspection, and its number in the history.
-fn inspection_of(state: State, dossier: Dossier, batch: Batch) -> (Int, Inspection) {
+pub fn inspection_of(state: State, dossier: Dossier, batch: Batch) -> (Int, Inspection) {
   number = batch.history_entry
     else fail error.conflict("this batch hasn't been inspected", code: "not_inspected")
   (number, history.entry(state, dossier, batch.technique, number))

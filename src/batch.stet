@@ -1,5 +1,6 @@
 // A batch of garments that one knitter made in one technique.
 import ./ladder { Level }
+import ./rework { Rework }
 import ./thresholds { max_batch_size, PassMark }
 
 // What's written on a garment, so that a sample names garments and the knitter can't choose them.
@@ -27,6 +28,7 @@ pub data Batch {
   turn: Int = 0,
   // its inspection's number, in the knitter's history of this technique
   history_entry: Int? = none,
+  reworks: List<Rework> = [],  // oldest first
 }
 
 // Returns the draw if the batch is waiting for an inspector.
@@ -39,3 +41,9 @@ pub fn Batch.awaited_draw(self) -> Draw? {
 pub type QueuePlace = (Int, Moment)
 
 pub fn Batch.queue_place(self) -> QueuePlace? { (@turn, (try @awaited_draw()).at) }
+
+// Only the latest rework can be waiting.
+pub fn Batch.waiting_rework(self) -> read Rework? {
+  latest = try @reworks.last()
+  if latest.progress is :waiting { latest } else { none }
+}

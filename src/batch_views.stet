@@ -5,6 +5,7 @@ import ./batch { Batch, Draw, Tag }
 import ./history
 import ./inspection { allowance, Appeal, Faults, Inspection }
 import ./ladder { Verdict }
+import ./rework { Progress, Rework }
 import ./state { State }
 
 // The sum that gave a verdict.
@@ -46,6 +47,13 @@ fn inspection_view(found: Inspection) -> InspectionView {
   }
 }
 
+data ReworkView { number: Int, at: Moment, garments: List<Tag>, note: Text, status: Progress }
+
+fn rework_view(number: Int, rework: Rework) -> ReworkView {
+  Rework { at, garments, note, progress, .. } = rework
+  ReworkView { number, at, garments, note, status: progress }
+}
+
 type Status = draft | awaiting_inspection | self_labelled | passed | failed
 
 pub data BatchView {
@@ -57,6 +65,7 @@ pub data BatchView {
   may_label: List<Tag>,  // the garments that may carry the label
   draw: Draw?,
   inspection: InspectionView?,
+  reworks: List<ReworkView>,
 }
 
 pub BatchView is Json { writes_null = true }
@@ -98,6 +107,7 @@ pub fn batch_view(state: State, dossier: Dossier, id: Str, batch: Batch) -> Batc
     may_label,
     draw: batch.draw,
     inspection: inspected.map(found => inspection_view(found)),
+    reworks: List.filled_by(batch.reworks.size, at => rework_view(at + 1, batch.reworks[at])),
   }
 }
 

@@ -75,7 +75,7 @@ fn declare(caller: SignedIn<Text>, request: Request, declared: Declaration) -> R
   })
 }
 
-fn own_batch(state: State, viewer: Viewer, id: Str) -> (Dossier, Batch) {
+pub fn own_batch(state: State, viewer: Viewer, id: Str) -> (Dossier, Batch) {
   (dossier, batch) = viewer.find_batch(state, id)
   viewer.must_own(dossier)
   viewer.must_be_member()

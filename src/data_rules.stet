@@ -1,11 +1,14 @@
 // The tests that `State.rules` makes of every change. Each compares the data before and after it,
 // and `user` is who the change was made for.
+part rework_rules
+
 import server/private_rows { Private }
 import server/store
 import ./batch { Batch, Draw, Garments }
 import ./history
 import ./inspection { Appeal, Fault, Inspection }
 import ./ladder
+import ./rework { Rework }
 import ./state { Roles, State }
 import ./voting { Proposal }
 
@@ -31,8 +34,9 @@ pub fn keeps_fixed_batches(before: State, after: State) -> Bool {
     batch.draw is none
       or (now is some(edited)
         and edited.owner == stored.owner
-        and batch.history_entry is none
-        and Batch { ..opened(edited), history_entry: none } == batch)
+        and (batch.history_entry is none or opened(edited).history_entry == batch.history_entry)
+        and Batch { ..opened(edited), history_entry: batch.history_entry, reworks: batch.reworks }
+          == batch)
   })
 }
 

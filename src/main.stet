@@ -1,8 +1,9 @@
 // A service where a cooperative's knitters earn the right to label their own work. NOTES.md lists
 // what must always hold, and README.md what checks each rule.
 //
-// ladder, sampling, inspection and voting have the decisions, as plain functions. state and history
-// have the stored data, and access says who may see it. The modules added below have the routes.
+// ladder, sampling, inspection, rework and voting have the decisions, as plain functions. state and
+// history have the stored data, and access says who may see it. The modules added below have the
+// routes.
 
 import cores
 import settings
@@ -22,6 +23,7 @@ import ./inspections
 import ./people
 import ./privacy
 import ./proposals
+import ./reworks
 import ./standings
 import ./state { coordinator_role, database }
 import ./techniques
@@ -38,6 +40,7 @@ fn add_routes(edit router: http.Router<Text>) {
   inspections.add_routes(edit router)
   standings.add_routes(edit router)
   appeals.add_routes(edit router)
+  reworks.add_routes(edit router)
   proposals.add_routes(edit router)
   router.health("/healthz", () => true)
 }

@@ -66,8 +66,8 @@ pub fn fixed_batch(knitter: Person, technique: Str, prefix: Str, size: Size = 12
   knitter.client.post("/batches/{id}/fix", "")
 }
 
-pub fn queued_ids(inspector: Person) -> List<Text> {
-  queue = inspector.client.get("/queue/inspections?limit=200")
+pub fn queued_ids(inspector: Person, name: Str = "inspections") -> List<Text> {
+  queue = inspector.client.get("/queue/{name}?limit=200")
   List.filled_by(queue.int_at("batches.size"), at => queue.text_at("batches.{at}.id"))
 }
 
@@ -92,6 +92,11 @@ pub const dismiss_first = `{"is_upheld":true,"reason":"It's part of the pattern"
 
 pub fn ruling_by(inspector: Person, batch: Reply, ruling: Str) -> Reply {
   inspector.client.post("/batches/{batch.text_at("id")}/ruling", ruling)
+}
+
+pub fn present(knitter: Person, batch: Reply, garments: [Text]) -> Reply {
+  body = json.object().put("garments", garments).finish()
+  knitter.client.post("/batches/{batch.text_at("id")}/reworks", body)
 }
 
 pub fn proposal_by(member: Person, thresholds: Thresholds) -> Reply {

@@ -28,6 +28,7 @@ pub data BatchIndexes {
   waiting: store.Index<(Text, Text)>,  // for an inspector, by knitter and technique
   queue: store.Index<QueuePlace>,
   own_queue: store.Index<(Text, Text, QueuePlace)>,  // the same, by knitter and technique
+  rework_queue: store.Index<Int>,                    // by the waiting rework's turn
 }
 
 pub BatchIndexes is store.Indexes<Text, Private<Batch>> {
@@ -46,6 +47,8 @@ pub BatchIndexes is store.Indexes<Text, Private<Batch>> {
       @queue.add(place)
       @own_queue.add((stored.owner, batch.technique, place))
     }
+
+    if batch.waiting_rework() is some(rework) { @rework_queue.add(rework.turn) }
   }
 }
 
@@ -76,7 +79,7 @@ pub type State {
   pub proposals: store.Table<Text, Proposal, store.InMemory, ProposalIndexes> = store.Table(),
   pub votes: store.Table<(Text, Text), Bool> = store.Table(),  // by proposal and member
   pub batches: store.Table<Text, Private<Batch>, store.InMemory, BatchIndexes> = store.Table(),
-  pub last_turn: Int = 0,  // that of the batch that was fixed last
+  pub last_turn: Int = 0,  // that of the latest fixing or rework
 
   // These are all that a standing depends on.
   pub inspections: store.Table<EntryKey, Private<Inspection>, store.InMemory, InspectionIndexes> =
@@ -220,6 +223,18 @@ pub State is saved_state.Stored {
       data_rules.corrects_as_ruled(before, after),
     )
     proved require corrections_are_ruled
+
+    reworks_stay = tx.keeps_rule(
+      "a rework is never rewritten, and ends only once",
+      data_rules.keeps_reworks(before, after),
+    )
+    proved require reworks_stay
+
+    rework_is_in_order = tx.keeps_rule(
+      "a member presents garments of their own inspected batch, one rework at a time",
+      data_rules.presents_in_order(before, after, user),
+    )
+    proved require rework_is_in_order
 
     votes_are_own = tx.keeps_rule(
       "a member casts only their own vote, on an open proposal",

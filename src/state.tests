@@ -3,6 +3,7 @@
 import ./batch { Draw, Garments, Tag }
 import ./ladder { Level }
 import ./inspection { Appeal, Correction, Fault, Faults, Ruling }
+import ./rework { Progress, Rework }
 import ./thresholds { PassMark, Runs, starting_thresholds, Thresholds }
 
 // Returns the name of the rule that refuses this edit by `user_id`, or none if it's allowed.
@@ -338,6 +339,76 @@ fn refusal_to_rule(fault: Fault, is_upheld: Bool, correction: Correction?) -> Te
     faults: [Fault { ..fault, correction }],
     appeal: Appeal { ..appeal, ruling },
   })
+}
+
+// Ana's batch "1", of garments A and B, once it has been inspected.
+fn reworked(take reworks: List<Rework>) -> Private<Batch> {
+  Private("ana", Batch { ..fixed_batch("A"), history_entry: 1, reworks })
+}
+
+// That batch has failed, with a major fault on A.
+fn with_reworks(reworks: List<Rework>) -> State {
+  var state = with_waiting_batch()
+  state.inspections.put(("ana", "lace", 1), Private("ana", inspection_by("ines")))
+  state.batches.put("1", reworked(reworks))
+  state
+}
+
+fn rework_of(take garments: Garments, take progress: Progress = :waiting) -> Rework {
+  Rework { turn: 1, at: Moment.epoch(), garments, note: "", progress }
+}
+
+fn refusal_to_rework(before: State, user_id: Str, reworks: List<Rework>) -> Text? {
+  refusal(before, user_id, state => {
+    state.last_turn += 1
+    state.batches.put("1", reworked(reworks))
+  })
+}
+
+test "an inspected batch keeps its inspection" {
+  for history_entry in [none, some(2)] {
+    edited = Private("ana", Batch { ..fixed_batch("A"), history_entry })
+    expect refusal(with_reworks([]), "ana", state => state.batches.put("1", edited))
+      == "a fixed batch keeps its garments and its sample"
+  }
+}
+
+test "a rework is never rewritten, and ends only once" {
+  rule = "a rework is never rewritten, and ends only once"
+  (waiting, cancelled) = (rework_of(["A"]), rework_of(["A"], :cancelled))
+  expect refusal_to_rework(with_reworks([waiting]), "ana", []) == rule
+  expect refusal_to_rework(with_reworks([waiting]), "ana", [rework_of(["B"])]) == rule
+  expect refusal_to_rework(with_reworks([waiting]), "ana", [Rework { ..waiting, turn: 0 }]) == rule
+  expect refusal_to_rework(with_reworks([cancelled]), "ana", [waiting]) == rule
+}
+
+const presenting_rule =
+  "a member presents garments of their own inspected batch, one rework at a time"
+
+test "a member presents garments of their own inspected batch, one rework at a time" {
+  var before = with_reworks([])
+  fair = rework_of(["A"])
+  expect refusal_to_rework(before, "ana", [fair]) is none
+  expect refusal_to_rework(before, "ines", [fair]) == presenting_rule
+  expect refusal_to_rework(before, "ana", [fair, fair]) == presenting_rule
+  expect refusal_to_rework(with_reworks([fair]), "ana", [fair, fair]) == presenting_rule
+  for unfair in [
+    rework_of(["A", "Z"]),
+    rework_of(["A"], :cancelled),
+    Rework { ..fair, turn: 0 },
+    Rework { ..fair, turn: 2 },
+  ] {
+    expect refusal_to_rework(before, "ana", [unfair]) == presenting_rule
+  }
+
+  uninspected = Private("ana", Batch { ..fixed_batch("A"), reworks: [fair] })
+  expect refusal(with_waiting_batch(), "ana", state => {
+    state.last_turn += 1
+    state.batches.put("1", uninspected)
+  }) == presenting_rule
+
+  before.roles.put("ana", Roles { is_member: false, is_inspector: true })
+  expect refusal_to_rework(before, "ana", [fair]) == presenting_rule
 }
 
 const lenient = Thresholds {

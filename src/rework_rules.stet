@@ -1,0 +1,30 @@
+// The tests that `State.rules` makes of a change to a batch's reworks.
+part of data_rules
+
+fn reworks_in(row: Private<Batch>?) -> List<Rework> { opened(row else return []).reworks }
+
+pub fn keeps_reworks(before: State, after: State) -> Bool {
+  after.batches.all_changes(before.batches, (_, was, now) => {
+    (earlier, later) = (reworks_in(was), reworks_in(now))
+    earlier.size <= later.size and every i, rework in earlier {
+      later[i] == rework or Rework { ..later[i], progress: :waiting } == rework
+    }
+  })
+}
+
+pub fn presents_in_order(before: State, after: State, user: Str) -> Bool {
+  after.batches.all_changes(before.batches, (_, was, now) => {
+    (earlier, later) = (reworks_in(was), reworks_in(now))
+    if later.size <= earlier.size { return true }
+    stored = was else return false
+    (batch, added) = (opened(stored), later[earlier.size])
+    stored.owner == user
+      and before.roles_of(user).is_member
+      and batch.history_entry is not none
+      and batch.waiting_rework() is none
+      and later.size == earlier.size + 1
+      and added.progress is :waiting
+      and added.garments.all(tag => batch.garments.has(tag))
+      and before.last_turn < added.turn <= after.last_turn
+  })
+}

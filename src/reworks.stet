@@ -1,0 +1,64 @@
+// The routes by which a knitter presents mended garments, and an inspector rechecks them.
+import error
+import json { Json }
+import server/http { Created, Reply, Request, Response, SignedIn }
+import server/private_rows { Private }
+import server/verbs { Verbs }
+import ./access
+import ./appeals
+import ./batch { Batch, Garments }
+import ./batch_views { batch_view, BatchList }
+import ./batches
+import ./inspection { Remark }
+import ./queries { PageQuery }
+import ./queues { Queue }
+import ./rework { Rework }
+import ./state { database }
+
+pub fn add_routes(edit router: http.Router<Text>) {
+  router.read("GET /queue/reworks", list_waiting)
+  router.write("POST /batches/:id/reworks", add_rework)
+}
+
+// The batches come in the order in which their reworks were accepted.
+fn list_waiting(caller: SignedIn<Text>, request: Request, query: PageQuery) -> Queue {
+  queues.with_names(database.read(request, state => {
+    viewer = access.viewer_for(state, caller)
+    viewer.must_be_inspector()
+    rows = state.batches.all_by(it => it.rework_queue)
+    page = rows.page(query.from, query.limit, (id, stored) => {
+      dossier = viewer.open(stored.owner)
+      batch_view(state, dossier, id, dossier.read(stored))
+    })
+
+    BatchList { batches: page.items, next: page.next }
+  }))
+}
+
+data NewRework is Json { garments: Garments, note: Remark = "" }
+
+fn add_rework(caller: SignedIn<Text>, request: Request, id: Str, new: NewRework) -> Response {
+  database.write(request, caller, (state, tx) => {
+    (dossier, batch) = batches.own_batch(state, access.writer_for(state, tx), id)
+    (_, found) = appeals.inspection_of(state, dossier, batch)
+    if batch.waiting_rework() is not none {
+      fail error.conflict("a rework of this batch is still waiting", code: "rework_waiting")
+    }
+
+    error.check(
+      new.garments.all(tag => batch.garments.has(tag)),
+      "a garment isn't in this batch",
+      code: "not_in_batch",
+    )
+
+    if not found.may_label(new.garments).is_empty() {
+      fail error.conflict("a garment already has the label", code: "already_labelled")
+    }
+
+    state.last_turn += 1
+    added = Rework { turn: state.last_turn, at: tx.now, garments: new.garments, note: new.note }
+    presented = Batch { ..batch, reworks: batch.reworks + [added] }
+    state.batches.put(id, Private(dossier.knitter(), presented))
+    Created(batch_view(state, dossier, id, presented)).respond()
+  })
+}
