@@ -2,6 +2,7 @@
 import error
 import json { Json }
 import server/http { Created, Reply, Request, Response, SignedIn }
+import server/private_rows { Private }
 import server/verbs { Verbs }
 import ./access { Dossier }
 import ./batch { Batch }
@@ -143,6 +144,15 @@ fn rule(caller: SignedIn<Text>, request: Request, id: Str, new: NewRuling) -> Re
 
     ruled = history.with_appeal(found, Appeal { ..open, ruling }, new.corrections_to(found))
     history.revise(edit state, dossier, batch.technique, number, ruled)
+
+    // Otherwise its recheck could find a major fault in a garment that already has the label.
+    if batch.waiting_rework() is some(waiting)
+        and not ruled.may_label(waiting.garments).is_empty() {
+      cancelled = batch.with_rework_ended(:cancelled)
+      state.batches.put(id, Private(dossier.knitter(), cancelled))
+      return Created(batch_view(state, dossier, id, cancelled)).respond()
+    }
+
     Created(batch_view(state, dossier, id, batch)).respond()
   })
 }

@@ -1,6 +1,6 @@
 // A batch of garments that one knitter made in one technique.
 import ./ladder { Level }
-import ./rework { Rework }
+import ./rework { Progress, Rework }
 import ./thresholds { max_batch_size, PassMark }
 
 // What's written on a garment, so that a sample names garments and the knitter can't choose them.
@@ -46,4 +46,12 @@ pub fn Batch.queue_place(self) -> QueuePlace? { (@turn, (try @awaited_draw()).at
 pub fn Batch.waiting_rework(self) -> read Rework? {
   latest = try @reworks.last()
   if latest.progress is :waiting { latest } else { none }
+}
+
+pub fn Batch.with_rework_ended(self, take progress: Progress) -> Batch {
+  require @waiting_rework() is not none
+
+  var ended = copy self
+  ended.reworks[@reworks.size - 1].progress = progress
+  ended
 }

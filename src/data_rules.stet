@@ -4,7 +4,7 @@ part rework_rules
 
 import server/private_rows { Private }
 import server/store
-import ./batch { Batch, Draw, Garments }
+import ./batch { Batch, Draw, Garments, Tag }
 import ./history
 import ./inspection { Appeal, Fault, Inspection }
 import ./ladder

@@ -28,3 +28,34 @@ pub fn presents_in_order(before: State, after: State, user: Str) -> Bool {
       and before.last_turn < added.turn <= after.last_turn
   })
 }
+
+fn labels_any(state: State, stored: Private<Batch>, garments: [Tag]) -> Bool {
+  batch = opened(stored)
+  number = batch.history_entry else return false
+  entry = state.inspections.get((stored.owner, batch.technique, number)) else return false
+  not opened(entry).may_label(garments).is_empty()
+}
+
+fn waits_with_label(state: State, id: Str) -> Bool {
+  stored = state.batches.get(id) else return false
+  opened(stored).waiting_rework() is some(rework) and labels_any(state, stored, rework.garments)
+}
+
+pub fn reworks_only_unlabelled(before: State, after: State) -> Bool {
+  after.batches.all_changes(before.batches, (id, _, _) => not waits_with_label(after, id))
+    and after.inspections.all_changes(before.inspections, (_, _, now) => {
+      not waits_with_label(after, opened(now else return true).batch)
+    })
+}
+
+pub fn cancels_only_labelled(before: State, after: State) -> Bool {
+  after.batches.all_changes(before.batches, (_, was, now) => {
+    stored = now else return true
+    (earlier, later) = (reworks_in(was), reworks_in(now))
+    every i, rework in later {
+      rework.progress is not :cancelled
+        or earlier.get(i) == rework
+        or labels_any(after, stored, rework.garments)
+    }
+  })
+}

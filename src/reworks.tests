@@ -1,7 +1,7 @@
 import server/scenarios { kill, move_clock, start }
 import ./scenes {
-  admit, declaration, fixed_batch, inspect, new_inspector, new_member, Person, present, queued_ids,
-  with_cooperative,
+  admit, appeal_by, declaration, dismiss_first, ruling_by, fixed_batch, inspect, new_inspector,
+  new_member, Person, present, queued_ids, with_cooperative,
 }
 
 // The tags from `prefix`-1 to `prefix`-`last`.
@@ -109,5 +109,27 @@ test "only its knitter presents, while a member, and only another inspector rech
 
     expect coordinator.put("/people/{ana.id}/roles", scenes.roles_json(false, true)).status() == 200
     expect refusal(present(ana, batch, ["G-2"])) == (403, "not_a_member")
+  })
+}
+
+test "a ruling that labels a garment of a waiting rework cancels it" with scenarios {
+  with_cast(Cast { ana, ines, ivo } => {
+    batch = inspect(ines, fixed_lace(ana, "A"), majors: 1)
+    expect appeal_by(ana, batch).status() == 201 and present(ana, batch, ["A-2"]).status() == 201
+
+    ruled = ruling_by(ivo, batch, dismiss_first)
+    expect ruled.int_at("may_label.size") == 5 and ruled.text_at("reworks.0.status") == "cancelled"
+    expect shown_to(ana, batch).body == ruled.body and queued_ids(ines, "reworks").is_empty()
+    expect refusal(present(ana, batch, ["A-2"])) == (409, "already_labelled")
+    expect refusal(present(ana, batch, ["A-2", "Z-1"])) == (400, "not_in_batch")
+  })
+}
+
+test "an upheld appeal that labels nothing leaves a rework waiting" with scenarios {
+  with_cast(Cast { ana, ines, ivo } => {
+    batch = inspect(ines, fixed_lace(ana, "A"), majors: 2)
+    expect present(ana, batch, ["A-2"]).status() == 201 and appeal_by(ana, batch).status() == 201
+    expect ruling_by(ivo, batch, dismiss_first).text_at("reworks.0.status") == "waiting"
+    expect queued_ids(ines, "reworks") == [batch.text_at("id")]
   })
 }

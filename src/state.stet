@@ -236,6 +236,18 @@ pub State is saved_state.Stored {
     )
     proved require rework_is_in_order
 
+    reworked_are_unlabelled = tx.keeps_rule(
+      "no garment of a waiting rework has the label",
+      data_rules.reworks_only_unlabelled(before, after),
+    )
+    proved require reworked_are_unlabelled
+
+    cancelled_are_labelled = tx.keeps_rule(
+      "a rework is cancelled only once a garment of it has the label",
+      data_rules.cancels_only_labelled(before, after),
+    )
+    proved require cancelled_are_labelled
+
     votes_are_own = tx.keeps_rule(
       "a member casts only their own vote, on an open proposal",
       data_rules.casts_own_votes(before, after, user),

@@ -411,6 +411,34 @@ test "a member presents garments of their own inspected batch, one rework at a t
   expect refusal_to_rework(before, "ana", [fair]) == presenting_rule
 }
 
+// Ivo dismisses the fault on A, so the batch passes, and leaves it with these reworks.
+fn refusal_to_pass(was: List<Rework>, now: List<Rework>) -> Text? {
+  var before = with_reworks(was)
+  appeal = Appeal { at: Moment.epoch(), reason: "Look again" }
+  appealed = Inspection { ..inspection_by("ines"), appeal }
+  before.inspections.put(("ana", "lace", 1), Private("ana", appealed))
+  refusal(before, "ivo", state => {
+    state.inspections.put(("ana", "lace", 1), Private("ana", dismissed_by("ivo")))
+    if now != was { state.batches.put("1", reworked(now)) }
+  })
+}
+
+test "no garment of a waiting rework has the label" {
+  (rule, waiting) = ("no garment of a waiting rework has the label", rework_of(["A"]))
+  expect refusal_to_pass([waiting], [waiting]) == rule
+
+  var passed = with_reworks([])
+  passed.inspections.put(("ana", "lace", 1), Private("ana", dismissed_by("ivo")))
+  expect refusal_to_rework(passed, "ana", [waiting]) == rule
+}
+
+test "a rework is cancelled only once a garment of it has the label" {
+  (waiting, cancelled) = (rework_of(["A"]), rework_of(["A"], :cancelled))
+  expect refusal_to_pass([waiting], [cancelled]) is none
+  expect refusal_to_rework(with_reworks([waiting]), each("ana", "ivo"), [cancelled])
+    == "a rework is cancelled only once a garment of it has the label"
+}
+
 const lenient = Thresholds {
   ..starting_thresholds,
   runs: Runs { to_normal: 1, to_self_labelling: 1 },
