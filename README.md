@@ -22,6 +22,24 @@ A knitter's batches in one technique are inspected in the order that they were f
 `GET /queue/inspections` lists them. An inspection that's valid but out of turn saves nothing, and
 gets 409 `earlier_batch_waiting`, whose message has the id of the batch to inspect next.
 
+## Reworks
+A knitter can mend the garments of an inspected batch that missed the label, and present them, up to
+three times for each batch. Another inspector then rechecks every one:
+
+| The garment has | It's cleared, and gets the label |
+|-|-|
+| no fault | always |
+| only minor faults | if all the recheck's faults are within the batch's `faults_per_100`, for the number presented |
+| a major fault, or is missing | never |
+
+That changes neither the batch's `status` nor the knitter's standing. A batch's `reworks` each have a
+`number`, `at`, `garments`, `note`, a `status` (`waiting`, `rechecked` or `cancelled`) and a `recheck`,
+which is null or has the `inspector`, `at`, `faults` and the garments `cleared`.
+
+The inspection can still be appealed. A ruling doesn't label a garment in which a recheck found a major
+fault. If it labels any garment of a waiting rework, that rework is cancelled, and isn't one of the
+three.
+
 ## Running it
     stet build
     COORDINATOR_NAME=rosa COORDINATOR_PASSWORD='a long password' tmp/main
@@ -72,13 +90,15 @@ taken or a password that's too short. The service still starts, so check that th
 | `POST /batches` | member | a draft: `technique`, and the tags of its `garments` |
 | `PUT /batches/:id`, `DELETE /batches/:id` | its knitter | replaces or withdraws a draft |
 | `POST /batches/:id/fix` | its knitter | fixes it, and gives its `draw.sample` |
-| `GET /batches`, `GET /batches/:id` | its knitter, inspector | `status`, faults, and the garments it `may_label` |
+| `GET /batches`, `GET /batches/:id` | its knitter, inspector | `status`, faults, `reworks`, and the garments it `may_label` |
 | `GET /standings` | its knitter, inspector | the level and the way forward in each technique |
 | `GET /standings/:technique` | its knitter, inspector | the same, with each inspection as `evidence` |
-| `GET /queue/inspections`, `GET /queue/appeals` | inspector | what's waiting, oldest first, each with its `knitter_name` |
+| `GET /queue/inspections`, `GET /queue/appeals`, `GET /queue/reworks` | inspector | what's waiting, oldest first, each with its `knitter_name` |
 | `POST /batches/:id/inspection` | inspector | `faults`, each a `garment`, a `severity` (`major` or `minor`) and an optional `note` |
 | `POST /batches/:id/appeal` | its knitter | `reason` |
 | `POST /batches/:id/ruling` | another inspector | `is_upheld`, `reason`, and the faults to `dismiss` or to `downgrade` to minor, by position from 0 |
+| `POST /batches/:id/reworks` | its knitter, while a member | the tags of the mended `garments`, and an optional `note` |
+| `POST /batches/:id/reworks/:number/recheck` | inspector | `faults`, as at an inspection |
 | `POST /proposals` | member | `reason`, and `thresholds` in the form that `GET /thresholds` gives |
 | `GET /proposals`, `GET /proposals/:id` | member | `status`, the `count` and `my_vote` |
 | `PUT /proposals/:id/vote` | member | `in_favour` |

@@ -11,6 +11,7 @@ import ./history
 import ./inspection { Appeal, Correction, Corrections, Inspection, Reason, Ruling }
 import ./queries { PageQuery }
 import ./queues { Queue }
+import ./rework
 import ./state { database, State }
 
 pub fn add_routes(edit router: http.Router<Text>) {
@@ -147,7 +148,7 @@ fn rule(caller: SignedIn<Text>, request: Request, id: Str, new: NewRuling) -> Re
 
     // Otherwise its recheck could find a major fault in a garment that already has the label.
     if batch.waiting_rework() is some(waiting)
-        and not ruled.may_label(waiting.garments).is_empty() {
+        and not rework.labelled(waiting.garments, ruled, batch.reworks).is_empty() {
       cancelled = batch.with_rework_ended(:cancelled)
       state.batches.put(id, Private(dossier.knitter(), cancelled))
       return Created(batch_view(state, dossier, id, cancelled)).respond()

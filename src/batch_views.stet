@@ -5,7 +5,7 @@ import ./batch { Batch, Draw, Tag }
 import ./history
 import ./inspection { allowance, Appeal, Faults, Inspection }
 import ./ladder { Verdict }
-import ./rework { Progress, Rework }
+import ./rework { earns_label, Recheck, Rework }
 import ./state { State }
 
 // The sum that gave a verdict.
@@ -47,11 +47,28 @@ fn inspection_view(found: Inspection) -> InspectionView {
   }
 }
 
-data ReworkView { number: Int, at: Moment, garments: List<Tag>, note: Text, status: Progress }
+type ReworkStatus = waiting | rechecked | cancelled
 
-fn rework_view(number: Int, rework: Rework) -> ReworkView {
-  Rework { at, garments, note, progress, .. } = rework
-  ReworkView { number, at, garments, note, status: progress }
+data ReworkView {
+  number: Int,
+  at: Moment,
+  garments: List<Tag>,
+  note: Text,
+  status: ReworkStatus,
+  recheck: Recheck?,
+}
+
+ReworkView is Json { writes_null = true }
+
+fn rework_view(number: Int, shown: Rework) -> ReworkView {
+  Rework { at, garments, note, progress, .. } = shown
+  status: ReworkStatus = match progress {
+    :waiting => :waiting
+    :rechecked(_) => :rechecked
+    :cancelled => :cancelled
+  }
+
+  ReworkView { number, at, garments, note, status, recheck: shown.recheck() }
 }
 
 type Status = draft | awaiting_inspection | self_labelled | passed | failed
@@ -78,19 +95,24 @@ fn outcome(batch: Batch, inspected: Inspection?) -> (Status, List<Tag>) {
   if draw.sample.is_empty() { return (:self_labelled, batch.garments) }
 
   found = inspected else return (:awaiting_inspection, [])
-  (if found.verdict() is :good { :passed } else { :failed }, found.may_label(batch.garments))
+  may_label = rework.labelled(batch.garments, found, batch.reworks)
+  (if found.verdict() is :good { :passed } else { :failed }, may_label)
 }
 
 pub fn batch_view(state: State, dossier: Dossier, id: Str, batch: Batch) -> BatchView {
   // A garment is shown as one to label exactly when it's in a fixed batch that needed no
-  // inspection, or whose stored inspection clears it.
+  // inspection, or has earned that by its stored inspection and reworks.
   claim every tag: Tag {
     result.may_label.has(tag)
       == (batch.garments.has(tag)
         and batch.draw is some(draw)
         and (draw.sample.is_empty()
           or (batch.history_entry is some(number)
-            and history.entry(state, dossier, batch.technique, number).clears(tag))))
+            and earns_label(
+              tag,
+              history.entry(state, dossier, batch.technique, number),
+              batch.reworks,
+            ))))
   }
 
   claim result.draw == batch.draw and result.garments == batch.garments

@@ -8,14 +8,16 @@ import ./access
 import ./batch { Batch, Tag }
 import ./batch_views { batch_view, BatchList }
 import ./history
-import ./inspection { Fault, Inspection, max_faults, Remark, Severity }
+import ./inspection { Fault, Faults, Inspection, max_faults, Remark, Severity }
 import ./queries { PageQuery }
 import ./queues { Queue }
 import ./state { database }
 
+pub const max_findings_bytes = 256 << 10
+
 pub fn add_routes(edit router: http.Router<Text>) {
   router.read("GET /queue/inspections", list_waiting)
-  router.with(http.Options { max_body: 256 << 10 }, group => {
+  router.with(http.Options { max_body: max_findings_bytes }, group => {
     group.write("POST /batches/:id/inspection", record)
   })
 }
@@ -36,7 +38,12 @@ fn list_waiting(caller: SignedIn<Text>, request: Request, query: PageQuery) -> Q
 
 data FoundFault { garment: Tag, severity: Severity, note: Remark = "" }
 type FoundFaults = List<FoundFault> where it.size <= max_faults
-data Findings is Json { faults: FoundFaults }
+pub data Findings { faults: FoundFaults }
+pub Findings is Json
+
+pub fn Findings.to_faults(self) -> Faults {
+  @faults.map(found => Fault { garment: found.garment, severity: found.severity, note: found.note })
+}
 
 fn record(caller: SignedIn<Text>, request: Request, id: Str, findings: Findings) -> Response {
   database.write(request, caller, (state, tx) => {
@@ -76,11 +83,7 @@ fn record(caller: SignedIn<Text>, request: Request, id: Str, findings: Findings)
       inspector: viewer.id,
       at: tx.now,
       sampled: draw.sample.size,
-      faults: findings.faults.map(found => Fault {
-        garment: found.garment,
-        severity: found.severity,
-        note: found.note,
-      }),
+      faults: findings.to_faults(),
       pass_mark: draw.pass_mark,
       runs: state.charter.thresholds.runs,
     }

@@ -4,7 +4,7 @@ import server/request_search
 import server/scenarios
 import ./scenes {
   appeal_by, proposal_by, vote_by, declaration, dismiss_first, ruling_by, fixed_batch, inspect,
-  log_in, new_inspector, password_change, present, roles_json, sign_up, with_server,
+  log_in, new_inspector, password_change, present, recheck, roles_json, sign_up, with_server,
 }
 import ./thresholds { starting_thresholds }
 
@@ -23,6 +23,8 @@ fn set_up_knitter(name: Str) -> Customer {
   for batch in failed[..2] { expect appeal_by(knitter, batch).status() == 201 }
   expect ruling_by(judge, failed[0], dismiss_first).status() == 201
   expect present(knitter, failed[1], ["{prefix}F1-0"]).status() == 201
+  expect recheck(inspector, failed[1], 1, major: ["{prefix}F1-0"]).status() == 201
+  expect present(knitter, failed[1], ["{prefix}F1-0", "{prefix}F1-1"]).status() == 201
   expect fixed_batch(knitter, "lace", "{prefix}2").status() == 200
   draft = knitter.client.post("/batches", declaration("lace", [prefix])).text_at("id")
   expect knitter.client.put("/batches/{draft}", declaration("lace", [prefix])).status() == 200
@@ -35,7 +37,7 @@ fn set_up_knitter(name: Str) -> Customer {
     staff: [coordinator, inspector.client, judge.client],
     staff_only: [
       "/people/*", "/techniques/:code", "/queue/*", "/batches/:id/inspection",
-      "/batches/:id/ruling",
+      "/batches/:id/ruling", "/batches/:id/reworks/:number/recheck",
     ],
   }
 }

@@ -22,6 +22,7 @@ pub fn presents_in_order(before: State, after: State, user: Str) -> Bool {
       and before.roles_of(user).is_member
       and batch.history_entry is not none
       and batch.waiting_rework() is none
+      and earlier.count(rework => rework.progress is not :cancelled) < 3
       and later.size == earlier.size + 1
       and added.progress is :waiting
       and added.garments.all(tag => batch.garments.has(tag))
@@ -33,12 +34,12 @@ fn labels_any(state: State, stored: Private<Batch>, garments: [Tag]) -> Bool {
   batch = opened(stored)
   number = batch.history_entry else return false
   entry = state.inspections.get((stored.owner, batch.technique, number)) else return false
-  not opened(entry).may_label(garments).is_empty()
+  not rework.labelled(garments, opened(entry), batch.reworks).is_empty()
 }
 
 fn waits_with_label(state: State, id: Str) -> Bool {
   stored = state.batches.get(id) else return false
-  opened(stored).waiting_rework() is some(rework) and labels_any(state, stored, rework.garments)
+  opened(stored).waiting_rework() is some(waiting) and labels_any(state, stored, waiting.garments)
 }
 
 pub fn reworks_only_unlabelled(before: State, after: State) -> Bool {

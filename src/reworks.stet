@@ -10,14 +10,18 @@ import ./batch { Batch, Garments }
 import ./batch_views { batch_view, BatchList }
 import ./batches
 import ./inspection { Remark }
+import ./inspections { Findings, max_findings_bytes }
 import ./queries { PageQuery }
 import ./queues { Queue }
-import ./rework { Rework }
+import ./rework { max_reworks, Recheck, Rework }
 import ./state { database }
 
 pub fn add_routes(edit router: http.Router<Text>) {
   router.read("GET /queue/reworks", list_waiting)
   router.write("POST /batches/:id/reworks", add_rework)
+  router.with(http.Options { max_body: max_findings_bytes }, group => {
+    group.write("POST /batches/:id/reworks/:number/recheck", record_recheck)
+  })
 }
 
 // The batches come in the order in which their reworks were accepted.
@@ -45,13 +49,17 @@ fn add_rework(caller: SignedIn<Text>, request: Request, id: Str, new: NewRework)
       fail error.conflict("a rework of this batch is still waiting", code: "rework_waiting")
     }
 
+    if batch.reworks.count(earlier => earlier.progress is not :cancelled) >= max_reworks {
+      fail error.conflict("this batch has had three reworks", code: "too_many_reworks")
+    }
+
     error.check(
       new.garments.all(tag => batch.garments.has(tag)),
       "a garment isn't in this batch",
       code: "not_in_batch",
     )
 
-    if not found.may_label(new.garments).is_empty() {
+    if not rework.labelled(new.garments, found, batch.reworks).is_empty() {
       fail error.conflict("a garment already has the label", code: "already_labelled")
     }
 
@@ -60,5 +68,39 @@ fn add_rework(caller: SignedIn<Text>, request: Request, id: Str, new: NewRework)
     presented = Batch { ..batch, reworks: batch.reworks + [added] }
     state.batches.put(id, Private(dossier.knitter(), presented))
     Created(batch_view(state, dossier, id, presented)).respond()
+  })
+}
+
+fn record_recheck(
+  caller: SignedIn<Text>,
+  request: Request,
+  id: Str,
+  number: Int,
+  findings: Findings,
+) -> Response {
+  database.write(request, caller, (state, tx) => {
+    viewer = access.writer_for(state, tx)
+    viewer.must_be_inspector()
+    (dossier, batch) = viewer.find_batch(state, id)
+    viewer.must_not_be(dossier.knitter())
+    if not 1 <= number <= batch.reworks.size { fail error.not_found() }
+    presented = batch.reworks[number - 1]
+    if number != batch.reworks.size or presented.progress is not :waiting {
+      fail error.conflict("this rework isn't waiting for a recheck", code: "not_waiting")
+    }
+
+    faults = findings.to_faults()
+    error.check(
+      faults.all(fault => presented.garments.has(fault.garment)),
+      "a fault is on a garment that wasn't presented",
+      code: "not_presented",
+    )
+
+    draw = batch.draw else panic("a batch is fixed before it's reworked")
+    cleared = presented.cleared_with(faults, draw.pass_mark.faults_per_100)
+    recheck = Recheck { inspector: viewer.id, at: tx.now, faults, cleared }
+    rechecked = batch.with_rework_ended(:rechecked(recheck))
+    state.batches.put(id, Private(dossier.knitter(), rechecked))
+    Created(batch_view(state, dossier, id, rechecked)).respond()
   })
 }

@@ -1,8 +1,10 @@
 import server/scenarios { kill, move_clock, start }
 import ./scenes {
-  admit, appeal_by, declaration, dismiss_first, ruling_by, fixed_batch, inspect, new_inspector,
-  new_member, Person, present, queued_ids, with_cooperative,
+  admit, appeal_by, declaration, dismiss_first, ruling_by, recheck, proposal_by, vote_by, fault_on,
+  findings_of, roles_json, fixed_batch, inspect, new_inspector, new_member, Person, present,
+  queued_ids, with_cooperative,
 }
+import ./thresholds { PassMark, starting_thresholds, Thresholds }
 
 // The tags from `prefix`-1 to `prefix`-`last`.
 fn numbered(prefix: Str, last: Size) -> List<Text> { List.filled_by(last, n => "{prefix}-{n + 1}") }
@@ -16,6 +18,24 @@ fn refusal(reply: scenarios.Reply) -> (Int, Text) { (reply.status(), reply.text_
 
 fn shown_to(person: Person, batch: scenarios.Reply) -> scenarios.Reply {
   person.client.get("/batches/{batch.text_at("id")}")
+}
+
+fn labels(batch: scenarios.Reply) -> List<Text> {
+  json.decode<List<Text>>(batch.json_at("may_label"))
+}
+
+fn lace_standing(knitter: Person) -> scenarios.Reply { knitter.client.get("/standings/lace") }
+
+// Ana is the only member.
+fn adopt(ana: Person, pass_mark: PassMark) {
+  proposal = proposal_by(ana, Thresholds { ..starting_thresholds, pass_mark })
+  expect vote_by(ana, proposal, true).text_at("status") == "adopted"
+}
+
+// The first garment is in the sample, since a batch of five is inspected whole.
+fn with_major_on_first(inspector: Person, batch: scenarios.Reply) -> scenarios.Reply {
+  findings = findings_of([fault_on(batch.text_at("garments.0"), "major")])
+  inspector.client.post("/batches/{batch.text_at("id")}/inspection", findings)
 }
 
 data Cast { ana: Person, ines: Person, ivo: Person }
@@ -49,7 +69,8 @@ test "only an inspected batch can be reworked" with scenarios {
   })
 }
 
-test "a rework is of different garments of the batch, and one waits at a time" with scenarios {
+test "a rework is of different garments of the batch, waits alone, and is rechecked once"
+    with scenarios {
   with_cast(Cast { ana, ines, .. } => {
     batch = inspect(ines, fixed_lace(ana, "F"), majors: 1)
     expect present(ana, batch, []).status() == 400
@@ -60,11 +81,17 @@ test "a rework is of different garments of the batch, and one waits at a time" w
     expect presented.status() == 201
     expect refusal(present(ana, batch, ["F-2"])) == (409, "rework_waiting")
     expect refusal(present(ana, batch, ["Z-1"])) == (409, "rework_waiting")
+    for number in [2, 0, Int.min_value()] { expect recheck(ines, batch, number).status() == 404 }
+    expect refusal(recheck(ines, batch, 1, minor: ["F-2"])) == (400, "not_presented")
     expect shown_to(ana, batch).body == presented.body and presented.int_at("reworks.size") == 1
+
+    expect labels(recheck(ines, batch, 1)) == ["F-1"]
+    expect refusal(recheck(ines, batch, 1)) == (409, "not_waiting")
+    expect refusal(present(ana, batch, ["F-1"])) == (409, "already_labelled")
   })
 }
 
-test "a rework is shown as it was presented" with scenarios {
+test "a rework and its recheck are shown as they were sent" with scenarios {
   with_cast(Cast { ana, ines, .. } => {
     path = "/batches/{inspect(ines, fixed_lace(ana, "A"), majors: 1).text_at("id")}/reworks"
     too_long = json.object().put("garments", numbered("A", 1)).put("note", "n".repeat(2_001))
@@ -72,7 +99,17 @@ test "a rework is shown as it was presented" with scenarios {
 
     presented = ana.client.post(path, `{"garments":["A-4","A-2"],"note":"Darned"}`)
     expect presented.json_at("reworks.0").replace(presented.text_at("reworks.0.at"), "T")
-      == `{"number":1,"at":"T","garments":["A-4","A-2"],"note":"Darned","status":"waiting"}`
+      == `{"number":1,"at":"T","garments":["A-4","A-2"],"note":"Darned","status":"waiting","recheck":null}`
+
+    rechecked = ines.client.post(
+      "{path}/1/recheck",
+      `{"faults":[{"garment":"A-4","severity":"major","note":"Missing"}]}`,
+    )
+    expect rechecked.text_at("reworks.0.status") == "rechecked"
+    expect rechecked.json_at("reworks.0.recheck")
+        .replace(rechecked.text_at("reworks.0.recheck.at"), "T")
+        .replace(ines.id, "I")
+      == `{"inspector":"I","at":"T","faults":[{"garment":"A-4","severity":"major","note":"Missing"}],"cleared":["A-2"]}`
   })
 }
 
@@ -93,6 +130,9 @@ test "reworks queue as they were accepted, whatever the clock says" with scenari
     expect first.int_at("batches.size") == 2 and first.text_at("batches.0.knitter_name") == "ana"
     rest = ines.client.get("/queue/reworks?limit=2&from={first.text_at("next")}")
     expect rest.text_at("batches.0.id") == ids[0] and rest.json_at("next") == "null"
+
+    expect recheck(ines, batches[2], 1).status() == 201
+    expect queued_ids(ines, "reworks") == [ids[1], ids[0]]
   })
 }
 
@@ -105,10 +145,15 @@ test "only its knitter presents, while a member, and only another inspector rech
     expect present(bea, batch, all).status() == 404
     expect refusal(present(ines, batch, all)) == (403, "not_yours")
     expect present(ana, batch, all).status() == 201
+    expect refusal(recheck(ana, batch, 1)) == (403, "own_work")
+    expect refusal(recheck(bea, batch, 1)) == (403, "not_an_inspector")
     expect refusal(bea.client.get("/queue/reworks")) == (403, "not_an_inspector")
 
-    expect coordinator.put("/people/{ana.id}/roles", scenes.roles_json(false, true)).status() == 200
+    expect coordinator.put("/people/{ana.id}/roles", roles_json(false, true)).status() == 200
+    rechecked = recheck(ines, batch, 1, major: ["G-2"])
+    expect rechecked.status() == 201
     expect refusal(present(ana, batch, ["G-2"])) == (403, "not_a_member")
+    expect shown_to(ana, batch).body == rechecked.body
   })
 }
 
@@ -131,5 +176,137 @@ test "an upheld appeal that labels nothing leaves a rework waiting" with scenari
     expect present(ana, batch, ["A-2"]).status() == 201 and appeal_by(ana, batch).status() == 201
     expect ruling_by(ivo, batch, dismiss_first).text_at("reworks.0.status") == "waiting"
     expect queued_ids(ines, "reworks") == [batch.text_at("id")]
+  })
+}
+
+test "reworks label a failed batch, and leave its status, tags and standing alone" with scenarios {
+  with_cast(Cast { ana, ines, .. } => {
+    (batch, all) = (inspect(ines, fixed_lace(ana, "A", 20), majors: 1), numbered("A", 20))
+    standing = lace_standing(ana)
+    expect standing.text_at("standing.level") == "tightened"
+
+    presented = present(ana, batch, all)
+    expect presented.status() == 201 and labels(presented).is_empty()
+    expect presented.int_at("reworks.0.number") == 1
+      and presented.text_at("reworks.0.status") == "waiting"
+    expect queued_ids(ines, "reworks") == [batch.text_at("id")]
+    expect ines.client.get("/queue/reworks").text_at("batches.0.knitter_name") == "ana"
+
+    // That's 8 faults, of the 8 allowed.
+    first = recheck(ines, batch, 1, major: ["A-3"], minor: all[3..10])
+    expect first.status() == 201 and labels(first) == all.filter(tag => tag != "A-3")
+    expect queued_ids(ines, "reworks").is_empty()
+
+    expect present(ana, batch, ["A-3"]).status() == 201
+    second = recheck(ines, batch, 2)
+    expect labels(second) == all and second.text_at("status") == "failed"
+    expect second.json_at("inspection") == batch.json_at("inspection")
+    expect lace_standing(ana).body == standing.body
+    expect refusal(ana.client.post("/batches", declaration("lace", ["A-3"]))) == (409, "tag_in_use")
+  })
+}
+
+test "a batch has three reworks, judged at the rate from when it was fixed" with scenarios {
+  with_cast(Cast { ana, ines, .. } => {
+    batch = inspect(ines, fixed_lace(ana, "B"), minors: 3)
+    adopt(ana, PassMark { major_faults_per_100: 0, faults_per_100: 100 })
+
+    expect present(ana, batch, numbered("B", 5)).status() == 201
+    expect labels(recheck(ines, batch, 1, major: ["B-1"], minor: ["B-2", "B-3"])) == ["B-4", "B-5"]
+    expect present(ana, batch, numbered("B", 3)).status() == 201
+    expect labels(recheck(ines, batch, 2, minor: ["B-2", "B-3"])) == ["B-1", "B-4", "B-5"]
+    expect present(ana, batch, ["B-2", "B-3"]).status() == 201
+    expect refusal(present(ana, batch, ["B-3"])) == (409, "rework_waiting")
+    expect recheck(ines, batch, 3, minor: ["B-3"]).json_at("reworks.2.recheck.cleared") == `["B-2"]`
+
+    for tag in ["B-3", "B-1", "Z-1"] {
+      expect refusal(present(ana, batch, [tag])) == (409, "too_many_reworks")
+    }
+
+    expect labels(shown_to(ana, batch)) == ["B-1", "B-2", "B-4", "B-5"]
+  })
+}
+
+test "a ruling doesn't label what a recheck found a major fault in, and a cancelled rework is free"
+    with scenarios {
+  with_cast(Cast { ana, ines, ivo } => {
+    batch = with_major_on_first(ines, fixed_lace(ana, "C"))
+    expect present(ana, batch, numbered("C", 5)).status() == 201
+    expect labels(recheck(ines, batch, 1, major: ["C-2"], minor: ["C-3", "C-4"])) == ["C-1", "C-5"]
+    expect present(ana, batch, ["C-2", "C-3", "C-4"]).status() == 201
+    expect appeal_by(ana, batch).status() == 201
+
+    (ruled, standing) = (ruling_by(ivo, batch, dismiss_first), lace_standing(ana))
+    expect ruled.text_at("status") == "passed" and labels(ruled) == ["C-1", "C-3", "C-4", "C-5"]
+    expect standing.text_at("standing.level") == "normal"
+      and standing.int_at("standing.good_run") == 1
+    expect ruled.text_at("reworks.1.status") == "cancelled"
+      and ruled.json_at("reworks.1.recheck") == "null"
+    expect queued_ids(ines, "reworks").is_empty()
+
+    expect present(ana, batch, ["C-2"]).int_at("reworks.2.number") == 3
+    expect refusal(recheck(ines, batch, 2)) == (409, "not_waiting")
+    expect labels(recheck(ines, batch, 3, major: ["C-2"])) == labels(ruled)
+    expect present(ana, batch, ["C-2"]).status() == 201
+    expect labels(recheck(ines, batch, 4)) == numbered("C", 5)
+  })
+}
+
+test "a rework still waits if the batch passes and none of its garments gets the label"
+    with scenarios {
+  with_cast(Cast { ana, ines, ivo } => {
+    batch = with_major_on_first(ines, fixed_lace(ana, "C"))
+    expect present(ana, batch, ["C-2"]).status() == 201
+    expect recheck(ines, batch, 1, major: ["C-2"]).status() == 201
+    expect present(ana, batch, ["C-2"]).status() == 201 and appeal_by(ana, batch).status() == 201
+
+    ruled = ruling_by(ivo, batch, dismiss_first)
+    expect labels(ruled) == ["C-1", "C-3", "C-4", "C-5"]
+      and ruled.text_at("reworks.1.status") == "waiting"
+  })
+}
+
+test "a waiting rework holds nothing up, and its faults cost no standing" with scenarios {
+  with_cast(Cast { ana, ines, .. } => {
+    (batch, all) = (inspect(ines, fixed_lace(ana, "D"), majors: 1), numbered("D", 5))
+    expect present(ana, batch, all).status() == 201
+    for n in 0..8 {
+      expect inspect(ines, fixed_batch(ana, "lace", "N{n}")).status() == 201
+    }
+
+    standing = lace_standing(ana)
+    expect standing.text_at("standing.level") == "self_labelling"
+    expect standing.json_at("standing.may_self_label") == "true"
+    expect standing.int_at("standing.batches_waiting") == 0
+
+    expect recheck(ines, batch, 1, major: all).json_at("reworks.0.recheck.cleared") == "[]"
+    expect lace_standing(ana).body == standing.body
+  })
+}
+
+test "the garment that a passed batch left unlabelled can be reworked" with scenarios {
+  with_cast(Cast { ana, ines, ivo } => {
+    adopt(ana, PassMark { major_faults_per_100: 20, faults_per_100: 40 })
+    batch = with_major_on_first(ines, fixed_lace(ana, "E"))
+    expect batch.text_at("status") == "passed"
+    expect refusal(present(ana, batch, ["E-1", "E-2"])) == (409, "already_labelled")
+    expect present(ana, batch, ["E-1"]).status() == 201 and appeal_by(ana, batch).status() == 201
+
+    rejected = ruling_by(ivo, batch, `{"is_upheld":false,"reason":"It's a hole"}`)
+    expect rejected.text_at("reworks.0.status") == "waiting"
+    expect labels(recheck(ines, batch, 1)) == numbered("E", 5)
+  })
+}
+
+test "a recheck's findings have the limits of an inspection's" with scenarios {
+  with_cast(Cast { ana, ines, .. } => {
+    batch = present(ana, inspect(ines, fixed_lace(ana, "A"), majors: 1), ["A-1"])
+    path = "/batches/{batch.text_at("id")}/reworks/1/recheck"
+    fault = fault_on("A-1", "minor")
+    longest = findings_of(List.filled(2_000, fault)).pad_end(256 * 1_024)
+
+    expect ines.client.post(path, findings_of(List.filled(2_001, fault))).status() == 400
+    expect ines.client.post(path, "{longest} ").status() == 413
+    expect ines.client.post(path, longest).int_at("reworks.0.recheck.faults.size") == 2_000
   })
 }

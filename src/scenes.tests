@@ -71,17 +71,18 @@ pub fn queued_ids(inspector: Person, name: Str = "inspections") -> List<Text> {
   List.filled_by(queue.int_at("batches.size"), at => queue.text_at("batches.{at}.id"))
 }
 
+pub fn fault_on(garment: Str, severity: Str) -> Text {
+  json.object().put("garment", garment).put("severity", severity).finish()
+}
+
+pub fn findings_of(faults: [Text]) -> Text { "\{\"faults\":[{faults.join(",")}]}" }
+
 // Records faults on the sample's first garment, with the major ones first.
 pub fn inspect(inspector: Person, batch: Reply, majors: Size = 0, minors: Size = 0) -> Reply {
   garment = batch.text_at("draw.sample.0")
   severities = List.filled<Text>(majors, "major") + List.filled<Text>(minors, "minor")
-  faults = severities.map(
-    severity => json.object().put("garment", garment).put("severity", severity).finish()
-  )
-  inspector.client.post(
-    "/batches/{batch.text_at("id")}/inspection",
-    "\{\"faults\":[{faults.join(",")}]}",
-  )
+  faults = severities.map(severity => fault_on(garment, severity))
+  inspector.client.post("/batches/{batch.text_at("id")}/inspection", findings_of(faults))
 }
 
 pub fn appeal_by(knitter: Person, batch: Reply) -> Reply {
@@ -97,6 +98,22 @@ pub fn ruling_by(inspector: Person, batch: Reply, ruling: Str) -> Reply {
 pub fn present(knitter: Person, batch: Reply, garments: [Text]) -> Reply {
   body = json.object().put("garments", garments).finish()
   knitter.client.post("/batches/{batch.text_at("id")}/reworks", body)
+}
+
+// Records one fault on each garment that's named.
+pub fn recheck(
+  inspector: Person,
+  batch: Reply,
+  number: Int,
+  major: [Text] = [],
+  minor: [Text] = [],
+) -> Reply {
+  faults = major.map(garment => fault_on(garment, "major"))
+    + minor.map(garment => fault_on(garment, "minor"))
+  inspector.client.post(
+    "/batches/{batch.text_at("id")}/reworks/{number}/recheck",
+    findings_of(faults),
+  )
 }
 
 pub fn proposal_by(member: Person, thresholds: Thresholds) -> Reply {
