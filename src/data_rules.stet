@@ -6,10 +6,11 @@ import server/private_rows { Private }
 import server/store
 import ./batch { Batch, Draw, Garments, Tag }
 import ./history
-import ./inspection { Appeal, Fault, Inspection }
+import ./inspection { Appeal, Fault, Faults, Inspection }
 import ./ladder
 import ./rework { Rework }
 import ./state { Roles, State }
+import ./thresholds { FaultRate }
 import ./voting { Proposal }
 
 type RoleTable = store.Table<Text, Roles>

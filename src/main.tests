@@ -22,7 +22,10 @@ fn set_up_knitter(name: Str) -> Customer {
   )
   for batch in failed[..2] { expect appeal_by(knitter, batch).status() == 201 }
   expect ruling_by(judge, failed[0], dismiss_first).status() == 201
-  expect present(knitter, failed[1], ["{prefix}F1-0"]).status() == 201
+  for n in 1..3 {
+    expect present(knitter, failed[n], ["{prefix}F{n}-0"]).status() == 201
+  }
+
   expect recheck(inspector, failed[1], 1, major: ["{prefix}F1-0"]).status() == 201
   expect present(knitter, failed[1], ["{prefix}F1-0", "{prefix}F1-1"]).status() == 201
   expect fixed_batch(knitter, "lace", "{prefix}2").status() == 200

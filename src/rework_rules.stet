@@ -60,3 +60,38 @@ pub fn cancels_only_labelled(before: State, after: State) -> Bool {
     }
   })
 }
+
+pub fn rechecks_fairly(before: State, after: State, user: Str) -> Bool {
+  after.batches.all_changes(before.batches, (_, was, now) => {
+    stored = now else return true
+    (earlier, batch) = (reworks_in(was), opened(stored))
+    every i, rework in batch.reworks {
+      rework.progress is not :rechecked(_)
+        or earlier.get(i) == rework
+        or (rework.progress is :rechecked(recheck)
+          and recheck.inspector == user
+          and user != stored.owner
+          and before.roles_of(user).is_inspector
+          and batch.draw is some(draw)
+          and clears_as_due(
+            rework.garments, recheck.faults, recheck.cleared, draw.pass_mark.faults_per_100,
+          ))
+    }
+  })
+}
+
+// This works out what's cleared again, and not by rework.stet, so that one slip can't be in both.
+pub fn clears_as_due(
+  presented: Garments,
+  faults: Faults,
+  cleared: [Tag],
+  faults_per_100: FaultRate,
+) -> Bool {
+  is_within = faults.size * 100 <= faults_per_100 * presented.size
+  faults.all(fault => presented.has(fault.garment))
+    and cleared.all(tag => presented.has(tag))
+    and presented.all(tag => {
+      cleared.has(tag)
+        == faults.all(fault => fault.garment != tag or (fault.severity is :minor and is_within))
+    })
+}

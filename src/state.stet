@@ -236,6 +236,12 @@ pub State is saved_state.Stored {
     )
     proved require rework_is_in_order
 
+    recheck_is_fair = tx.keeps_rule(
+      "another inspector rechecks, and clears just the garments that its faults allow",
+      data_rules.rechecks_fairly(before, after, user),
+    )
+    proved require recheck_is_fair
+
     reworked_are_unlabelled = tx.keeps_rule(
       "no garment of a waiting rework has the label",
       data_rules.reworks_only_unlabelled(before, after),

@@ -3,7 +3,7 @@
 import ./batch { Draw, Garments, Tag }
 import ./ladder { Level }
 import ./inspection { Appeal, Correction, Fault, Faults, Ruling }
-import ./rework { Progress, Rework }
+import ./rework { Progress, Recheck, Rework }
 import ./thresholds { PassMark, Runs, starting_thresholds, Thresholds }
 
 // Returns the name of the rule that refuses this edit by `user_id`, or none if it's allowed.
@@ -409,6 +409,51 @@ test "a member presents garments of their own inspected batch, one rework at a t
 
   before.roles.put("ana", Roles { is_member: false, is_inspector: true })
   expect refusal_to_rework(before, "ana", [fair]) == presenting_rule
+}
+
+fn rechecked_by(inspector: Str, take faults: Faults, take cleared: List<Tag>) -> Rework {
+  rework_of(["A", "B"], :rechecked(Recheck { inspector, at: Moment.epoch(), faults, cleared }))
+}
+
+test "a recheck is final, and a batch has three reworks that weren't cancelled" {
+  faults: Faults = [Fault { garment: "A", severity: :major }]
+  (done, cancelled, next) =
+    (rechecked_by("ines", faults, ["B"]), rework_of(["A"], :cancelled), rework_of(["A"]))
+  expect refusal_to_rework(with_reworks([done]), "ines", [rechecked_by("ines", [], ["A", "B"])])
+    == "a rework is never rewritten, and ends only once"
+
+  expect refusal_to_rework(with_reworks([done, cancelled, done]), "ana", [
+    done,
+    cancelled,
+    done,
+    next,
+  ]) is none
+  expect refusal_to_rework(with_reworks([done, done, done]), "ana", [done, done, done, next])
+    == presenting_rule
+
+  expect refusal_to_rework(with_reworks([done]), "ana", [done, rework_of(["B"])])
+    == "no garment of a waiting rework has the label"
+}
+
+test "another inspector rechecks, and clears just the garments that its faults allow" {
+  rule = "another inspector rechecks, and clears just the garments that its faults allow"
+  before = with_reworks([rework_of(["A", "B"])])
+  (major, minor) =
+    (Fault { garment: "A", severity: :major }, Fault { garment: "A", severity: :minor })
+  expect refusal_to_rework(before, "ines", [rechecked_by("ines", [minor], ["B"])]) is none
+  for (user, inspector) in [("ana", "ana"), ("bo", "bo"), ("ivo", "ines")] {
+    expect refusal_to_rework(before, user, [rechecked_by(inspector, [minor], ["B"])]) == rule
+  }
+
+  for unfair in [
+    rechecked_by("ines", [major], ["A", "B"]),
+    rechecked_by("ines", [minor], ["A", "B"]),
+    rechecked_by("ines", [minor], []),
+    rechecked_by("ines", [], ["A", "B", "Z"]),
+    rechecked_by("ines", [Fault { ..minor, garment: "Z" }], ["A", "B"]),
+  ] {
+    expect refusal_to_rework(before, "ines", [unfair]) == rule
+  }
 }
 
 // Ivo dismisses the fault on A, so the batch passes, and leaves it with these reworks.
