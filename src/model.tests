@@ -4,8 +4,8 @@ import json { Json }
 import random { Rng }
 import server/scenarios { Reply, kill, move_clock, start }
 import ./scenes {
-  appeal_by, declaration, new_inspector, new_member, Person, proposal_by, queued_ids, ruling_by,
-  tags, vote_by, with_cooperative,
+  appeal_by, declaration, new_inspector, new_member, Person, present, proposal_by, queued_ids,
+  ruling_by, tags, vote_by, with_cooperative,
 }
 import ./thresholds { PassMark, Runs, Sampling, Thresholds }
 
@@ -16,6 +16,9 @@ const levels: List<Text> = ["tightened", "normal", "self_labelling"]
 
 data Flaw is Json { garment: Text, severity: Text }
 type Stage = self_labelled | waiting | inspected | appealed | ruled
+
+data Look { faults: List<Flaw>, cleared: List<Text> }
+data Mending { number: Int, garments: List<Text>, status: Text = "waiting", recheck: Look? = none }
 
 // A fixed batch. `runs` only matters once it has been inspected.
 data Lot {
@@ -28,6 +31,8 @@ data Lot {
   runs: Runs,
   stage: Stage,
   flaws: List<Flaw> = [],
+  labelled: Set<Text> = Set(),  // Nothing is ever taken out.
+  reworks: List<Mending> = [],
 }
 
 fn Lot.waits_in(self, knitter: Size, technique: Str) -> Bool {
@@ -48,7 +53,34 @@ fn Lot.verdict(self) -> Text {
   }
 }
 
-data ShownBatch is Json { status: Text, may_label: List<Text> }
+// An inspection or a ruling gives the label, and may cancel a rework.
+fn Lot.give_labels(edit self) {
+  if @verdict() != "good" { return }
+  for garment in copy @garments {
+    major = Flaw { garment, severity: "major" }
+    if @flaws.has(major) or @reworks.any(rework => rework.recheck?.faults.has(major) == true) {
+      continue
+    }
+
+    @labelled.add(garment)
+    for edit rework in @reworks {
+      if rework.status == "waiting" and rework.garments.has(garment) { rework.status = "cancelled" }
+    }
+  }
+}
+
+fn Lot.has_waiting_rework(self) -> Bool { @reworks.any(rework => rework.status == "waiting") }
+
+fn Lot.refusal_to_rework(self, garments: [Text]) -> Text? {
+  if @stage is :self_labelled | :waiting { return "not_inspected" }
+  if @has_waiting_rework() { return "rework_waiting" }
+  if @reworks.count(rework => rework.status == "rechecked") == 3 { return "too_many_reworks" }
+  if garments.any(garment => not @garments.has(garment)) { return "not_in_batch" }
+  if garments.any(garment => @labelled.has(garment)) { return "already_labelled" }
+  none
+}
+
+data ShownBatch is Json { status: Text, may_label: List<Text>, reworks: List<Mending> = [] }
 
 fn Lot.shown(self) -> ShownBatch {
   if @stage is :self_labelled {
@@ -59,9 +91,11 @@ fn Lot.shown(self) -> ShownBatch {
     return ShownBatch { status: "awaiting_inspection", may_label: [] }
   }
 
-  if @verdict() != "good" { return ShownBatch { status: "failed", may_label: [] } }
-  may_label = @garments.filter(garment => not @flaws.has(Flaw { garment, severity: "major" }))
-  ShownBatch { status: "passed", may_label }
+  ShownBatch {
+    status: if @verdict() == "good" { "passed" } else { "failed" },
+    may_label: @garments.filter(garment => @labelled.has(garment)),
+    reworks: @reworks,
+  }
 }
 
 data Rung { level: Text, good_run: Int }
@@ -100,7 +134,11 @@ fn Lot.evidence(self, standing_after: Rung) -> Evidence {
 }
 
 // The lots are in the order of their fixing, which is the order that they count in.
-data Model { thresholds: Thresholds, lots: List<Lot> = [] }
+data Model {
+  thresholds: Thresholds,
+  lots: List<Lot> = [],
+  rework_queue: List<Size> = [],  // positions in `lots`
+}
 
 fn run_needed(runs: Runs, level: Int) -> Int { [runs.to_normal, runs.to_self_labelling][level] }
 
@@ -199,6 +237,11 @@ fn Model.fix_batch(edit self, cast: Cast, prefix: Str, edit rng: Rng) {
   expect_shown(reply, @lots[@lots.size - 1])
 }
 
+fn any_flaw(garments: [Text], edit rng: Rng) -> Flaw {
+  severity = if rng.below(3) == 0 { "major" } else { "minor" }
+  Flaw { garment: garments[rng.below(garments.size)], severity }
+}
+
 // The knitter presents any waiting batch, and if that's refused, the one whose turn it is.
 fn Model.inspect(edit self, cast: Cast, edit rng: Rng) {
   presented = @any_lot(edit rng, lot => lot.stage is :waiting) else return
@@ -211,11 +254,11 @@ fn Model.inspect(edit self, cast: Cast, edit rng: Rng) {
 
   edit lot = @lots[at]
   for _ in 0..[0, 0, 0, 0, 1, 1, 2, 3][rng.below(8)] {
-    severity = if rng.below(3) == 0 { "major" } else { "minor" }
-    lot.flaws.push(Flaw { garment: lot.sample[rng.below(lot.sample.size)], severity })
+    lot.flaws.push(any_flaw(lot.sample, edit rng))
   }
 
   (lot.stage, lot.runs) = (:inspected, @thresholds.runs)
+  lot.give_labels()
   findings = json.object().put("faults", lot.flaws).finish()
   expect_shown(
     cast.inspector.client.post("/batches/{lot.reply.text_at("id")}/inspection", findings),
@@ -252,7 +295,64 @@ fn Model.rule(edit self, cast: Cast, edit rng: Rng) {
     .put("downgrade", downgrade)
     .finish()
   (lot.stage, lot.flaws) = (:ruled, true_flaws)
+  lot.give_labels()
   expect_shown(ruling_by(cast.judge, lot.reply, ruling), lot)
+  if not lot.has_waiting_rework() { @rework_queue.retain(queued => queued != at) }
+}
+
+// Most tries are of unlabelled garments of an inspected batch, so that they're accepted.
+fn Model.present_rework(edit self, cast: Cast, edit rng: Rng) {
+  is_careless = rng.below(5) == 0
+  at = @any_lot(
+    edit rng,
+    lot => is_careless
+      or (lot.stage is not :self_labelled | :waiting
+        and lot.labelled.size < lot.garments.size
+        and not lot.has_waiting_rework()),
+  ) else return
+  edit lot = @lots[at]
+  var garments = if is_careless {
+    lot.garments + ["Z"]
+  } else {
+    lot.garments.filter(garment => not lot.labelled.has(garment))
+  }
+
+  rng.shuffle(edit garments)
+  garments.truncate(rng.between(1, garments.size))
+
+  reply = present(cast.knitters[lot.knitter], lot.reply, garments)
+  if lot.refusal_to_rework(garments) is some(code) {
+    expect reply.text_at("error") == code
+    return
+  }
+
+  lot.reworks.push(Mending { number: lot.reworks.size + 1, garments })
+  expect_shown(reply, lot)
+  @rework_queue.push(at)
+}
+
+fn Model.recheck(edit self, cast: Cast, edit rng: Rng) {
+  at = @any_lot(edit rng, lot => lot.has_waiting_rework()) else return
+  edit lot = @lots[at]
+  Mending { number, garments, .. } = lot.reworks[lot.reworks.size - 1]
+  faults = List.filled_by(rng.below(5), _ => any_flaw(garments, edit rng))
+  allowed = lot.pass_mark.faults_per_100 * garments.size / 100
+  cleared = garments.filter(garment => {
+    own = faults.filter(flaw => flaw.garment == garment)
+    own.is_empty() or (own.all(flaw => flaw.severity == "minor") and faults.size <= allowed)
+  })
+
+  lot.labelled.extend(cleared)
+  lot.reworks[number - 1] = Mending {
+    number,
+    garments,
+    status: "rechecked",
+    recheck: Look { faults, cleared },
+  }
+
+  path = "/batches/{lot.reply.text_at("id")}/reworks/{number}/recheck"
+  expect_shown(cast.inspector.client.post(path, json.object().put("faults", faults).finish()), lot)
+  @rework_queue.retain(queued => queued != at)
 }
 
 fn expect_shown(reply: Reply, lot: Lot) {
@@ -263,14 +363,16 @@ fn expect_shown(reply: Reply, lot: Lot) {
 fn play(seed: Int, cast: Cast) {
   var rng = random.new(seed)
   var model = Model { thresholds: adopt_any_thresholds(cast, edit rng) }
-  for step in 0..80 {
-    match rng.below(25) {
+  for step in 0..112 {
+    match rng.below(35) {
       0..=7 => model.fix_batch(cast, "S{step}", edit rng)
       8..=16 => model.inspect(cast, edit rng)
       17..=19 => model.appeal(cast, edit rng)
       20..=21 => model.rule(cast, edit rng)
       22 => model.thresholds = adopt_any_thresholds(cast, edit rng)
       23 => move_clock(-1h)
+      24..=29 => model.present_rework(cast, edit rng)
+      30..=33 => model.recheck(cast, edit rng)
       else => {
         kill()
         start([])
@@ -286,6 +388,8 @@ fn play(seed: Int, cast: Cast) {
 
     expect queued_ids(cast.inspector)
       == model.lots.filter(lot => lot.stage is :waiting).map(lot => lot.reply.text_at("id"))
+    expect queued_ids(cast.inspector, "reworks")
+      == model.rework_queue.map(at => model.lots[at].reply.text_at("id"))
   }
 
   // Nothing that came later has changed a batch's draw or its labels.
@@ -294,7 +398,7 @@ fn play(seed: Int, cast: Cast) {
   }
 }
 
-test "standings, evidence and labels agree with a plain model through appeals, votes and crashes" (
+test "standings, evidence and labels agree with a plain model through appeals, reworks, votes and crashes" (
   seed: Int,
 ) with scenarios {
   set_time_limit(5m)

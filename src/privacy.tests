@@ -3,10 +3,19 @@ import server/scenarios { anonymous, Reply }
 import server/two_worlds
 import ./scenes {
   appeal_by, declaration, dismiss_first, fixed_batch, inspect, log_in, new_inspector, new_member,
-  password_change, roles_json, ruling_by, with_cooperative, with_server,
+  password_change, present, recheck, roles_json, ruling_by, with_cooperative, with_server,
 }
 
-type Secret = draft | tag | fixing | failed_inspection | verdict | appeal | ruling
+type Secret =
+  | draft
+  | tag
+  | fixing
+  | failed_inspection
+  | verdict
+  | appeal
+  | ruling
+  | rework
+  | recheck
 
 // Ana's secret is there in only one of two worlds. The others then try every route, and the test
 // fails if they're sent anything different.
@@ -19,12 +28,14 @@ test "nobody but Ana and today's inspectors can tell anything of her batches" wi
     (ana, bo) = (new_member(coordinator, "ana"), new_member(coordinator, "bo"))
     (ines, former) = (new_inspector(coordinator, "ines"), new_inspector(coordinator, "former"))
 
-    // The former inspector failed two of Ana's batches, and one of those is under appeal.
+    // The former inspector failed two of Ana's batches, and one of those is under appeal and
+    // waits for a recheck.
     (failed, appealed) = (
       inspect(former, fixed_batch(ana, "lace", "A"), majors: 1),
       inspect(former, fixed_batch(ana, "lace", "B"), majors: 1),
     )
     expect appeal_by(ana, appealed).status() == 201
+    expect present(ana, appealed, ["B-0"]).status() == 201
     expect coordinator.put("/people/{former.id}/roles", roles_json(true, false)).status() == 200
     waiting = fixed_batch(ana, "lace", "C")
     draft = path_of(ana.client.post("/batches", declaration("lace", ["D"])))
@@ -47,6 +58,8 @@ test "nobody but Ana and today's inspectors can tell anything of her batches" wi
       )
       :appeal => worlds.secretly(owner, outsiders, () => appeal_by(ana, failed))
       :ruling => worlds.secretly(owner, outsiders, () => ruling_by(ines, appealed, dismiss_first))
+      :rework => worlds.secretly(owner, outsiders, () => present(ana, failed, ["A-0"]))
+      :recheck => worlds.secretly(owner, outsiders, () => recheck(ines, appealed, 1))
     }
 
     // Each write to that batch, with a body that would do, a guess at the tag and a try for Ana's
@@ -58,6 +71,8 @@ test "nobody but Ana and today's inspectors can tell anything of her batches" wi
       _ = outsider.post("{path}/inspection", `{"faults":[]}`)
       _ = outsider.post("{path}/appeal", `{"reason":"Please look again"}`)
       _ = outsider.post("{path}/ruling", dismiss_first)
+      _ = outsider.post("{path}/reworks", `{"garments":["A-0"]}`)
+      _ = outsider.post("{path}/reworks/1/recheck", `{"faults":[]}`)
       _ = outsider.delete(path)
       _ = outsider.post("/batches", declaration("lace", ["SECRET"]))
       _ = password_change(outsider, "ana password", "another long password")

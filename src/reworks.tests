@@ -1,3 +1,4 @@
+import tasks
 import server/scenarios { kill, move_clock, start }
 import ./scenes {
   admit, appeal_by, declaration, dismiss_first, ruling_by, recheck, proposal_by, vote_by, fault_on,
@@ -308,5 +309,41 @@ test "a recheck's findings have the limits of an inspection's" with scenarios {
     expect ines.client.post(path, findings_of(List.filled(2_001, fault))).status() == 400
     expect ines.client.post(path, "{longest} ").status() == 413
     expect ines.client.post(path, longest).int_at("reworks.0.recheck.faults.size") == 2_000
+  })
+}
+
+test "two reworks at once give one, and so do two rechecks" with scenarios {
+  with_cast(Cast { ana, ines, ivo } => {
+    batch = inspect(ines, fixed_lace(ana, "A"), majors: 1)
+    simulate(only: [], () => {
+      presented = tasks.map_index(2, n => present(ana, batch, numbered("A", n + 1)))
+      expect presented.map(reply => reply.status()).sorted() == [201, 409]
+
+      (passed, failed) =
+        tasks.all(() => recheck(ines, batch, 1), () => recheck(ivo, batch, 1, major: ["A-1"]))
+      expect [passed.status(), failed.status()].sorted() == [201, 409]
+      kept = shown_to(ana, batch)
+      expect kept.int_at("reworks.size") == 1
+        and labels(kept).has("A-1") == (passed.status() == 201)
+    })
+  })
+}
+
+test "a ruling and a recheck at once take the label from no garment" with scenarios {
+  with_cast(Cast { ana, ines, ivo } => {
+    batch = inspect(ines, fixed_lace(ana, "A"), majors: 1)
+    expect present(ana, batch, ["A-1", "A-2"]).status() == 201
+      and appeal_by(ana, batch).status() == 201
+    (ruled, rechecked) = simulate(only: [], () => {
+      tasks.all(
+        () => ruling_by(ivo, batch, dismiss_first),
+        () => recheck(ines, batch, 1, major: ["A-1"]),
+      )
+    })
+
+    kept = shown_to(ana, batch)
+    expect labels(kept) == labels(ruled)
+    expect (rechecked.status(), labels(kept).size)
+      == if kept.text_at("reworks.0.status") == "cancelled" { (409, 5) } else { (201, 4) }
   })
 }
