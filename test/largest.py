@@ -8,12 +8,24 @@ from service import PASSWORD, admit, call, fix, log_in, start
 # A knitter may have 10,000 batches. HISTORY=9998 tries that, and takes longer.
 HISTORY = int(os.environ.get("HISTORY", 300))
 
+# A knitter may have 200 batches of the largest size. REWORKED=190 tries nearly that many.
+REWORKED = int(os.environ.get("REWORKED", 3))
+
 
 def timed(what, action):
     began = time.monotonic()
     result = action()
     print(f"{what}: {time.monotonic() - began:.3f} s")
     return result
+
+
+def count_batches(person, path):
+    """Follows a list through all its pages, and returns how many batches they have."""
+    count, cursor = 0, ""
+    while cursor is not None:
+        page = call(person, "GET", f"{path}?limit=200&from={cursor}")
+        count, cursor = count + len(page["batches"]), page["next"]
+    return count
 
 
 server = start()
@@ -57,6 +69,30 @@ try:
     report = timed("show the evidence", lambda: call(ana, "GET", "/standings/lace?limit=200"))
     assert report["standing"]["level"] == "self_labelling" and len(report["evidence"]) == 200
     timed("list the batches", lambda: call(ana, "GET", "/batches?limit=200"))
+
+    call(ines, "POST", f"/batches/{waiting['id']}/inspection", {"faults": []}, 201)
+
+    # Each of these fails, and is rechecked twice, with the most faults. A third rework then waits.
+    for n in range(REWORKED):
+        tags = [f"R{n:03}{i:028}" for i in range(500)]
+        path = f"/batches/{fix(ana, tags)['id']}"
+        findings = {"faults": [{"garment": tag, "severity": "minor", "note": "n" * 40}
+                               for tag in tags * 4]}
+        call(ines, "POST", path + "/inspection", findings, 201)
+        call(ana, "POST", path + "/appeal", {"reason": "r" * 2000}, 201)
+        rework = {"garments": tags, "note": "\x01" * 2000}
+        for number in 1, 2:
+            call(ana, "POST", path + "/reworks", rework, 201)
+            call(ines, "POST", f"{path}/reworks/{number}/recheck", findings, 201)
+        timed("present the most garments", lambda: call(ana, "POST", path + "/reworks", rework, 201))
+
+    for name in "reworks", "appeals":
+        assert timed(f"list the {name}", lambda: count_batches(ines, f"/queue/{name}")) == REWORKED
+    assert timed("list them all", lambda: count_batches(ana, "/batches")) == HISTORY + REWORKED + 2
+    timed("recheck the most faults",
+          lambda: call(ines, "POST", path + "/reworks/3/recheck", findings, 201))
+    ruled = timed("rule on it", lambda: call(ivo, "POST", path + "/ruling", ruling, 201))
+    assert ruled["may_label"] == tags
 
     # JSON takes six bytes for each of these characters.
     longest = "\x01" * 4096

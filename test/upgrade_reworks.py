@@ -1,0 +1,45 @@
+#!/usr/bin/env python3
+"""Runs the built server on data that the build of commit 1a3a23c wrote, before there were reworks.
+
+There, Ana's lace batches P and Q, of two garments each, failed in that order, and she appealed P. A
+batch of Bea's waits. before-reworks.json has what that build showed each of them.
+"""
+import json
+import pathlib
+import shutil
+
+from service import call, log_in, start
+
+
+def queue(name):
+    return [(entry["garments"][0], entry["knitter_name"])
+            for entry in call(ines, "GET", f"/queue/{name}")["batches"]]
+
+
+given = pathlib.Path(__file__).parent / "data"
+shutil.unpack_archive(given / "before-reworks.tar.gz", "data")
+server = start()
+try:
+    for name, replies in json.loads((given / "before-reworks.json").read_text()).items():
+        for batch in replies["/batches"]["batches"]:
+            batch["reworks"] = []
+        knitter = log_in(name)
+        for path, reply in replies.items():
+            assert call(knitter, "GET", path) == reply, (name, path)
+
+    ana, ines = log_in("ana"), log_in("ines")
+    assert queue("appeals") == [("P-1", "ana")] and queue("inspections") == [("W-1", "bea")]
+
+    ids = {batch["garments"][0]: batch["id"] for batch in call(ana, "GET", "/batches")["batches"]}
+    for tag in "Q-1", "P-1":
+        call(ana, "POST", f"/batches/{ids[tag]}/reworks", {"garments": [tag]}, 201)
+    assert queue("reworks") == [("Q-1", "ana"), ("P-1", "ana")]
+
+    server.kill()
+    server.wait()
+    server = start()
+    assert queue("reworks") == [("Q-1", "ana"), ("P-1", "ana")]
+    rechecked = call(ines, "POST", f"/batches/{ids['P-1']}/reworks/1/recheck", {"faults": []}, 201)
+    assert rechecked["may_label"] == ["P-1"]
+finally:
+    server.kill()
