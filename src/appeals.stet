@@ -148,12 +148,11 @@ fn rule(caller: SignedIn<Text>, request: Request, id: Str, new: NewRuling) -> Re
 
     // Otherwise its recheck could find a major fault in a garment that already has the label.
     if batch.waiting_rework() is some(waiting)
-        and not rework.labelled(waiting.garments, ruled, batch.reworks).is_empty() {
-      cancelled = batch.with_rework_ended(:cancelled)
-      state.batches.put(id, Private(dossier.knitter(), cancelled))
-      return Created(batch_view(state, dossier, id, cancelled)).respond()
+        and rework.labels_any(waiting.garments, ruled, batch.reworks) {
+      state.batches.put(id, Private(dossier.knitter(), batch.with_rework_ended(:cancelled)))
     }
 
-    Created(batch_view(state, dossier, id, batch)).respond()
+    prove history.inspection_on_record(state, id) == ruled
+    Created(show_batch(state, viewer, id)).respond()
   })
 }

@@ -1,6 +1,7 @@
 // Garments that missed the label, which their knitter has mended and presented again.
 import ./batch { Garments, Tag }
-import ./inspection { allowance, Fault, Faults, Inspection, Remark }
+import ./data_rules
+import ./inspection { allowance, Faults, Inspection, Remark }
 import ./thresholds { FaultRate }
 
 // For each batch, not counting one that was cancelled.
@@ -23,7 +24,9 @@ pub fn Rework.recheck(self) -> read Recheck? {
 }
 
 // Returns the garments that a recheck clears if it finds these faults.
-pub fn Rework.cleared_with(self, faults: [Fault], faults_per_100: FaultRate) -> List<Tag> {
+pub fn Rework.cleared_with(self, faults: Faults, faults_per_100: FaultRate) -> List<Tag> {
+  claim data_rules.clears_as_due(@garments, faults, result, faults_per_100)
+
   is_within = faults.size <= allowance(faults_per_100, @garments.size)
   barring = faults.filter(fault => fault.severity is :major or not is_within)
   unfit = Set.of(barring.map(fault => fault.garment))
@@ -40,23 +43,63 @@ pub fn labelled(garments: [Tag], found: Inspection, reworks: [Rework]) -> List<T
   passed = found.may_label(garments)
   if reworks.is_empty() { return passed }
 
-  rechecks = reworks.filter_map(rework => rework.recheck())
-  cleared = Set.of(rechecks.flat_map(recheck => recheck.cleared))
-  majors = rechecks.flat_map(recheck => recheck.faults.filter(fault => fault.severity is :major))
-  unfit = Set.of(majors.map(fault => fault.garment))
-  fit = Set.of(passed.filter(garment => not unfit.has(garment)))
-  garments.filter(garment => cleared.has(garment) or fit.has(garment))
+  (cleared, unfit) = (cleared_by(reworks), found_unfit_by(reworks))
+  fit = Set.of(passed)
+  garments.filter(garment => cleared.has(garment) or (fit.has(garment) and not unfit.has(garment)))
+}
+
+pub fn labels_any(garments: [Tag], found: Inspection, reworks: [Rework]) -> Bool {
+  claim result == any tag in garments { earns_label(tag, found, reworks) }
+
+  not labelled(garments, found, reworks).is_empty()
+}
+
+fn cleared_by(reworks: [Rework]) -> Set<Tag> {
+  claim every tag: Tag { result.has(tag) == was_cleared(tag, reworks) }
+
+  var cleared = Set<Tag>()
+  for rework in reworks {
+    if rework.progress is :rechecked(recheck) { cleared.extend(recheck.cleared) }
+  }
+
+  cleared
+}
+
+fn found_unfit_by(reworks: [Rework]) -> Set<Tag> {
+  claim every tag: Tag { result.has(tag) == had_major_fault(tag, reworks) }
+
+  var unfit = Set<Tag>()
+  for rework in reworks {
+    :rechecked(recheck) = rework.progress else continue
+    unfit.extend(
+      recheck.faults.filter(fault => fault.severity is :major).map(fault => fault.garment)
+    )
+  }
+
+  unfit
 }
 
 // A recheck cleared it, or else the inspection does and no recheck found a major fault in it. A
 // garment that was cleared is never rechecked again, so the order of the rechecks doesn't matter.
 pub spec fn earns_label(tag: Tag, found: Inspection, reworks: [Rework]) -> Bool {
-  (any rework in reworks {
-    rework.progress is :rechecked(recheck) and recheck.cleared.has(tag)
-  }) or (found.clears(tag) and every rework in reworks { not rework.found_major_in(tag) })
+  was_cleared(tag, reworks) or (found.clears(tag) and not had_major_fault(tag, reworks))
 }
 
-spec fn Rework.found_major_in(self, tag: Tag) -> Bool {
+pub spec fn was_cleared(tag: Tag, reworks: [Rework]) -> Bool {
+  opaque
+  any rework in reworks { rework.cleared(tag) }
+}
+
+pub spec fn had_major_fault(tag: Tag, reworks: [Rework]) -> Bool {
+  opaque
+  any rework in reworks { rework.found_major_in(tag) }
+}
+
+pub spec fn Rework.cleared(self, tag: Tag) -> Bool {
+  @progress is :rechecked(recheck) and recheck.cleared.has(tag)
+}
+
+pub spec fn Rework.found_major_in(self, tag: Tag) -> Bool {
   @progress is :rechecked(recheck)
     and any fault in recheck.faults { fault.garment == tag and fault.severity is :major }
 }

@@ -59,7 +59,7 @@ fn add_rework(caller: SignedIn<Text>, request: Request, id: Str, new: NewRework)
       code: "not_in_batch",
     )
 
-    if not rework.labelled(new.garments, found, batch.reworks).is_empty() {
+    if rework.labels_any(new.garments, found, batch.reworks) {
       fail error.conflict("a garment already has the label", code: "already_labelled")
     }
 

@@ -242,11 +242,10 @@ pub State is saved_state.Stored {
     )
     proved require recheck_is_fair
 
-    reworked_are_unlabelled = tx.keeps_rule(
+    tx.guard_rule(
       "no garment of a waiting rework has the label",
       data_rules.reworks_only_unlabelled(before, after),
     )
-    proved require reworked_are_unlabelled
 
     cancelled_are_labelled = tx.keeps_rule(
       "a rework is cancelled only once a garment of it has the label",

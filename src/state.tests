@@ -401,11 +401,9 @@ test "a member presents garments of their own inspected batch, one rework at a t
     expect refusal_to_rework(before, "ana", [unfair]) == presenting_rule
   }
 
-  uninspected = Private("ana", Batch { ..fixed_batch("A"), reworks: [fair] })
-  expect refusal(with_waiting_batch(), "ana", state => {
-    state.last_turn += 1
-    state.batches.put("1", uninspected)
-  }) == presenting_rule
+  var uninspected = copy before
+  uninspected.batches.put("1", Private("ana", fixed_batch("A")))
+  expect refusal_to_rework(uninspected, "ana", [fair]) == presenting_rule
 
   before.roles.put("ana", Roles { is_member: false, is_inspector: true })
   expect refusal_to_rework(before, "ana", [fair]) == presenting_rule
