@@ -144,15 +144,24 @@ fn rule(caller: SignedIn<Text>, request: Request, id: Str, new: NewRuling) -> Re
     }
 
     ruled = history.with_appeal(found, Appeal { ..open, ruling }, new.corrections_to(found))
+    prove history.inspection_on_record(state, id) == found
     history.revise(edit state, dossier, batch.technique, number, ruled)
+    prove history.inspection_on_record(state, id) == ruled
 
     // Otherwise its recheck could find a major fault in a garment that already has the label.
     if batch.waiting_rework() is some(waiting)
         and rework.labels_any(waiting.garments, ruled, batch.reworks) {
-      state.batches.put(id, Private(dossier.knitter(), batch.with_rework_ended(:cancelled)))
+      cancelled = batch.with_rework_ended(:cancelled)
+      state.batches.put(id, Private(dossier.knitter(), cancelled))
+      prove state.batches.row(id) is some(stored)
+        and stored.owner == dossier.knitter()
+        and stored.read(private_rows.read_as(stored.owner)) == cancelled
+      prove state.inspections.row((dossier.knitter(), batch.technique, number)) is some(entry)
+        and entry.read(private_rows.read_as(dossier.knitter())) == ruled
+      prove history.inspection_on_record(state, id) == ruled
+      return Created(batch_view(state, dossier, id, cancelled)).respond()
     }
 
-    prove history.inspection_on_record(state, id) == ruled
-    Created(show_batch(state, viewer, id)).respond()
+    Created(batch_view(state, dossier, id, batch)).respond()
   })
 }

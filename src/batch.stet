@@ -1,6 +1,6 @@
 // A batch of garments that one knitter made in one technique.
 import ./ladder { Level }
-import ./rework { had_major_fault, Progress, Rework, was_cleared }
+import ./rework { Progress, Rework }
 import ./thresholds { max_batch_size, PassMark }
 
 // What's written on a garment, so that a sample names garments and the knitter can't choose them.
@@ -49,24 +49,5 @@ pub fn Batch.waiting_rework(self) -> read Rework? {
 }
 
 pub fn Batch.with_rework_ended(self, take progress: Progress) -> Batch {
-  require @waiting_rework() is not none
-  spec last = @reworks.size - 1
-
-  // These are what the proofs of `State.rules` need.
-  claim result == Batch { ..self, reworks: result.reworks } and result.reworks.size == @reworks.size
-  claim result.reworks[..last] == @reworks[..last]
-  claim result.reworks[last] == Rework { ..@reworks[last], progress: old progress }
-  claim every tag: Tag {
-    was_cleared(tag, result.reworks)
-      == (was_cleared(tag, @reworks) or result.reworks[last].cleared(tag))
-  }
-
-  claim every tag: Tag {
-    had_major_fault(tag, result.reworks)
-      == (had_major_fault(tag, @reworks) or result.reworks[last].found_major_in(tag))
-  }
-
-  var ended = copy self
-  ended.reworks[@reworks.size - 1].progress = progress
-  ended
+  Batch { ..self, reworks: rework.with_last_ended(@reworks, progress) }
 }

@@ -17,7 +17,7 @@ type RoleTable = store.Table<Text, Roles>
 type VoteTable = store.Table<(Text, Text), Bool>
 
 // A rule has to see every knitter's rows.
-fn opened<T>(stored: Private<T>) -> read T {
+pub fn opened<T>(stored: Private<T>) -> read T {
   stored.read(private_rows.read_as(stored.owner)) else panic("an owner can read their own row")
 }
 

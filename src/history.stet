@@ -6,6 +6,7 @@ import server/private_rows { Private }
 import ./access { Dossier }
 import ./data_rules
 import ./inspection { Appeal, Corrections, Inspection }
+import ./labels
 import ./ladder { better_verdicts_never_lower, is_no_lower, replayed, Result, Standing }
 import ./state { EntryKey, State }
 import ./thresholds { starting_thresholds }
@@ -68,6 +69,7 @@ pub fn with_appeal(found: Inspection, appeal: Appeal, corrections: Corrections) 
 
   // These are what the proofs of `State.rules` need.
   claim result.appeal == appeal and data_rules.has_same_findings(found, result)
+  claim labels.clears_no_fewer(found, result)
   claim if corrections.agree_with(found, appeal.ruling?.is_upheld == true) {
     data_rules.is_corrected_as_ruled(found, result)
   }

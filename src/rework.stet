@@ -33,6 +33,45 @@ pub fn Rework.cleared_with(self, faults: Faults, faults_per_100: FaultRate) -> L
   @garments.filter(garment => not unfit.has(garment))
 }
 
+pub fn with_added(reworks: List<Rework>, take added: Rework) -> List<Rework> {
+  require added.progress is :waiting
+
+  // These are what the proofs of `State.rules` need.
+  claim result == reworks + [old added] and keeps_clearances(reworks, result)
+
+  reworks + [added]
+}
+
+pub fn with_last_ended(reworks: List<Rework>, take progress: Progress) -> List<Rework> {
+  require reworks.last() is some(waiting)
+    and waiting.progress is :waiting
+    and if progress is :rechecked(recheck) {
+      recheck.faults.all(fault => waiting.garments.has(fault.garment))
+    }
+
+  spec last = reworks.size - 1
+
+  // These are what the proofs of `State.rules` need.
+  claim result.size == reworks.size and result[..last] == reworks[..last]
+  claim result[last] == Rework { ..reworks[last], progress: old progress }
+  claim keeps_clearances(reworks, result)
+
+  var ended = copy reworks
+  ended[reworks.size - 1].progress = progress
+  ended
+}
+
+// What was cleared stays so, and a new major fault is only on a garment that awaited its recheck.
+pub spec fn keeps_clearances(was: List<Rework>, now: List<Rework>) -> Bool {
+  opaque
+  every tag: Tag {
+    (was_cleared(tag, now) or not was_cleared(tag, was))
+      and (had_major_fault(tag, was)
+        or (was.last() is some(latest) and latest.progress is :waiting and latest.garments.has(tag))
+        or not had_major_fault(tag, now))
+  }
+}
+
 // Returns those of the garments that have the label, in a batch with this inspection and these
 // reworks.
 pub fn labelled(garments: [Tag], found: Inspection, reworks: [Rework]) -> List<Tag> {

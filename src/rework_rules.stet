@@ -77,7 +77,7 @@ fn labels_any(state: State, stored: Private<Batch>, garments: [Tag]) -> Bool {
   rework.labels_any(garments, opened(entry), batch.reworks)
 }
 
-fn waits_with_label(state: State, id: Str) -> Bool {
+pub fn waits_with_label(state: State, id: Str) -> Bool {
   stored = state.batches.get(id) else return false
   opened(stored).waiting_rework() is some(waiting) and labels_any(state, stored, waiting.garments)
 }

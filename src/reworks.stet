@@ -65,7 +65,7 @@ fn add_rework(caller: SignedIn<Text>, request: Request, id: Str, new: NewRework)
 
     state.last_turn += 1
     added = Rework { turn: state.last_turn, at: tx.now, garments: new.garments, note: new.note }
-    presented = Batch { ..batch, reworks: batch.reworks + [added] }
+    presented = Batch { ..batch, reworks: rework.with_added(batch.reworks, added) }
     state.batches.put(id, Private(dossier.knitter(), presented))
     Created(batch_view(state, dossier, id, presented)).respond()
   })

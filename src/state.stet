@@ -6,6 +6,7 @@ import ./batch { Batch, QueuePlace }
 import ./data_rules
 import ./history
 import ./inspection { Inspection }
+import ./labels
 import ./voting { Charter, Proposal }
 
 // The role, in server/members, of those who admit people and list the techniques.
@@ -271,11 +272,13 @@ pub State is saved_state.Stored {
     )
     proved require charter_has_mandate
 
-    // These two are proved but never run. The first would replay a whole history again, and the
-    // second is what `standing_falls_only_by_inspection` starts from.
+    // These are proved but never run. The first would replay a whole history again, and the others
+    // are what `standing_falls_only_by_inspection` and `no_label_is_lost` start from.
     if not tx.skips_proof {
       proved require data_rules.draws_at_earned_level(before, after)
       proved require history.results_only_improve(before, after)
+      proved require labels.reworks_only_add(before, after)
+      proved require labels.rulings_only_add(before, after)
     }
 
     // A request may break these two, and then gets 409 with the message.

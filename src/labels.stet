@@ -1,0 +1,59 @@
+// The proof that a garment never loses the label.
+import ./batch { Batch, Tag }
+import ./data_rules { opened }
+import ./inspection { Inspection }
+import ./rework { earns_label, keeps_clearances }
+import ./state { EntryKey, State }
+
+spec fn has_label(state: State, id: Text, tag: Tag) -> Bool {
+  stored = state.batches.row(id) else return false
+  batch = opened(stored)
+  draw = batch.draw else return false
+  if not batch.garments.has(tag) { return false }
+  if draw.sample.is_empty() { return true }
+  number = batch.history_entry else return false
+  entry = state.inspections.row((stored.owner, batch.technique, number)) else return false
+  earns_label(tag, opened(entry), batch.reworks)
+}
+
+// A ruling takes the label from no garment that the inspection gave it to.
+pub spec fn clears_no_fewer(found: Inspection, revised: Inspection) -> Bool {
+  opaque
+  every tag: Tag {
+    if found.clears(tag) { revised.clears(tag) }
+  }
+}
+
+pub spec fn reworks_only_add(before: State, after: State) -> Bool {
+  every id: Text {
+    if before.batches.row(id) is some(stored) and opened(stored).draw is not none {
+      after.batches.row(id) is some(edited)
+        and (identical(edited, stored)
+          or (edited.owner == stored.owner and only_gains(opened(stored), opened(edited))))
+    }
+  }
+}
+
+spec fn only_gains(was: Batch, now: Batch) -> Bool {
+  Batch { ..now, history_entry: was.history_entry, reworks: was.reworks } == was
+    and (was.history_entry is none
+      or (now.history_entry == was.history_entry and keeps_clearances(was.reworks, now.reworks)))
+}
+
+pub spec fn rulings_only_add(before: State, after: State) -> Bool {
+  every key: EntryKey {
+    if before.inspections.row(key) is some(stored) {
+      after.inspections.row(key) is some(edited)
+        and (identical(edited, stored) or clears_no_fewer(opened(stored), opened(edited)))
+    }
+  }
+}
+
+// `State.rules` proves the first two conditions of every change, and checks the last.
+pub proof fn no_label_is_lost(before: State, after: State, id: Text, tag: Tag) {
+  require reworks_only_add(before, after)
+  require rulings_only_add(before, after)
+  require not data_rules.waits_with_label(before, id)
+
+  claim if has_label(before, id, tag) { has_label(after, id, tag) }
+}
