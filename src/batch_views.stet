@@ -5,7 +5,7 @@ import ./batch { Batch, Draw, Tag }
 import ./history
 import ./inspection { allowance, Appeal, Faults, Inspection }
 import ./ladder { Verdict }
-import ./rework { earns_label, Recheck, Rework }
+import ./rework { earns_label, Recheck, Rework, was_cleared }
 import ./state { State }
 
 // The sum that gave a verdict.
@@ -113,6 +113,11 @@ pub fn batch_view(state: State, dossier: Dossier, id: Str, batch: Batch) -> Batc
               history.entry(state, dossier, batch.technique, number),
               batch.reworks,
             ))))
+  }
+
+  // In a failed batch, only a recheck gives the label.
+  claim if result.status is :failed {
+    every tag in result.may_label { was_cleared(tag, batch.reworks) }
   }
 
   claim result.draw == batch.draw and result.garments == batch.garments

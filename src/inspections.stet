@@ -36,7 +36,7 @@ fn list_waiting(caller: SignedIn<Text>, request: Request, query: PageQuery) -> Q
   }))
 }
 
-data FoundFault { garment: Tag, severity: Severity, note: Remark = "" }
+pub data FoundFault { garment: Tag, severity: Severity, note: Remark = "" }
 type FoundFaults = List<FoundFault> where it.size <= max_faults
 pub data Findings { faults: FoundFaults }
 pub Findings is Json

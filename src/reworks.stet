@@ -9,12 +9,13 @@ import ./appeals
 import ./batch { Batch, Garments }
 import ./batch_views { batch_view, BatchList }
 import ./batches
+import ./data_rules { opened }
 import ./inspection { Remark }
 import ./inspections { Findings, max_findings_bytes }
 import ./queries { PageQuery }
 import ./queues { Queue }
 import ./rework { max_reworks, Recheck, Rework }
-import ./state { database }
+import ./state { database, State }
 
 pub fn add_routes(edit router: http.Router<Text>) {
   router.read("GET /queue/reworks", list_waiting)
@@ -39,10 +40,25 @@ fn list_waiting(caller: SignedIn<Text>, request: Request, query: PageQuery) -> Q
   }))
 }
 
+// A standing is worked out from the inspections, the roles, the thresholds and the batches that
+// await an inspection. None of those changes.
+spec fn keeps_standings(before: State, after: State, id: Str) -> Bool {
+  identical(after.inspections, before.inspections)
+    and identical(after.roles, before.roles)
+    and after.charter == before.charter
+    and after.batches.differs_only_at(before.batches, id)
+    and before.batches.row(id) is some(was)
+    and opened(was).history_entry is not none
+    and after.batches.row(id) is some(now)
+    and opened(now).history_entry is not none
+}
+
 data NewRework is Json { garments: Garments, note: Remark = "" }
 
 fn add_rework(caller: SignedIn<Text>, request: Request, id: Str, new: NewRework) -> Response {
   database.write(request, caller, (state, tx) => {
+    claim if succeeds { keeps_standings(old state, state, id) }
+
     (dossier, batch) = batches.own_batch(state, access.writer_for(state, tx), id)
     (_, found) = appeals.inspection_of(state, dossier, batch)
     if batch.waiting_rework() is not none {
@@ -79,6 +95,19 @@ fn record_recheck(
   findings: Findings,
 ) -> Response {
   database.write(request, caller, (state, tx) => {
+    claim if succeeds { keeps_standings(old state, state, id) }
+
+    // A recheck that's accepted is stored with that rework, each fault as the inspector sent it.
+    claim if succeeds {
+      state.batches.row(id) is some(stored)
+        and 1 <= number <= opened(stored).reworks.size
+        and opened(stored).reworks[number - 1].progress is :rechecked(saved)
+        and saved.faults.size == findings.faults.size
+        and every i, sent in findings.faults {
+          saved.faults[i].garment == sent.garment and saved.faults[i].severity == sent.severity
+        }
+    }
+
     viewer = access.writer_for(state, tx)
     viewer.must_be_inspector()
     (dossier, batch) = viewer.find_batch(state, id)
