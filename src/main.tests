@@ -1,10 +1,11 @@
 // Tests of the whole server. They find each route by themselves, including any that's added.
+import json
 import server/access_test { Customer }
 import server/request_search
 import server/scenarios
 import ./scenes {
-  appeal_by, proposal_by, vote_by, declaration, dismiss_first, ruling_by, fixed_batch, inspect,
-  log_in, new_inspector, password_change, present, recheck, roles_json, sign_up, with_server,
+  appeal_by, proposal_by, vote_by, declaration, dismiss_first, ruling_by, findings_of, fixed_batch,
+  inspect, log_in, new_inspector, password_change, present, roles_json, sign_up, with_server,
 }
 import ./thresholds { starting_thresholds }
 
@@ -16,17 +17,22 @@ fn set_up_knitter(name: Str) -> Customer {
   expect coordinator.put("/techniques/lace", `{"name":"Lace"}`).status() == 200
   (inspector, prefix) = (new_inspector(coordinator, "inspector-{name[..1]}"), name.upper_ascii())
   judge = new_inspector(coordinator, "judge-{name[..1]}")
+
+  // These are inspected whole, so that their faults are in the sample of a replay too.
   failed = List.filled_by(
     3,
-    n => inspect(inspector, fixed_batch(knitter, "lace", "{prefix}F{n}"), majors: 1),
+    n => inspect(inspector, fixed_batch(knitter, "lace", "{prefix}F{n}", size: 2), majors: 1),
   )
   for batch in failed[..2] { expect appeal_by(knitter, batch).status() == 201 }
   expect ruling_by(judge, failed[0], dismiss_first).status() == 201
   for n in 1..3 {
-    expect present(knitter, failed[n], ["{prefix}F{n}-0"]).status() == 201
+    tag = "{prefix}F{n}-0"
+    expect present(knitter, failed[n], [tag]).status() == 201
+    hole = json.object().put("garment", tag).put("severity", "major").put("note", "A hole").finish()
+    path = "/batches/{failed[n].text_at("id")}/reworks/1/recheck"
+    expect inspector.client.post(path, findings_of([hole])).status() == 201
   }
 
-  expect recheck(inspector, failed[1], 1, major: ["{prefix}F1-0"]).status() == 201
   expect present(knitter, failed[1], ["{prefix}F1-0", "{prefix}F1-1"]).status() == 201
   expect fixed_batch(knitter, "lace", "{prefix}2").status() == 200
   draft = knitter.client.post("/batches", declaration("lace", [prefix])).text_at("id")
