@@ -24,7 +24,7 @@ gets 409 `earlier_batch_waiting`, whose message has the id of the batch to inspe
 
 ## Reworks
 A knitter can mend the garments of an inspected batch that missed the label, and present them, up to
-three times for each batch. Another inspector then rechecks every one:
+three times for each batch. An inspector other than the knitter then rechecks every one:
 
 | The garment has | It's cleared, and gets the label |
 |-|-|
@@ -142,6 +142,14 @@ That a valid request is accepted is only tested.
 - What an inspector recorded is never rewritten. A knitter appeals once, and an inspector who is
   neither party rules once. An upheld ruling leaves at least one fault dismissed or downgraded, and
   nothing else corrects any.
+- Only its knitter, while a member, presents garments of an inspected batch. They're that batch's, no
+  other rework of it is waiting, and it has had fewer than three that weren't cancelled. A rework is
+  never rewritten or removed, and is rechecked or cancelled only once.
+- A recheck is by an inspector other than the knitter, and has faults only on the garments presented.
+  It clears exactly those that the table above allows, at the rate from when the batch was fixed.
+- A rework is cancelled only if one of its garments then has the label.
+- A garment that has the label never loses it (src/labels.stet). That rests on one rule that's checked
+  on every change, and not proved: no garment of a waiting rework has the label.
 - A standing falls only when that knitter's history in that technique gains an inspection. So no
   appeal, vote or fault in another technique lowers its level, or shortens its run at the same level.
 - Only a member votes, only for themselves and only on an open proposal, whose wording never changes.
@@ -158,9 +166,13 @@ values and sends their answer is only tested.
 - When the route accepts an inspection, it stores each fault with the garment and severity sent.
 - When the route accepts a ruling, it stores it, with just the corrections that its request names. The
   corrected result takes the original's place and moves no other, so the standing is the one that the
-  corrected history earns. A ruling never takes the label from a garment.
-- `may_label` has all of a self-labelled batch's garments, those of a good batch that have no major
-  fault standing, and no others.
+  corrected history earns.
+- When the route accepts a recheck, it stores each fault with the garment and severity sent.
+- The routes that present and recheck change nothing that a standing is worked out from: no
+  inspection, role or threshold, and no batch that awaits an inspection.
+- `may_label` has all of a self-labelled batch's garments, those that a recheck cleared, those of a
+  good batch that have no major fault standing or found by a recheck, and no others. So in a batch
+  that's shown as `failed`, it has only garments that a recheck cleared.
 - The route that fixes a batch draws once, from a seed of 64 bits that it has just asked the system
   for. So the seed owes nothing to an id, a time or anything else that the knitter knows. It stores
   that draw, and shows the stored one. That the system's numbers can't be guessed is taken on trust.
@@ -172,27 +184,33 @@ values and sends their answer is only tested.
 
 ## What's checked on every change
 A change that breaks one of these is refused, and saves nothing.
-- All that's proved of every route, except a draw's level and when a standing falls.
+- All that's proved of every route, except a draw's level, when a standing falls, and that no label
+  is lost.
 - These aren't proved: only a coordinator gives roles and lists techniques, no technique is removed,
   no tag is in two of a knitter's batches, and a member's quotas hold.
 - Nor is this: only the first of a knitter's waiting batches in a technique is inspected. Finding the
   first is only tested.
+- Nor this: no garment of a waiting rework has the label. So a labelled one can't be presented, and a
+  ruling that labels one has to cancel its rework.
 
 ## What's only tested
 - That valid requests are accepted, and what the replies show. A plain model follows two knitters'
-  standings, evidence and labels, and the queue, through batches of 1 to 12, inspections out of turn,
-  appeals, votes, crashes and a clock that goes back.
+  standings, evidence and labels, and the queues of inspections and reworks, through batches of 1 to
+  12, inspections out of turn, appeals, reworks, votes, crashes and a clock that goes back.
+- The order of the queue of reworks, each queue's `knitter_name`, which refusal comes first, and that
+  a rework is stored with the garments and the note sent.
 - That a knitter who follows the `advice` gets to label their work exactly if it promised that.
 - That samples are even, and how often checks come.
 - That only a member declares batches, when a proposal is rejected, the totals that voters are shown,
   and the limit of 200 techniques.
-- That simultaneous requests give one inspection, one ruling and one winning proposal, and that a
-  sample outlasts crashes and disk faults.
+- That simultaneous requests give one inspection, one ruling, one rework, one recheck and one winning
+  proposal, and that a sample outlasts crashes and disk faults.
 - That no route tells another member, a coordinator, a former inspector or a stranger of a knitter's
-  draft, tag, fixing, inspection, verdict, appeal or ruling. A coordinator can still make themselves
-  an inspector.
+  draft, tag, fixing, inspection, verdict, appeal, ruling, rework or recheck. A coordinator can still
+  make themselves an inspector.
 - That a new password takes the old one, and ends it and every earlier token, even in a race with
   another change or a login.
 - That a handover leaves exactly one coordinator, even through crashes and disk faults.
-- That data from before batches had turns still opens, and in order (test/upgrade.py).
+- That data from before batches had turns still opens, and in order (test/upgrade.py), and that
+  data from before reworks opens and can be reworked (test/upgrade_reworks.py).
 - The largest requests, on the built server (test/largest.py).
