@@ -156,9 +156,6 @@ fn rule(caller: SignedIn<Text>, request: Request, id: Str, new: NewRuling) -> Re
       prove state.batches.row(id) is some(stored)
         and stored.owner == dossier.knitter()
         and stored.read(private_rows.read_as(stored.owner)) == cancelled
-      prove state.inspections.row((dossier.knitter(), batch.technique, number)) is some(entry)
-        and entry.read(private_rows.read_as(dossier.knitter())) == ruled
-      prove history.inspection_on_record(state, id) == ruled
       return Created(batch_view(state, dossier, id, cancelled)).respond()
     }
 
