@@ -1,10 +1,11 @@
 # Notes
 
 ## Open questions
-- **Should a former member be able to present again what a ruling cancelled?** Here they can't, since
-  only members present. They can still appeal, and a ruling that labels part of their waiting rework
-  cancels all of it, so the rest is never rechecked. They lose no label and no standing, which is how
-  "worse off" in rule 3 is read.
+- **What should happen when a garment of the sample is spoiled, given away or sold?** The ticket on
+  taking garments out makes no exception for it, but here it can't be taken out: 409 `in_sample`. A
+  knitter sees their sample, so they could drop its faulty garments, or all of it and label the rest
+  uninspected, against rules 1 and 4. Drawing a replacement would be a redraw. So it's still a fault
+  if it isn't presented, even when it was honestly lost.
 
 ## What must always hold
 1. My sample is drawn only once my batch is fixed, and asking again never redraws it.
@@ -22,6 +23,8 @@
     has rechecked and cleared that very garment.
 12. Reworking never changes my standing, for better or worse.
 13. A garment that has the label never loses it.
+14. A garment that I've taken out never gets the label.
+15. Only I can take a garment out of my batch.
 
 ## Other rules
 - A batch has 1 to 500 garments. Each has a tag of up to 32 capital letters, digits and hyphens.
@@ -31,6 +34,9 @@
   another knitter.
 - A fixed batch can't be withdrawn, and nor can a rework. If a sampled garment isn't presented, the
   inspector records that as a fault. At a recheck, a missing garment is a major fault.
+- A member may take a garment that wasn't drawn out of a batch of theirs that awaits its inspection. It
+  can't be put back or reworked. Its tag stays in use, and counts toward their quota. The batch keeps
+  its place in the queue, and may fall below `smallest_batch`.
 - One knitter's batches in one technique are inspected in the order in which the service accepted
   their fixing, whatever the clock said. Fixing again doesn't move a batch. Drafts, self-labelled
   batches, open appeals, other techniques and other knitters hold nothing up.

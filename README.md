@@ -121,6 +121,8 @@ at `POST /join`. Nobody can set another's password, so a forgotten one can't be 
   Someone with two accounts has two votes, and a majority is of whoever is on the roll.
 - A thief who has someone's token and keeps guessing at `old_password` can hold up the owner's change
   of password with 429s. No other route signs someone out everywhere.
+- A former member can still appeal, but can't present again what a ruling cancelled. So if it labels
+  part of their waiting rework, the rest isn't rechecked.
 
 ## What's proved
 The proofs take the store's and the sign-in's library code on trust, and cover calls that return.
