@@ -3,27 +3,9 @@ import server/scenarios { kill, move_clock, start }
 import ./scenes {
   admit, appeal_by, declaration, dismiss_first, ruling_by, recheck, proposal_by, vote_by, fault_on,
   findings_of, roles_json, fixed_batch, inspect, new_inspector, new_member, Person, present,
-  queued_ids, with_cooperative,
+  queued_ids, with_cooperative, fixed_lace, labels, numbered, refusal, shown_to,
 }
 import ./thresholds { PassMark, starting_thresholds, Thresholds }
-
-// The tags from `prefix`-1 to `prefix`-`last`.
-fn numbered(prefix: Str, last: Size) -> List<Text> { List.filled_by(last, n => "{prefix}-{n + 1}") }
-
-fn fixed_lace(knitter: Person, prefix: Str, size: Size = 5) -> scenarios.Reply {
-  draft = knitter.client.post("/batches", declaration("lace", numbered(prefix, size)))
-  knitter.client.post("/batches/{draft.text_at("id")}/fix", "")
-}
-
-fn refusal(reply: scenarios.Reply) -> (Int, Text) { (reply.status(), reply.text_at("error")) }
-
-fn shown_to(person: Person, batch: scenarios.Reply) -> scenarios.Reply {
-  person.client.get("/batches/{batch.text_at("id")}")
-}
-
-fn labels(batch: scenarios.Reply) -> List<Text> {
-  json.decode<List<Text>>(batch.json_at("may_label"))
-}
 
 fn lace_standing(knitter: Person) -> scenarios.Reply { knitter.client.get("/standings/lace") }
 

@@ -66,6 +66,24 @@ pub fn fixed_batch(knitter: Person, technique: Str, prefix: Str, size: Size = 12
   knitter.client.post("/batches/{id}/fix", "")
 }
 
+// The tags from `prefix`-1 to `prefix`-`last`.
+pub fn numbered(prefix: Str, last: Size) -> List<Text> {
+  List.filled_by(last, n => "{prefix}-{n + 1}")
+}
+
+pub fn fixed_lace(knitter: Person, prefix: Str, size: Size = 5) -> Reply {
+  draft = knitter.client.post("/batches", declaration("lace", numbered(prefix, size)))
+  knitter.client.post("/batches/{draft.text_at("id")}/fix", "")
+}
+
+pub fn refusal(reply: Reply) -> (Int, Text) { (reply.status(), reply.text_at("error")) }
+
+pub fn shown_to(person: Person, batch: Reply) -> Reply {
+  person.client.get("/batches/{batch.text_at("id")}")
+}
+
+pub fn labels(batch: Reply) -> List<Text> { json.decode<List<Text>>(batch.json_at("may_label")) }
+
 pub fn queued_ids(inspector: Person, name: Str = "inspections") -> List<Text> {
   queue = inspector.client.get("/queue/{name}?limit=200")
   List.filled_by(queue.int_at("batches.size"), at => queue.text_at("batches.{at}.id"))
