@@ -18,7 +18,7 @@ pub type Garments = List<Tag>
 // judged.
 pub data Draw { at: Moment, level: Level, sample: List<Tag>, pass_mark: PassMark }
 
-// A batch is a draft until it has its draw, so there's never a sample of one that can still change.
+// A batch is a draft until it has its draw, so no garment can join one that has a sample.
 pub data Batch {
   technique: Text,
   garments: Garments,
@@ -29,7 +29,11 @@ pub data Batch {
   // its inspection's number, in the knitter's history of this technique
   history_entry: Int? = none,
   reworks: List<Rework> = [],  // oldest first
-} where reworks.is_empty() or (draw is not none and history_entry is not none)
+  taken_out: List<Tag> = [],   // in the order that they left `garments`
+}
+  where (reworks.is_empty() or (draw is not none and history_entry is not none))
+    and (taken_out.is_empty() or draw is not none)
+    and taken_out.all(tag => not garments.has(tag))
 
 // Returns the draw if the batch is waiting for an inspector.
 pub fn Batch.awaited_draw(self) -> Draw? {

@@ -78,6 +78,7 @@ pub data BatchView {
   knitter: Text,
   technique: Text,
   garments: List<Tag>,
+  taken_out: List<Tag>,
   status: Status,
   may_label: List<Tag>,  // the garments that may carry the label
   draw: Draw?,
@@ -130,6 +131,7 @@ pub fn batch_view(state: State, dossier: Dossier, id: Str, batch: Batch) -> Batc
     knitter: dossier.knitter(),
     technique: batch.technique,
     garments: batch.garments,
+    taken_out: batch.taken_out,
     status,
     may_label,
     draw: batch.draw,

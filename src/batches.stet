@@ -1,4 +1,4 @@
-// The routes by which a knitter declares batches and fixes them.
+// The routes by which a knitter declares batches, fixes them and takes garments out.
 import error
 import json { Json }
 import random
@@ -22,6 +22,7 @@ pub fn add_routes(edit router: http.Router<Text>) {
   router.write("PUT /batches/:id", amend)
   router.write("DELETE /batches/:id", withdraw)
   router.write("POST /batches/:id/fix", fix)
+  router.write("DELETE /batches/:id/garments/:tag", take_garment_out)
 }
 
 // The newest batch comes first.
@@ -183,4 +184,29 @@ fn new_draw(state: State, dossier: Dossier, batch: Batch, now: Moment) -> Draw {
   var rng = random.new(Random.bytes(8).load_le64(0))
   sample = sampling.draw_sample(batch.garments, level, waiting, in_force.sampling, edit rng)
   Draw { at: now, level, sample, pass_mark: in_force.pass_mark }
+}
+
+// `tag` isn't a Tag, or a malformed one would get its 404 ahead of the other refusals.
+fn take_garment_out(caller: SignedIn<Text>, request: Request, id: Str, tag: Str) -> Response {
+  database.write(request, caller, (state, tx) => {
+    (dossier, batch) = own_batch(state, access.writer_for(state, tx), id)
+    draw = batch.awaited_draw()
+      else fail error.conflict("this batch isn't waiting for an inspection", code: "not_waiting")
+    garment = batch.garments.first_where(listed => listed == tag) else fail error.not_found()
+
+    // A knitter knows their sample, so they could drop its faulty garments. And with all of it
+    // gone, the batch would be labelled uninspected.
+    if draw.sample.has(garment) {
+      fail error.conflict("a garment of the sample can't be taken out", code: "in_sample")
+    }
+
+    smaller = Batch {
+      ..batch,
+      garments: batch.garments.filter(listed => listed != garment),
+      taken_out: batch.taken_out + [garment],
+    }
+
+    state.batches.put(id, Private(dossier.knitter(), smaller))
+    http.json_of(200, batch_view(state, dossier, id, smaller))
+  })
 }

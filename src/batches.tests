@@ -5,7 +5,9 @@ import server/scenarios { kill, start }
 import ./batch { Tag }
 import ./inspection { Inspection }
 import ./scenes {
-  declaration, new_inspector, new_member, roles_json, sign_up, tags, with_cooperative,
+  declaration, new_inspector, new_member, roles_json, sign_up, tags, with_cooperative, appeal_by,
+  dismiss_first, fault_on, findings_of, fixed_lace, inspect, labels, numbered, Person, present,
+  proposal_by, queued_ids, refusal, ruling_by, shown_to, tags_at, take_out, undrawn, vote_by,
 }
 import ./thresholds { starting_thresholds, Thresholds }
 
@@ -142,5 +144,149 @@ test "an amendment that races with fixing is either sampled or refused" with sce
     expect amended.status() is 200 | 409
     kept = if amended.status() == 200 { `["NEW"]` } else { `["OLD"]` }
     expect fixed.json_at("draw.sample") == kept and ana.get(path).json_at("garments") == kept
+  })
+}
+
+// ## Taking a garment out
+
+// Ana's batch of A-1 to A-20, just fixed. `x` and `y` are its first and last undrawn tags.
+data Waiting {
+  coordinator: scenarios.TestClient,
+  ana: Person,
+  bea: Person,
+  ines: Person,
+  batch: scenarios.Reply,
+  x: Text,
+  y: Text,
+}
+
+fn with_waiting_batch(scene: fn(Waiting)) {
+  with_cooperative(coordinator => {
+    (ana, bea) = (new_member(coordinator, "ana"), new_member(coordinator, "bea"))
+    (ines, batch) = (new_inspector(coordinator, "ines"), fixed_lace(ana, "A", 20))
+    spare = undrawn(batch)
+    scene(Waiting { coordinator, ana, bea, ines, batch, x: spare[0], y: spare[14] })
+  })
+}
+
+fn all_but(gone: [Text]) -> List<Text> { numbered("A", 20).filter(tag => not gone.has(tag)) }
+
+test "garments that are taken out get no label, and their tags stay in use" with scenarios {
+  with_waiting_batch(Waiting { ana, bea, ines, batch, x, y, .. } => {
+    expect take_out(ana, batch, y).status() == 200
+    smaller = take_out(ana, batch, x)
+    expect smaller.status() == 200 and tags_at(smaller, "taken_out") == [y, x]
+    expect tags_at(smaller, "garments") == all_but([x, y])
+    expect smaller.json_at("draw") == batch.json_at("draw")
+
+    kill()
+    start([])
+    expect shown_to(ana, batch).body == smaller.body
+
+    passed = inspect(ines, batch)
+    expect passed.text_at("status") == "passed" and labels(passed) == all_but([x, y])
+    expect ana.client.get("/standings/lace").int_at("standing.good_run") == 1
+    expect refusal(ana.client.post("/batches", declaration("lace", [x]))) == (409, "tag_in_use")
+    expect bea.client.post("/batches", declaration("lace", [x])).status() == 201
+  })
+}
+
+test "no fault, rework or ruling reaches a garment that was taken out" with scenarios {
+  with_waiting_batch(Waiting { coordinator, ana, ines, batch, x, .. } => {
+    expect take_out(ana, batch, x).status() == 200
+    path = "/batches/{batch.text_at("id")}/inspection"
+    expect refusal(ines.client.post(path, findings_of([fault_on(x, "minor")])))
+      == (400, "not_sampled")
+    expect inspect(ines, batch, majors: 1).text_at("status") == "failed"
+    expect refusal(present(ana, batch, [x])) == (400, "not_in_batch")
+    expect appeal_by(ana, batch).status() == 201
+    expect labels(ruling_by(new_inspector(coordinator, "ivo"), batch, dismiss_first))
+      == all_but([x])
+  })
+}
+
+test "only its knitter takes a garment out, once, and while a member" with scenarios {
+  with_waiting_batch(Waiting { coordinator, ana, bea, ines, batch, x, y } => {
+    for tag in [x, batch.text_at("draw.sample.0"), "Z-1", "no_tag"] {
+      expect take_out(bea, batch, tag).status() == 404
+      expect refusal(take_out(ines, batch, tag)) == (403, "not_yours")
+    }
+
+    for tag in ["Z-1", x.lower_ascii(), "A".repeat(33)] {
+      expect take_out(ana, batch, tag).status() == 404
+    }
+
+    expect take_out(ana, batch, x).status() == 200
+    expect take_out(ana, batch, x).status() == 404
+
+    expect coordinator.put("/people/{ana.id}/roles", roles_json(false, false)).status() == 200
+    expect refusal(take_out(ana, batch, y)) == (403, "not_a_member")
+    expect tags_at(shown_to(ana, batch), "taken_out") == [x]
+  })
+}
+
+fn expect_not_waiting(ana: Person, batch: scenarios.Reply, status: Str) {
+  for tag in tags_at(batch, "garments") + ["Z-1", "no_tag"] {
+    expect refusal(take_out(ana, batch, tag)) == (409, "not_waiting")
+  }
+
+  kept = shown_to(ana, batch)
+  expect kept.text_at("status") == status and kept.json_at("taken_out") == "[]"
+}
+
+test "nothing is taken out of a batch that isn't waiting" with scenarios {
+  with_cooperative(coordinator => {
+    (ana, ines) = (new_member(coordinator, "ana"), new_inspector(coordinator, "ines"))
+    expect_not_waiting(ana, ana.client.post("/batches", declaration("lace", ["D-1"])), "draft")
+    expect_not_waiting(ana, inspect(ines, fixed_lace(ana, "F", 6), majors: 1), "failed")
+
+    // Eight good batches earn her the right to label the next, unless it's picked for a check.
+    for n in 0..50 {
+      batch = fixed_lace(ana, "B{n}", 6)
+      if batch.int_at("draw.sample.size") == 0 {
+        return expect_not_waiting(ana, batch, "self_labelled")
+      }
+
+      expect_not_waiting(ana, inspect(ines, batch), "passed")
+    }
+
+    panic("no batch was self-labelled")
+  })
+}
+
+test "a batch keeps its place in the queue, and may fall below the smallest size" with scenarios {
+  with_waiting_batch(Waiting { ana, bea, ines, batch, x, .. } => {
+    later = fixed_lace(bea, "B")
+    var larger = starting_thresholds
+    larger.sampling.smallest_batch = 20
+    proposal = proposal_by(ana, larger)
+    expect vote_by(ana, proposal, true).status() == 200
+    expect vote_by(bea, proposal, true).text_at("status") == "adopted"
+
+    expect take_out(ana, batch, x).status() == 200
+    expect queued_ids(ines) == [batch.text_at("id"), later.text_at("id")]
+    queue = ines.client.get("/queue/inspections")
+    expect queue.int_at("batches.0.garments.size") == 19
+    expect tags_at(queue, "batches.0.taken_out") == [x]
+  })
+}
+
+test "a knitter who tries to take everything out is left with the sample, still to be inspected"
+    with scenarios {
+  size = each(1, 5, 20)
+  with_cooperative(coordinator => {
+    (ana, ines) = (new_member(coordinator, "ana"), new_inspector(coordinator, "ines"))
+    batch = fixed_lace(ana, "A", size)
+    sample = tags_at(batch, "draw.sample")
+    for tag in undrawn(batch) { expect take_out(ana, batch, tag).status() == 200 }
+    for tag in sample {
+      expect refusal(take_out(ana, batch, tag)) == (409, "in_sample")
+    }
+
+    kept = ana.client.post("/batches/{batch.text_at("id")}/fix", "")
+    expect kept.json_at("draw") == batch.json_at("draw")
+    expect tags_at(kept, "garments").sorted() == sample.sorted()
+    expect kept.text_at("status") == "awaiting_inspection" and labels(kept).is_empty()
+    expect inspect(ines, batch, majors: 1).text_at("status") == "failed"
   })
 }

@@ -36,8 +36,33 @@ pub fn keeps_fixed_batches(before: State, after: State) -> Bool {
       or (now is some(edited)
         and edited.owner == stored.owner
         and (batch.history_entry is none or opened(edited).history_entry == batch.history_entry)
-        and Batch { ..opened(edited), history_entry: batch.history_entry, reworks: batch.reworks }
-          == batch)
+        and Batch {
+          ..opened(edited),
+          history_entry: batch.history_entry,
+          reworks: batch.reworks,
+          garments: batch.garments,
+          taken_out: batch.taken_out,
+        } == batch)
+  })
+}
+
+// A fixed batch's garments change only by one of them moving to the end of `taken_out`.
+pub fn takes_out_fairly(before: State, after: State, user: Str) -> Bool {
+  after.batches.all_changes(before.batches, (_, was, now) => {
+    edited = opened(now else return true)
+    stored = was else return edited.taken_out.is_empty()
+    batch = opened(stored)
+    if batch.draw is none { return edited.taken_out.is_empty() }
+    if edited.taken_out == batch.taken_out { return edited.garments == batch.garments }
+
+    tag = edited.taken_out.last() else return false
+    stored.owner == user
+      and before.roles_of(user).is_member
+      and batch.awaited_draw() is some(draw)
+      and batch.garments.has(tag)
+      and not draw.sample.has(tag)
+      and edited.taken_out == batch.taken_out + [tag]
+      and edited.garments == batch.garments.filter(listed => listed != tag)
   })
 }
 

@@ -5,7 +5,8 @@ import server/request_search
 import server/scenarios
 import ./scenes {
   appeal_by, proposal_by, vote_by, declaration, dismiss_first, ruling_by, findings_of, fixed_batch,
-  inspect, log_in, new_inspector, password_change, present, roles_json, sign_up, with_server,
+  inspect, log_in, new_inspector, password_change, present, roles_json, sign_up, take_out, undrawn,
+  with_server,
 }
 import ./thresholds { starting_thresholds }
 
@@ -34,7 +35,8 @@ fn set_up_knitter(name: Str) -> Customer {
   }
 
   expect present(knitter, failed[1], ["{prefix}F1-0", "{prefix}F1-1"]).status() == 201
-  expect fixed_batch(knitter, "lace", "{prefix}2").status() == 200
+  waiting = fixed_batch(knitter, "lace", "{prefix}2")
+  expect waiting.status() == 200 and take_out(knitter, waiting, undrawn(waiting)[0]).status() == 200
   draft = knitter.client.post("/batches", declaration("lace", [prefix])).text_at("id")
   expect knitter.client.put("/batches/{draft}", declaration("lace", [prefix])).status() == 200
   expect vote_by(knitter, proposal_by(knitter, starting_thresholds), true).status() == 200

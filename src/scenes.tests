@@ -82,7 +82,20 @@ pub fn shown_to(person: Person, batch: Reply) -> Reply {
   person.client.get("/batches/{batch.text_at("id")}")
 }
 
-pub fn labels(batch: Reply) -> List<Text> { json.decode<List<Text>>(batch.json_at("may_label")) }
+pub fn labels(batch: Reply) -> List<Text> { tags_at(batch, "may_label") }
+
+pub fn take_out(knitter: Person, batch: Reply, tag: Str) -> Reply {
+  knitter.client.delete("/batches/{batch.text_at("id")}/garments/{tag}")
+}
+
+pub fn tags_at(reply: Reply, path: Str) -> List<Text> {
+  json.decode<List<Text>>(reply.json_at(path))
+}
+
+pub fn undrawn(batch: Reply) -> List<Text> {
+  sample = tags_at(batch, "draw.sample")
+  tags_at(batch, "garments").filter(tag => not sample.has(tag))
+}
 
 pub fn queued_ids(inspector: Person, name: Str = "inspections") -> List<Text> {
   queue = inspector.client.get("/queue/{name}?limit=200")

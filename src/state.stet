@@ -41,8 +41,9 @@ pub BatchIndexes is store.Indexes<Text, Private<Batch>> {
 
     batch = stored.read_for_index(@tag)
     @knitter.add(stored.owner)
-    @garments.add_amount(stored.owner, batch.garments.size)
+    @garments.add_amount(stored.owner, batch.garments.size + batch.taken_out.size)
     for tag in batch.garments { @tag.add_unique((stored.owner, tag)) }
+    for tag in batch.taken_out { @tag.add_unique((stored.owner, tag)) }
     if batch.queue_place() is some(place) {
       @waiting.add((stored.owner, batch.technique))
       @queue.add(place)
@@ -161,10 +162,16 @@ pub State is saved_state.Stored {
     proved require drafts_are_own
 
     samples_stay = tx.keeps_rule(
-      "a fixed batch keeps its garments and its sample",
+      "a fixed batch keeps its technique, its turn and its sample",
       data_rules.keeps_fixed_batches(before, after),
     )
     proved require samples_stay
+
+    garments_stay = tx.keeps_rule(
+      "a fixed batch keeps its garments, unless its knitter takes out an undrawn one while it waits",
+      data_rules.takes_out_fairly(before, after, user),
+    )
+    proved require garments_stay
 
     draws_are_due = tx.keeps_rule(
       "a draw has the sample and the pass mark that are due",

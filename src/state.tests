@@ -64,15 +64,14 @@ fn fixed_batch(sample: Tag) -> Batch {
   Batch { technique: "lace", garments: ["A", "B"], draw }
 }
 
-test "a fixed batch keeps its garments and its sample" {
-  rule = "a fixed batch keeps its garments and its sample"
+test "a fixed batch keeps its technique, its turn and its sample" {
+  rule = "a fixed batch keeps its technique, its turn and its sample"
   var before = State {}
   before.batches.put("1", Private("ana", fixed_batch("A")))
   expect refusal(before, "ana", state => state.batches.remove("1")) == rule
   for edited in [
     fixed_batch("B"),
     Batch { ..fixed_batch("A"), draw: none },
-    Batch { ..fixed_batch("A"), garments: ["A", "C"] },
     Batch { ..fixed_batch("A"), technique: "cables" },
     Batch { ..fixed_batch("A"), turn: 1 },
   ] {
@@ -147,6 +146,71 @@ fn with_waiting_batch() -> State {
   state.batches.put("1", Private("ana", fixed_batch("A")))
   state.batches.put("2", draft("ana", "D"))
   state
+}
+
+const garments_rule =
+  "a fixed batch keeps its garments, unless its knitter takes out an undrawn one while it waits"
+
+// A waiting batch whose sample is A.
+fn holding(take garments: Garments, take taken_out: List<Tag> = []) -> Batch {
+  Batch { ..fixed_batch("A"), garments, taken_out }
+}
+
+fn refusal_to_edit(user_id: Str, was: Batch, now: Batch, knitter: Str = "ana") -> Text? {
+  var before = with_waiting_batch()
+  before.batches.put("1", Private(knitter, was))
+  refusal(before, user_id, state => state.batches.put("1", Private(knitter, now)))
+}
+
+test "only its knitter takes a garment out, and only while a member" {
+  (was, now) = (holding(["A", "B"]), holding(["A"], ["B"]))
+  expect refusal_to_edit("ana", was, now) is none
+  expect refusal_to_edit("ines", was, now) == garments_rule
+  expect refusal_to_edit("eve", was, now, knitter: "eve") == garments_rule
+}
+
+test "a fixed batch's garments change only by an undrawn one being taken out, for good" {
+  expect refusal_to_edit("ana", holding(["A", "B"]), holding(["A", "C"])) == garments_rule
+
+  was = holding(["A", "B", "C"], ["D"])
+  expect refusal_to_edit("ana", was, holding(["A", "C"], ["D", "B"])) is none
+  for unfair in [
+    holding(["B", "C"], ["D", "A"]),
+    holding(["A", "C"], ["D"]),
+    holding(["A"], ["D", "B"]),
+    holding(["C", "A"], ["D", "B"]),
+    holding(["A", "C"], ["B", "D"]),
+    holding(["A", "C"], ["B"]),
+    holding(["A", "B", "C"], ["D", "Z"]),
+    holding(["A", "B", "C"]),
+    holding(["A", "B", "C", "D"]),
+  ] {
+    expect refusal_to_edit("ana", was, unfair) == garments_rule
+  }
+}
+
+test "a garment is taken out only of a batch that was waiting" {
+  (was, now) = (holding(["A", "B"]), holding(["A"], ["B"]))
+  draw = drawn(:self_labelling, [])
+  expect refusal_to_edit("ana", Batch { ..was, draw }, Batch { ..now, draw }) == garments_rule
+  expect refusal_to_edit(
+    "ana",
+    Batch { ..was, history_entry: 1 },
+    Batch { ..now, history_entry: 1 },
+  ) == garments_rule
+  expect refusal_to_edit("ana", Batch { ..was, draw: none }, now) == garments_rule
+  expect refusal(State {}, "ana", state => state.batches.put("1", Private("ana", now)))
+    == garments_rule
+}
+
+test "a garment that was taken out still counts toward the quota" {
+  set_time_limit(120s)
+  var full = State {}
+  for n in 1..200 { full.batches.put("{n}", draft("ana", "T{n}", 500)) }
+  full.batches.put("smaller", Private("ana", holding(["A"], ["B"])))
+  expect refusal(full, "ana", state => state.batches.put("last", draft("ana", "L", 498))) is none
+  expect refusal(full, "ana", state => state.batches.put("last", draft("ana", "L", 499)))
+    == "You have declared too many batches or garments."
 }
 
 fn inspection_by(inspector: Str, batch: Str = "1") -> Inspection {
@@ -369,7 +433,7 @@ test "an inspected batch keeps its inspection" {
   for history_entry in [none, some(2)] {
     edited = Private("ana", Batch { ..fixed_batch("A"), history_entry })
     expect refusal(with_reworks([]), "ana", state => state.batches.put("1", edited))
-      == "a fixed batch keeps its garments and its sample"
+      == "a fixed batch keeps its technique, its turn and its sample"
   }
 }
 

@@ -22,7 +22,7 @@ server = start()
 try:
     for name, replies in json.loads((given / "before-reworks.json").read_text()).items():
         for batch in replies["/batches"]["batches"]:
-            batch["reworks"] = []
+            batch.update(reworks=[], taken_out=[])
         knitter = log_in(name)
         for path, reply in replies.items():
             assert call(knitter, "GET", path) == reply, (name, path)
