@@ -290,3 +290,30 @@ test "a knitter who tries to take everything out is left with the sample, still 
     expect inspect(ines, batch, majors: 1).text_at("status") == "failed"
   })
 }
+
+test "garments that are taken out at once each leave once" with scenarios {
+  with_waiting_batch(Waiting { ana, batch, x, y, .. } => {
+    replies = simulate(only: [], () => tasks.map([x, y, x], tag => take_out(ana, batch, tag)))
+    expect replies.map(reply => reply.status()).sorted() == [200, 200, 404]
+
+    kept = shown_to(ana, batch)
+    expect tags_at(kept, "taken_out").sorted() == [x, y].sorted()
+    expect tags_at(kept, "garments") == all_but([x, y])
+  })
+}
+
+test "a garment that's taken out during its batch's inspection either leaves or gets the label"
+    with scenarios {
+  with_waiting_batch(Waiting { ana, ines, batch, x, .. } => {
+    (taken, passed) = simulate(only: [], () => {
+      tasks.all(() => take_out(ana, batch, x), () => inspect(ines, batch))
+    })
+
+    expect shown_to(ana, batch).body == passed.body
+    if taken.status() == 200 {
+      expect labels(passed) == all_but([x]) and tags_at(passed, "taken_out") == [x]
+    } else {
+      expect refusal(taken) == (409, "not_waiting") and labels(passed) == numbered("A", 20)
+    }
+  })
+}

@@ -5,7 +5,7 @@ import random { Rng }
 import server/scenarios { Reply, kill, move_clock, start }
 import ./scenes {
   appeal_by, declaration, new_inspector, new_member, Person, present, proposal_by, queued_ids,
-  ruling_by, tags, vote_by, with_cooperative,
+  ruling_by, tags, take_out, vote_by, with_cooperative,
 }
 import ./thresholds { PassMark, Runs, Sampling, Thresholds }
 
@@ -31,8 +31,9 @@ data Lot {
   runs: Runs,
   stage: Stage,
   flaws: List<Flaw> = [],
-  labelled: Set<Text> = Set(),  // Nothing is ever taken out.
+  labelled: Set<Text> = Set(),  // Nothing is ever removed.
   reworks: List<Mending> = [],
+  taken_out: List<Text> = [],
 }
 
 fn Lot.waits_in(self, knitter: Size, technique: Str) -> Bool {
@@ -80,20 +81,33 @@ fn Lot.refusal_to_rework(self, garments: [Text]) -> Text? {
   none
 }
 
-data ShownBatch is Json { status: Text, may_label: List<Text>, reworks: List<Mending> = [] }
+fn Lot.refusal_to_take_out(self, garment: Str) -> Text? {
+  if @stage is not :waiting { return "not_waiting" }
+  if not @garments.has(garment) { return "not_found" }
+  if @sample.has(garment) { return "in_sample" }
+  none
+}
+
+data ShownBatch is Json {
+  status: Text,
+  garments: List<Text>,
+  taken_out: List<Text>,
+  may_label: List<Text>,
+  reworks: List<Mending>,
+}
+
+fn Lot.status(self) -> Text {
+  if @stage is :self_labelled { return "self_labelled" }
+  if @stage is :waiting { return "awaiting_inspection" }
+  if @verdict() == "good" { "passed" } else { "failed" }
+}
 
 fn Lot.shown(self) -> ShownBatch {
-  if @stage is :self_labelled {
-    return ShownBatch { status: "self_labelled", may_label: @garments }
-  }
-
-  if @stage is :waiting {
-    return ShownBatch { status: "awaiting_inspection", may_label: [] }
-  }
-
   ShownBatch {
-    status: if @verdict() == "good" { "passed" } else { "failed" },
-    may_label: @garments.filter(garment => @labelled.has(garment)),
+    status: @status(),
+    garments: @garments,
+    taken_out: @taken_out,
+    may_label: @garments.filter(garment => @stage is :self_labelled or @labelled.has(garment)),
     reworks: @reworks,
   }
 }
@@ -237,6 +251,24 @@ fn Model.fix_batch(edit self, cast: Cast, prefix: Str, edit rng: Rng) {
   expect_shown(reply, @lots[@lots.size - 1])
 }
 
+// Most tries are of a waiting batch.
+fn Model.take_garment_out(edit self, cast: Cast, edit rng: Rng) {
+  is_careless = rng.below(5) == 0
+  at = @any_lot(edit rng, lot => is_careless or lot.stage is :waiting) else return
+  edit lot = @lots[at]
+  declared = lot.garments + lot.taken_out
+  garment = declared[rng.below(declared.size)]
+  reply = take_out(cast.knitters[lot.knitter], lot.reply, garment)
+  if lot.refusal_to_take_out(garment) is some(code) {
+    expect reply.text_at("error") == code
+    return
+  }
+
+  lot.garments.retain(other => other != garment)
+  lot.taken_out.push(garment)
+  expect_shown(reply, lot)
+}
+
 fn any_flaw(garments: [Text], edit rng: Rng) -> Flaw {
   severity = if rng.below(3) == 0 { "major" } else { "minor" }
   Flaw { garment: garments[rng.below(garments.size)], severity }
@@ -312,7 +344,7 @@ fn Model.present_rework(edit self, cast: Cast, edit rng: Rng) {
   ) else return
   edit lot = @lots[at]
   var garments = if is_careless {
-    lot.garments + ["Z"]
+    lot.garments + lot.taken_out + ["Z"]
   } else {
     lot.garments.filter(garment => not lot.labelled.has(garment))
   }
@@ -363,8 +395,8 @@ fn expect_shown(reply: Reply, lot: Lot) {
 fn play(seed: Int, cast: Cast) {
   var rng = random.new(seed)
   var model = Model { thresholds: adopt_any_thresholds(cast, edit rng) }
-  for step in 0..112 {
-    match rng.below(35) {
+  for step in 0..128 {
+    match rng.below(40) {
       0..=7 => model.fix_batch(cast, "S{step}", edit rng)
       8..=16 => model.inspect(cast, edit rng)
       17..=19 => model.appeal(cast, edit rng)
@@ -373,6 +405,7 @@ fn play(seed: Int, cast: Cast) {
       23 => move_clock(-1h)
       24..=29 => model.present_rework(cast, edit rng)
       30..=33 => model.recheck(cast, edit rng)
+      34..=38 => model.take_garment_out(cast, edit rng)
       else => {
         kill()
         start([])

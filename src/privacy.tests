@@ -3,13 +3,15 @@ import server/scenarios { anonymous, Reply }
 import server/two_worlds
 import ./scenes {
   appeal_by, declaration, dismiss_first, fixed_batch, inspect, log_in, new_inspector, new_member,
-  password_change, present, recheck, roles_json, ruling_by, with_cooperative, with_server,
+  password_change, present, recheck, roles_json, ruling_by, take_out, undrawn, with_cooperative,
+  with_server,
 }
 
 type Secret =
   | draft
   | tag
   | fixing
+  | taking_out
   | failed_inspection
   | verdict
   | appeal
@@ -38,6 +40,7 @@ test "nobody but Ana and today's inspectors can tell anything of her batches" wi
     expect present(ana, appealed, ["B-0"]).status() == 201
     expect coordinator.put("/people/{former.id}/roles", roles_json(true, false)).status() == 200
     waiting = fixed_batch(ana, "lace", "C")
+    spare = undrawn(waiting)[0]
     draft = path_of(ana.client.post("/batches", declaration("lace", ["D"])))
 
     (owner, outsiders) = (ana.client, [bo.client, former.client, coordinator, anonymous()])
@@ -48,6 +51,7 @@ test "nobody but Ana and today's inspectors can tell anything of her batches" wi
       :tag =>
         worlds.secretly(owner, outsiders, () => owner.put(draft, declaration("lace", ["SECRET"])))
       :fixing => worlds.secretly(owner, outsiders, () => owner.post("{draft}/fix", ""))
+      :taking_out => worlds.secretly(owner, outsiders, () => take_out(ana, waiting, spare))
       :failed_inspection =>
         worlds.secretly(owner, outsiders, () => inspect(ines, waiting, majors: 1))
       :verdict => worlds.secretly_either(
@@ -68,6 +72,7 @@ test "nobody but Ana and today's inspectors can tell anything of her batches" wi
     for outsider in outsiders {
       _ = outsider.put(path, declaration("lace", ["E"]))
       _ = outsider.post("{path}/fix", "")
+      _ = outsider.delete("{path}/garments/{spare}")
       _ = outsider.post("{path}/inspection", `{"faults":[]}`)
       _ = outsider.post("{path}/appeal", `{"reason":"Please look again"}`)
       _ = outsider.post("{path}/ruling", dismiss_first)
