@@ -11,6 +11,9 @@ HISTORY = int(os.environ.get("HISTORY", 300))
 # A knitter may have 200 batches of the largest size. REWORKED=190 tries nearly that many.
 REWORKED = int(os.environ.get("REWORKED", 3))
 
+# So does EMPTIED=190, for batches that have all but their sample taken out.
+EMPTIED = int(os.environ.get("EMPTIED", 1))
+
 
 def timed(what, action):
     began = time.monotonic()
@@ -28,6 +31,11 @@ def count_batches(person, path):
     return count
 
 
+def adopt(member, thresholds):
+    proposal = call(member, "POST", "/proposals", {"thresholds": thresholds, "reason": "Ours"}, 201)
+    call(member, "PUT", f"/proposals/{proposal['id']}/vote", {"in_favour": True})
+
+
 server = start()
 try:
     rosa = log_in("rosa")
@@ -37,8 +45,7 @@ try:
     # Every garment of every batch is inspected.
     thresholds = call(ana, "GET", "/thresholds")["thresholds"]
     thresholds["sampling"].update(normal_sample=500, tightened_sample=500, check_one_in=1)
-    proposal = call(ana, "POST", "/proposals", {"thresholds": thresholds, "reason": "All"}, 201)
-    call(ana, "PUT", f"/proposals/{proposal['id']}/vote", {"in_favour": True})
+    adopt(ana, thresholds)
 
     # They all wait at once, to make the longest queue.
     for n, batch in enumerate([fix(ana, [f"{n}-{i}" for i in range(9)]) for n in range(HISTORY)]):
@@ -93,6 +100,22 @@ try:
           lambda: call(ines, "POST", path + "/reworks/3/recheck", findings, 201))
     ruled = timed("rule on it", lambda: call(ivo, "POST", path + "/ruling", ruling, 201))
     assert ruled["may_label"] == tags
+
+    # With a sample of one, all the others can be taken out.
+    thresholds["sampling"].update(normal_sample=1, tightened_sample=1)
+    adopt(ana, thresholds)
+    for n in range(EMPTIED):
+        batch = fix(ana, [f"E{n:03}{i:028}" for i in range(500)])
+        path, sample = f"/batches/{batch['id']}", batch["draw"]["sample"]
+        undrawn = [tag for tag in reversed(batch["garments"]) if tag not in sample]
+        timed("take out the most garments",
+              lambda: [call(ana, "DELETE", f"{path}/garments/{tag}") for tag in undrawn])
+
+    server.kill()
+    server.wait()
+    server = timed("restart again", start)
+    assert call(ana, "GET", path) == {**batch, "garments": sample, "taken_out": undrawn}
+    assert timed("list what waits", lambda: count_batches(ines, "/queue/inspections")) == EMPTIED
 
     # JSON takes six bytes for each of these characters.
     longest = "\x01" * 4096
