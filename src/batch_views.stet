@@ -123,6 +123,10 @@ pub fn batch_view(state: State, dossier: Dossier, id: Str, batch: Batch) -> Batc
 
   claim result.draw == batch.draw and result.garments == batch.garments
 
+  // A garment that was taken out is shown as that, and never as one to label.
+  claim result.taken_out == batch.taken_out
+  claim every tag in result.taken_out { not result.may_label.has(tag) }
+
   inspected =
     batch.history_entry.map(number => history.entry(state, dossier, batch.technique, number))
   (status, may_label) = outcome(batch, inspected)

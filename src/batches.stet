@@ -189,6 +189,13 @@ fn new_draw(state: State, dossier: Dossier, batch: Batch, now: Moment) -> Draw {
 // `tag` isn't a Tag, or a malformed one would get its 404 ahead of the other refusals.
 fn take_garment_out(caller: SignedIn<Text>, request: Request, id: Str, tag: Str) -> Response {
   database.write(request, caller, (state, tx) => {
+    // The garment that's stored as taken out is the one that the request names.
+    claim if succeeds {
+      state.batches.row(id) is some(stored)
+        and data_rules.opened(stored).taken_out.last() is some(latest)
+        and latest == tag
+    }
+
     (dossier, batch) = own_batch(state, access.writer_for(state, tx), id)
     draw = batch.awaited_draw()
       else fail error.conflict("this batch isn't waiting for an inspection", code: "not_waiting")

@@ -66,6 +66,16 @@ pub fn takes_out_fairly(before: State, after: State, user: Str) -> Bool {
   })
 }
 
+// Nothing that someone else does changes which garments are in a knitter's batch.
+pub spec fn leaves_others_garments(before: State, after: State, user: Str) -> Bool {
+  every id: Text {
+    if before.batches.row(id) is some(stored) and stored.owner != user {
+      after.batches.row(id) is some(kept)
+        and (identical(kept, stored) or opened(kept).garments == opened(stored).garments)
+    }
+  }
+}
+
 pub fn draws_as_due(before: State, after: State) -> Bool {
   after.batches.all_changes(before.batches, (_, was, now) => {
     if was is some(earlier) and opened(earlier).draw is not none { return true }

@@ -1,4 +1,4 @@
-// The proof that a garment never loses the label.
+// The proofs that a garment never loses the label, and that one that's taken out never gets it.
 import ./batch { Batch, Tag }
 import ./data_rules { opened }
 import ./inspection { Inspection }
@@ -24,7 +24,7 @@ pub spec fn clears_no_fewer(found: Inspection, revised: Inspection) -> Bool {
   }
 }
 
-pub spec fn reworks_only_add(before: State, after: State) -> Bool {
+pub spec fn batches_only_gain(before: State, after: State) -> Bool {
   every id: Text {
     if before.batches.row(id) is some(stored) and opened(stored).draw is not none {
       after.batches.row(id) is some(edited)
@@ -34,7 +34,12 @@ pub spec fn reworks_only_add(before: State, after: State) -> Bool {
   }
 }
 
+// A batch that awaits its inspection has no label to lose, and may add to `taken_out`.
 spec fn only_gains(was: Batch, now: Batch) -> Bool {
+  if was.awaited_draw() is not none and now.taken_out != was.taken_out {
+    return now.taken_out.last() is some(tag) and now.taken_out == was.taken_out + [tag]
+  }
+
   Batch { ..now, history_entry: was.history_entry, reworks: was.reworks } == was
     and (was.history_entry is none
       or (now.history_entry == was.history_entry and keeps_clearances(was.reworks, now.reworks)))
@@ -51,9 +56,21 @@ pub spec fn rulings_only_add(before: State, after: State) -> Bool {
 
 // `State.rules` proves the first two conditions of every change, and checks the last.
 pub proof fn no_label_is_lost(before: State, after: State, id: Text, tag: Tag) {
-  require reworks_only_add(before, after)
+  require batches_only_gain(before, after)
   require rulings_only_add(before, after)
   require not data_rules.waits_with_label(before, id)
 
   claim if has_label(before, id, tag) { has_label(after, id, tag) }
+}
+
+spec fn is_taken_out(state: State, id: Text, tag: Tag) -> Bool {
+  state.batches.row(id) is some(stored) and opened(stored).taken_out.has(tag)
+}
+
+// `State.rules` proves this condition of every change.
+pub proof fn taken_out_is_never_labelled(before: State, after: State, id: Text, tag: Tag) {
+  require batches_only_gain(before, after)
+
+  claim if is_taken_out(before, id, tag) { is_taken_out(after, id, tag) }
+  claim if is_taken_out(after, id, tag) { not has_label(after, id, tag) }
 }

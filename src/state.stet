@@ -279,12 +279,13 @@ pub State is saved_state.Stored {
     )
     proved require charter_has_mandate
 
-    // These are proved but never run. The first would replay a whole history again, and the others
-    // are what `standing_falls_only_by_inspection` and `no_label_is_lost` start from.
+    // These are proved but never run. The first would replay a whole history again, and the last
+    // three are what `standing_falls_only_by_inspection` and the proofs in labels.stet start from.
     if not tx.skips_proof {
       proved require data_rules.draws_at_earned_level(before, after)
+      proved require data_rules.leaves_others_garments(before, after, user)
       proved require history.results_only_improve(before, after)
-      proved require labels.reworks_only_add(before, after)
+      proved require labels.batches_only_gain(before, after)
       proved require labels.rulings_only_add(before, after)
     }
 
