@@ -22,6 +22,15 @@ A knitter's batches in one technique are inspected in the order that they were f
 `GET /queue/inspections` lists them. An inspection that's valid but out of turn saves nothing, and
 gets 409 `earlier_batch_waiting`, whose message has the id of the batch to inspect next.
 
+## Taking a garment out
+While a batch is `awaiting_inspection`, its knitter can take out a garment that was spoiled, given away
+or sold. It moves from `garments` to the end of `taken_out`, for good, and never gets the label. Its tag
+stays in use, and the batch keeps its sample and its place in the queue.
+
+Any other batch gets 409 `not_waiting`, and then a tag that isn't in `garments` gets 404. A garment of
+the sample can't be taken out, and gets 409 `in_sample`. Otherwise a knitter could choose what the
+inspector sees.
+
 ## Reworks
 A knitter can mend the garments of an inspected batch that missed the label, and present them, up to
 three times for each batch. An inspector other than the knitter then rechecks every one:
@@ -90,7 +99,8 @@ taken or a password that's too short. The service still starts, so check that th
 | `POST /batches` | member | a draft: `technique`, and the tags of its `garments` |
 | `PUT /batches/:id`, `DELETE /batches/:id` | its knitter | replaces or withdraws a draft |
 | `POST /batches/:id/fix` | its knitter | fixes it, and gives its `draw.sample` |
-| `GET /batches`, `GET /batches/:id` | its knitter, inspector | `status`, faults, `reworks`, and the garments it `may_label` |
+| `DELETE /batches/:id/garments/:tag` | its knitter, while a member | takes an undrawn garment out of a waiting batch |
+| `GET /batches`, `GET /batches/:id` | its knitter, inspector | `status`, faults, `reworks`, `taken_out`, and the garments it `may_label` |
 | `GET /standings` | its knitter, inspector | the level and the way forward in each technique |
 | `GET /standings/:technique` | its knitter, inspector | the same, with each inspection as `evidence` |
 | `GET /queue/inspections`, `GET /queue/appeals`, `GET /queue/reworks` | inspector | what's waiting, oldest first, each with its `knitter_name` |
@@ -115,6 +125,9 @@ at `POST /join`. Nobody can set another's password, so a forgotten one can't be 
 ## Limits
 - A tiny batch counts as much as a large one, until the members raise `smallest_batch`. So five single
   garments can earn the right to label batches of 500.
+- `smallest_batch` applies only at fixing. A knitter can then take out all but the sample.
+- A sampled garment that was spoiled, given away or sold stays in its batch. If it isn't presented, the
+  inspector records a fault.
 - A tag is unique only for its knitter. The service can't recognize a garment under another tag or
   another knitter, and gives it a new draw.
 - The coordinator is trusted to admit each person once, and to keep the roll of members honestly.
@@ -129,8 +142,13 @@ The proofs take the store's and the sign-in's library code on trust, and cover c
 
 **Of every route, including any that's added later** (src/state.stet). These say what can't be saved.
 That a valid request is accepted is only tested.
-- Only its knitter declares, changes or fixes a draft. No route changes a fixed batch's garments,
-  technique, sample, pass mark or turn, or removes the batch.
+- Only its knitter declares, changes or fixes a draft. No route changes a fixed batch's technique,
+  sample, pass mark or turn, or removes the batch.
+- Nobody else changes which garments are in a knitter's batch. Once it's fixed, they change only by its
+  knitter, while a member, taking out one that wasn't drawn, while the batch awaits its inspection. The
+  others keep their order.
+- A garment that was taken out stays out, and never has the label in that batch (src/labels.stet). That
+  the knitter can't declare its tag in another is checked on every change, and not proved.
 - A batch that's fixed takes a later turn than any that was given before. That inspections go by
   those turns is checked on every change, and not proved.
 - A draw is made at the level that the knitter's stored history in that technique works out to, with
@@ -165,6 +183,8 @@ values and sends their answer is only tested.
   `self_labelling` takes a full run of good batches, with no failed one since. While the runs stay the
   same, `way_forward` is exact, and both runs in a row reach `self_labelling` whatever came before.
 - `may_self_label` is true exactly for a member whose next batch the rules would let go uninspected.
+- When the route takes a garment out, it's the one that the request names. A batch is never shown with
+  a tag in both `taken_out` and `may_label`.
 - When the route accepts an inspection, it stores each fault with the garment and severity sent.
 - When the route accepts a ruling, it stores it, with just the corrections that its request names. The
   corrected result takes the original's place and moves no other, so the standing is the one that the
@@ -189,7 +209,8 @@ A change that breaks one of these is refused, and saves nothing.
 - All that's proved of every route, except a draw's level, when a standing falls, and that no label
   is lost.
 - These aren't proved: only a coordinator gives roles and lists techniques, no technique is removed,
-  no tag is in two of a knitter's batches, and a member's quotas hold.
+  no tag is in two of a knitter's batches, and a member's quotas hold. Both count tags that were
+  taken out.
 - Nor is this: only the first of a knitter's waiting batches in a technique is inspected. Finding the
   first is only tested.
 - Nor this: no garment of a waiting rework has the label. So a labelled one can't be presented, and a
@@ -198,7 +219,8 @@ A change that breaks one of these is refused, and saves nothing.
 ## What's only tested
 - That valid requests are accepted, and what the replies show. A plain model follows two knitters'
   standings, evidence and labels, and the queues of inspections and reworks, through batches of 1 to
-  12, inspections out of turn, appeals, reworks, votes, crashes and a clock that goes back.
+  12, garments taken out, inspections out of turn, appeals, reworks, votes, crashes and a clock that
+  goes back.
 - The order of the queue of reworks, each queue's `knitter_name`, which refusal comes first, and that
   a rework is stored with the garments and the note sent.
 - That a knitter who follows the `advice` gets to label their work exactly if it promised that.
@@ -206,13 +228,15 @@ A change that breaks one of these is refused, and saves nothing.
 - That only a member declares batches, when a proposal is rejected, the totals that voters are shown,
   and the limit of 200 techniques.
 - That simultaneous requests give one inspection, one ruling, one rework, one recheck and one winning
-  proposal, and that a sample outlasts crashes and disk faults.
+  proposal, and that a sample outlasts crashes and disk faults. A garment leaves its batch once, and in
+  a race with the inspection it either leaves or is judged with the rest.
 - That no route tells another member, a coordinator, a former inspector or a stranger of a knitter's
-  draft, tag, fixing, inspection, verdict, appeal, ruling, rework or recheck. A coordinator can still
-  make themselves an inspector.
+  draft, tag, fixing, taking out, inspection, verdict, appeal, ruling, rework or recheck. A coordinator
+  can still make themselves an inspector.
 - That a new password takes the old one, and ends it and every earlier token, even in a race with
   another change or a login.
 - That a handover leaves exactly one coordinator, even through crashes and disk faults.
 - That data from before batches had turns still opens, and in order (test/upgrade.py), and that
-  data from before reworks opens and can be reworked (test/upgrade_reworks.py).
+  data from before reworks opens and can be reworked (test/upgrade_reworks.py). Data from before
+  `taken_out` opens with that empty (test/upgrade_taking_out.py).
 - The largest requests, on the built server (test/largest.py).
