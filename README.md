@@ -148,7 +148,8 @@ That a valid request is accepted is only tested.
   knitter, while a member, taking out one that wasn't drawn, while the batch awaits its inspection. The
   others keep their order.
 - A garment that was taken out stays out, and never has the label in that batch (src/labels.stet). That
-  the knitter can't declare its tag in another is checked on every change, and not proved.
+  rests on a check of every batch that's saved or loaded: no tag is in both `garments` and `taken_out`.
+  That the knitter can't declare its tag in another batch is checked on every change, and not proved.
 - A batch that's fixed takes a later turn than any that was given before. That inspections go by
   those turns is checked on every change, and not proved.
 - A draw is made at the level that the knitter's stored history in that technique works out to, with
