@@ -138,36 +138,39 @@ at `POST /join`. Nobody can set another's password, so a forgotten one can't be 
   part of their waiting rework, the rest isn't rechecked.
 
 ## What's proved
-The proofs take the store's and the sign-in's library code on trust, and cover calls that return.
+The proofs take the store's and the sign-in's library code on trust, and cover calls that return. Below,
+the *pass mark* is how many faults a good batch may have, and the *runs* are how many good batches in a
+row each level asks for. A knitter's *history* is their inspections in one technique.
 
 **Of every route, including any that's added later** (src/state.stet). These say what can't be saved.
-That a valid request is accepted is only tested.
+They don't say that a valid request is accepted, or that it's saved as it was sent. So a draft's tags,
+or which way a member voted, are only tested. The second list names the requests for which more is proved.
 - Only its knitter declares, changes or fixes a draft. No route changes a fixed batch's technique,
-  sample, pass mark or turn, or removes the batch.
-- Nobody else changes which garments are in a knitter's batch. Once it's fixed, they change only by its
-  knitter, while a member, taking out one that wasn't drawn, while the batch awaits its inspection. The
-  others keep their order.
+  sample or pass mark, or removes the batch.
+- Only its knitter changes which garments are in a batch. Once it's fixed, they can only take out one
+  that wasn't drawn, and only while they're a member and the batch awaits its inspection. The other
+  garments keep their order.
 - A garment that was taken out stays out, and never has the label in that batch (src/labels.stet). That
   rests on a check of every batch that's saved or loaded: no tag is in both `garments` and `taken_out`.
   That the knitter can't declare its tag in another batch is checked on every change, and not proved.
-- A batch that's fixed takes a later turn than any that was given before. That inspections go by
-  those turns is checked on every change, and not proved.
-- A draw is made at the level that the knitter's stored history in that technique works out to, with
-  the pass mark in force. Its sample has the size that's due, and is of different garments from the
-  batch. It's empty, so that the batch goes uninspected, only at `self_labelling` and while none of
-  the knitter's batches in that technique is waiting.
-- An inspection is of a waiting batch, by an inspector other than the knitter, and goes at the end of
-  the history of that batch's technique. It has its draw's sample size and pass mark, the runs in
-  force, faults only in the sample, and no appeal or correction yet. A batch is marked as inspected
-  only by an inspection of its own.
-- What an inspector recorded is never rewritten. A knitter appeals once, and an inspector who is
-  neither party rules once. An upheld ruling leaves at least one fault dismissed or downgraded, and
-  nothing else corrects any.
-- Only its knitter, while a member, presents garments of an inspected batch. They're that batch's, no
-  other rework of it is waiting, and it has had fewer than three that weren't cancelled. A rework is
-  never rewritten or removed, and is rechecked or cancelled only once.
+- Batches are numbered in the order that they're fixed, and keep their numbers. That they're inspected
+  in that order is checked on every change, and not proved.
+- A sample has the size that's due at the level which the knitter's history has earned. Its garments are
+  all in the batch, and none is drawn twice. The batch gets the pass mark in force when it's fixed.
+- A batch goes uninspected only at `self_labelling`, and only while none of the knitter's batches in
+  that technique is waiting.
+- Only a waiting batch is inspected, by an inspector other than its knitter, and faults are recorded
+  only on its sample. A batch is marked as inspected only by an inspection of its own.
+- A new inspection goes at the end of the history in its batch's technique, with no appeal or correction
+  yet. It's judged by the batch's sample size and pass mark, and counts toward the runs then in force.
+- What an inspector recorded is never rewritten. Only the knitter appeals, and only once. There's one
+  ruling, by an inspector who neither knitted nor inspected the batch. An upheld appeal dismisses or
+  downgrades at least one fault, and nothing else corrects any.
+- Only its knitter, while a member, presents a rework of an inspected batch, and only with that batch's
+  garments. A batch has one rework waiting at a time, and at most three that weren't cancelled. A rework
+  is never rewritten or removed, and is rechecked or cancelled only once.
 - A recheck is by an inspector other than the knitter, and has faults only on the garments presented.
-  It clears exactly those that the table above allows, at the rate from when the batch was fixed.
+  It clears exactly those that the table under Reworks allows, at the rate from when the batch was fixed.
 - A rework is cancelled only if one of its garments then has the label.
 - A garment that has the label never loses it (src/labels.stet). That rests on one rule that's checked
   on every change, and not proved: no garment of a waiting rework has the label.
@@ -180,38 +183,41 @@ That a valid request is accepted is only tested.
 values and sends their answer is only tested.
 - A verdict follows exactly from the faults that still stand and the pass mark, and a sample with no
   faults is always good.
-- A standing is the stored history replayed from `normal`, and each batch moves it just as above.
-  `self_labelling` takes a full run of good batches, with no failed one since. While the runs stay the
-  same, `way_forward` is exact, and both runs in a row reach `self_labelling` whatever came before.
+- A standing is the stored history replayed from `normal`, by the rules under How a standing moves.
+  `self_labelling` takes a full run of good batches, with no failed one since.
+- While the runs stay the same, `way_forward` gives exactly the number of good batches needed. And no
+  past bars the way: with the starting runs, 3 + 5 good batches in a row always reach `self_labelling`.
 - `may_self_label` is true exactly for a member whose next batch the rules would let go uninspected.
 - When the route takes a garment out, it's the one that the request names. A batch is never shown with
   a tag in both `taken_out` and `may_label`.
 - When the route accepts an inspection, it stores each fault with the garment and severity sent.
 - When the route accepts a ruling, it stores it, with just the corrections that its request names. The
   corrected result takes the original's place and moves no other, so the standing is the one that the
-  corrected history earns.
+  corrected history earns. That history keeps every later inspection, even one that took place, or had
+  a larger sample, only because of the wrong finding.
 - When the route accepts a recheck, it stores each fault with the garment and severity sent.
 - The routes that present and recheck change nothing that a standing is worked out from: no
   inspection, role or threshold, and no batch that awaits an inspection.
-- `may_label` has all of a self-labelled batch's garments, those that a recheck cleared, those of a
-  good batch that have no major fault standing or found by a recheck, and no others. So in a batch
-  that's shown as `failed`, it has only garments that a recheck cleared.
-- The route that fixes a batch draws once, from a seed of 64 bits that it has just asked the system
-  for. So the seed owes nothing to an id, a time or anything else that the knitter knows. It stores
-  that draw, and shows the stored one. That the system's numbers can't be guessed is taken on trust.
-- For anyone who isn't an inspector, no other knitter's batch or inspection makes a difference to how
-  a batch or a standing is shown to them, or to the refusal (src/privacy.stet). That leaves out the
-  lists of batches, the evidence, the replies to writes, and how long a reply takes.
-- Anywhere in the server, a knitter's rows are opened only for that knitter or an inspector, apart
-  from the store's indexes and rules.
+- A garment is in `may_label` in just three cases: its batch is self-labelled; a recheck cleared it; or
+  its batch is good, and no major fault stands against it, from the inspection or a recheck. So a
+  `failed` batch lists only garments that a recheck cleared.
+- The route that fixes a batch draws once, stores that draw, and shows the stored one. The draw is given
+  a fresh random number from the system, which is trusted to be unguessable. That it uses the number
+  fairly is only tested: every garment is as likely to be drawn, and a self-labelling knitter is checked
+  as often as the members chose.
+- Unless you're an inspector, asking for a batch or a standing tells you nothing of other knitters'
+  batches or inspections, even by a refusal (src/privacy.stet). That leaves out the lists of batches,
+  the evidence, the replies to writes, and how long a reply takes.
+- Every route opens a knitter's batches and inspections only for that knitter or an inspector. That
+  leaves out what the store's own indexes and rules know, such as how many batches someone has waiting.
 
 ## What's checked on every change
 A change that breaks one of these is refused, and saves nothing.
 - All that's proved of every route, except a draw's level, when a standing falls, and that no label
   is lost.
 - These aren't proved: only a coordinator gives roles and lists techniques, no technique is removed,
-  no tag is in two of a knitter's batches, and a member's quotas hold. Both count tags that were
-  taken out.
+  no tag is in two of a knitter's batches, and a member's quotas hold. The last two count tags that
+  were taken out.
 - Nor is this: only the first of a knitter's waiting batches in a technique is inspected. Finding the
   first is only tested.
 - Nor this: no garment of a waiting rework has the label. So a labelled one can't be presented, and a
