@@ -46,3 +46,43 @@ Each could hurt someone, and each behaves as README.md or NOTES.md says.
   coordinator can also make themselves an inspector, and read anyone's batches.
 - After a thief with a token made ten wrong guesses, the owner's change of password got 429, and the
   thief's token still worked.
+
+## 2027-01-08, a second review, of commit 5443b80
+**No bug found.** This looked where the first review didn't, again on the built server.
+- Random data from three earlier builds, opened by this one directly and by way of each later one. Batches,
+  standings, evidence, proposals and the queues of inspections and appeals were unchanged. Those builds
+  refuse to start on this one's data, and nothing is lost by trying.
+- Twelve kills and SIGTERMs amid heavy writing. All 3,449 samples that had been shown kept their garments
+  and their order. While the journal couldn't grow, fixing got 507, showed no sample and left a draft.
+- The draw's fairness. Of 4,000 batches at `self_labelling`, 1,007 were checked, evenly across garments, and
+  one check didn't foretell the next. Ten copies of the same data drew ten different samples.
+- 500 members voting on two proposals at once: one was adopted at 251, and the other lapsed. The limits of
+  1,000 proposals and 200 techniques, and pages of proposals and of people.
+- Four members each repeating a fixing under 100,000 idempotency keys, with `STET_MEMORY=1G`. The server
+  grew to about 600 MB, and another member could still write.
+- Handovers with odd names and passwords, repeated sign-ups and logins after a change of password, a logout
+  across a kill, `HOSTS`, and odd paths, methods and queries.
+
+### For the owner to decide
+1. **A knitter sees the sample as soon as it's drawn,** which may be weeks before the inspection. So they
+   can mend just those 5 of 20, or move the tags to their best work, and all 20 get the label. Limits in
+   README.md doesn't say so.
+2. **The technique is the knitter's word, and nobody can correct it.** Ana was `tightened` in cable and
+   `self_labelling` in lace. She changed six cable drafts to lace and fixed them, and three were labelled
+   unchecked. Any fault in the others would have counted in lace.
+3. **Fixing ahead escapes the tightened sample.** A newcomer fixed nine batches of 20, and the first had a
+   major fault. The other eight took her from `tightened` to `self_labelling`, with never a sample of 10.
+   That follows NOTES.md, but README.md's table says "10 garments of every batch".
+4. **An inspector can't take back a mistaken pass.** After `{"faults":[]}`, as if sent for the wrong batch,
+   the right findings got 409 `not_waiting`, and an appeal 409 `no_faults`. The label and the run stay.
+5. **One garment can use a whole recheck's allowance.** Of 100 presented, one had 40 minor faults, and was
+   cleared. That's the rule as the owner gave it.
+6. **A coordinator's password may be their own name.** A start with `marta quispe` as both handed over the
+   office, though `POST /join` and `POST /password` refuse such a password. README.md asks for one that
+   joining would accept, but nothing warns of this one. A start that failed on a busy port also handed over.
+7. **Restoring a copy while the server runs can lose writes that it accepted.** With the files overwritten in
+   place, a fixing got 200, no warning was logged, and the next start refused the damaged journal. With the
+   folder swapped, a fixing got 200 and was a draft again after a restart, though a write 12 s later got
+   503. That's the store's behaviour, and README.md says nothing of backups, or of stopping first.
+8. **An inspector can't look up a knitter by name.** `?knitter=` takes an id, `GET /people` gets 403, and
+   names are only in the queues. An empty `?knitter=` shows the inspector's own standing, with 200.
