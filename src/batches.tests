@@ -7,7 +7,8 @@ import ./inspection { Inspection }
 import ./scenes {
   declaration, new_inspector, new_member, roles_json, sign_up, tags, with_cooperative, appeal_by,
   dismiss_first, fault_on, findings_of, fixed_lace, inspect, labels, numbered, Person, present,
-  proposal_by, queued_ids, refusal, ruling_by, shown_to, tags_at, take_out, undrawn, vote_by,
+  proposal_by, queued_ids, refusal, ruling_by, sample_of, shown_to, tags_at, take_out, undrawn,
+  vote_by,
 }
 import ./thresholds { starting_thresholds, Thresholds }
 
@@ -61,14 +62,14 @@ test "only members declare, and only inspectors see another's batches" with scen
 
 test "a sample is drawn when the batch is fixed, and then nothing changes it" with scenarios {
   with_cooperative(coordinator => {
-    ana = new_member(coordinator, "ana").client
+    (ana, ines) = (new_member(coordinator, "ana").client, new_inspector(coordinator, "ines"))
     draft = ana.post("/batches", declaration("lace", tags("A", 50)))
     expect draft.text_at("status") == "draft" and draft.json_at("draw") == "null"
 
     path = "/batches/{draft.text_at("id")}"
     fixed = ana.post("{path}/fix", "")
-    expect fixed.text_at("status") == "awaiting_inspection"
-      and fixed.int_at("draw.sample.size") == 5
+    sample = sample_of(ines, fixed)
+    expect fixed.text_at("status") == "awaiting_inspection" and sample.size == 5
     expect ana.put(path, declaration("lace", ["A-0"])).text_at("error") == "fixed"
     expect ana.delete(path).text_at("error") == "fixed"
     expect ana.post("/batches", declaration("lace", tags("A", 50))).text_at("error") == "tag_in_use"
@@ -76,6 +77,7 @@ test "a sample is drawn when the batch is fixed, and then nothing changes it" wi
     kill()
     start([])
     expect ana.post("{path}/fix", "").body == fixed.body and ana.get(path).body == fixed.body
+    expect sample_of(ines, fixed) == sample
   })
 }
 
@@ -122,20 +124,24 @@ test "nothing that a knitter knows tells whether a check is coming, or of which 
 
 test "whatever fails, everyone who is shown a sample is shown the same one" with scenarios {
   with_cooperative(coordinator => {
-    ana = new_member(coordinator, "ana").client
+    (ana, ines) = (new_member(coordinator, "ana").client, new_inspector(coordinator, "ines").client)
     path = "/batches/{ana.post("/batches", declaration("lace", tags("A", 50))).text_at("id")}"
-    replies = simulate(() => tasks.map_index(3, _ => ana.post("{path}/fix", "")))
+    replies = simulate(() => tasks.map_index(3, _ => (ana.post("{path}/fix", ""), ines.get(path))))
 
     final = ana.post("{path}/fix", "").json_at("draw")
-    for reply in replies {
-      if reply.end is :status(200) { expect reply.json_at("draw") == final }
+    for (fixed, seen) in replies {
+      if fixed.end is :status(200) { expect fixed.json_at("draw") == final }
+      if seen.end is :status(200)
+          and (fixed.end is :status(200) or seen.json_at("draw") != "null") {
+        expect seen.json_at("draw") == ines.get(path).json_at("draw")
+      }
     }
   })
 }
 
 test "an amendment that races with fixing is either sampled or refused" with scenarios {
   with_cooperative(coordinator => {
-    ana = new_member(coordinator, "ana").client
+    (ana, ines) = (new_member(coordinator, "ana").client, new_inspector(coordinator, "ines"))
     path = "/batches/{ana.post("/batches", declaration("lace", ["OLD"])).text_at("id")}"
     (fixed, amended) = simulate(only: [], () => {
       tasks.all(() => ana.post("{path}/fix", ""), () => ana.put(path, declaration("lace", ["NEW"])))
@@ -143,7 +149,8 @@ test "an amendment that races with fixing is either sampled or refused" with sce
 
     expect amended.status() is 200 | 409
     kept = if amended.status() == 200 { `["NEW"]` } else { `["OLD"]` }
-    expect fixed.json_at("draw.sample") == kept and ana.get(path).json_at("garments") == kept
+    expect shown_to(ines, fixed).json_at("draw.sample") == kept
+    expect ana.get(path).json_at("garments") == kept
   })
 }
 
@@ -164,7 +171,7 @@ fn with_waiting_batch(scene: fn(Waiting)) {
   with_cooperative(coordinator => {
     (ana, bea) = (new_member(coordinator, "ana"), new_member(coordinator, "bea"))
     (ines, batch) = (new_inspector(coordinator, "ines"), fixed_lace(ana, "A", 20))
-    spare = undrawn(batch)
+    spare = undrawn(ines, batch)
     scene(Waiting { coordinator, ana, bea, ines, batch, x: spare[0], y: spare[14] })
   })
 }
@@ -173,11 +180,12 @@ fn all_but(gone: [Text]) -> List<Text> { numbered("A", 20).filter(tag => not gon
 
 test "garments that are taken out get no label, and their tags stay in use" with scenarios {
   with_waiting_batch(Waiting { ana, bea, ines, batch, x, y, .. } => {
+    sample = sample_of(ines, batch)
     expect take_out(ana, batch, y).status() == 200
     smaller = take_out(ana, batch, x)
     expect smaller.status() == 200 and tags_at(smaller, "taken_out") == [y, x]
     expect tags_at(smaller, "garments") == all_but([x, y])
-    expect smaller.json_at("draw") == batch.json_at("draw")
+    expect smaller.json_at("draw") == batch.json_at("draw") and sample_of(ines, batch) == sample
 
     kill()
     start([])
@@ -207,7 +215,7 @@ test "no fault, rework or ruling reaches a garment that was taken out" with scen
 
 test "only its knitter takes a garment out, once, and while a member" with scenarios {
   with_waiting_batch(Waiting { coordinator, ana, bea, ines, batch, x, y } => {
-    for tag in [x, batch.text_at("draw.sample.0"), "Z-1", "no_tag"] {
+    for tag in [x, sample_of(ines, batch)[0], "Z-1", "no_tag"] {
       expect take_out(bea, batch, tag).status() == 404
       expect refusal(take_out(ines, batch, tag)) == (403, "not_yours")
     }
@@ -243,7 +251,7 @@ test "nothing is taken out of a batch that isn't waiting" with scenarios {
     // Eight good batches earn her the right to label the next, unless it's picked for a check.
     for n in 0..50 {
       batch = fixed_lace(ana, "B{n}", 6)
-      if batch.int_at("draw.sample.size") == 0 {
+      if sample_of(ines, batch).is_empty() {
         return expect_not_waiting(ana, batch, "self_labelled")
       }
 
@@ -277,14 +285,14 @@ test "a knitter who tries to take everything out is left with the sample, still 
   with_cooperative(coordinator => {
     (ana, ines) = (new_member(coordinator, "ana"), new_inspector(coordinator, "ines"))
     batch = fixed_lace(ana, "A", size)
-    sample = tags_at(batch, "draw.sample")
-    for tag in undrawn(batch) { expect take_out(ana, batch, tag).status() == 200 }
+    sample = sample_of(ines, batch)
+    for tag in undrawn(ines, batch) { expect take_out(ana, batch, tag).status() == 200 }
     for tag in sample {
       expect refusal(take_out(ana, batch, tag)) == (409, "in_sample")
     }
 
     kept = ana.client.post("/batches/{batch.text_at("id")}/fix", "")
-    expect kept.json_at("draw") == batch.json_at("draw")
+    expect kept.json_at("draw") == batch.json_at("draw") and sample_of(ines, batch) == sample
     expect tags_at(kept, "garments").sorted() == sample.sorted()
     expect kept.text_at("status") == "awaiting_inspection" and labels(kept).is_empty()
     expect inspect(ines, batch, majors: 1).text_at("status") == "failed"

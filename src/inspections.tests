@@ -2,7 +2,7 @@ import tasks
 import server/scenarios
 import ./scenes {
   admit, appeal_by, declaration, dismiss_first, fixed_batch, inspect, new_inspector, new_member,
-  Person, queued_ids, ruling_by, with_cooperative,
+  Person, queued_ids, ruling_by, sample_of, with_cooperative,
 }
 
 test "a good batch gets the label, and a failed one tightens the next sample" with scenarios {
@@ -18,8 +18,8 @@ test "a good batch gets the label, and a failed one tightens the next sample" wi
 
     failed = inspect(ines, second, minors: 3)
     expect failed.text_at("status") == "failed" and failed.json_at("may_label") == "[]"
-    expect fixed_batch(ana, "lace", "C").int_at("draw.sample.size") == 10
-    expect fixed_batch(ana, "cables", "D").int_at("draw.sample.size") == 5
+    expect sample_of(ines, fixed_batch(ana, "lace", "C")).size == 10
+    expect sample_of(ines, fixed_batch(ana, "cables", "D")).size == 5
   })
 }
 
@@ -87,7 +87,7 @@ test "findings may take 256 KiB, and longer ones leave the batch waiting" with s
     batch = fixed_batch(new_member(coordinator, "ana"), "lace", "A")
     path = "/batches/{batch.text_at("id")}"
     fault = json.object()
-      .put("garment", batch.text_at("draw.sample.0"))
+      .put("garment", ines.get(path).text_at("draw.sample.0"))
       .put("severity", "minor")
       .put("note", "n".repeat(2_000))
       .finish()

@@ -36,7 +36,8 @@ fn set_up_knitter(name: Str) -> Customer {
 
   expect present(knitter, failed[1], ["{prefix}F1-0", "{prefix}F1-1"]).status() == 201
   waiting = fixed_batch(knitter, "lace", "{prefix}2")
-  expect waiting.status() == 200 and take_out(knitter, waiting, undrawn(waiting)[0]).status() == 200
+  expect waiting.status() == 200
+  expect take_out(knitter, waiting, undrawn(inspector, waiting)[0]).status() == 200
   draft = knitter.client.post("/batches", declaration("lace", [prefix])).text_at("id")
   expect knitter.client.put("/batches/{draft}", declaration("lace", [prefix])).status() == 200
   expect vote_by(knitter, proposal_by(knitter, starting_thresholds), true).status() == 200

@@ -40,7 +40,7 @@ test "nobody but Ana and today's inspectors can tell anything of her batches" wi
     expect present(ana, appealed, ["B-0"]).status() == 201
     expect coordinator.put("/people/{former.id}/roles", roles_json(true, false)).status() == 200
     waiting = fixed_batch(ana, "lace", "C")
-    spare = undrawn(waiting)[0]
+    spare = undrawn(ines, waiting)[0]
     draft = path_of(ana.client.post("/batches", declaration("lace", ["D"])))
 
     (owner, outsiders) = (ana.client, [bo.client, former.client, coordinator, anonymous()])

@@ -1,8 +1,8 @@
 import tasks
 import server/scenarios { TestClient }
 import ./scenes {
-  declaration, fixed_batch, inspect, new_inspector, new_member, proposal_by, roles_json, sign_up,
-  vote_by, with_cooperative,
+  declaration, fixed_batch, inspect, new_inspector, new_member, proposal_by, roles_json, shown_to,
+  sign_up, vote_by, with_cooperative,
 }
 import ./thresholds { PassMark, RunLength, Runs, Sampling, starting_thresholds }
 
@@ -88,7 +88,7 @@ test "new thresholds leave alone what was already fixed or earned" with scenario
       _ = inspect(ines, fixed_batch(ana, "cables", "A{n}"), minors: 1)
     }
 
-    waiting = fixed_batch(ana, "lace", "B")
+    waiting = shown_to(ines, fixed_batch(ana, "lace", "B"))
 
     strict = Thresholds {
       sampling: Sampling {

@@ -89,11 +89,15 @@ pub fn take_out(knitter: Person, batch: Reply, tag: Str) -> Reply {
 }
 
 pub fn tags_at(reply: Reply, path: Str) -> List<Text> {
-  json.decode<List<Text>>(reply.json_at(path))
+  json.try_decode<List<Text>>(reply.json_at(path)) else panic("there's no list of tags there")
 }
 
-pub fn undrawn(batch: Reply) -> List<Text> {
-  sample = tags_at(batch, "draw.sample")
+pub fn sample_of(inspector: Person, batch: Reply) -> List<Text> {
+  tags_at(shown_to(inspector, batch), "draw.sample")
+}
+
+pub fn undrawn(inspector: Person, batch: Reply) -> List<Text> {
+  sample = sample_of(inspector, batch)
   tags_at(batch, "garments").filter(tag => not sample.has(tag))
 }
 
@@ -110,9 +114,8 @@ pub fn findings_of(faults: [Text]) -> Text { "\{\"faults\":[{faults.join(",")}]}
 
 // Records faults on the sample's first garment, with the major ones first.
 pub fn inspect(inspector: Person, batch: Reply, majors: Size = 0, minors: Size = 0) -> Reply {
-  garment = batch.text_at("draw.sample.0")
   severities = List.filled<Text>(majors, "major") + List.filled<Text>(minors, "minor")
-  faults = severities.map(severity => fault_on(garment, severity))
+  faults = severities.map(severity => fault_on(sample_of(inspector, batch)[0], severity))
   inspector.client.post("/batches/{batch.text_at("id")}/inspection", findings_of(faults))
 }
 

@@ -54,8 +54,8 @@ try:
 
     tags = [f"{n:032}" for n in range(500)]
     largest = timed("fix the largest batch", lambda: fix(ana, tags))
-    assert sorted(largest["draw"]["sample"]) == tags
     path = f"/batches/{largest['id']}"
+    assert sorted(call(ines, "GET", path)["draw"]["sample"]) == tags
 
     faults = [{"garment": tag, "severity": "major", "note": "n" * 40} for tag in tags * 4]
     call(ines, "POST", path + "/inspection", {"faults": faults + faults[:1]}, 400)
@@ -106,7 +106,8 @@ try:
     adopt(ana, thresholds)
     for n in range(EMPTIED):
         batch = fix(ana, [f"E{n:03}{i:028}" for i in range(500)])
-        path, sample = f"/batches/{batch['id']}", batch["draw"]["sample"]
+        path = f"/batches/{batch['id']}"
+        sample = call(ines, "GET", path)["draw"]["sample"]
         undrawn = [tag for tag in reversed(batch["garments"]) if tag not in sample]
         timed("take out the most garments",
               lambda: [call(ana, "DELETE", f"{path}/garments/{tag}") for tag in undrawn])
@@ -115,6 +116,7 @@ try:
     server.wait()
     server = timed("restart again", start)
     assert call(ana, "GET", path) == {**batch, "garments": sample, "taken_out": undrawn}
+    assert call(ines, "GET", path)["draw"]["sample"] == sample
     assert timed("list what waits", lambda: count_batches(ines, "/queue/inspections")) == EMPTIED
 
     # JSON takes six bytes for each of these characters.

@@ -16,7 +16,6 @@ try:
     ana, ines = log_in("ana"), log_in("ines")
     [batch] = call(ana, "GET", "/batches")["batches"]
     assert batch["garments"] == TAGS and batch["taken_out"] == []
-    assert batch["draw"]["sample"] == ["A-5", "A-2", "A-10", "A-8", "A-6"]
 
     path = f"/batches/{batch['id']}"
     smaller = call(ana, "DELETE", path + "/garments/A-1")
@@ -26,6 +25,7 @@ try:
     server.wait()
     server = start()
     assert call(ana, "GET", path) == smaller
+    assert call(ines, "GET", path)["draw"]["sample"] == ["A-5", "A-2", "A-10", "A-8", "A-6"]
     assert call(ines, "POST", path + "/inspection", {"faults": []}, 201)["may_label"] == TAGS[1:]
 finally:
     server.kill()
