@@ -154,7 +154,7 @@ test "an amendment that races with fixing is either sampled or refused" with sce
   })
 }
 
-// ## Taking a garment out
+// ## Who sees the sample
 
 // Ana's batch of A-1 to A-20, just fixed. `x` and `y` are its first and last undrawn tags.
 data Waiting {
@@ -175,6 +175,49 @@ fn with_waiting_batch(scene: fn(Waiting)) {
     scene(Waiting { coordinator, ana, bea, ines, batch, x: spare[0], y: spare[14] })
   })
 }
+
+test "a knitter sees her sample only once it has been inspected" with scenarios {
+  with_waiting_batch(Waiting { ana, ines, batch, x, .. } => {
+    sample = sample_of(ines, batch)
+    expect batch.json_at("draw.sample") == "null" and sample.size == 5
+    expect take_out(ana, batch, x).json_at("draw.sample") == "null"
+    expect refusal(take_out(ana, batch, sample[0])) == (409, "in_sample")
+    for _ in 0..2 {
+      fixed_again = ana.client.post("/batches/{batch.text_at("id")}/fix", "")
+      expect fixed_again.json_at("draw.sample") == "null"
+      expect shown_to(ana, batch).json_at("draw.sample") == "null"
+      expect ana.client.get("/batches").json_at("batches.0.draw.sample") == "null"
+      expect sample_of(ines, batch) == sample
+      expect tags_at(ines.client.get("/queue/inspections"), "batches.0.draw.sample") == sample
+      kill()
+      start([])
+    }
+
+    expect inspect(ines, batch).status() == 201
+    expect tags_at(shown_to(ana, batch), "draw.sample") == sample
+  })
+}
+
+test "an inspector sees every waiting sample but her own" with scenarios {
+  with_waiting_batch(Waiting { coordinator, ana, bea, ines, batch, x, .. } => {
+    expect coordinator.put("/people/{ana.id}/roles", roles_json(true, true)).status() == 200
+    expect fixed_lace(bea, "B", 20).status() == 200
+
+    queue = ana.client.get("/queue/inspections")
+    expect queue.json_at("batches.0.draw.sample") == "null"
+    expect queue.int_at("batches.1.draw.sample.size") == 5
+    expect ana.client.get("/batches?knitter={ana.id}").json_at("batches.0.draw.sample") == "null"
+    expect fixed_lace(ana, "C", 3).json_at("draw.sample") == "null"
+
+    path = "/batches/{batch.text_at("id")}/inspection"
+    for tag in [sample_of(ines, batch)[0], x] {
+      expect refusal(ana.client.post(path, findings_of([fault_on(tag, "minor")])))
+        == (403, "own_work")
+    }
+  })
+}
+
+// ## Taking a garment out
 
 fn all_but(gone: [Text]) -> List<Text> { numbered("A", 20).filter(tag => not gone.has(tag)) }
 

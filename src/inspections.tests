@@ -69,7 +69,7 @@ test "a self-labelling knitter is checked on every batch while one waits" with s
       batch = fixed_batch(ana, "lace", "B{n}")
       statuses.add(batch.text_at("status"))
       if batch.text_at("status") == "self_labelled" {
-        expect batch.int_at("may_label.size") == 12
+        expect batch.int_at("may_label.size") == 12 and batch.json_at("draw.sample") == "[]"
       } else {
         behind = fixed_batch(ana, "lace", "C{n}")
         expect behind.text_at("status") == "awaiting_inspection"
