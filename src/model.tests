@@ -5,7 +5,7 @@ import random { Rng }
 import server/scenarios { Reply, kill, move_clock, start }
 import ./scenes {
   appeal_by, declaration, new_inspector, new_member, Person, present, proposal_by, queued_ids,
-  ruling_by, tags, take_out, vote_by, with_cooperative,
+  ruling_by, shown_to, tags, take_out, vote_by, with_cooperative,
 }
 import ./thresholds { PassMark, Runs, Sampling, Thresholds }
 
@@ -236,7 +236,8 @@ fn Model.fix_batch(edit self, cast: Cast, prefix: Str, edit rng: Rng) {
   }
 
   standing = @report(knitter, technique).standing
-  ShownDraw { level, sample } = json.decode<ShownDraw>(reply.json_at("draw"))
+  ShownDraw { level, sample } =
+    json.decode<ShownDraw>(shown_to(cast.inspector, reply).json_at("draw"))
   expect level == standing.level
   if sample.is_empty() {
     expect standing.may_self_label
@@ -387,9 +388,14 @@ fn Model.recheck(edit self, cast: Cast, edit rng: Rng) {
   @rework_queue.retain(queued => queued != at)
 }
 
+// While a lot waits, `reply` is one to its knitter.
 fn expect_shown(reply: Reply, lot: Lot) {
   expect json.decode<ShownBatch>(reply.body) == lot.shown()
-  expect reply.json_at("draw") == lot.reply.json_at("draw")
+  expect reply.json_at("draw.sample")
+    == if lot.stage is :waiting { "null" } else { json.encode(lot.sample) }
+  for field in ["draw.at", "draw.level", "draw.pass_mark"] {
+    expect reply.json_at(field) == lot.reply.json_at(field)
+  }
 }
 
 fn play(seed: Int, cast: Cast) {
@@ -428,6 +434,7 @@ fn play(seed: Int, cast: Cast) {
   // Nothing that came later has changed a batch's draw or its labels.
   for lot in model.lots {
     expect_shown(cast.knitters[lot.knitter].client.get("/batches/{lot.reply.text_at("id")}"), lot)
+    expect scenes.sample_of(cast.inspector, lot.reply) == lot.sample
   }
 }
 

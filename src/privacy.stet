@@ -1,11 +1,12 @@
 // Proves that what someone who isn't an inspector is shown of a batch or a standing doesn't depend
-// on other knitters' rows. Nothing calls this code. The lists and the evidence walk tables, which a
-// proof can't follow, so those are left to privacy.tests.
+// on other knitters' rows, and that a waiting batch tells its knitter nothing of its sample.
+// Nothing calls this code. The lists and the evidence walk tables, which a proof can't follow, so
+// those are left to privacy.tests.
 import error
 import server/private_rows { Private }
 import ./access { Viewer }
-import ./batch { Batch }
-import ./batch_views { BatchView }
+import ./batch { Batch, Draw, Tag }
+import ./batch_views { batch_view, BatchView }
 import ./history
 import ./inspection { Inspection }
 import ./standings { StandingView }
@@ -83,4 +84,21 @@ pub fn standing_reply_hides_others(
     == (old state).batches.rows_with(it => it.waiting, (viewer.id, technique)).size()
   after = standing_outcome(state, viewer, named, technique)
   proof_only(identical(before, after))
+}
+
+// Whatever their roles, a knitter would be shown just the same if other garments had been drawn.
+pub fn waiting_batch_hides_sample(
+  state: State,
+  knitter: Viewer,
+  id: Str,
+  batch: Batch,
+  other_sample: List<Tag>,
+) -> ProofOnly<Bool> {
+  claim succeeds and result
+
+  draw = batch.awaited_draw() else return proof_only(true)
+  if other_sample.is_empty() { return proof_only(true) }
+  other = Batch { ..batch, draw: Draw { ..draw, sample: other_sample } }
+  own = knitter.open(knitter.id)
+  proof_only(identical(batch_view(state, own, id, batch), batch_view(state, own, id, other)))
 }

@@ -1,10 +1,11 @@
-// That only a knitter and the inspectors learn anything of that knitter's work.
+// That only a knitter and the inspectors learn anything of that knitter's work, and that the
+// knitter doesn't learn their sample too soon.
 import server/scenarios { anonymous, Reply }
 import server/two_worlds
 import ./scenes {
   appeal_by, declaration, dismiss_first, fixed_batch, inspect, log_in, new_inspector, new_member,
   password_change, present, recheck, roles_json, ruling_by, take_out, undrawn, with_cooperative,
-  with_server,
+  with_server, admit, fault_on, findings_of, sample_of,
 }
 
 type Secret =
@@ -104,4 +105,47 @@ test "a former inspector can't see a batch again by repeating an idempotency key
     expect coordinator.put("/people/{ines.id}/roles", roles_json(true, false)).status() == 200
     expect not keyed.post(path, `{"faults":[]}`).contains("SECRET")
   })
+}
+
+// This finds each route by itself, including any that's added.
+test "no route but taking out tells a knitter which garments were drawn" with scenarios {
+  is_inspector = each(false, true)
+  with_cooperative(coordinator => {
+    (ana, ines) =
+      (admit(coordinator, "ana", true, is_inspector), new_inspector(coordinator, "ines"))
+    batch = fixed_batch(ana, "lace", "TAG")
+    (id, drawn, spare) = (batch.text_at("id"), sample_of(ines, batch)[0], undrawn(ines, batch)[0])
+    for (method, pattern) in scenarios.served_routes() {
+      if pattern is "/logout" | "/batches/:id/garments/:tag" { continue }
+
+      // A drawn garment gets the same answers as any other, and no list has just some of the tags.
+      replies = replies_naming(drawn, ana.client, method, pattern, id)
+      expect replies == replies_naming(spare, ana.client, method, pattern, id)
+      for reply in replies {
+        expect not reply.replace(batch.json_at("garments"), "").contains("TAG")
+      }
+    }
+  })
+}
+
+// Sends a route each kind of request that can name this garment of the batch.
+fn replies_naming(
+  tag: Str,
+  client: scenarios.TestClient,
+  method: Str,
+  pattern: Str,
+  id: Str,
+) -> List<Text> {
+  bodies: List<Text> = if method == "GET" {
+    [""]
+  } else {
+    [
+      declaration("lace", [tag]),
+      findings_of([fault_on(tag, "minor")]),
+      "\{\"garments\":[\"{tag}\"]}",
+    ]
+  }
+
+  scenarios.fill_in_path(pattern, [id, tag, "lace", "1"])
+    .flat_map(path => bodies.map(body => client.call(method, path, body).body))
 }
