@@ -1,11 +1,7 @@
 # Notes
 
 ## Open questions
-- **What should happen when a garment of the sample is spoiled, given away or sold?** The ticket on
-  taking garments out makes no exception for it, but here it can't be taken out: 409 `in_sample`. A
-  knitter sees their sample, so they could drop its faulty garments, or all of it and label the rest
-  uninspected, against rules 1 and 4. Drawing a replacement would be a redraw. So it's still a fault
-  if it isn't presented, even when it was honestly lost.
+None.
 
 ## What must always hold
 1. My sample is drawn only once my batch is fixed, and asking again never redraws it.
@@ -16,7 +12,7 @@
 5. Nobody inspects their own work, or rules on an appeal that they're a party to.
 6. Thresholds change only when most members agree, and never for what has already been judged.
 7. Only I and the inspectors see my batches, my faults and my standing.
-8. Once I've seen my samples, I can't change the order in which my batches count.
+8. Once my batches are fixed, I can't change the order in which they count.
 9. Only I can change my password, and doing so signs out whoever had the old one.
 10. After a handover there's exactly one coordinator, the new one.
 11. While my batch stands as failed, a garment of it has the label only if an inspector other than me
@@ -25,6 +21,8 @@
 13. A garment that has the label never loses it.
 14. A garment that I've taken out never gets the label.
 15. Only I can take a garment out of my batch.
+16. Until my batch is inspected, no reply tells me which garments were drawn, except as I try to take one
+    out.
 
 ## Other rules
 - A batch has 1 to 500 garments. Each has a tag of up to 32 capital letters, digits and hyphens.

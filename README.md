@@ -22,6 +22,11 @@ A knitter's batches in one technique are inspected in the order that they were f
 `GET /queue/inspections` lists them. An inspection that's valid but out of turn saves nothing, and
 gets 409 `earlier_batch_waiting`, whose message has the id of the batch to inspect next.
 
+## Who sees a sample
+While a batch is `awaiting_inspection`, its knitter gets null for its `draw.sample`, even if they're an
+inspector. Otherwise they could mend just those garments. Other inspectors see it, and so does the
+knitter once it's inspected. A self-labelled batch's is empty.
+
 ## Taking a garment out
 While a batch is `awaiting_inspection`, its knitter can take out a garment that was spoiled, given away
 or sold. It moves from `garments` to the end of `taken_out`, for good, and never gets the label. Its tag
@@ -98,7 +103,7 @@ taken or a password that's too short. The service still starts, so check that th
 | `GET /techniques`, `GET /thresholds` | signed in | |
 | `POST /batches` | member | a draft: `technique`, and the tags of its `garments` |
 | `PUT /batches/:id`, `DELETE /batches/:id` | its knitter | replaces or withdraws a draft |
-| `POST /batches/:id/fix` | its knitter | fixes it, and gives its `draw.sample` |
+| `POST /batches/:id/fix` | its knitter | fixes it, and draws its sample |
 | `DELETE /batches/:id/garments/:tag` | its knitter, while a member | takes an undrawn garment out of a waiting batch |
 | `GET /batches`, `GET /batches/:id` | its knitter, inspector | `status`, faults, `reworks`, `taken_out`, and the garments it `may_label` |
 | `GET /standings` | its knitter, inspector | the level and the way forward in each technique |
@@ -126,6 +131,8 @@ at `POST /join`. Nobody can set another's password, so a forgotten one can't be 
 - A tiny batch counts as much as a large one, until the members raise `smallest_batch`. So five single
   garments can earn the right to label batches of 500.
 - `smallest_batch` applies only at fixing. A knitter can then take out all but the sample.
+- Trying to take a garment out tells its knitter whether it was drawn, by 409 `in_sample`. So they can
+  try their faulty garments, lose those that weren't drawn, and mend those that were.
 - A sampled garment that was spoiled, given away or sold stays in its batch. If it isn't presented, the
   inspector records a fault.
 - A tag is unique only for its knitter. The service can't recognize a garment under another tag or

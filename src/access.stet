@@ -41,16 +41,18 @@ pub fn Viewer.must_not_be(self, party: Str) {
   }
 }
 
-// The right to read one knitter's rows.
-pub check Dossier { reader: Reader }
+// The right to read one knitter's rows. `is_own` means that it's the knitter who is reading.
+pub check Dossier { reader: Reader, pub readonly is_own: Bool }
 
 // Anyone else gets 404, as if there were nothing to see.
 pub fn Viewer.open(self, knitter: Str) -> Dossier {
   claim succeeds == (knitter == @id or @roles.is_inspector)
-  claim if succeeds { result.reader.owner == knitter }
+  claim if succeeds {
+    result.reader.owner == knitter and result.is_own == (knitter == @id)
+  }
 
   if knitter != @id and not @roles.is_inspector { fail error.not_found() }
-  Dossier { reader: private_rows.read_as(knitter) }
+  Dossier { reader: private_rows.read_as(knitter), is_own: knitter == @id }
 }
 
 // Opens the viewer's own dossier if nobody is named. Someone who was never admitted has none to

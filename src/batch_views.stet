@@ -1,12 +1,31 @@
 // How a batch is shown to its knitter and to inspectors.
 import json { Json }
+import server/http { Response }
 import ./access { Dossier, Viewer }
 import ./batch { Batch, Draw, Tag }
 import ./history
 import ./inspection { allowance, Appeal, Faults, Inspection }
-import ./ladder { Verdict }
+import ./ladder { Level, Verdict }
 import ./rework { earns_label, Recheck, Rework, was_cleared }
 import ./state { State }
+import ./thresholds { PassMark }
+
+pub data DrawView { at: Moment, level: Level, sample: List<Tag>?, pass_mark: PassMark }
+DrawView is Json { writes_null = true }
+
+// A knitter who saw their sample before its inspection could mend just those garments.
+fn draw_view(dossier: Dossier, batch: Batch) -> DrawView? {
+  Draw { at, level, sample, pass_mark } = try batch.draw
+  is_hidden = dossier.is_own and batch.awaited_draw() is not none
+  DrawView { at, level, sample: if is_hidden { none } else { sample }, pass_mark }
+}
+
+// All that it shows is as it was drawn.
+pub spec fn DrawView.agrees_with(self, stored: Draw?) -> Bool {
+  stored is some(draw)
+    and (@at, @level, @pass_mark) == (draw.at, draw.level, draw.pass_mark)
+    and (@sample is none or @sample == draw.sample)
+}
 
 // The sum that gave a verdict.
 pub data Tally {
@@ -81,7 +100,7 @@ pub data BatchView {
   taken_out: List<Tag>,
   status: Status,
   may_label: List<Tag>,  // the garments that may carry the label
-  draw: Draw?,
+  draw: DrawView?,
   inspection: InspectionView?,
   reworks: List<ReworkView>,
 }
@@ -121,7 +140,15 @@ pub fn batch_view(state: State, dossier: Dossier, id: Str, batch: Batch) -> Batc
     every tag in result.may_label { was_cleared(tag, batch.reworks) }
   }
 
-  claim result.draw == batch.draw and result.garments == batch.garments
+  claim result.garments == batch.garments
+
+  // Only the knitter is kept from the sample, and only until it's inspected.
+  claim if result.draw is some(shown) {
+    shown.agrees_with(batch.draw)
+      and (shown.sample is none) == (dossier.is_own and result.status is :awaiting_inspection)
+  } else {
+    batch.draw is none
+  }
 
   // A garment that was taken out is shown as that, and never as one to label.
   claim result.taken_out == batch.taken_out
@@ -138,7 +165,7 @@ pub fn batch_view(state: State, dossier: Dossier, id: Str, batch: Batch) -> Batc
     taken_out: batch.taken_out,
     status,
     may_label,
-    draw: batch.draw,
+    draw: draw_view(dossier, batch),
     inspection: inspected.map(found => inspection_view(found)),
     reworks: List.filled_by(batch.reworks.size, at => rework_view(at + 1, batch.reworks[at])),
   }
@@ -147,4 +174,14 @@ pub fn batch_view(state: State, dossier: Dossier, id: Str, batch: Batch) -> Batc
 pub fn show_batch(state: State, viewer: Viewer, id: Str) -> BatchView {
   (dossier, batch) = viewer.find_batch(state, id)
   batch_view(state, dossier, id, batch)
+}
+
+// A write that repeats an idempotency key gets the response that was stored, and an earlier release
+// stored a knitter's with the sample in it.
+pub fn hide_repeated_sample(take response: Response) -> Response {
+  if not response.is_repeat { return response }
+  var shown = json.decode<json.Tree>(response.bytes() else panic("a stored response has a body"))
+  if shown.at("status").as_text() != "awaiting_inspection" { return response }
+  _ = shown.put_at(["draw", "sample"], :null)
+  http.json_of(response.status, shown).as_repeat()
 }

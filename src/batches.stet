@@ -7,7 +7,7 @@ import server/private_rows { Private }
 import server/verbs { Verbs }
 import ./access { Dossier, Viewer }
 import ./batch { Batch, Draw, Garments }
-import ./batch_views { batch_view, BatchList, BatchView, show_batch }
+import ./batch_views { batch_view, BatchList, BatchView, hide_repeated_sample, show_batch }
 import ./data_rules
 import ./history
 import ./sampling
@@ -107,20 +107,20 @@ fn withdraw(caller: SignedIn<Text>, request: Request, id: Str) -> Response {
   })
 }
 
-// Fixes the batch and draws its sample in one change. Asking again returns the same sample.
+// Fixes the batch and draws its sample in one change. Asking again never redraws it.
 fn fix(caller: SignedIn<Text>, request: Request, id: Str) -> Response {
-  database.write(request, caller, (state, tx) => {
+  hide_repeated_sample(database.write(request, caller, (state, tx) => {
     // It draws once, and the batch that it stores has that draw.
     claim new_draw.calls.size <= 1
     claim before Private<Batch>.new(_, saved) { last new_draw returned made and saved.draw == made }
 
-    // The batch that it shows is fixed and stored. A sample that was shown and not stored would be
-    // drawn again.
+    // The batch that it shows is fixed and stored. A draw that was shown and not stored would be
+    // made again.
     claim if succeeds {
       last batch_view returned shown
-        and shown.draw is not none
+        and shown.draw is some(shown_draw)
         and state.batches.row(id) is some(stored)
-        and stored.read(private_rows.read_as(stored.owner))?.draw == shown.draw
+        and shown_draw.agrees_with(stored.read(private_rows.read_as(stored.owner))?.draw)
     }
 
     (dossier, batch) = own_batch(state, access.writer_for(state, tx), id)
@@ -133,7 +133,7 @@ fn fix(caller: SignedIn<Text>, request: Request, id: Str) -> Response {
     fixed = Batch { ..batch, draw, turn: state.last_turn }
     state.batches.put(id, Private(dossier.knitter(), fixed))
     http.json_of(200, batch_view(state, dossier, id, fixed))
-  })
+  }))
 }
 
 fn new_draw(state: State, dossier: Dossier, batch: Batch, now: Moment) -> Draw {
@@ -188,7 +188,7 @@ fn new_draw(state: State, dossier: Dossier, batch: Batch, now: Moment) -> Draw {
 
 // `tag` isn't a Tag, or a malformed one would get its 404 ahead of the other refusals.
 fn take_garment_out(caller: SignedIn<Text>, request: Request, id: Str, tag: Str) -> Response {
-  database.write(request, caller, (state, tx) => {
+  hide_repeated_sample(database.write(request, caller, (state, tx) => {
     // The garment that's stored as taken out is the one that the request names.
     claim if succeeds {
       state.batches.row(id) is some(stored)
@@ -201,8 +201,8 @@ fn take_garment_out(caller: SignedIn<Text>, request: Request, id: Str, tag: Str)
       else fail error.conflict("this batch isn't waiting for an inspection", code: "not_waiting")
     garment = batch.garments.first_where(listed => listed == tag) else fail error.not_found()
 
-    // A knitter knows their sample, so they could drop its faulty garments. And with all of it
-    // gone, the batch would be labelled uninspected.
+    // Otherwise a knitter could drop the sample's faulty garments. And with all of it gone, the
+    // batch would be labelled uninspected.
     if draw.sample.has(garment) {
       fail error.conflict("a garment of the sample can't be taken out", code: "in_sample")
     }
@@ -215,5 +215,5 @@ fn take_garment_out(caller: SignedIn<Text>, request: Request, id: Str, tag: Str)
 
     state.batches.put(id, Private(dossier.knitter(), smaller))
     http.json_of(200, batch_view(state, dossier, id, smaller))
-  })
+  }))
 }

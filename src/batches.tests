@@ -217,6 +217,23 @@ test "an inspector sees every waiting sample but her own" with scenarios {
   })
 }
 
+test "a repeated idempotency key shows no sample, even if an earlier release stored one"
+    with scenarios {
+  with_waiting_batch(Waiting { ana, ines, batch, x, .. } => {
+    path = "/batches/{batch.text_at("id")}"
+    for (method, target) in [("POST", "{path}/fix"), ("DELETE", "{path}/garments/{x}")] {
+      keyed = ana.client.with_header("idempotency-key", method)
+      (first, repeat) = (keyed.call(method, target, ""), keyed.call(method, target, ""))
+      expect repeat.status() == 200 and repeat.header("x-already-done") == "1"
+      expect repeat.body == first.body
+
+      // That release sent a knitter what an inspector is sent now.
+      stored = http.json(200, shown_to(ines, batch).body).as_repeat()
+      expect hide_repeated_sample(stored).bytes() == first.bytes()
+    }
+  })
+}
+
 // ## Taking a garment out
 
 fn all_but(gone: [Text]) -> List<Text> { numbered("A", 20).filter(tag => not gone.has(tag)) }

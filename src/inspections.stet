@@ -69,7 +69,7 @@ fn record(caller: SignedIn<Text>, request: Request, id: Str, findings: Findings)
       code: "not_sampled",
     )
 
-    // A knitter knows their samples, so they mustn't get to choose the order that those count in.
+    // A knitter knows which batches are their best, so mustn't choose the order that they count in.
     next =
       state.next_in_turn(dossier.knitter(), batch.technique) else panic("this batch is waiting")
     if next != id {

@@ -100,5 +100,6 @@ pub fn waiting_batch_hides_sample(
   if other_sample.is_empty() { return proof_only(true) }
   other = Batch { ..batch, draw: Draw { ..draw, sample: other_sample } }
   own = knitter.open(knitter.id)
-  proof_only(identical(batch_view(state, own, id, batch), batch_view(state, own, id, other)))
+  (shown, otherwise) = (batch_view(state, own, id, batch), batch_view(state, own, id, other))
+  proof_only(identical(shown, otherwise))
 }

@@ -23,6 +23,8 @@ try:
     for name, replies in json.loads((given / "before-reworks.json").read_text()).items():
         for batch in replies["/batches"]["batches"]:
             batch.update(reworks=[], taken_out=[])
+            if batch["status"] == "awaiting_inspection":
+                batch["draw"]["sample"] = None
         knitter = log_in(name)
         for path, reply in replies.items():
             assert call(knitter, "GET", path) == reply, (name, path)
