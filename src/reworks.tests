@@ -3,7 +3,7 @@ import server/scenarios { kill, move_clock, start }
 import ./scenes {
   admit, appeal_by, declaration, dismiss_first, ruling_by, recheck, proposal_by, vote_by, fault_on,
   findings_of, roles_json, fixed_batch, inspect, new_inspector, new_member, Person, present,
-  queued_ids, with_cooperative, fixed_lace, labels, numbered, refusal, shown_to,
+  queued_ids, with_cooperative, fixed_lace, labels, numbered, refusal, sample_of, shown_to,
 }
 import ./thresholds { PassMark, starting_thresholds, Thresholds }
 
@@ -15,10 +15,13 @@ fn adopt(ana: Person, pass_mark: PassMark) {
   expect vote_by(ana, proposal, true).text_at("status") == "adopted"
 }
 
+fn inspect_with(inspector: Person, batch: scenarios.Reply, faults: [Text]) -> scenarios.Reply {
+  inspector.client.post("/batches/{batch.text_at("id")}/inspection", findings_of(faults))
+}
+
 // The first garment is in the sample, since a batch of five is inspected whole.
 fn with_major_on_first(inspector: Person, batch: scenarios.Reply) -> scenarios.Reply {
-  findings = findings_of([fault_on(batch.text_at("garments.0"), "major")])
-  inspector.client.post("/batches/{batch.text_at("id")}/inspection", findings)
+  inspect_with(inspector, batch, [fault_on(batch.text_at("garments.0"), "major")])
 }
 
 data Cast { ana: Person, ines: Person, ivo: Person }
@@ -327,5 +330,66 @@ test "a ruling and a recheck at once take the label from no garment" with scenar
     expect labels(kept) == labels(ruled)
     expect (rechecked.status(), labels(kept).size)
       == if kept.text_at("reworks.0.status") == "cancelled" { (409, 5) } else { (201, 4) }
+  })
+}
+
+// ## Missing garments
+
+fn major_and_all_faults(batch: scenarios.Reply) -> (Int, Int) {
+  (batch.int_at("inspection.tally.major_faults"), batch.int_at("inspection.tally.all_faults"))
+}
+
+test "a missing garment fails its batch, and only a recheck gives it the label" with scenarios {
+  with_cast(Cast { ana, ines, ivo } => {
+    (batch, all) = (fixed_lace(ana, "A", 20), numbered("A", 20))
+    gone = sample_of(ines, batch)[0]
+    failed = inspect_with(ines, batch, [fault_on(gone, "missing")])
+    expect failed.status() == 201 and failed.text_at("status") == "failed"
+    expect failed.text_at("inspection.verdict") == "too_many_major_faults"
+    expect major_and_all_faults(failed) == (1, 1)
+    expect lace_standing(ana).text_at("standing.level") == "tightened"
+
+    expect appeal_by(ana, batch).status() == 201
+    (ruled, standing) = (ruling_by(ivo, batch, dismiss_first), lace_standing(ana))
+    expect ruled.text_at("status") == "passed" and labels(ruled) == all.filter(tag => tag != gone)
+    expect standing.text_at("standing.level") == "normal"
+    expect standing.int_at("standing.good_run") == 1
+
+    expect present(ana, batch, [gone]).status() == 201
+    still_gone = recheck(ines, batch, 1, missing: [gone])
+    expect still_gone.text_at("reworks.0.recheck.faults.0.severity") == "missing"
+    expect still_gone.json_at("reworks.0.recheck.cleared") == "[]"
+    expect labels(still_gone) == labels(ruled)
+
+    expect present(ana, batch, [gone]).status() == 201
+    expect labels(recheck(ines, batch, 2)) == all
+  })
+}
+
+test "downgrading a missing garment's fault labels the others, and leaves its rework waiting"
+    with scenarios {
+  with_cast(Cast { ana, ines, ivo } => {
+    batch = fixed_lace(ana, "A", 20)
+    [gone, flawed, ..] = sample_of(ines, batch) else panic("five are drawn")
+    faults = [fault_on(gone, "missing"), fault_on(flawed, "minor")]
+    expect inspect_with(ines, batch, faults).status() == 201
+    expect present(ana, batch, [gone]).status() == 201 and appeal_by(ana, batch).status() == 201
+
+    ruled = ruling_by(ivo, batch, `{"is_upheld":true,"reason":"It was at a fair","downgrade":[0]}`)
+    expect ruled.text_at("inspection.faults.0.severity") == "missing"
+    expect major_and_all_faults(ruled) == (0, 2) and ruled.text_at("status") == "passed"
+    expect labels(ruled) == numbered("A", 20).filter(tag => tag != gone)
+    expect ruled.text_at("reworks.0.status") == "waiting"
+  })
+}
+
+test "a garment that's missing at a recheck is neither cleared nor labelled by a ruling"
+    with scenarios {
+  with_cast(Cast { ana, ines, ivo } => {
+    (batch, all) = (inspect(ines, fixed_lace(ana, "A", 20), majors: 1), numbered("A", 20))
+    expect present(ana, batch, all[..10]).status() == 201 and appeal_by(ana, batch).status() == 201
+    rechecked = recheck(ines, batch, 1, missing: ["A-1"])
+    expect rechecked.status() == 201 and labels(rechecked) == all[1..10]
+    expect labels(ruling_by(ivo, batch, dismiss_first)) == all[1..]
   })
 }

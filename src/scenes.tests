@@ -141,9 +141,11 @@ pub fn recheck(
   number: Int,
   major: [Text] = [],
   minor: [Text] = [],
+  missing: [Text] = [],
 ) -> Reply {
   faults = major.map(garment => fault_on(garment, "major"))
     + minor.map(garment => fault_on(garment, "minor"))
+    + missing.map(garment => fault_on(garment, "missing"))
   inspector.client.post(
     "/batches/{batch.text_at("id")}/reworks/{number}/recheck",
     findings_of(faults),
