@@ -227,11 +227,11 @@ pub fn is_corrected_as_ruled(found: Inspection, revised: Inspection) -> Bool {
     and revised.verdict().merit >= found.verdict().merit
 }
 
-// Any fault can be dismissed, but only a major one can be downgraded.
+// Any fault can be dismissed, but a minor one can't be downgraded.
 fn is_fair_correction(was: Fault, now: Fault) -> Bool {
   now.correction == was.correction
     or now.correction == :dismissed
-    or (now.correction == :downgraded and was.severity is :major and was.correction is none)
+    or (now.correction == :downgraded and was.severity is not :minor and was.correction is none)
 }
 
 pub fn casts_own_votes(before: State, after: State, user: Str) -> Bool {

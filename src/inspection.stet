@@ -5,7 +5,11 @@ import ./thresholds { FaultRate, GarmentCount, PassMark, Runs }
 
 pub const max_faults = 2_000
 
-pub type Severity = minor | major
+// `missing` is for a garment that wasn't presented.
+pub type Severity = minor | major | missing
+
+pub fn Severity.counts_as_major(self) -> Bool { self is :major | :missing }
+
 pub type Remark = Text where it.size <= 2_000
 pub type Correction = dismissed | downgraded
 
@@ -18,7 +22,7 @@ pub data Fault {
 }
 
 pub fn Fault.counts(self) -> Bool { @correction != :dismissed }
-pub fn Fault.counts_as_major(self) -> Bool { @severity is :major and @correction is none }
+pub fn Fault.counts_as_major(self) -> Bool { @severity.counts_as_major() and @correction is none }
 
 pub type Faults = List<Fault> where it.size <= max_faults
 
@@ -44,11 +48,11 @@ pub fn Inspection.open_appeal(self) -> Appeal? {
   if appeal.ruling is none { appeal } else { none }
 }
 
-// What a fault really was, once any appeal has had its say. It's none if there was no fault. This
+// What a fault counts as, once any appeal has had its say. It's none if there was no fault. This
 // doesn't call `counts` or `counts_as_major`, so that a slip in those can't be in the claims too.
 pub spec fn true_severity(fault: Fault) -> Severity? {
   match fault.correction {
-    none => fault.severity
+    none => if fault.severity is :minor { :minor } else { :major }
     some(:downgraded) => :minor
     some(:dismissed) => none
   }

@@ -28,7 +28,7 @@ pub fn Rework.cleared_with(self, faults: Faults, faults_per_100: FaultRate) -> L
   claim data_rules.clears_as_due(@garments, faults, result, faults_per_100)
 
   is_within = faults.size <= allowance(faults_per_100, @garments.size)
-  barring = faults.filter(fault => fault.severity is :major or not is_within)
+  barring = faults.filter(fault => fault.severity.counts_as_major() or not is_within)
   unfit = Set.of(barring.map(fault => fault.garment))
   @garments.filter(garment => not unfit.has(garment))
 }
@@ -111,7 +111,7 @@ fn found_unfit_by(reworks: [Rework]) -> Set<Tag> {
   for rework in reworks {
     :rechecked(recheck) = rework.progress else continue
     unfit.extend(
-      recheck.faults.filter(fault => fault.severity is :major).map(fault => fault.garment)
+      recheck.faults.filter(fault => fault.severity.counts_as_major()).map(fault => fault.garment)
     )
   }
 
@@ -140,5 +140,5 @@ pub spec fn Rework.cleared(self, tag: Tag) -> Bool {
 
 pub spec fn Rework.found_major_in(self, tag: Tag) -> Bool {
   @progress is :rechecked(recheck)
-    and any fault in recheck.faults { fault.garment == tag and fault.severity is :major }
+    and any fault in recheck.faults { fault.garment == tag and fault.severity is not :minor }
 }

@@ -384,6 +384,7 @@ test "faults are corrected exactly when an appeal is upheld, and never for the w
   expect refusal_to_rule(major, true, :dismissed) is none
   expect refusal_to_rule(minor, true, :dismissed) is none
   expect refusal_to_rule(major, true, :downgraded) is none
+  expect refusal_to_rule(Fault { ..major, severity: :missing }, true, :downgraded) is none
   expect refusal_to_rule(major, false, none) is none
 
   expect refusal_to_rule(major, false, :dismissed) == rule
