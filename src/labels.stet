@@ -1,8 +1,9 @@
-// The proofs that a garment never loses the label, and that one that's taken out never gets it.
+// The proofs that a garment never loses the label, that one that's taken out never gets it, and that
+// one that was missing gets it only by a recheck.
 import ./batch { Batch, Tag }
 import ./data_rules { opened }
-import ./inspection { Inspection }
-import ./rework { earns_label, keeps_clearances }
+import ./inspection { Fault, Inspection }
+import ./rework { earns_label, keeps_clearances, Rework, was_cleared }
 import ./state { EntryKey, State }
 
 spec fn has_label(state: State, id: Text, tag: Tag) -> Bool {
@@ -73,4 +74,18 @@ pub proof fn taken_out_is_never_labelled(before: State, after: State, id: Text, 
 
   claim if is_taken_out(before, id, tag) { is_taken_out(after, id, tag) }
   claim if is_taken_out(after, id, tag) { not has_label(after, id, tag) }
+}
+
+// This holds whatever a ruling made of the fault.
+pub proof fn missing_is_labelled_only_by_recheck(tag: Tag, found: Inspection, reworks: [Rework]) {
+  require records_as_missing(found.faults, tag)
+    or any rework in reworks {
+      rework.progress is :rechecked(recheck) and records_as_missing(recheck.faults, tag)
+    }
+
+  claim earns_label(tag, found, reworks) == was_cleared(tag, reworks)
+}
+
+spec fn records_as_missing(faults: [Fault], tag: Tag) -> Bool {
+  any fault in faults { fault.garment == tag and fault.severity is :missing }
 }

@@ -1,5 +1,6 @@
 // The server against a plain model of README.md's rules, which calls none of the server's code.
-// When an appeal is won, the model just rewrites its history as if the faults had been right.
+// When an appeal is won, the model just rewrites its history as if the faults had been right, but
+// remembers which garments went missing.
 import json { Json }
 import random { Rng }
 import server/scenarios { Reply, kill, move_clock, start }
@@ -31,7 +32,8 @@ data Lot {
   runs: Runs,
   stage: Stage,
   flaws: List<Flaw> = [],
-  labelled: Set<Text> = Set(),  // Nothing is ever removed.
+  labelled: Set<Text> = Set(),      // Nothing is ever removed.
+  went_missing: Set<Text> = Set(),  // Nor from this.
   reworks: List<Mending> = [],
   taken_out: List<Text> = [],
 }
@@ -40,7 +42,11 @@ fn Lot.waits_in(self, knitter: Size, technique: Str) -> Bool {
   @knitter == knitter and @technique == technique and @stage is :waiting
 }
 
-fn Lot.majors(self) -> Int { @flaws.count(flaw => flaw.severity == "major") }
+fn Lot.majors(self) -> Int { @flaws.count(flaw => flaw.severity != "minor") }
+
+fn missing_in(flaws: [Flaw]) -> List<Text> {
+  flaws.filter(flaw => flaw.severity == "missing").map(flaw => flaw.garment)
+}
 
 fn Lot.verdict(self) -> Text {
   if @majors() * 100 > @pass_mark.major_faults_per_100 * @sample.size {
@@ -58,6 +64,7 @@ fn Lot.verdict(self) -> Text {
 fn Lot.give_labels(edit self) {
   if @verdict() != "good" { return }
   for garment in copy @garments {
+    if @went_missing.has(garment) { continue }
     major = Flaw { garment, severity: "major" }
     if @flaws.has(major) or @reworks.any(rework => rework.recheck?.faults.has(major) == true) {
       continue
@@ -271,7 +278,7 @@ fn Model.take_garment_out(edit self, cast: Cast, edit rng: Rng) {
 }
 
 fn any_flaw(garments: [Text], edit rng: Rng) -> Flaw {
-  severity = if rng.below(3) == 0 { "major" } else { "minor" }
+  severity = if rng.below(5) < 2 { ["major", "missing"][rng.below(2)] } else { "minor" }
   Flaw { garment: garments[rng.below(garments.size)], severity }
 }
 
@@ -291,6 +298,7 @@ fn Model.inspect(edit self, cast: Cast, edit rng: Rng) {
   }
 
   (lot.stage, lot.runs) = (:inspected, @thresholds.runs)
+  lot.went_missing.extend(missing_in(lot.flaws))
   lot.give_labels()
   findings = json.object().put("faults", lot.flaws).finish()
   expect_shown(
@@ -311,7 +319,7 @@ fn Model.rule(edit self, cast: Cast, edit rng: Rng) {
   edit lot = @lots[at]
   var true_flaws = List<Flaw>(), dismiss = List<Int>(), downgrade = List<Int>()
   for position, flaw in lot.flaws {
-    if flaw.severity == "major" and rng.below(2) == 0 {
+    if flaw.severity != "minor" and rng.below(2) == 0 {
       downgrade.push(position)
       true_flaws.push(Flaw { ..flaw, severity: "minor" })
     } else if rng.below(3) != 0 {
@@ -376,6 +384,7 @@ fn Model.recheck(edit self, cast: Cast, edit rng: Rng) {
   })
 
   lot.labelled.extend(cleared)
+  lot.went_missing.extend(missing_in(faults))
   lot.reworks[number - 1] = Mending {
     number,
     garments,
