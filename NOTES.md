@@ -23,6 +23,7 @@ None.
 15. Only I can take a garment out of my batch.
 16. Until my batch is inspected, no reply tells me which garments were drawn, except as I try to take one
     out.
+17. A garment that was recorded as missing gets the label only when a later recheck clears it.
 
 ## Other rules
 - A batch has 1 to 500 garments. Each has a tag of up to 32 capital letters, digits and hyphens.
@@ -30,8 +31,7 @@ None.
   draft frees its tags. A reworked garment keeps its tag, which stays in use.
 - A tag is unique only for its knitter. The service can't recognize a garment under another tag or
   another knitter.
-- A fixed batch can't be withdrawn, and nor can a rework. If a sampled garment isn't presented, the
-  inspector records that as a fault. At a recheck, a missing garment is a major fault.
+- A fixed batch can't be withdrawn, and nor can a rework.
 - A member may take a garment that wasn't drawn out of a batch of theirs that awaits its inspection. It
   can't be put back or reworked. Its tag stays in use, and counts toward their quota. The batch keeps
   its place in the queue, and may fall below `smallest_batch`.
@@ -61,9 +61,10 @@ None.
 - A member may present unlabelled garments of any inspected batch of theirs, failed or passed. A batch
   has one rework waiting at a time, and three in all. A rework that was accepted is still rechecked
   once its knitter has left.
-- A recheck looks at every garment presented. It clears those with no fault, and never one with a major
-  fault. It clears those with only minor faults if all its faults are within `faults_per_100` for the
-  number presented, at the rate from when the batch was fixed. It can't be changed or appealed.
+- A recheck looks at every garment presented. It clears those with no fault, and never one that's missing
+  or has a major fault. It clears those with only minor faults if all its faults are within
+  `faults_per_100` for the number presented, at the rate from when the batch was fixed. It can't be
+  changed or appealed.
 - A rework's `garments` and `cleared` are in the order presented, and its `note` is "" if none was sent.
 - Reworks queue in the order in which the service accepted them, whatever the clock said, and may be
   rechecked in any order. They hold up no inspection and no self-labelling.

@@ -36,6 +36,12 @@ Any other batch gets 409 `not_waiting`, and then a tag that isn't in `garments` 
 the sample can't be taken out, and gets 409 `in_sample`. Otherwise a knitter could choose what the
 inspector sees.
 
+## A missing garment
+If a garment isn't presented, at an inspection or a recheck, the inspector records a fault whose
+`severity` is `missing`. That counts as a major fault. A ruling may dismiss or downgrade it, with the
+usual effect on the verdict, the standing and the other garments. But that garment gets the label only
+when a recheck clears it.
+
 ## Reworks
 A knitter can mend the garments of an inspected batch that missed the label, and present them, up to
 three times for each batch. An inspector other than the knitter then rechecks every one:
@@ -109,7 +115,7 @@ taken or a password that's too short. The service still starts, so check that th
 | `GET /standings` | its knitter, inspector | the level and the way forward in each technique |
 | `GET /standings/:technique` | its knitter, inspector | the same, with each inspection as `evidence` |
 | `GET /queue/inspections`, `GET /queue/appeals`, `GET /queue/reworks` | inspector | what's waiting, oldest first, each with its `knitter_name` |
-| `POST /batches/:id/inspection` | inspector | `faults`, each a `garment`, a `severity` (`major` or `minor`) and an optional `note` |
+| `POST /batches/:id/inspection` | inspector | `faults`, each a `garment`, a `severity` (`major`, `minor` or `missing`) and an optional `note` |
 | `POST /batches/:id/appeal` | its knitter | `reason` |
 | `POST /batches/:id/ruling` | another inspector | `is_upheld`, `reason`, and the faults to `dismiss` or to `downgrade` to minor, by position from 0 |
 | `POST /batches/:id/reworks` | its knitter, while a member | the tags of the mended `garments`, and an optional `note` |
@@ -134,7 +140,7 @@ at `POST /join`. Nobody can set another's password, so a forgotten one can't be 
 - Trying to take a garment out tells its knitter whether it was drawn, by 409 `in_sample`. So they can
   try their faulty garments, lose those that weren't drawn, and mend those that were.
 - A sampled garment that was spoiled, given away or sold stays in its batch. If it isn't presented, the
-  inspector records a fault.
+  inspector records it as `missing`, even when it was honestly lost.
 - A tag is unique only for its knitter. The service can't recognize a garment under another tag or
   another knitter, and gives it a new draw.
 - The coordinator is trusted to admit each person once, and to keep the roll of members honestly.

@@ -96,19 +96,23 @@ pub fn Inspection.verdict(self) -> Verdict {
 
 pub fn Inspection.to_result(self) -> Result { Result { verdict: @verdict(), runs: @runs } }
 
-// Even in a good batch, a garment with a major fault doesn't get the label.
+// Even in a good batch, a garment with a major fault doesn't get the label. Nor does a missing one,
+// whatever the ruling, since no inspector has seen it.
+fn Fault.bars_label(self) -> Bool { @counts_as_major() or @severity is :missing }
+
 pub fn Inspection.may_label(self, garments: [Tag]) -> List<Tag> {
   claim every tag: Tag { result.has(tag) == (garments.has(tag) and @clears(tag)) }
 
   if @verdict() is not :good { return [] }
-  unfit = Set.of(@faults.filter(fault => fault.counts_as_major()).map(fault => fault.garment))
+  unfit = Set.of(@faults.filter(fault => fault.bars_label()).map(fault => fault.garment))
   garments.filter(garment => not unfit.has(garment))
 }
 
-// The batch was good, and no major fault stands against this garment.
+// The batch was good, and this garment wasn't missing, and no major fault stands against it.
 pub spec fn Inspection.clears(self, tag: Tag) -> Bool {
-  @verdict() is :good
-    and every fault in @faults { fault.garment != tag or true_severity(fault) != :major }
+  @verdict() is :good and every fault in @faults {
+    fault.garment != tag or (true_severity(fault) != :major and fault.severity != :missing)
+  }
 }
 
 // Positions in an inspection's faults: those to strike out, and those that were only minor.

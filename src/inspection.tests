@@ -60,5 +60,8 @@ test "a corrected inspection is judged as if it had been right all along" (
   right = Inspection { ..blank, faults: true_faults }
   garments = recorded.map(fault => fault.garment)
   expect corrected.to_result() == right.to_result()
-  expect corrected.may_label(garments) == right.may_label(garments)
+
+  // But no correction labels a missing garment.
+  seen = recorded.filter(fault => fault.severity != :missing).map(fault => fault.garment)
+  expect corrected.may_label(garments) == right.may_label(seen)
 }

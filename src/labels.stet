@@ -1,5 +1,5 @@
-// The proofs that a garment never loses the label, that one that's taken out never gets it, and that
-// one that was missing gets it only by a recheck.
+// The proofs that a garment never loses the label, that one that's taken out never gets it, and
+// that one that was missing gets it only by a recheck.
 import ./batch { Batch, Tag }
 import ./data_rules { opened }
 import ./inspection { Fault, Inspection }
@@ -78,10 +78,9 @@ pub proof fn taken_out_is_never_labelled(before: State, after: State, id: Text, 
 
 // This holds whatever a ruling made of the fault.
 pub proof fn missing_is_labelled_only_by_recheck(tag: Tag, found: Inspection, reworks: [Rework]) {
-  require records_as_missing(found.faults, tag)
-    or any rework in reworks {
-      rework.progress is :rechecked(recheck) and records_as_missing(recheck.faults, tag)
-    }
+  require records_as_missing(found.faults, tag) or any rework in reworks {
+    rework.progress is :rechecked(recheck) and records_as_missing(recheck.faults, tag)
+  }
 
   claim earns_label(tag, found, reworks) == was_cleared(tag, reworks)
 }

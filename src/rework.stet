@@ -118,8 +118,9 @@ fn found_unfit_by(reworks: [Rework]) -> Set<Tag> {
   unfit
 }
 
-// A recheck cleared it, or else the inspection does and no recheck found a major fault in it. A
-// garment that was cleared is never rechecked again, so the order of the rechecks doesn't matter.
+// A recheck cleared it, or else the inspection does and no recheck found it missing or with a major
+// fault. A garment that was cleared is never rechecked again, so the order of the rechecks doesn't
+// matter.
 pub spec fn earns_label(tag: Tag, found: Inspection, reworks: [Rework]) -> Bool {
   was_cleared(tag, reworks) or (found.clears(tag) and not had_major_fault(tag, reworks))
 }
