@@ -213,6 +213,39 @@ test "a batch has three reworks, judged at the rate from when it was fixed" with
   })
 }
 
+test "a recheck clears no garment that has more faults than its batch's sample was allowed"
+    with scenarios {
+  with_cast(Cast { ana, ines, .. } => {
+    (batch, all) = (fixed_lace(ana, "A", 20), numbered("A", 20))
+    [unmended, flawed, ..] = sample_of(ines, batch) else panic("five are drawn")
+    failed = inspect(ines, batch, minors: 3)
+    expect failed.int_at("inspection.tally.all_faults_allowed") == 2
+    expect lace_standing(ana).text_at("standing.level") == "tightened"
+
+    // That's 5 faults, of the 8 allowed.
+    expect present(ana, batch, all).status() == 201
+    rechecked = recheck(ines, batch, 1, minor: [unmended, flawed, unmended, flawed, unmended])
+    expect labels(rechecked) == all.filter(tag => tag != unmended)
+
+    next = inspect(ines, fixed_lace(ana, "B", 20), majors: 1)
+    expect next.int_at("draw.sample.size") == 10 and next.text_at("status") == "failed"
+    expect next.int_at("inspection.tally.all_faults_allowed") == 4
+    expect present(ana, next, numbered("B", 20)).status() == 201
+    expect labels(recheck(ines, next, 1, minor: List.filled<Text>(4, "B-1"))) == numbered("B", 20)
+  })
+}
+
+test "the faults of a garment that has too many still count toward the recheck's total"
+    with scenarios {
+  with_cast(Cast { ana, ines, .. } => {
+    (batch, all) = (inspect(ines, fixed_lace(ana, "A", 20), majors: 1), numbered("A", 20))
+    expect present(ana, batch, all).status() == 201
+
+    // That's 9 faults, of the 8 allowed.
+    expect labels(recheck(ines, batch, 1, minor: List.filled<Text>(8, "A-1") + ["A-2"])) == all[2..]
+  })
+}
+
 test "a ruling doesn't label what a recheck found a major fault in, and a cancelled rework is free"
     with scenarios {
   with_cast(Cast { ana, ines, ivo } => {
