@@ -380,6 +380,7 @@ fn Model.recheck(edit self, cast: Cast, edit rng: Rng) {
   allowed = lot.pass_mark.faults_per_100 * garments.size / 100
   cleared = garments.filter(garment => {
     own = faults.filter(flaw => flaw.garment == garment)
+    if own.size > lot.pass_mark.faults_per_100 * lot.sample.size / 100 { return false }
     own.is_empty() or (own.all(flaw => flaw.severity == "minor") and faults.size <= allowed)
   })
 

@@ -70,6 +70,25 @@ pub fn clears_as_due(
   })
 }
 
+// No garment is cleared with more faults than its batch's whole sample was allowed.
+pub spec fn clears_none_worse_than_sample(before: State, after: State) -> Bool {
+  every id: Text {
+    if before.batches.row(id) is some(stored) and after.batches.row(id) is some(edited) {
+      identical(edited, stored) or clears_within_sample_allowance(opened(stored), opened(edited))
+    }
+  }
+}
+
+spec fn clears_within_sample_allowance(was: Batch, now: Batch) -> Bool {
+  ended = awaited_rework(was, now) else return true
+  :rechecked(recheck) = ended.progress else return true
+  draw = was.draw else return false
+  every tag in recheck.cleared {
+    recheck.faults.count(fault => fault.garment == tag) * 100
+      <= draw.pass_mark.faults_per_100 * draw.sample.size
+  }
+}
+
 fn labels_any(state: State, stored: Private<Batch>, garments: [Tag]) -> Bool {
   batch = opened(stored)
   number = batch.history_entry else return false

@@ -284,6 +284,7 @@ pub State is saved_state.Stored {
     if not tx.skips_proof {
       proved require data_rules.draws_at_earned_level(before, after)
       proved require data_rules.leaves_others_garments(before, after, user)
+      proved require data_rules.clears_none_worse_than_sample(before, after)
       proved require history.results_only_improve(before, after)
       proved require labels.batches_only_gain(before, after)
       proved require labels.rulings_only_add(before, after)
