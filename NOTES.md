@@ -1,7 +1,10 @@
 # Notes
 
 ## Open questions
-None.
+- **Should a ruling label a garment that a recheck refused for having too many minor faults?** Rule 18
+  is only about what a recheck clears. So if an appeal then makes the batch pass, a garment in which
+  the recheck found 40 minor faults gets the label with the rest. Only being missing or having a major
+  fault keeps it out.
 
 ## What must always hold
 1. My sample is drawn only once my batch is fixed, and asking again never redraws it.
@@ -24,6 +27,7 @@ None.
 16. Until my batch is inspected, no reply tells me which garments were drawn, except as I try to take one
     out.
 17. A garment that was recorded as missing gets the label only when a later recheck clears it.
+18. No new recheck clears a garment that has more faults than its batch's whole sample was allowed.
 
 ## Other rules
 - A batch has 1 to 500 garments. Each has a tag of up to 32 capital letters, digits and hyphens.
@@ -63,8 +67,8 @@ None.
   once its knitter has left.
 - A recheck looks at every garment presented. It clears those with no fault, and never one that's missing
   or has a major fault. It clears those with only minor faults if all its faults are within
-  `faults_per_100` for the number presented, at the rate from when the batch was fixed. It can't be
-  changed or appealed.
+  `faults_per_100` for the number presented, at the rate from when the batch was fixed, and rule 18
+  allows it. It can't be changed or appealed, and one from before that rule keeps what it cleared.
 - A rework's `garments` and `cleared` are in the order presented, and its `note` is "" if none was sent.
 - Reworks queue in the order in which the service accepted them, whatever the clock said, and may be
   rechecked in any order. They hold up no inspection and no self-labelling.

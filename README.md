@@ -49,7 +49,7 @@ three times for each batch. An inspector other than the knitter then rechecks ev
 | The garment has | It's cleared, and gets the label |
 |-|-|
 | no fault | always |
-| only minor faults | if all the recheck's faults are within the batch's `faults_per_100`, for the number presented |
+| only minor faults | if all the recheck's faults are within the batch's `faults_per_100`, for the number presented, and its own are within the `all_faults_allowed` of the batch's inspection |
 | a major fault, or is missing | never |
 
 That changes neither the batch's `status` nor the knitter's standing. A batch's `reworks` each have a

@@ -10,7 +10,6 @@ import ./inspection { Appeal, Fault, Faults, Inspection }
 import ./ladder
 import ./rework { Rework }
 import ./state { Roles, State }
-import ./thresholds { FaultRate }
 import ./voting { Proposal }
 
 type RoleTable = store.Table<Text, Roles>

@@ -1,8 +1,7 @@
 // Garments that missed the label, which their knitter has mended and presented again.
-import ./batch { Garments, Tag }
+import ./batch { Draw, Garments, Tag }
 import ./data_rules
 import ./inspection { allowance, Faults, Inspection, Remark }
-import ./thresholds { FaultRate }
 
 // For each batch, not counting one that was cancelled.
 pub const max_reworks = 3
@@ -23,14 +22,20 @@ pub fn Rework.recheck(self) -> read Recheck? {
   if @progress is :rechecked(recheck) { recheck } else { none }
 }
 
-// Returns the garments that a recheck clears if it finds these faults.
-pub fn Rework.cleared_with(self, faults: Faults, faults_per_100: FaultRate) -> List<Tag> {
-  claim data_rules.clears_as_due(@garments, faults, result, faults_per_100)
+// Returns the garments that a recheck clears if it finds these faults, in a batch that has this
+// draw.
+pub fn Rework.cleared_with(self, faults: Faults, draw: Draw) -> List<Tag> {
+  claim data_rules.clears_as_due(@garments, faults, result, draw)
+  claim data_rules.are_within_sample_allowance(result, faults, draw)
 
+  faults_per_100 = draw.pass_mark.faults_per_100
+  allowed_in_sample = allowance(faults_per_100, draw.sample.size)
   is_within = faults.size <= allowance(faults_per_100, @garments.size)
   barring = faults.filter(fault => fault.severity.counts_as_major() or not is_within)
   unfit = Set.of(barring.map(fault => fault.garment))
-  @garments.filter(garment => not unfit.has(garment))
+  @garments.filter(garment => {
+    not unfit.has(garment) and faults.count(fault => fault.garment == garment) <= allowed_in_sample
+  })
 }
 
 pub fn with_added(reworks: List<Rework>, take added: Rework) -> List<Rework> {

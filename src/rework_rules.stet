@@ -50,23 +50,18 @@ pub fn rechecks_fairly(before: State, after: State, user: Str) -> Bool {
       and user != stored.owner
       and before.roles_of(user).is_inspector
       and recheck.faults.all(fault => ended.garments.has(fault.garment))
-      and clears_as_due(
-        ended.garments, recheck.faults, recheck.cleared, draw.pass_mark.faults_per_100,
-      )
+      and clears_as_due(ended.garments, recheck.faults, recheck.cleared, draw)
   })
 }
 
 // This works out what's cleared again, and not by rework.stet, so that one slip can't be in both.
-pub fn clears_as_due(
-  presented: Garments,
-  faults: Faults,
-  cleared: [Tag],
-  faults_per_100: FaultRate,
-) -> Bool {
+pub fn clears_as_due(presented: Garments, faults: Faults, cleared: [Tag], draw: Draw) -> Bool {
+  faults_per_100 = draw.pass_mark.faults_per_100
   is_within = faults.size * 100 <= faults_per_100 * presented.size
   cleared.all(tag => presented.has(tag)) and presented.all(tag => {
-    cleared.has(tag)
-      == faults.all(fault => fault.garment != tag or (fault.severity is :minor and is_within))
+    has_few = faults.count(fault => fault.garment == tag) * 100 <= faults_per_100 * draw.sample.size
+    is_fit = faults.all(fault => fault.garment != tag or (fault.severity is :minor and is_within))
+    cleared.has(tag) == (has_few and is_fit)
   })
 }
 
@@ -82,9 +77,13 @@ pub spec fn clears_none_worse_than_sample(before: State, after: State) -> Bool {
 spec fn clears_within_sample_allowance(was: Batch, now: Batch) -> Bool {
   ended = awaited_rework(was, now) else return true
   :rechecked(recheck) = ended.progress else return true
-  draw = was.draw else return false
-  every tag in recheck.cleared {
-    recheck.faults.count(fault => fault.garment == tag) * 100
+  was.draw is some(draw) and are_within_sample_allowance(recheck.cleared, recheck.faults, draw)
+}
+
+pub spec fn are_within_sample_allowance(garments: [Tag], faults: Faults, draw: Draw) -> Bool {
+  opaque
+  every tag in garments {
+    faults.count(fault => fault.garment == tag) * 100
       <= draw.pass_mark.faults_per_100 * draw.sample.size
   }
 }

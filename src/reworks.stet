@@ -126,7 +126,7 @@ fn record_recheck(
     )
 
     draw = batch.draw else panic("a batch is fixed before it's reworked")
-    cleared = presented.cleared_with(faults, draw.pass_mark.faults_per_100)
+    cleared = presented.cleared_with(faults, draw)
     recheck = Recheck { inspector: viewer.id, at: tx.now, faults, cleared }
     rechecked = batch.with_rework_ended(:rechecked(recheck))
     state.batches.put(id, Private(dossier.knitter(), rechecked))

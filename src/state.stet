@@ -279,15 +279,16 @@ pub State is saved_state.Stored {
     )
     proved require charter_has_mandate
 
-    // These are proved but never run. The first would replay a whole history again, and the last
-    // three are what `standing_falls_only_by_inspection` and the proofs in labels.stet start from.
+    // These are proved but never run. The second would replay a whole history again, and those from
+    // history and labels are what those modules' proofs start from. The first isn't proved for a
+    // recheck if it's moved further down.
     if not tx.skips_proof {
+      proved require labels.batches_only_gain(before, after)
       proved require data_rules.draws_at_earned_level(before, after)
       proved require data_rules.leaves_others_garments(before, after, user)
-      proved require data_rules.clears_none_worse_than_sample(before, after)
       proved require history.results_only_improve(before, after)
-      proved require labels.batches_only_gain(before, after)
       proved require labels.rulings_only_add(before, after)
+      proved require data_rules.clears_none_worse_than_sample(before, after)
     }
 
     // A request may break these two, and then gets 409 with the message.

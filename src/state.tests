@@ -498,14 +498,17 @@ test "a recheck is final, and a batch has three reworks that weren't cancelled" 
     == "no garment of a waiting rework has the label"
 }
 
+const recheck_rule =
+  "another inspector rechecks, and clears just the garments that its faults allow"
+
 test "another inspector rechecks, and clears just the garments that its faults allow" {
-  rule = "another inspector rechecks, and clears just the garments that its faults allow"
   before = with_reworks([rework_of(["A", "B"])])
   (major, minor) =
     (Fault { garment: "A", severity: :major }, Fault { garment: "A", severity: :minor })
   expect refusal_to_rework(before, "ines", [rechecked_by("ines", [minor], ["B"])]) is none
   for (user, inspector) in [("ana", "ana"), ("bo", "bo"), ("ivo", "ines")] {
-    expect refusal_to_rework(before, user, [rechecked_by(inspector, [minor], ["B"])]) == rule
+    expect refusal_to_rework(before, user, [rechecked_by(inspector, [minor], ["B"])])
+      == recheck_rule
   }
 
   for unfair in [
@@ -515,8 +518,30 @@ test "another inspector rechecks, and clears just the garments that its faults a
     rechecked_by("ines", [], ["A", "B", "Z"]),
     rechecked_by("ines", [Fault { ..minor, garment: "Z" }], ["A", "B"]),
   ] {
-    expect refusal_to_rework(before, "ines", [unfair]) == rule
+    expect refusal_to_rework(before, "ines", [unfair]) == recheck_rule
   }
+}
+
+test "a recheck clears no garment that's missing, or has more faults than the sample was allowed" {
+  // The sample of three was allowed one fault, and a recheck of all six is allowed two.
+  waiting = Batch {
+    technique: "lace",
+    garments: six_tags,
+    draw: drawn(:normal, six_tags[..3]),
+    history_entry: 1,
+    reworks: [rework_of(six_tags)],
+  }
+
+  minor = Fault { garment: "A", severity: :minor }
+  (faults, due) = each<(Faults, List<Tag>)>(
+    ([minor], six_tags),
+    ([minor, minor], six_tags[1..]),
+    ([Fault { ..minor, severity: :missing }], six_tags[1..]),
+  )
+  cleared = each<List<Tag>>(six_tags, six_tags[1..])
+  recheck = Recheck { inspector: "ines", at: Moment.epoch(), faults, cleared }
+  expect refusal_to_edit("ines", waiting, waiting.with_rework_ended(:rechecked(recheck)))
+    == if cleared == due { none } else { some(Text(recheck_rule)) }
 }
 
 // Ivo dismisses the fault on A, so the batch passes, and leaves it with these reworks.
