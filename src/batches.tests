@@ -10,7 +10,7 @@ import ./scenes {
   proposal_by, queued_ids, refusal, ruling_by, sample_of, shown_to, tags_at, take_out, undrawn,
   vote_by,
 }
-import ./thresholds { starting_thresholds, Thresholds }
+import ./thresholds { GarmentCount, starting_thresholds, Thresholds }
 
 test "a member declares, amends and withdraws a draft" with scenarios {
   with_cooperative(coordinator => {
@@ -322,14 +322,36 @@ test "nothing is taken out of a batch that isn't waiting" with scenarios {
   })
 }
 
+fn adopt_smallest_batch(ana: Person, bea: Person, size: GarmentCount) {
+  var larger = starting_thresholds
+  larger.sampling.smallest_batch = size
+  proposal = proposal_by(ana, larger)
+  expect vote_by(ana, proposal, true).status() == 200
+  expect vote_by(bea, proposal, true).text_at("status") == "adopted"
+}
+
+test "taking out stops at the smallest size in force, and a batch that's already smaller still counts"
+    with scenarios {
+  with_waiting_batch(Waiting { ana, bea, ines, batch, x, y, .. } => {
+    adopt_smallest_batch(ana, bea, 19)
+    expect take_out(ana, batch, x).status() == 200
+    refused = take_out(ana, batch, y)
+    expect refused.status() == 409 and refused.text_at("error") == "batch_too_small"
+    drawn = take_out(ana, batch, sample_of(ines, batch)[0])
+    expect drawn.status() == 409 and drawn.body == refused.body
+    expect take_out(ana, batch, "Z-1").status() == 404
+    expect tags_at(shown_to(ana, batch), "taken_out") == [x]
+
+    adopt_smallest_batch(ana, bea, 30)
+    expect labels(inspect(ines, batch)) == all_but([x])
+    expect ana.client.get("/standings/lace").int_at("standing.good_run") == 1
+  })
+}
+
 test "a batch keeps its place in the queue, and may fall below the smallest size" with scenarios {
   with_waiting_batch(Waiting { ana, bea, ines, batch, x, .. } => {
     later = fixed_lace(bea, "B")
-    var larger = starting_thresholds
-    larger.sampling.smallest_batch = 20
-    proposal = proposal_by(ana, larger)
-    expect vote_by(ana, proposal, true).status() == 200
-    expect vote_by(bea, proposal, true).text_at("status") == "adopted"
+    adopt_smallest_batch(ana, bea, 20)
 
     expect take_out(ana, batch, x).status() == 200
     expect queued_ids(ines) == [batch.text_at("id"), later.text_at("id")]
