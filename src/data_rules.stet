@@ -45,7 +45,8 @@ pub fn keeps_fixed_batches(before: State, after: State) -> Bool {
   })
 }
 
-// A fixed batch's garments change only by one of them moving to the end of `taken_out`.
+// A fixed batch's garments change only by one of them moving to the end of `taken_out`, which
+// leaves as many as the members ask for.
 pub fn takes_out_fairly(before: State, after: State, user: Str) -> Bool {
   after.batches.all_changes(before.batches, (_, was, now) => {
     edited = opened(now else return true)
@@ -62,6 +63,7 @@ pub fn takes_out_fairly(before: State, after: State, user: Str) -> Bool {
       and not draw.sample.has(tag)
       and edited.taken_out == batch.taken_out + [tag]
       and edited.garments == batch.garments.filter(listed => listed != tag)
+      and edited.garments.size >= before.charter.thresholds.sampling.smallest_batch
   })
 }
 

@@ -88,9 +88,10 @@ fn Lot.refusal_to_rework(self, garments: [Text]) -> Text? {
   none
 }
 
-fn Lot.refusal_to_take_out(self, garment: Str) -> Text? {
+fn Lot.refusal_to_take_out(self, garment: Str, smallest_batch: Int) -> Text? {
   if @stage is not :waiting { return "not_waiting" }
   if not @garments.has(garment) { return "not_found" }
+  if @garments.size - 1 < smallest_batch { return "batch_too_small" }
   if @sample.has(garment) { return "in_sample" }
   none
 }
@@ -210,7 +211,7 @@ fn adopt_any_thresholds(cast: Cast, edit rng: Rng) -> Thresholds {
   (normal_sample, major_faults_per_100) = (rng.between(2, 5), [0, 0, 25, 50][rng.below(4)])
   thresholds = Thresholds {
     sampling: Sampling {
-      smallest_batch: rng.between(1, 2),
+      smallest_batch: [1, 2, 6][rng.below(3)],
       normal_sample,
       tightened_sample: normal_sample + rng.below(5),
       check_one_in: [1, 2, 2, 3][rng.below(4)],
@@ -267,7 +268,7 @@ fn Model.take_garment_out(edit self, cast: Cast, edit rng: Rng) {
   declared = lot.garments + lot.taken_out
   garment = declared[rng.below(declared.size)]
   reply = take_out(cast.knitters[lot.knitter], lot.reply, garment)
-  if lot.refusal_to_take_out(garment) is some(code) {
+  if lot.refusal_to_take_out(garment, @thresholds.sampling.smallest_batch) is some(code) {
     expect reply.text_at("error") == code
     return
   }

@@ -203,6 +203,16 @@ test "a garment is taken out only of a batch that was waiting" {
     == garments_rule
 }
 
+test "taking a garment out leaves as many as the members ask for" {
+  var before = with_waiting_batch()
+  before.batches.put("1", Private("ana", holding(["A", "B", "C"])))
+  smaller = Private("ana", holding(["A", "B"], ["C"]))
+  before.charter.thresholds.sampling.smallest_batch = 2
+  expect refusal(before, "ana", state => state.batches.put("1", smaller)) is none
+  before.charter.thresholds.sampling.smallest_batch = each(3, 4)
+  expect refusal(before, "ana", state => state.batches.put("1", smaller)) == garments_rule
+}
+
 test "a garment that was taken out still counts toward the quota" {
   set_time_limit(120s)
   var full = State {}
