@@ -38,7 +38,7 @@
 - A fixed batch can't be withdrawn, and nor can a rework.
 - A member may take a garment that wasn't drawn out of a batch of theirs that awaits its inspection. It
   can't be put back or reworked. Its tag stays in use, and counts toward their quota. The batch keeps
-  its place in the queue, and may fall below `smallest_batch`.
+  its place in the queue. One that's already below `smallest_batch` is inspected and counts as usual.
 - One knitter's batches in one technique are inspected in the order in which the service accepted
   their fixing, whatever the clock said. Fixing again doesn't move a batch. Drafts, self-labelled
   batches, open appeals, other techniques and other knitters hold nothing up.
@@ -49,7 +49,7 @@
 - `may_self_label` is true only if the knitter's next batch could go uninspected. So it's false for a
   former member, who keeps their level, and while `check_one_in` is 1. The advice says why.
 - A batch smaller than the sample is inspected whole, and counts as much as a large one. The members
-  can raise `smallest_batch` from 1, and a smaller batch then can't be fixed.
+  can raise `smallest_batch` from 1, and a smaller batch then can't be fixed, or made by taking out.
 - The limit on all faults counts major ones too, and allowances are rounded down. If the members
   allow some major faults, the garments that have them still get the label only by a rework.
 - A self-labelled batch adds nothing to a history.

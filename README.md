@@ -32,9 +32,9 @@ While a batch is `awaiting_inspection`, its knitter can take out a garment that 
 or sold. It moves from `garments` to the end of `taken_out`, for good, and never gets the label. Its tag
 stays in use, and the batch keeps its sample and its place in the queue.
 
-Any other batch gets 409 `not_waiting`, and then a tag that isn't in `garments` gets 404. A garment of
-the sample can't be taken out, and gets 409 `in_sample`. Otherwise a knitter could choose what the
-inspector sees.
+Any other batch gets 409 `not_waiting`, and then a tag that isn't in `garments` gets 404. Next comes 409
+`batch_too_small`, if fewer garments would be left than the `smallest_batch` that's in force now. Last,
+a garment of the sample gets 409 `in_sample`. Otherwise a knitter could choose what the inspector sees.
 
 ## A missing garment
 If a garment isn't presented, at an inspection or a recheck, the inspector records a fault whose
@@ -136,7 +136,6 @@ at `POST /join`. Nobody can set another's password, so a forgotten one can't be 
 ## Limits
 - A tiny batch counts as much as a large one, until the members raise `smallest_batch`. So five single
   garments can earn the right to label batches of 500.
-- `smallest_batch` applies only at fixing. A knitter can then take out all but the sample.
 - Trying to take a garment out tells its knitter whether it was drawn, by 409 `in_sample`. So they can
   try their faulty garments, lose those that weren't drawn, and mend those that were.
 - A sampled garment that was spoiled, given away or sold stays in its batch. If it isn't presented, the

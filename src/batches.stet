@@ -136,6 +136,12 @@ fn fix(caller: SignedIn<Text>, request: Request, id: Str) -> Response {
   }))
 }
 
+fn must_be_large_enough(state: State, batch_size: Int) {
+  if batch_size < state.charter.thresholds.sampling.smallest_batch {
+    fail error.conflict("the members ask for a larger batch", code: "batch_too_small")
+  }
+}
+
 fn new_draw(state: State, dossier: Dossier, batch: Batch, now: Moment) -> Draw {
   // A batch goes uninspected only if its knitter's history in its own technique has earned that.
   claim if succeeds and result.sample.is_empty() {
@@ -172,11 +178,8 @@ fn new_draw(state: State, dossier: Dossier, batch: Batch, now: Moment) -> Draw {
     last sampling.draw_sample returned drawn and result.sample == drawn
   }
 
+  must_be_large_enough(state, batch.garments.size)
   in_force = state.charter.thresholds
-  if batch.garments.size < in_force.sampling.smallest_batch {
-    fail error.conflict("the members ask for a larger batch", code: "batch_too_small")
-  }
-
   level = history.standing(state, dossier, batch.technique).level
   waiting = state.batches_waiting(dossier.knitter(), batch.technique)
 
@@ -200,6 +203,7 @@ fn take_garment_out(caller: SignedIn<Text>, request: Request, id: Str, tag: Str)
     draw = batch.awaited_draw()
       else fail error.conflict("this batch isn't waiting for an inspection", code: "not_waiting")
     garment = batch.garments.first_where(listed => listed == tag) else fail error.not_found()
+    must_be_large_enough(state, batch.garments.size - 1)
 
     // Otherwise a knitter could drop the sample's faulty garments. And with all of it gone, the
     // batch would be labelled uninspected.

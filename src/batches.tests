@@ -348,11 +348,9 @@ test "taking out stops at the smallest size in force, and a batch that's already
   })
 }
 
-test "a batch keeps its place in the queue, and may fall below the smallest size" with scenarios {
+test "a batch keeps its place in the queue" with scenarios {
   with_waiting_batch(Waiting { ana, bea, ines, batch, x, .. } => {
     later = fixed_lace(bea, "B")
-    adopt_smallest_batch(ana, bea, 20)
-
     expect take_out(ana, batch, x).status() == 200
     expect queued_ids(ines) == [batch.text_at("id"), later.text_at("id")]
     queue = ines.client.get("/queue/inspections")
@@ -369,9 +367,8 @@ test "a knitter who tries to take everything out is left with the sample, still 
     batch = fixed_lace(ana, "A", size)
     sample = sample_of(ines, batch)
     for tag in undrawn(ines, batch) { expect take_out(ana, batch, tag).status() == 200 }
-    for tag in sample {
-      expect refusal(take_out(ana, batch, tag)) == (409, "in_sample")
-    }
+    code = if size == 1 { "batch_too_small" } else { "in_sample" }
+    for tag in sample { expect refusal(take_out(ana, batch, tag)) == (409, code) }
 
     kept = ana.client.post("/batches/{batch.text_at("id")}/fix", "")
     expect kept.json_at("draw") == batch.json_at("draw") and sample_of(ines, batch) == sample
