@@ -1,19 +1,15 @@
 import tasks
 import server/scenarios { anonymous, as_user, checkpoint, power_loss, Reply, start, TestClient }
-import ./scenes { new_member, password_change, sign_up, with_cooperative, with_server }
+import ./scenes { new_member, password_change, send_login, sign_up, with_cooperative, with_server }
 
 const new_password = "another long password"
-
-fn enter(path: Str, name: Str, password: Str) -> Reply {
-  anonymous().post(path, json.object().put("name", name).put("password", password).finish())
-}
 
 fn me(client: TestClient) -> Int { client.get("/me").status() }
 
 test "a new password ends the old one and all of that person's tokens" with scenarios {
   with_cooperative(coordinator => {
     (ana, bea) = (new_member(coordinator, "ana").client, sign_up("bea").client)
-    login = enter("/login", "ana", "ana password")
+    login = send_login("/login", "ana", "ana password")
     (spare, shown) = (as_user("ana").with_login(login), ana.get("/me").body)
 
     wrong = password_change(ana, "bea password", new_password)
@@ -31,8 +27,8 @@ test "a new password ends the old one and all of that person's tokens" with scen
     for _ in 0..2 {
       expect me(ana) == 401 and me(spare) == 401 and me(bea) == 200
       expect renewed.get("/me").body == shown
-      expect enter("/login", "ana", "ana password").status() == 401
-      expect enter("/login", "ana", new_password).status() == 200
+      expect send_login("/login", "ana", "ana password").status() == 401
+      expect send_login("/login", "ana", new_password).status() == 200
       power_loss()
       start([])
     }
@@ -63,11 +59,11 @@ test "a new password is refused exactly as it would be at signing up" with scena
     ("Begoña Mamani", "Begona Mamani"),
   )
   with_server(() => {
-    joined = enter("/join", name, password)
+    joined = send_login("/join", name, password)
     is_accepted = joined.status() == 200
     old_password = if is_accepted { password } else { Text(new_password) }
     client = as_user("ana")
-      .with_login(if is_accepted { joined } else { enter("/join", name, old_password) })
+      .with_login(if is_accepted { joined } else { send_login("/join", name, old_password) })
 
     changed = password_change(client, old_password, password)
     expect changed.status() == joined.status()
@@ -90,7 +86,7 @@ test "guesses at the old password are slowed as at login, and after ten are refu
     with scenarios {
   with_server(() => {
     ana = sign_up("ana").client
-    expect time_to_guess(guess => enter("/login", "ana", guess)) == 7
+    expect time_to_guess(guess => send_login("/login", "ana", guess)) == 7
     scenarios.wait(1h, jumps: 1)
     expect time_to_guess(guess => password_change(ana, guess, new_password)) == 7
 
@@ -107,13 +103,13 @@ test "of two changes and a login at once, only one change's token is left" with 
       tasks.all(
         () => password_change(ana, "ana password", new_password),
         () => password_change(thief, "ana password", "a thief's password"),
-        () => enter("/login", "ana", "ana password"),
+        () => send_login("/login", "ana", "ana password"),
       )
     })
 
     expect (own.status() == 200) != (stolen.status() == 200)
     expect me(as_user("ana").with_login(if own.status() == 200 { own } else { stolen })) == 200
-    expect (enter("/login", "ana", new_password).status() == 200) == (own.status() == 200)
+    expect (send_login("/login", "ana", new_password).status() == 200) == (own.status() == 200)
     expect me(ana) == 401 and me(thief) == 401
     if login.status() == 200 { expect me(as_user("ana").with_login(login)) == 401 }
   })

@@ -1,5 +1,8 @@
 import server/scenarios { anonymous, start }
-import ./scenes { fixed_batch, log_in, Person, roles_json, sign_up, with_cooperative, with_server }
+import ./main
+import ./scenes {
+  fixed_batch, log_in, Person, roles_json, send_login, sign_up, with_cooperative, with_server,
+}
 
 fn restart_with(name: Str, password: Str) {
   start(["COORDINATOR_NAME={name}", "COORDINATOR_PASSWORD={password}"])
@@ -60,6 +63,30 @@ test "a start that creates no account changes nobody's office or password" with 
     // A failed try doesn't use up the name.
     restart_with("marta", "marta password")
     expect is_in_office(log_in("marta"), ana)
+  })
+}
+
+test "a start doesn't hand over to someone whose password is her name" with scenarios {
+  with_server(() => {
+    (rosa, ana) = (log_in("coordinator"), sign_up("ana"))
+    for password in ["marta quispe", "Marta Quispe"] {
+      restart_with("marta quispe", password)
+      expect send_login("/login", "marta quispe", password).status() == 401
+      expect is_in_office(rosa, ana)
+    }
+
+    restart_with("marta quispe", "another long password")
+    login = send_login("/login", "marta quispe", "another long password")
+    marta = Person { id: login.text_at("id"), client: scenarios.as_user("marta").with_login(login) }
+    expect is_in_office(marta, ana) and not is_in_office(rosa, ana)
+  })
+}
+
+test "a first start whose password is its name serves, with no coordinator" with scenarios {
+  scenarios.run(main.main, autostart: false, () => {
+    restart_with("marta quispe", "marta quispe")
+    expect anonymous().get("/healthz").status() == 200
+    expect send_login("/login", "marta quispe", "marta quispe").status() == 401
   })
 }
 

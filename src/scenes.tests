@@ -19,6 +19,10 @@ fn enter(path: Str, name: Str) -> Person {
 pub fn sign_up(name: Str) -> Person { enter("/join", name) }
 pub fn log_in(name: Str) -> Person { enter("/login", name) }
 
+pub fn send_login(path: Str, name: Str, password: Str) -> Reply {
+  anonymous().post(path, json.object().put("name", name).put("password", password).finish())
+}
+
 pub fn password_change(client: TestClient, from: Str, to: Str) -> Reply {
   client.post("/password", json.object().put("old_password", from).put("new_password", to).finish())
 }
