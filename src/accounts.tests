@@ -1,6 +1,8 @@
 import tasks
 import server/scenarios { anonymous, as_user, checkpoint, power_loss, Reply, start, TestClient }
-import ./scenes { new_member, password_change, send_login, sign_up, with_cooperative, with_server }
+import ./scenes {
+  each_odd_login, new_member, password_change, send_login, sign_up, with_cooperative, with_server,
+}
 
 const new_password = "another long password"
 
@@ -36,28 +38,7 @@ test "a new password ends the old one and all of that person's tokens" with scen
 }
 
 test "a new password is refused exactly as it would be at signing up" with scenarios {
-  (name, password) = each<(Text, Text)>(
-    ("ana", ""),
-    ("ana", "7 chars"),
-    ("ana", "8 chars!"),
-    ("ana", "iloveyou"),
-    ("ana", "with a \u{0} in it"),
-    ("ana", "\u{1}".repeat(4_096)),
-    ("ana", "p".repeat(4_097)),
-    ("ana", "ana"),
-    ("ana", "coordinator"),
-    ("ana quispe", "Ana Quispe"),
-    ("ana quispe", " ana quispe "),
-    ("ana@example.com", "ana@example.com"),
-    ("Begoña Mamani", "BEGON\u{303}A MAMANI"),
-    ("Οδυσσέας", "ΟΔΥΣΣΈΑΣ"),
-    ("Οδυσσέας", "οδυσσέασ"),
-    ("Anna Weiß", "ANNA WEISS"),
-    ("ipek yilmaz", "İPEK YILMAZ"),
-    ("ipek yılmaz", "IPEK YILMAZ"),
-    ("fiona quispe", "ﬁona quispe"),
-    ("Begoña Mamani", "Begona Mamani"),
-  )
+  (name, password) = each_odd_login()
   with_server(() => {
     joined = send_login("/join", name, password)
     is_accepted = joined.status() == 200

@@ -1,7 +1,9 @@
+import system
 import server/scenarios { anonymous, start }
 import ./main
 import ./scenes {
-  fixed_batch, log_in, Person, roles_json, send_login, sign_up, with_cooperative, with_server,
+  each_odd_login, fixed_batch, log_in, Person, roles_json, send_login, sign_up, with_cooperative,
+  with_server,
 }
 
 fn restart_with(name: Str, password: Str) {
@@ -88,6 +90,49 @@ test "a first start whose password is its name serves, with no coordinator" with
     expect anonymous().get("/healthz").status() == 200
     expect send_login("/login", "marta quispe", "marta quispe").status() == 401
   })
+}
+
+// Starts with this name and password, on no data and on data that has a coordinator. Either way it
+// has to serve, and `scene` is told whether it appointed anyone.
+fn after_start_with(name: Str, password: Str, scene: fn(Bool)) {
+  is_first = each(true, false)
+  scenarios.run(main.main, autostart: false, () => {
+    if not is_first { restart_with("rosa", "rosa password") }
+    since = scenarios.checkpoint()
+    restart_with(name, password)
+    expect anonymous().get("/healthz").status() == 200
+    expect password.is_empty() or not since.was_logged(password)
+    has_warned = since.was_logged("WARNING: the admin can't be added")
+
+    is_appointed = send_login("/login", name, password).status() == 200
+    expect has_warned != is_appointed
+    if not is_first {
+      expect is_in_office(log_in("rosa"), sign_up("bea")) != is_appointed
+    }
+
+    scene(is_appointed)
+  })
+}
+
+test "a start appoints nobody whom signing up would refuse, and warns and serves" with scenarios {
+  (name, password) = if each(true, false) {
+    each_odd_login()
+  } else {
+    bad_name = each<Text>("marta/quispe", " marta quispe", "marta\u{200B}quispe", "m".repeat(65))
+    (bad_name, each<Text>(bad_name, "another long password"))
+  }
+
+  after_start_with(name, password, is_appointed => {
+    // Signing up tells a name that's taken last. A start also refuses control characters.
+    status = send_login("/join", name, password).status()
+    expect status == if is_appointed { 409 } else if password.has('\u{1}') { 200 } else { 400 }
+  })
+}
+
+test "a start appoints nobody whose name isn't UTF-8, as no request could sign up with it"
+    with scenarios {
+  name = system.decode_file_name(concat(["Bego", [0xF1], "a"]))
+  after_start_with(name, "another long password", is_appointed => { expect not is_appointed })
 }
 
 test "whatever fails during a handover, there's exactly one coordinator" with scenarios {

@@ -23,6 +23,32 @@ pub fn send_login(path: Str, name: Str, password: Str) -> Reply {
   anonymous().post(path, json.object().put("name", name).put("password", password).finish())
 }
 
+// Tries names and passwords on both sides of each rule that signing up has for a password.
+pub fn each_odd_login() -> (Text, Text) {
+  each<(Text, Text)>(
+    ("ana", ""),
+    ("ana", "7 chars"),
+    ("ana", "8 chars!"),
+    ("ana", "iloveyou"),
+    ("ana", "with a \u{0} in it"),
+    ("ana", "\u{1}".repeat(4_096)),
+    ("ana", "p".repeat(4_097)),
+    ("ana", "ana"),
+    ("ana", "coordinator"),
+    ("ana quispe", "Ana Quispe"),
+    ("ana quispe", " ana quispe "),
+    ("ana@example.com", "ana@example.com"),
+    ("Begoña Mamani", "BEGON\u{303}A MAMANI"),
+    ("Οδυσσέας", "ΟΔΥΣΣΈΑΣ"),
+    ("Οδυσσέας", "οδυσσέασ"),
+    ("Anna Weiß", "ANNA WEISS"),
+    ("ipek yilmaz", "İPEK YILMAZ"),
+    ("ipek yılmaz", "IPEK YILMAZ"),
+    ("fiona quispe", "ﬁona quispe"),
+    ("Begoña Mamani", "Begona Mamani"),
+  )
+}
+
 pub fn password_change(client: TestClient, from: Str, to: Str) -> Reply {
   client.post("/password", json.object().put("old_password", from).put("new_password", to).finish())
 }
