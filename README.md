@@ -93,9 +93,11 @@ That creates Marta's account, and makes her the only coordinator. She can then c
 `POST /password`. Every earlier coordinator gets 403 on the coordinator's routes, even with a token from
 before. They keep their account, password, records and any role as member or inspector.
 
-A start that creates no account changes nobody's office or password, as with no name, a name that's
-taken or a password that's too short. The service still starts, so check that the new coordinator can
-`GET /people`. Someone who already has an account needs another, under a new name, for the office.
+A start that creates no account changes nobody's office or password, as with no name or a name that's
+taken. The same goes for a name and password that `POST /join` would refuse, such as a password that's too
+short or is the name, and it logs a warning. The service still starts, even with no data yet, so check
+that the new coordinator can `GET /people`. Someone who already has an account needs another, under a new
+name, for the office.
 
 ## Routes
 | Route | Who | What it takes or gives |

@@ -13,3 +13,5 @@ limits src/main.stet
   // No route appoints or dismisses a coordinator.
   only src/handover may use members.set_role, members.allowed_by_app
   only src/main may use src/handover.stet
+  // The coordinator's password is read only to compare it with her name.
+  only src/handover may use settings.Secret.expose

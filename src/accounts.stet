@@ -38,17 +38,21 @@ fn change_password(caller: SignedIn<Text>, request: Request, body: json.Doc) -> 
   old_password = account.password_in(request, "old_password")
   new_password = account.password_in(request, "new_password")
 
-  // server/members makes this test only at signing up.
   name = error.found(database.members().get(caller.id)).name
-  error.check(
-    without_case(body.at("new_password").text()) != without_case(name),
-    "the password can't be the name that you sign in with",
-    code: "bad_password",
-  )
+  must_differ_from_name(body.at("new_password").text(), name)
 
   members.new_password(request, caller, old_password, new_password, database, (_, member) => {
     member.to_response()
   })
+}
+
+// server/members makes this test only at signing up.
+pub fn must_differ_from_name(password: Str, name: Str) {
+  error.check(
+    without_case(password) != without_case(name),
+    "the password can't be the name that you sign in with",
+    code: "bad_password",
+  )
 }
 
 // This follows signing up, which differs from `unicode.name_key` on Turkish letters and ligatures.

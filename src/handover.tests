@@ -125,7 +125,8 @@ test "a start appoints nobody whom signing up would refuse, and warns and serves
   after_start_with(name, password, is_appointed => {
     // Signing up tells a name that's taken last. A start also refuses control characters.
     status = send_login("/join", name, password).status()
-    expect status == if is_appointed { 409 } else if password.has('\u{1}') { 200 } else { 400 }
+    has_control = password.bytes.any(byte => byte < ' ')
+    expect status == if is_appointed { 409 } else if has_control { 200 } else { 400 }
   })
 }
 
