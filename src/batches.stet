@@ -203,7 +203,8 @@ fn take_garment_out(caller: SignedIn<Text>, request: Request, id: Str, tag: Str)
     draw = batch.awaited_draw()
       else fail error.conflict("this batch isn't waiting for an inspection", code: "not_waiting")
     garment = batch.garments.first_where(listed => listed == tag) else fail error.not_found()
-    must_be_large_enough(state, batch.garments.size - 1)
+    left = batch.garments.filter(listed => listed != garment)
+    must_be_large_enough(state, left.size)
 
     // Otherwise a knitter could drop the sample's faulty garments. And with all of it gone, the
     // batch would be labelled uninspected.
@@ -211,12 +212,7 @@ fn take_garment_out(caller: SignedIn<Text>, request: Request, id: Str, tag: Str)
       fail error.conflict("a garment of the sample can't be taken out", code: "in_sample")
     }
 
-    smaller = Batch {
-      ..batch,
-      garments: batch.garments.filter(listed => listed != garment),
-      taken_out: batch.taken_out + [garment],
-    }
-
+    smaller = Batch { ..batch, garments: left, taken_out: batch.taken_out + [garment] }
     state.batches.put(id, Private(dossier.knitter(), smaller))
     http.json_of(200, batch_view(state, dossier, id, smaller))
   }))
