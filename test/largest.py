@@ -101,6 +101,22 @@ try:
     ruled = timed("rule on it", lambda: call(ivo, "POST", path + "/ruling", ruling, 201))
     assert ruled["may_label"] == tags
 
+    # The most missing garments, and then the most minor faults that a recheck can clear.
+    thresholds["pass_mark"].update(faults_per_100=300)
+    adopt(ana, thresholds)
+    tags = [f"M{i:031}" for i in range(500)]
+    path = f"/batches/{fix(ana, tags)['id']}"
+    faults = [{"garment": tag, "severity": "missing"} for tag in tags * 4]
+    call(ines, "POST", path + "/inspection", {"faults": faults}, 201)
+    call(ana, "POST", path + "/appeal", {"reason": "They were at a fair"}, 201)
+    call(ana, "POST", path + "/reworks", {"garments": tags}, 201)
+    ruled = timed("excuse the most missing", lambda: call(ivo, "POST", path + "/ruling", ruling, 201))
+    assert ruled["status"] == "passed" and ruled["may_label"] == []
+    findings = {"faults": [{"garment": tag, "severity": "minor"} for tag in tags * 3]}
+    rechecked = timed("clear the most faults",
+                      lambda: call(ines, "POST", path + "/reworks/1/recheck", findings, 201))
+    assert rechecked["may_label"] == tags
+
     # With a sample of one, all the others can be taken out.
     thresholds["sampling"].update(normal_sample=1, tightened_sample=1)
     adopt(ana, thresholds)
