@@ -58,8 +58,8 @@
 - Standing doesn't fade with time, and an appeal has no deadline.
 - Any inspection with a fault can be appealed, even a good one, and even by a former member. The
   faults count until the ruling, which can only dismiss or downgrade them. It leaves every sample as
-  it was drawn, and gives the label to a batch that now passes. But a garment in which a recheck found
-  a major fault gets the label only by being cleared later.
+  it was drawn, and gives the label to a batch that now passes. But a garment that was missing, or in
+  which a recheck found a major fault, gets the label only by being cleared later.
 - After an appeal, later inspections still count, even one that took place, or had a larger sample,
   only because of the wrong finding. The pass mark is the same at every level.
 - A member may present unlabelled garments of any inspected batch of theirs, failed or passed. A batch
@@ -78,7 +78,8 @@
   appeal of its inspection.
 - The coordinator is trusted to admit each person once, and to keep the roll of members honestly.
 - A start that creates a coordinator's account makes that the only coordinator. Earlier ones keep
-  their account, password, records and other roles. Any other start changes nobody's office.
+  their account, password, records and other roles. Any other start changes nobody's office. A start also
+  refuses a password that's blank or has a control character.
 - Changing a password takes the old one, with guesses limited as at login, and a new one that signing
   up would accept. A refusal changes nothing. A forgotten password can't be reset. No other route
   signs someone out everywhere.

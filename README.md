@@ -163,7 +163,7 @@ or which way a member voted, are only tested. The second list names the requests
   sample or pass mark, or removes the batch.
 - Only its knitter changes which garments are in a batch. Once it's fixed, they can only take out one
   that wasn't drawn, and only while they're a member and the batch awaits its inspection. The other
-  garments keep their order.
+  garments keep their order, and are at least as many as the `smallest_batch` then in force.
 - A garment that was taken out stays out, and never has the label in that batch (src/labels.stet). That
   rests on a check of every batch that's saved or loaded: no tag is in both `garments` and `taken_out`.
   That the knitter can't declare its tag in another batch is checked on every change, and not proved.
@@ -185,6 +185,7 @@ or which way a member voted, are only tested. The second list names the requests
   is never rewritten or removed, and is rechecked or cancelled only once.
 - A recheck is by an inspector other than the knitter, and has faults only on the garments presented.
   It clears exactly those that the table under Reworks allows, at the rate from when the batch was fixed.
+  So no new one clears a garment that has more faults than its batch's whole sample was allowed.
 - A rework is cancelled only if one of its garments then has the label.
 - A garment that has the label never loses it (src/labels.stet). That rests on one rule that's checked
   on every change, and not proved: no garment of a waiting rework has the label.
@@ -196,7 +197,7 @@ or which way a member voted, are only tested. The second list names the requests
 **Of the functions that the routes call.** Except where it says so, that a route passes them the right
 values and sends their answer is only tested.
 - A verdict follows exactly from the faults that still stand and the pass mark, and a sample with no
-  faults is always good.
+  faults is always good. A `missing` one counts as major, until a ruling corrects it.
 - A standing is the stored history replayed from `normal`, by the rules under How a standing moves.
   `self_labelling` takes a full run of good batches, with no failed one since.
 - While the runs stay the same, `way_forward` gives exactly the number of good batches needed. And no
@@ -213,9 +214,13 @@ values and sends their answer is only tested.
 - The routes that present and recheck change nothing that a standing is worked out from: no
   inspection, role or threshold, and no batch that awaits an inspection.
 - A garment is in `may_label` in just three cases: its batch is self-labelled; a recheck cleared it; or
-  its batch is good, and no major fault stands against it, from the inspection or a recheck. So a
-  `failed` batch lists only garments that a recheck cleared.
-- The route that fixes a batch draws once, stores that draw, and shows the stored one. The draw is given
+  its batch is good, and neither the inspection nor a recheck found it missing, or found a major fault
+  that still stands. So a `failed` batch lists only garments that a recheck cleared. And a garment that
+  was recorded as missing is listed only if a recheck cleared it, whatever the ruling (src/labels.stet).
+  That it's a later recheck rests on the check that no garment of a waiting rework has the label.
+- A waiting batch looks the same to its knitter whichever garments were drawn, even if they're an
+  inspector (src/privacy.stet). Its `draw.sample` is null just for them, and just while it waits.
+- The route that fixes a batch draws once, stores that draw, and shows no other. The draw is given
   a fresh random number from the system, which is trusted to be unguessable. That it uses the number
   fairly is only tested: every garment is as likely to be drawn, and a self-labelling knitter is checked
   as often as the members chose.
@@ -240,8 +245,10 @@ A change that breaks one of these is refused, and saves nothing.
 ## What's only tested
 - That valid requests are accepted, and what the replies show. A plain model follows two knitters'
   standings, evidence and labels, and the queues of inspections and reworks, through batches of 1 to
-  12, garments taken out, inspections out of turn, appeals, reworks, votes, crashes and a clock that
-  goes back.
+  12, garments taken out or missing, inspections out of turn, appeals, reworks, votes, crashes and a
+  clock that goes back.
+- That no route but taking out tells a knitter of their waiting sample, even by a refusal or a repeated
+  idempotency key.
 - The order of the queue of reworks, each queue's `knitter_name`, which refusal comes first, and that
   a rework is stored with the garments and the note sent.
 - That a knitter who follows the `advice` gets to label their work exactly if it promised that.
@@ -256,8 +263,10 @@ A change that breaks one of these is refused, and saves nothing.
   can still make themselves an inspector.
 - That a new password takes the old one, and ends it and every earlier token, even in a race with
   another change or a login.
-- That a handover leaves exactly one coordinator, even through crashes and disk faults.
+- That a handover leaves exactly one coordinator, even through crashes and disk faults. A start appoints
+  nobody whom `POST /join` would refuse, and serves, with a warning that doesn't have the password.
 - That data from before batches had turns still opens, and in order (test/upgrade.py), and that
   data from before reworks opens and can be reworked (test/upgrade_reworks.py). Data from before
-  `taken_out` opens with that empty (test/upgrade_taking_out.py).
+  `taken_out` opens with that empty (test/upgrade_taking_out.py). Data from before samples were hidden
+  keeps its samples, and what its rechecks cleared (test/upgrade_hidden_samples.py).
 - The largest requests, on the built server (test/largest.py).
