@@ -1,11 +1,5 @@
 # Notes
 
-## Open questions
-- **Should a ruling label a garment that a recheck refused for having too many minor faults?** Rule 18
-  is only about what a recheck clears. So if an appeal then makes the batch pass, a garment in which
-  the recheck found 40 minor faults gets the label with the rest. Only being missing or having a major
-  fault keeps it out.
-
 ## What must always hold
 1. My sample is drawn only once my batch is fixed, and asking again never redraws it.
 2. Faults in one technique never lower my standing in another.
@@ -59,7 +53,8 @@
 - Any inspection with a fault can be appealed, even a good one, and even by a former member. The
   faults count until the ruling, which can only dismiss or downgrade them. It leaves every sample as
   it was drawn, and gives the label to a batch that now passes. But a garment that was missing, or in
-  which a recheck found a major fault, gets the label only by being cleared later.
+  which a recheck found a major fault, gets the label only by being cleared later. One that a recheck
+  refused only for minor faults gets it with the rest.
 - After an appeal, later inspections still count, even one that took place, or had a larger sample,
   only because of the wrong finding. The pass mark is the same at every level.
 - A member may present unlabelled garments of any inspected batch of theirs, failed or passed. A batch
