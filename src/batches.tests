@@ -5,10 +5,10 @@ import server/scenarios { kill, start }
 import ./batch { Tag }
 import ./inspection { Inspection }
 import ./scenes {
-  declaration, new_inspector, new_member, roles_json, sign_up, tags, with_cooperative, appeal_by,
-  dismiss_first, fault_on, findings_of, fixed_lace, inspect, labels, numbered, Person, present,
-  proposal_by, queued_ids, refusal, ruling_by, sample_of, shown_to, tags_at, take_out, undrawn,
-  vote_by,
+  appeal_by, declaration, dismiss_first, fault_on, findings_of, fixed_batch, inspect, labels,
+  new_inspector, new_member, Person, present, proposal_by, queued_ids, refusal, roles_json,
+  ruling_by, sample_of, shown_to, sign_up, tags, tags_at, take_out, undrawn, vote_by,
+  with_cooperative,
 }
 import ./thresholds { GarmentCount, starting_thresholds, Thresholds }
 
@@ -70,7 +70,7 @@ test "a sample is drawn when the batch is fixed, and then nothing changes it" wi
     fixed = ana.post("{path}/fix", "")
     sample = sample_of(ines, fixed)
     expect fixed.text_at("status") == "awaiting_inspection" and sample.size == 5
-    expect ana.put(path, declaration("lace", ["A-0"])).text_at("error") == "fixed"
+    expect ana.put(path, declaration("lace", ["A-1"])).text_at("error") == "fixed"
     expect ana.delete(path).text_at("error") == "fixed"
     expect ana.post("/batches", declaration("lace", tags("A", 50))).text_at("error") == "tag_in_use"
 
@@ -170,7 +170,7 @@ data Waiting {
 fn with_waiting_batch(scene: fn(Waiting)) {
   with_cooperative(coordinator => {
     (ana, bea) = (new_member(coordinator, "ana"), new_member(coordinator, "bea"))
-    (ines, batch) = (new_inspector(coordinator, "ines"), fixed_lace(ana, "A", 20))
+    (ines, batch) = (new_inspector(coordinator, "ines"), fixed_batch(ana, "lace", "A", size: 20))
     spare = undrawn(ines, batch)
     scene(Waiting { coordinator, ana, bea, ines, batch, x: spare[0], y: spare[14] })
   })
@@ -201,13 +201,13 @@ test "a knitter sees her sample only once it has been inspected" with scenarios 
 test "an inspector sees every waiting sample but her own" with scenarios {
   with_waiting_batch(Waiting { coordinator, ana, bea, ines, batch, x, .. } => {
     expect coordinator.put("/people/{ana.id}/roles", roles_json(true, true)).status() == 200
-    expect fixed_lace(bea, "B", 20).status() == 200
+    expect fixed_batch(bea, "lace", "B", size: 20).status() == 200
 
     queue = ana.client.get("/queue/inspections")
     expect queue.json_at("batches.0.draw.sample") == "null"
     expect queue.int_at("batches.1.draw.sample.size") == 5
     expect ana.client.get("/batches?knitter={ana.id}").json_at("batches.0.draw.sample") == "null"
-    expect fixed_lace(ana, "C", 3).json_at("draw.sample") == "null"
+    expect fixed_batch(ana, "lace", "C", size: 3).json_at("draw.sample") == "null"
 
     path = "/batches/{batch.text_at("id")}/inspection"
     for tag in [sample_of(ines, batch)[0], x] {
@@ -236,7 +236,7 @@ test "a repeated idempotency key shows no sample, even if an earlier release sto
 
 // ## Taking a garment out
 
-fn all_but(gone: [Text]) -> List<Text> { numbered("A", 20).filter(tag => not gone.has(tag)) }
+fn all_but(gone: [Text]) -> List<Text> { tags("A", 20).filter(tag => not gone.has(tag)) }
 
 test "garments that are taken out get no label, and their tags stay in use" with scenarios {
   with_waiting_batch(Waiting { ana, bea, ines, batch, x, y, .. } => {
@@ -306,11 +306,15 @@ test "nothing is taken out of a batch that isn't waiting" with scenarios {
   with_cooperative(coordinator => {
     (ana, ines) = (new_member(coordinator, "ana"), new_inspector(coordinator, "ines"))
     expect_not_waiting(ana, ana.client.post("/batches", declaration("lace", ["D-1"])), "draft")
-    expect_not_waiting(ana, inspect(ines, fixed_lace(ana, "F", 6), majors: 1), "failed")
+    expect_not_waiting(
+      ana,
+      inspect(ines, fixed_batch(ana, "lace", "F", size: 6), majors: 1),
+      "failed",
+    )
 
     // Eight good batches earn her the right to label the next, unless it's picked for a check.
     for n in 0..50 {
-      batch = fixed_lace(ana, "B{n}", 6)
+      batch = fixed_batch(ana, "lace", "B{n}", size: 6)
       if sample_of(ines, batch).is_empty() {
         return expect_not_waiting(ana, batch, "self_labelled")
       }
@@ -350,7 +354,7 @@ test "taking out stops at the smallest size in force, and a batch that's already
 
 test "a batch keeps its place in the queue" with scenarios {
   with_waiting_batch(Waiting { ana, bea, ines, batch, x, .. } => {
-    later = fixed_lace(bea, "B")
+    later = fixed_batch(bea, "lace", "B", size: 5)
     expect take_out(ana, batch, x).status() == 200
     expect queued_ids(ines) == [batch.text_at("id"), later.text_at("id")]
     queue = ines.client.get("/queue/inspections")
@@ -364,7 +368,7 @@ test "a knitter who tries to take everything out is left with the sample, still 
   size = each(1, 5, 20)
   with_cooperative(coordinator => {
     (ana, ines) = (new_member(coordinator, "ana"), new_inspector(coordinator, "ines"))
-    batch = fixed_lace(ana, "A", size)
+    batch = fixed_batch(ana, "lace", "A", size)
     sample = sample_of(ines, batch)
     for tag in undrawn(ines, batch) { expect take_out(ana, batch, tag).status() == 200 }
     code = if size == 1 { "batch_too_small" } else { "in_sample" }
@@ -400,7 +404,7 @@ test "a garment that's taken out during its batch's inspection either leaves or 
     if taken.status() == 200 {
       expect labels(passed) == all_but([x]) and tags_at(passed, "taken_out") == [x]
     } else {
-      expect refusal(taken) == (409, "not_waiting") and labels(passed) == numbered("A", 20)
+      expect refusal(taken) == (409, "not_waiting") and labels(passed) == tags("A", 20)
     }
   })
 }

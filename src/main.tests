@@ -27,14 +27,14 @@ fn set_up_knitter(name: Str) -> Customer {
   for batch in failed[..2] { expect appeal_by(knitter, batch).status() == 201 }
   expect ruling_by(judge, failed[0], dismiss_first).status() == 201
   for n in 1..3 {
-    tag = "{prefix}F{n}-0"
+    tag = "{prefix}F{n}-1"
     expect present(knitter, failed[n], [tag]).status() == 201
     hole = json.object().put("garment", tag).put("severity", "major").put("note", "A hole").finish()
     path = "/batches/{failed[n].text_at("id")}/reworks/1/recheck"
     expect inspector.client.post(path, findings_of([hole])).status() == 201
   }
 
-  expect present(knitter, failed[1], ["{prefix}F1-0", "{prefix}F1-1"]).status() == 201
+  expect present(knitter, failed[1], ["{prefix}F1-1", "{prefix}F1-2"]).status() == 201
   waiting = fixed_batch(knitter, "lace", "{prefix}2")
   expect waiting.status() == 200
   expect take_out(knitter, waiting, undrawn(inspector, waiting)[0]).status() == 200

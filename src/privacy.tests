@@ -38,7 +38,7 @@ test "nobody but Ana and today's inspectors can tell anything of her batches" wi
       inspect(former, fixed_batch(ana, "lace", "B"), majors: 1),
     )
     expect appeal_by(ana, appealed).status() == 201
-    expect present(ana, appealed, ["B-0"]).status() == 201
+    expect present(ana, appealed, ["B-1"]).status() == 201
     expect coordinator.put("/people/{former.id}/roles", roles_json(true, false)).status() == 200
     waiting = fixed_batch(ana, "lace", "C")
     spare = undrawn(ines, waiting)[0]
@@ -63,7 +63,7 @@ test "nobody but Ana and today's inspectors can tell anything of her batches" wi
       )
       :appeal => worlds.secretly(owner, outsiders, () => appeal_by(ana, failed))
       :ruling => worlds.secretly(owner, outsiders, () => ruling_by(ines, appealed, dismiss_first))
-      :rework => worlds.secretly(owner, outsiders, () => present(ana, failed, ["A-0"]))
+      :rework => worlds.secretly(owner, outsiders, () => present(ana, failed, ["A-1"]))
       :recheck => worlds.secretly(owner, outsiders, () => recheck(ines, appealed, 1))
     }
 
@@ -77,7 +77,7 @@ test "nobody but Ana and today's inspectors can tell anything of her batches" wi
       _ = outsider.post("{path}/inspection", `{"faults":[]}`)
       _ = outsider.post("{path}/appeal", `{"reason":"Please look again"}`)
       _ = outsider.post("{path}/ruling", dismiss_first)
-      _ = outsider.post("{path}/reworks", `{"garments":["A-0"]}`)
+      _ = outsider.post("{path}/reworks", `{"garments":["A-1"]}`)
       _ = outsider.post("{path}/reworks/1/recheck", `{"faults":[]}`)
       _ = outsider.delete(path)
       _ = outsider.post("/batches", declaration("lace", ["SECRET"]))

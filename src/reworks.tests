@@ -1,9 +1,9 @@
 import tasks
 import server/scenarios { kill, move_clock, start }
 import ./scenes {
-  admit, appeal_by, declaration, dismiss_first, ruling_by, recheck, proposal_by, vote_by, fault_on,
-  findings_of, roles_json, fixed_batch, inspect, new_inspector, new_member, Person, present,
-  queued_ids, with_cooperative, fixed_lace, labels, numbered, refusal, sample_of, shown_to,
+  admit, appeal_by, declaration, dismiss_first, fault_on, findings_of, fixed_batch, inspect, labels,
+  new_inspector, new_member, Person, present, proposal_by, queued_ids, recheck, refusal, roles_json,
+  ruling_by, sample_of, shown_to, tags, vote_by, with_cooperative,
 }
 import ./thresholds { PassMark, starting_thresholds, Thresholds }
 
@@ -44,7 +44,7 @@ test "only an inspected batch can be reworked" with scenarios {
 
     // Five good batches earn her the right to label the next, unless it's picked for a check.
     for n in 0..50 {
-      batch = fixed_lace(ana, "B{n}")
+      batch = fixed_batch(ana, "lace", "B{n}", size: 5)
       expect refusal(present(ana, batch, ["Z-1"])) == (409, "not_inspected")
       expect refusal(present(ana, batch, ["B{n}-1"])) == (409, "not_inspected")
       if batch.text_at("status") == "self_labelled" { return }
@@ -58,7 +58,7 @@ test "only an inspected batch can be reworked" with scenarios {
 test "a rework is of different garments of the batch, waits alone, and is rechecked once"
     with scenarios {
   with_cast(Cast { ana, ines, .. } => {
-    batch = inspect(ines, fixed_lace(ana, "F"), majors: 1)
+    batch = inspect(ines, fixed_batch(ana, "lace", "F", size: 5), majors: 1)
     expect present(ana, batch, []).status() == 400
     expect present(ana, batch, ["F-1", "F-1"]).status() == 400
     expect refusal(present(ana, batch, ["Z-1"])) == (400, "not_in_batch")
@@ -79,8 +79,8 @@ test "a rework is of different garments of the batch, waits alone, and is rechec
 
 test "a rework and its recheck are shown as they were sent" with scenarios {
   with_cast(Cast { ana, ines, .. } => {
-    path = "/batches/{inspect(ines, fixed_lace(ana, "A"), majors: 1).text_at("id")}/reworks"
-    too_long = json.object().put("garments", numbered("A", 1)).put("note", "n".repeat(2_001))
+    path = "/batches/{inspect(ines, fixed_batch(ana, "lace", "A", size: 5), majors: 1).text_at("id")}/reworks"
+    too_long = json.object().put("garments", tags("A", 1)).put("note", "n".repeat(2_001))
     expect ana.client.post(path, too_long.finish()).status() == 400
 
     presented = ana.client.post(path, `{"garments":["A-4","A-2"],"note":"Darned"}`)
@@ -101,7 +101,8 @@ test "a rework and its recheck are shown as they were sent" with scenarios {
 
 test "reworks queue as they were accepted, whatever the clock says" with scenarios {
   with_cast(Cast { ana, ines, .. } => {
-    batches = List.filled_by(3, n => inspect(ines, fixed_lace(ana, "B{n}"), majors: 1))
+    batches =
+      List.filled_by(3, n => inspect(ines, fixed_batch(ana, "lace", "B{n}", size: 5), majors: 1))
     for n in [1, 2, 0] {
       expect present(ana, batches[n], ["B{n}-1"]).status() == 201
       move_clock(-1h)
@@ -127,7 +128,7 @@ test "only its knitter presents, while a member, and only another inspector rech
   with_cooperative(coordinator => {
     (ana, bea) = (admit(coordinator, "ana", true, true), new_member(coordinator, "bea"))
     ines = new_inspector(coordinator, "ines")
-    (batch, all) = (inspect(ines, fixed_lace(ana, "G"), majors: 1), numbered("G", 5))
+    (batch, all) = (inspect(ines, fixed_batch(ana, "lace", "G", size: 5), majors: 1), tags("G", 5))
     expect present(bea, batch, all).status() == 404
     expect refusal(present(ines, batch, all)) == (403, "not_yours")
     expect present(ana, batch, all).status() == 201
@@ -145,7 +146,7 @@ test "only its knitter presents, while a member, and only another inspector rech
 
 test "a ruling that labels a garment of a waiting rework cancels it" with scenarios {
   with_cast(Cast { ana, ines, ivo } => {
-    batch = inspect(ines, fixed_lace(ana, "A"), majors: 1)
+    batch = inspect(ines, fixed_batch(ana, "lace", "A", size: 5), majors: 1)
     expect appeal_by(ana, batch).status() == 201 and present(ana, batch, ["A-2"]).status() == 201
 
     ruled = ruling_by(ivo, batch, dismiss_first)
@@ -158,7 +159,7 @@ test "a ruling that labels a garment of a waiting rework cancels it" with scenar
 
 test "an upheld appeal that labels nothing leaves a rework waiting" with scenarios {
   with_cast(Cast { ana, ines, ivo } => {
-    batch = inspect(ines, fixed_lace(ana, "A"), majors: 2)
+    batch = inspect(ines, fixed_batch(ana, "lace", "A", size: 5), majors: 2)
     expect present(ana, batch, ["A-2"]).status() == 201 and appeal_by(ana, batch).status() == 201
     expect ruling_by(ivo, batch, dismiss_first).text_at("reworks.0.status") == "waiting"
     expect queued_ids(ines, "reworks") == [batch.text_at("id")]
@@ -167,7 +168,8 @@ test "an upheld appeal that labels nothing leaves a rework waiting" with scenari
 
 test "reworks label a failed batch, and leave its status, tags and standing alone" with scenarios {
   with_cast(Cast { ana, ines, .. } => {
-    (batch, all) = (inspect(ines, fixed_lace(ana, "A", 20), majors: 1), numbered("A", 20))
+    (batch, all) =
+      (inspect(ines, fixed_batch(ana, "lace", "A", size: 20), majors: 1), tags("A", 20))
     standing = lace_standing(ana)
     expect standing.text_at("standing.level") == "tightened"
 
@@ -194,12 +196,12 @@ test "reworks label a failed batch, and leave its status, tags and standing alon
 
 test "a batch has three reworks, judged at the rate from when it was fixed" with scenarios {
   with_cast(Cast { ana, ines, .. } => {
-    batch = inspect(ines, fixed_lace(ana, "B"), minors: 3)
+    batch = inspect(ines, fixed_batch(ana, "lace", "B", size: 5), minors: 3)
     adopt(ana, PassMark { major_faults_per_100: 0, faults_per_100: 100 })
 
-    expect present(ana, batch, numbered("B", 5)).status() == 201
+    expect present(ana, batch, tags("B", 5)).status() == 201
     expect labels(recheck(ines, batch, 1, major: ["B-1"], minor: ["B-2", "B-3"])) == ["B-4", "B-5"]
-    expect present(ana, batch, numbered("B", 3)).status() == 201
+    expect present(ana, batch, tags("B", 3)).status() == 201
     expect labels(recheck(ines, batch, 2, minor: ["B-2", "B-3"])) == ["B-1", "B-4", "B-5"]
     expect present(ana, batch, ["B-2", "B-3"]).status() == 201
     expect refusal(present(ana, batch, ["B-3"])) == (409, "rework_waiting")
@@ -216,7 +218,7 @@ test "a batch has three reworks, judged at the rate from when it was fixed" with
 test "a recheck clears no garment that has more faults than its batch's sample was allowed"
     with scenarios {
   with_cast(Cast { ana, ines, .. } => {
-    (batch, all) = (fixed_lace(ana, "A", 20), numbered("A", 20))
+    (batch, all) = (fixed_batch(ana, "lace", "A", size: 20), tags("A", 20))
     [unmended, flawed, ..] = sample_of(ines, batch) else panic("five are drawn")
     failed = inspect(ines, batch, minors: 3)
     expect failed.int_at("inspection.tally.all_faults_allowed") == 2
@@ -227,18 +229,19 @@ test "a recheck clears no garment that has more faults than its batch's sample w
     rechecked = recheck(ines, batch, 1, minor: [unmended, flawed, unmended, flawed, unmended])
     expect labels(rechecked) == all.filter(tag => tag != unmended)
 
-    next = inspect(ines, fixed_lace(ana, "B", 20), majors: 1)
+    next = inspect(ines, fixed_batch(ana, "lace", "B", size: 20), majors: 1)
     expect next.int_at("draw.sample.size") == 10 and next.text_at("status") == "failed"
     expect next.int_at("inspection.tally.all_faults_allowed") == 4
-    expect present(ana, next, numbered("B", 20)).status() == 201
-    expect labels(recheck(ines, next, 1, minor: List.filled<Text>(4, "B-1"))) == numbered("B", 20)
+    expect present(ana, next, tags("B", 20)).status() == 201
+    expect labels(recheck(ines, next, 1, minor: List.filled<Text>(4, "B-1"))) == tags("B", 20)
   })
 }
 
 test "the faults of a garment that has too many still count toward the recheck's total"
     with scenarios {
   with_cast(Cast { ana, ines, .. } => {
-    (batch, all) = (inspect(ines, fixed_lace(ana, "A", 20), majors: 1), numbered("A", 20))
+    (batch, all) =
+      (inspect(ines, fixed_batch(ana, "lace", "A", size: 20), majors: 1), tags("A", 20))
     expect present(ana, batch, all).status() == 201
 
     // That's 9 faults, of the 8 allowed.
@@ -249,8 +252,8 @@ test "the faults of a garment that has too many still count toward the recheck's
 test "a ruling doesn't label what a recheck found a major fault in, and a cancelled rework is free"
     with scenarios {
   with_cast(Cast { ana, ines, ivo } => {
-    batch = with_major_on_first(ines, fixed_lace(ana, "C"))
-    expect present(ana, batch, numbered("C", 5)).status() == 201
+    batch = with_major_on_first(ines, fixed_batch(ana, "lace", "C", size: 5))
+    expect present(ana, batch, tags("C", 5)).status() == 201
     expect labels(recheck(ines, batch, 1, major: ["C-2"], minor: ["C-3", "C-4"])) == ["C-1", "C-5"]
     expect present(ana, batch, ["C-2", "C-3", "C-4"]).status() == 201
     expect appeal_by(ana, batch).status() == 201
@@ -267,14 +270,14 @@ test "a ruling doesn't label what a recheck found a major fault in, and a cancel
     expect refusal(recheck(ines, batch, 2)) == (409, "not_waiting")
     expect labels(recheck(ines, batch, 3, major: ["C-2"])) == labels(ruled)
     expect present(ana, batch, ["C-2"]).status() == 201
-    expect labels(recheck(ines, batch, 4)) == numbered("C", 5)
+    expect labels(recheck(ines, batch, 4)) == tags("C", 5)
   })
 }
 
 test "a rework still waits if the batch passes and none of its garments gets the label"
     with scenarios {
   with_cast(Cast { ana, ines, ivo } => {
-    batch = with_major_on_first(ines, fixed_lace(ana, "C"))
+    batch = with_major_on_first(ines, fixed_batch(ana, "lace", "C", size: 5))
     expect present(ana, batch, ["C-2"]).status() == 201
     expect recheck(ines, batch, 1, major: ["C-2"]).status() == 201
     expect present(ana, batch, ["C-2"]).status() == 201 and appeal_by(ana, batch).status() == 201
@@ -287,7 +290,7 @@ test "a rework still waits if the batch passes and none of its garments gets the
 
 test "a waiting rework holds nothing up, and its faults cost no standing" with scenarios {
   with_cast(Cast { ana, ines, .. } => {
-    (batch, all) = (inspect(ines, fixed_lace(ana, "D"), majors: 1), numbered("D", 5))
+    (batch, all) = (inspect(ines, fixed_batch(ana, "lace", "D", size: 5), majors: 1), tags("D", 5))
     expect present(ana, batch, all).status() == 201
     for n in 0..8 {
       expect inspect(ines, fixed_batch(ana, "lace", "N{n}")).status() == 201
@@ -306,20 +309,20 @@ test "a waiting rework holds nothing up, and its faults cost no standing" with s
 test "the garment that a passed batch left unlabelled can be reworked" with scenarios {
   with_cast(Cast { ana, ines, ivo } => {
     adopt(ana, PassMark { major_faults_per_100: 20, faults_per_100: 40 })
-    batch = with_major_on_first(ines, fixed_lace(ana, "E"))
+    batch = with_major_on_first(ines, fixed_batch(ana, "lace", "E", size: 5))
     expect batch.text_at("status") == "passed"
     expect refusal(present(ana, batch, ["E-1", "E-2"])) == (409, "already_labelled")
     expect present(ana, batch, ["E-1"]).status() == 201 and appeal_by(ana, batch).status() == 201
 
     rejected = ruling_by(ivo, batch, `{"is_upheld":false,"reason":"It's a hole"}`)
     expect rejected.text_at("reworks.0.status") == "waiting"
-    expect labels(recheck(ines, batch, 1)) == numbered("E", 5)
+    expect labels(recheck(ines, batch, 1)) == tags("E", 5)
   })
 }
 
 test "a recheck's findings have the limits of an inspection's" with scenarios {
   with_cast(Cast { ana, ines, .. } => {
-    batch = present(ana, inspect(ines, fixed_lace(ana, "A"), majors: 1), ["A-1"])
+    batch = present(ana, inspect(ines, fixed_batch(ana, "lace", "A", size: 5), majors: 1), ["A-1"])
     path = "/batches/{batch.text_at("id")}/reworks/1/recheck"
     fault = fault_on("A-1", "minor")
     longest = findings_of(List.filled(2_000, fault)).pad_end(256 * 1_024)
@@ -332,9 +335,9 @@ test "a recheck's findings have the limits of an inspection's" with scenarios {
 
 test "two reworks at once give one, and so do two rechecks" with scenarios {
   with_cast(Cast { ana, ines, ivo } => {
-    batch = inspect(ines, fixed_lace(ana, "A"), majors: 1)
+    batch = inspect(ines, fixed_batch(ana, "lace", "A", size: 5), majors: 1)
     simulate(only: [], () => {
-      presented = tasks.map_index(2, n => present(ana, batch, numbered("A", n + 1)))
+      presented = tasks.map_index(2, n => present(ana, batch, tags("A", n + 1)))
       expect presented.map(reply => reply.status()).sorted() == [201, 409]
 
       (passed, failed) =
@@ -349,7 +352,7 @@ test "two reworks at once give one, and so do two rechecks" with scenarios {
 
 test "a ruling and a recheck at once take the label from no garment" with scenarios {
   with_cast(Cast { ana, ines, ivo } => {
-    batch = inspect(ines, fixed_lace(ana, "A"), majors: 1)
+    batch = inspect(ines, fixed_batch(ana, "lace", "A", size: 5), majors: 1)
     expect present(ana, batch, ["A-1", "A-2"]).status() == 201
       and appeal_by(ana, batch).status() == 201
     (ruled, rechecked) = simulate(only: [], () => {
@@ -374,7 +377,7 @@ fn major_and_all_faults(batch: scenarios.Reply) -> (Int, Int) {
 
 test "a missing garment fails its batch, and only a recheck gives it the label" with scenarios {
   with_cast(Cast { ana, ines, ivo } => {
-    (batch, all) = (fixed_lace(ana, "A", 20), numbered("A", 20))
+    (batch, all) = (fixed_batch(ana, "lace", "A", size: 20), tags("A", 20))
     gone = sample_of(ines, batch)[0]
     failed = inspect_with(ines, batch, [fault_on(gone, "missing")])
     expect failed.status() == 201 and failed.text_at("status") == "failed"
@@ -402,7 +405,7 @@ test "a missing garment fails its batch, and only a recheck gives it the label" 
 test "downgrading a missing garment's fault labels the others, and leaves its rework waiting"
     with scenarios {
   with_cast(Cast { ana, ines, ivo } => {
-    batch = fixed_lace(ana, "A", 20)
+    batch = fixed_batch(ana, "lace", "A", size: 20)
     [gone, flawed, ..] = sample_of(ines, batch) else panic("five are drawn")
     faults = [fault_on(gone, "missing"), fault_on(flawed, "minor")]
     expect inspect_with(ines, batch, faults).status() == 201
@@ -411,7 +414,7 @@ test "downgrading a missing garment's fault labels the others, and leaves its re
     ruled = ruling_by(ivo, batch, `{"is_upheld":true,"reason":"It was at a fair","downgrade":[0]}`)
     expect ruled.text_at("inspection.faults.0.severity") == "missing"
     expect major_and_all_faults(ruled) == (0, 2) and ruled.text_at("status") == "passed"
-    expect labels(ruled) == numbered("A", 20).filter(tag => tag != gone)
+    expect labels(ruled) == tags("A", 20).filter(tag => tag != gone)
     expect ruled.text_at("reworks.0.status") == "waiting"
   })
 }
@@ -419,7 +422,8 @@ test "downgrading a missing garment's fault labels the others, and leaves its re
 test "a garment that's missing at a recheck is neither cleared nor labelled by a ruling"
     with scenarios {
   with_cast(Cast { ana, ines, ivo } => {
-    (batch, all) = (inspect(ines, fixed_lace(ana, "A", 20), majors: 1), numbered("A", 20))
+    (batch, all) =
+      (inspect(ines, fixed_batch(ana, "lace", "A", size: 20), majors: 1), tags("A", 20))
     expect present(ana, batch, all[..10]).status() == 201 and appeal_by(ana, batch).status() == 201
     rechecked = recheck(ines, batch, 1, missing: ["A-1"])
     expect rechecked.status() == 201 and labels(rechecked) == all[1..10]

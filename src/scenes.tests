@@ -84,7 +84,10 @@ pub fn new_inspector(coordinator: TestClient, name: Str) -> Person {
   admit(coordinator, name, false, true)
 }
 
-pub fn tags(prefix: Str, count: Size) -> List<Text> { List.filled_by(count, n => "{prefix}-{n}") }
+// The tags from `prefix`-1 to `prefix`-`count`.
+pub fn tags(prefix: Str, count: Size) -> List<Text> {
+  List.filled_by(count, n => "{prefix}-{n + 1}")
+}
 
 pub fn declaration(technique: Str, garments: [Text]) -> Text {
   json.object().put("technique", technique).put("garments", garments).finish()
@@ -94,16 +97,6 @@ pub fn declaration(technique: Str, garments: [Text]) -> Text {
 pub fn fixed_batch(knitter: Person, technique: Str, prefix: Str, size: Size = 12) -> Reply {
   id = knitter.client.post("/batches", declaration(technique, tags(prefix, size))).text_at("id")
   knitter.client.post("/batches/{id}/fix", "")
-}
-
-// The tags from `prefix`-1 to `prefix`-`last`.
-pub fn numbered(prefix: Str, last: Size) -> List<Text> {
-  List.filled_by(last, n => "{prefix}-{n + 1}")
-}
-
-pub fn fixed_lace(knitter: Person, prefix: Str, size: Size = 5) -> Reply {
-  draft = knitter.client.post("/batches", declaration("lace", numbered(prefix, size)))
-  knitter.client.post("/batches/{draft.text_at("id")}/fix", "")
 }
 
 pub fn refusal(reply: Reply) -> (Int, Text) { (reply.status(), reply.text_at("error")) }
