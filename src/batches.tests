@@ -5,22 +5,22 @@ import server/scenarios { kill, start }
 import ./batch { Tag }
 import ./inspection { Inspection }
 import ./scenes {
-  appeal_by, declaration, dismiss_first, fault_on, findings_of, fixed_batch, inspect, labels,
-  new_inspector, new_member, Person, present, proposal_by, queued_ids, refusal, roles_json,
-  ruling_by, sample_of, shown_to, sign_up, tags, tags_at, take_out, undrawn, vote_by,
-  with_cooperative,
+  appeal_by, declaration, dismiss_first, draft_by, fault_on, fixed_batch, fixing_by, inspect,
+  inspect_with, labels, new_inspector, new_member, path_of, Person, present, proposal_by,
+  queued_ids, refusal, roles_json, ruling_by, sample_of, shown_to, sign_up, tags, tags_at, take_out,
+  undrawn, vote_by, with_cooperative,
 }
 import ./thresholds { GarmentCount, starting_thresholds, Thresholds }
 
 test "a member declares, amends and withdraws a draft" with scenarios {
   with_cooperative(coordinator => {
     ana = new_member(coordinator, "ana").client
-    id = ana.post("/batches", declaration("lace", ["A-1"])).text_at("id")
-    expect ana.put("/batches/{id}", declaration("cables", ["A-1", "A-2"])).status() == 200
-    expect ana.get("/batches/{id}").text_at("technique") == "cables"
+    path = path_of(ana.post("/batches", declaration("lace", ["A-1"])))
+    expect ana.put(path, declaration("cables", ["A-1", "A-2"])).status() == 200
+    expect ana.get(path).text_at("technique") == "cables"
     expect ana.get("/batches").json_at("batches.0.garments") == `["A-1","A-2"]`
-    expect ana.delete("/batches/{id}").status() == 204
-    expect ana.get("/batches/{id}").status() == 404
+    expect ana.delete(path).status() == 204
+    expect ana.get(path).status() == 404
   })
 }
 
@@ -47,16 +47,16 @@ test "only members declare, and only inspectors see another's batches" with scen
       expect outsider.client.post("/batches", lace).status() == 403
     }
 
-    id = ana.client.post("/batches", lace).text_at("id")
-    for path in ["/batches/{id}", "/batches?knitter={ana.id}"] {
+    draft = ana.client.post("/batches", lace)
+    for path in [path_of(draft), "/batches?knitter={ana.id}"] {
       expect [bo.client, coordinator].all(client => client.get(path).status() == 404)
-      expect ines.client.get(path).contains(id)
+      expect ines.client.get(path).contains(draft.text_at("id"))
     }
 
-    expect ines.client.put("/batches/{id}", lace).status() == 403
-    expect ines.client.delete("/batches/{id}").status() == 403
+    expect ines.client.put(path_of(draft), lace).status() == 403
+    expect ines.client.delete(path_of(draft)).status() == 403
     _ = coordinator.put("/people/{ines.id}/roles", roles_json(false, false))
-    expect ines.client.get("/batches/{id}").status() == 404
+    expect ines.client.get(path_of(draft)).status() == 404
   })
 }
 
@@ -66,7 +66,7 @@ test "a sample is drawn when the batch is fixed, and then nothing changes it" wi
     draft = ana.post("/batches", declaration("lace", tags("A", 50)))
     expect draft.text_at("status") == "draft" and draft.json_at("draw") == "null"
 
-    path = "/batches/{draft.text_at("id")}"
+    path = path_of(draft)
     fixed = ana.post("{path}/fix", "")
     sample = sample_of(ines, fixed)
     expect fixed.text_at("status") == "awaiting_inspection" and sample.size == 5
@@ -125,7 +125,7 @@ test "nothing that a knitter knows tells whether a check is coming, or of which 
 test "whatever fails, everyone who is shown a sample is shown the same one" with scenarios {
   with_cooperative(coordinator => {
     (ana, ines) = (new_member(coordinator, "ana").client, new_inspector(coordinator, "ines").client)
-    path = "/batches/{ana.post("/batches", declaration("lace", tags("A", 50))).text_at("id")}"
+    path = path_of(ana.post("/batches", declaration("lace", tags("A", 50))))
     replies = simulate(() => tasks.map_index(3, _ => (ana.post("{path}/fix", ""), ines.get(path))))
 
     final = ana.post("{path}/fix", "").json_at("draw")
@@ -142,7 +142,7 @@ test "whatever fails, everyone who is shown a sample is shown the same one" with
 test "an amendment that races with fixing is either sampled or refused" with scenarios {
   with_cooperative(coordinator => {
     (ana, ines) = (new_member(coordinator, "ana").client, new_inspector(coordinator, "ines"))
-    path = "/batches/{ana.post("/batches", declaration("lace", ["OLD"])).text_at("id")}"
+    path = path_of(ana.post("/batches", declaration("lace", ["OLD"])))
     (fixed, amended) = simulate(only: [], () => {
       tasks.all(() => ana.post("{path}/fix", ""), () => ana.put(path, declaration("lace", ["NEW"])))
     })
@@ -183,7 +183,7 @@ test "a knitter sees her sample only once it has been inspected" with scenarios 
     expect take_out(ana, batch, x).json_at("draw.sample") == "null"
     expect refusal(take_out(ana, batch, sample[0])) == (409, "in_sample")
     for _ in 0..2 {
-      fixed_again = ana.client.post("/batches/{batch.text_at("id")}/fix", "")
+      fixed_again = fixing_by(ana, batch)
       expect fixed_again.json_at("draw.sample") == "null"
       expect shown_to(ana, batch).json_at("draw.sample") == "null"
       expect ana.client.get("/batches").json_at("batches.0.draw.sample") == "null"
@@ -209,10 +209,8 @@ test "an inspector sees every waiting sample but her own" with scenarios {
     expect ana.client.get("/batches?knitter={ana.id}").json_at("batches.0.draw.sample") == "null"
     expect fixed_batch(ana, "lace", "C", size: 3).json_at("draw.sample") == "null"
 
-    path = "/batches/{batch.text_at("id")}/inspection"
     for tag in [sample_of(ines, batch)[0], x] {
-      expect refusal(ana.client.post(path, findings_of([fault_on(tag, "minor")])))
-        == (403, "own_work")
+      expect refusal(inspect_with(ana, batch, [fault_on(tag, "minor")])) == (403, "own_work")
     }
   })
 }
@@ -220,7 +218,7 @@ test "an inspector sees every waiting sample but her own" with scenarios {
 test "a repeated idempotency key shows no sample, even if an earlier release stored one"
     with scenarios {
   with_waiting_batch(Waiting { ana, ines, batch, x, .. } => {
-    path = "/batches/{batch.text_at("id")}"
+    path = path_of(batch)
     for (method, target) in [("POST", "{path}/fix"), ("DELETE", "{path}/garments/{x}")] {
       keyed = ana.client.with_header("idempotency-key", method)
       (first, repeat) = (keyed.call(method, target, ""), keyed.call(method, target, ""))
@@ -254,17 +252,15 @@ test "garments that are taken out get no label, and their tags stay in use" with
     passed = inspect(ines, batch)
     expect passed.text_at("status") == "passed" and labels(passed) == all_but([x, y])
     expect ana.client.get("/standings/lace").int_at("standing.good_run") == 1
-    expect refusal(ana.client.post("/batches", declaration("lace", [x]))) == (409, "tag_in_use")
-    expect bea.client.post("/batches", declaration("lace", [x])).status() == 201
+    expect refusal(draft_by(ana, "lace", [x])) == (409, "tag_in_use")
+    expect draft_by(bea, "lace", [x]).status() == 201
   })
 }
 
 test "no fault, rework or ruling reaches a garment that was taken out" with scenarios {
   with_waiting_batch(Waiting { coordinator, ana, ines, batch, x, .. } => {
     expect take_out(ana, batch, x).status() == 200
-    path = "/batches/{batch.text_at("id")}/inspection"
-    expect refusal(ines.client.post(path, findings_of([fault_on(x, "minor")])))
-      == (400, "not_sampled")
+    expect refusal(inspect_with(ines, batch, [fault_on(x, "minor")])) == (400, "not_sampled")
     expect inspect(ines, batch, majors: 1).text_at("status") == "failed"
     expect refusal(present(ana, batch, [x])) == (400, "not_in_batch")
     expect appeal_by(ana, batch).status() == 201
@@ -305,7 +301,7 @@ fn expect_not_waiting(ana: Person, batch: scenarios.Reply, status: Str) {
 test "nothing is taken out of a batch that isn't waiting" with scenarios {
   with_cooperative(coordinator => {
     (ana, ines) = (new_member(coordinator, "ana"), new_inspector(coordinator, "ines"))
-    expect_not_waiting(ana, ana.client.post("/batches", declaration("lace", ["D-1"])), "draft")
+    expect_not_waiting(ana, draft_by(ana, "lace", ["D-1"]), "draft")
     expect_not_waiting(
       ana,
       inspect(ines, fixed_batch(ana, "lace", "F", size: 6), majors: 1),
@@ -374,7 +370,7 @@ test "a knitter who tries to take everything out is left with the sample, still 
     code = if size == 1 { "batch_too_small" } else { "in_sample" }
     for tag in sample { expect refusal(take_out(ana, batch, tag)) == (409, code) }
 
-    kept = ana.client.post("/batches/{batch.text_at("id")}/fix", "")
+    kept = fixing_by(ana, batch)
     expect kept.json_at("draw") == batch.json_at("draw") and sample_of(ines, batch) == sample
     expect tags_at(kept, "garments").sorted() == sample.sorted()
     expect kept.text_at("status") == "awaiting_inspection" and labels(kept).is_empty()

@@ -2,8 +2,8 @@ import system
 import server/scenarios { anonymous, start }
 import ./main
 import ./scenes {
-  each_odd_login, fixed_batch, log_in, Person, roles_json, send_login, sign_up, with_cooperative,
-  with_server,
+  each_odd_login, fixed_batch, log_in, Person, roles_json, send_login, shown_to, sign_up,
+  with_cooperative, with_server,
 }
 
 fn restart_with(name: Str, password: Str) {
@@ -35,7 +35,7 @@ test "a new coordinator replaces the last, who keeps everything else" with scena
       for former in [rosa, log_in("coordinator")] {
         expect not is_in_office(former, ana)
         expect former.client.get("/me").body == shown
-        expect former.client.get("/batches/{batch.text_at("id")}").body == batch.body
+        expect shown_to(former, batch).body == batch.body
       }
     }
 

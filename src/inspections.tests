@@ -1,8 +1,9 @@
 import tasks
 import server/scenarios
 import ./scenes {
-  admit, appeal_by, declaration, dismiss_first, fixed_batch, inspect, new_inspector, new_member,
-  Person, queued_ids, ruling_by, sample_of, with_cooperative,
+  admit, appeal_by, dismiss_first, draft_by, fault_on, findings_of, fixed_batch, fixing_by, inspect,
+  inspect_with, new_inspector, new_member, path_of, Person, queued_ids, ruling_by, sample_of,
+  shown_to, with_cooperative,
 }
 
 test "a good batch gets the label, and a failed one tightens the next sample" with scenarios {
@@ -32,15 +33,9 @@ test "only another person who is an inspector records faults, and only in the sa
     expect inspect(ana, batch).text_at("error") == "own_work"
     expect inspect(bo, batch).text_at("error") == "not_an_inspector"
 
-    path = "/batches/{batch.text_at("id")}/inspection"
-    expect ines.client.post(path, "\{}").status() == 400
-    expect ines.client.post(path, `{"faults":[{"garment":"Z","severity":"minor"}]}`)
-        .text_at("error")
-      == "not_sampled"
-
-    draft = ana.client.post("/batches", declaration("lace", ["D"])).text_at("id")
-    expect ines.client.post("/batches/{draft}/inspection", `{"faults":[]}`).text_at("error")
-      == "not_waiting"
+    expect ines.client.post("{path_of(batch)}/inspection", "\{}").status() == 400
+    expect inspect_with(ines, batch, [fault_on("Z", "minor")]).text_at("error") == "not_sampled"
+    expect inspect(ines, draft_by(ana, "lace", ["D"])).text_at("error") == "not_waiting"
   })
 }
 
@@ -52,7 +47,7 @@ test "when two inspectors record the same batch, only one counts" with scenarios
     replies =
       simulate(only: [], () => tasks.map_index(2, i => inspect(inspectors[i], batch, majors: i)))
     expect replies.map(reply => reply.status()).sorted() == [201, 409]
-    kept = ana.client.get("/batches/{batch.text_at("id")}").body
+    kept = shown_to(ana, batch).body
     expect replies.any(reply => reply.body == kept)
   })
 }
@@ -85,13 +80,13 @@ test "findings may take 256 KiB, and longer ones leave the batch waiting" with s
   with_cooperative(coordinator => {
     ines = new_inspector(coordinator, "ines").client
     batch = fixed_batch(new_member(coordinator, "ana"), "lace", "A")
-    path = "/batches/{batch.text_at("id")}"
+    path = path_of(batch)
     fault = json.object()
       .put("garment", ines.get(path).text_at("draw.sample.0"))
       .put("severity", "minor")
       .put("note", "n".repeat(2_000))
       .finish()
-    longest = "\{\"faults\":[{List.filled(127, fault).join(",")}]}".pad_end(256 * 1_024)
+    longest = findings_of(List.filled(127, fault)).pad_end(256 * 1_024)
 
     expect ines.post("{path}/inspection", "{longest} ").status() == 413
     expect ines.get(path).text_at("status") == "awaiting_inspection"
@@ -125,12 +120,12 @@ test "a knitter can't have her bad batch inspected ahead of her good ones" with 
 
 test "a batch's turn comes from its first fixing, and not from its declaration" with scenarios {
   with_cooperative(coordinator => {
-    (ana, ines) = (new_member(coordinator, "ana").client, new_inspector(coordinator, "ines"))
-    ids = ["X", "Y", "Z"].map(tag => ana.post("/batches", declaration("lace", [tag])).text_at("id"))
-    (z, y) = (ana.post("/batches/{ids[2]}/fix", ""), ana.post("/batches/{ids[1]}/fix", ""))
-    expect ana.post("/batches/{ids[2]}/fix", "").body == z.body
+    (ana, ines) = (new_member(coordinator, "ana"), new_inspector(coordinator, "ines"))
+    drafts = ["X", "Y", "Z"].map(tag => draft_by(ana, "lace", [tag]))
+    (z, y) = (fixing_by(ana, drafts[2]), fixing_by(ana, drafts[1]))
+    expect fixing_by(ana, z).body == z.body
 
-    expect queued_ids(ines) == [ids[2], ids[1]]
+    expect queued_ids(ines) == [drafts[2].text_at("id"), drafts[1].text_at("id")]
     expect_held_up_by(inspect(ines, y), z)
     expect inspect(ines, z).status() == 201 and inspect(ines, y).status() == 201
   })
@@ -156,10 +151,7 @@ test "an inspection that has something else wrong with it is told that first" wi
     (ana, ines) = (admit(coordinator, "ana", true, true), new_inspector(coordinator, "ines"))
     (_, second) = (fixed_batch(ana, "lace", "A"), fixed_batch(ana, "lace", "B"))
     expect inspect(ana, second).text_at("error") == "own_work"
-
-    unsampled = `{"faults":[{"garment":"Z","severity":"minor"}]}`
-    refusal = ines.client.post("/batches/{second.text_at("id")}/inspection", unsampled)
-    expect refusal.text_at("error") == "not_sampled"
+    expect inspect_with(ines, second, [fault_on("Z", "minor")]).text_at("error") == "not_sampled"
   })
 }
 

@@ -4,9 +4,9 @@ import server/access_test { Customer }
 import server/request_search
 import server/scenarios
 import ./scenes {
-  appeal_by, proposal_by, vote_by, declaration, dismiss_first, ruling_by, findings_of, fixed_batch,
-  inspect, log_in, new_inspector, password_change, present, roles_json, sign_up, take_out, undrawn,
-  with_server,
+  appeal_by, declaration, dismiss_first, draft_by, findings_of, fixed_batch, inspect, log_in,
+  new_inspector, password_change, path_of, present, proposal_by, roles_json, ruling_by, sign_up,
+  take_out, undrawn, vote_by, with_server,
 }
 import ./thresholds { starting_thresholds }
 
@@ -30,7 +30,7 @@ fn set_up_knitter(name: Str) -> Customer {
     tag = "{prefix}F{n}-1"
     expect present(knitter, failed[n], [tag]).status() == 201
     hole = json.object().put("garment", tag).put("severity", "major").put("note", "A hole").finish()
-    path = "/batches/{failed[n].text_at("id")}/reworks/1/recheck"
+    path = "{path_of(failed[n])}/reworks/1/recheck"
     expect inspector.client.post(path, findings_of([hole])).status() == 201
   }
 
@@ -38,8 +38,8 @@ fn set_up_knitter(name: Str) -> Customer {
   waiting = fixed_batch(knitter, "lace", "{prefix}2")
   expect waiting.status() == 200
   expect take_out(knitter, waiting, undrawn(inspector, waiting)[0]).status() == 200
-  draft = knitter.client.post("/batches", declaration("lace", [prefix])).text_at("id")
-  expect knitter.client.put("/batches/{draft}", declaration("lace", [prefix])).status() == 200
+  draft = draft_by(knitter, "lace", [prefix])
+  expect knitter.client.put(path_of(draft), declaration("lace", [prefix])).status() == 200
   expect vote_by(knitter, proposal_by(knitter, starting_thresholds), true).status() == 200
   expect proposal_by(knitter, starting_thresholds).status() == 201
   spare = log_in(name).client

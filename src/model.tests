@@ -5,8 +5,9 @@ import json { Json }
 import random { Rng }
 import server/scenarios { Reply, kill, move_clock, start }
 import ./scenes {
-  appeal_by, declaration, new_inspector, new_member, Person, present, proposal_by, queued_ids,
-  ruling_by, shown_to, tags, take_out, vote_by, with_cooperative,
+  appeal_by, draft_by, fault_on, fixing_by, inspect_with, new_inspector, new_member, path_of,
+  Person, present, proposal_by, queued_ids, ruling_by, shown_to, tags, take_out, vote_by,
+  with_cooperative,
 }
 import ./thresholds { PassMark, Runs, Sampling, Thresholds }
 
@@ -234,9 +235,8 @@ data ShownDraw is Json { level: Text, sample: List<Text> }
 fn Model.fix_batch(edit self, cast: Cast, prefix: Str, edit rng: Rng) {
   // Most batches go to one history, so that it gets long.
   (knitter, technique) = (rng.below(4) / 3, techniques[rng.below(4) / 3])
-  (client, garments) = (cast.knitters[knitter].client, tags(prefix, rng.between(1, 12)))
-  id = client.post("/batches", declaration(technique, garments)).text_at("id")
-  reply = client.post("/batches/{id}/fix", "")
+  (person, garments) = (cast.knitters[knitter], tags(prefix, rng.between(1, 12)))
+  reply = fixing_by(person, draft_by(person, technique, garments))
   Thresholds { sampling, pass_mark, runs } = @thresholds
   if garments.size < sampling.smallest_batch {
     expect reply.text_at("error") == "batch_too_small"
@@ -301,11 +301,8 @@ fn Model.inspect(edit self, cast: Cast, edit rng: Rng) {
   (lot.stage, lot.runs) = (:inspected, @thresholds.runs)
   lot.went_missing.extend(missing_in(lot.flaws))
   lot.give_labels()
-  findings = json.object().put("faults", lot.flaws).finish()
-  expect_shown(
-    cast.inspector.client.post("/batches/{lot.reply.text_at("id")}/inspection", findings),
-    lot,
-  )
+  faults = lot.flaws.map(flaw => fault_on(flaw.garment, flaw.severity))
+  expect_shown(inspect_with(cast.inspector, lot.reply, faults), lot)
 }
 
 fn Model.appeal(edit self, cast: Cast, edit rng: Rng) {
@@ -394,7 +391,7 @@ fn Model.recheck(edit self, cast: Cast, edit rng: Rng) {
     recheck: Look { faults, cleared },
   }
 
-  path = "/batches/{lot.reply.text_at("id")}/reworks/{number}/recheck"
+  path = "{path_of(lot.reply)}/reworks/{number}/recheck"
   expect_shown(cast.inspector.client.post(path, json.object().put("faults", faults).finish()), lot)
   @rework_queue.retain(queued => queued != at)
 }
@@ -444,7 +441,7 @@ fn play(seed: Int, cast: Cast) {
 
   // Nothing that came later has changed a batch's draw or its labels.
   for lot in model.lots {
-    expect_shown(cast.knitters[lot.knitter].client.get("/batches/{lot.reply.text_at("id")}"), lot)
+    expect_shown(shown_to(cast.knitters[lot.knitter], lot.reply), lot)
     expect scenes.sample_of(cast.inspector, lot.reply) == lot.sample
   }
 }

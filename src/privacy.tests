@@ -3,9 +3,9 @@
 import server/scenarios { anonymous, Reply }
 import server/two_worlds
 import ./scenes {
-  appeal_by, declaration, dismiss_first, fixed_batch, inspect, log_in, new_inspector, new_member,
-  password_change, present, recheck, roles_json, ruling_by, take_out, undrawn, with_cooperative,
-  with_server, admit, fault_on, findings_of, sample_of,
+  admit, appeal_by, declaration, dismiss_first, draft_by, fault_on, findings_of, fixed_batch,
+  inspect, log_in, new_inspector, new_member, password_change, path_of, present, recheck,
+  roles_json, ruling_by, sample_of, take_out, undrawn, with_cooperative, with_server,
 }
 
 type Secret =
@@ -42,7 +42,7 @@ test "nobody but Ana and today's inspectors can tell anything of her batches" wi
     expect coordinator.put("/people/{former.id}/roles", roles_json(true, false)).status() == 200
     waiting = fixed_batch(ana, "lace", "C")
     spare = undrawn(ines, waiting)[0]
-    draft = path_of(ana.client.post("/batches", declaration("lace", ["D"])))
+    draft = path_of(draft_by(ana, "lace", ["D"]))
 
     (owner, outsiders) = (ana.client, [bo.client, former.client, coordinator, anonymous()])
     hidden = match secret {
@@ -91,8 +91,6 @@ test "nobody but Ana and today's inspectors can tell anything of her batches" wi
     )
   })
 }
-
-fn path_of(batch: Reply) -> Text { "/batches/{batch.text_at("id")}" }
 
 test "a former inspector can't see a batch again by repeating an idempotency key" with scenarios {
   with_cooperative(coordinator => {

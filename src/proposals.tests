@@ -1,8 +1,8 @@
 import tasks
 import server/scenarios { TestClient }
 import ./scenes {
-  declaration, fixed_batch, inspect, new_inspector, new_member, proposal_by, roles_json, shown_to,
-  sign_up, vote_by, with_cooperative,
+  draft_by, fixed_batch, fixing_by, inspect, new_inspector, new_member, proposal_by, roles_json,
+  shown_to, sign_up, vote_by, with_cooperative,
 }
 import ./thresholds { PassMark, RunLength, Runs, Sampling, starting_thresholds }
 
@@ -110,7 +110,6 @@ test "new thresholds leave alone what was already fixed or earned" with scenario
 
     later = inspect(ines, fixed_batch(ana, "cables", "C"), minors: 1)
     expect later.text_at("status") == "failed" and later.int_at("draw.sample.size") == 8
-    single = ana.client.post("/batches", declaration("lace", ["D"])).text_at("id")
-    expect ana.client.post("/batches/{single}/fix", "").text_at("error") == "batch_too_small"
+    expect fixing_by(ana, draft_by(ana, "lace", ["D"])).text_at("error") == "batch_too_small"
   })
 }

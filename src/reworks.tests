@@ -1,9 +1,10 @@
 import tasks
 import server/scenarios { kill, move_clock, start }
 import ./scenes {
-  admit, appeal_by, declaration, dismiss_first, fault_on, findings_of, fixed_batch, inspect, labels,
-  new_inspector, new_member, Person, present, proposal_by, queued_ids, recheck, refusal, roles_json,
-  ruling_by, sample_of, shown_to, tags, vote_by, with_cooperative,
+  admit, appeal_by, dismiss_first, draft_by, fault_on, findings_of, fixed_batch, inspect,
+  inspect_with, labels, new_inspector, new_member, path_of, Person, present, proposal_by,
+  queued_ids, recheck, refusal, roles_json, ruling_by, sample_of, shown_to, tags, vote_by,
+  with_cooperative,
 }
 import ./thresholds { PassMark, starting_thresholds, Thresholds }
 
@@ -13,10 +14,6 @@ fn lace_standing(knitter: Person) -> scenarios.Reply { knitter.client.get("/stan
 fn adopt(ana: Person, pass_mark: PassMark) {
   proposal = proposal_by(ana, Thresholds { ..starting_thresholds, pass_mark })
   expect vote_by(ana, proposal, true).text_at("status") == "adopted"
-}
-
-fn inspect_with(inspector: Person, batch: scenarios.Reply, faults: [Text]) -> scenarios.Reply {
-  inspector.client.post("/batches/{batch.text_at("id")}/inspection", findings_of(faults))
 }
 
 // The first garment is in the sample, since a batch of five is inspected whole.
@@ -38,7 +35,7 @@ fn with_cast(scene: fn(Cast)) {
 
 test "only an inspected batch can be reworked" with scenarios {
   with_cast(Cast { ana, ines, .. } => {
-    draft = ana.client.post("/batches", declaration("lace", ["D-1"]))
+    draft = draft_by(ana, "lace", ["D-1"])
     expect draft.json_at("reworks") == "[]"
     expect refusal(present(ana, draft, ["D-1"])) == (409, "not_inspected")
 
@@ -79,7 +76,8 @@ test "a rework is of different garments of the batch, waits alone, and is rechec
 
 test "a rework and its recheck are shown as they were sent" with scenarios {
   with_cast(Cast { ana, ines, .. } => {
-    path = "/batches/{inspect(ines, fixed_batch(ana, "lace", "A", size: 5), majors: 1).text_at("id")}/reworks"
+    batch = inspect(ines, fixed_batch(ana, "lace", "A", size: 5), majors: 1)
+    path = "{path_of(batch)}/reworks"
     too_long = json.object().put("garments", tags("A", 1)).put("note", "n".repeat(2_001))
     expect ana.client.post(path, too_long.finish()).status() == 400
 
@@ -190,7 +188,7 @@ test "reworks label a failed batch, and leave its status, tags and standing alon
     expect labels(second) == all and second.text_at("status") == "failed"
     expect second.json_at("inspection") == batch.json_at("inspection")
     expect lace_standing(ana).body == standing.body
-    expect refusal(ana.client.post("/batches", declaration("lace", ["A-3"]))) == (409, "tag_in_use")
+    expect refusal(draft_by(ana, "lace", ["A-3"])) == (409, "tag_in_use")
   })
 }
 
@@ -323,7 +321,7 @@ test "the garment that a passed batch left unlabelled can be reworked" with scen
 test "a recheck's findings have the limits of an inspection's" with scenarios {
   with_cast(Cast { ana, ines, .. } => {
     batch = present(ana, inspect(ines, fixed_batch(ana, "lace", "A", size: 5), majors: 1), ["A-1"])
-    path = "/batches/{batch.text_at("id")}/reworks/1/recheck"
+    path = "{path_of(batch)}/reworks/1/recheck"
     fault = fault_on("A-1", "minor")
     longest = findings_of(List.filled(2_000, fault)).pad_end(256 * 1_024)
 

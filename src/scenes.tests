@@ -93,22 +93,29 @@ pub fn declaration(technique: Str, garments: [Text]) -> Text {
   json.object().put("technique", technique).put("garments", garments).finish()
 }
 
+pub fn path_of(batch: Reply) -> Text { "/batches/{batch.text_at("id")}" }
+
+pub fn draft_by(knitter: Person, technique: Str, garments: [Text]) -> Reply {
+  knitter.client.post("/batches", declaration(technique, garments))
+}
+
+pub fn fixing_by(knitter: Person, batch: Reply) -> Reply {
+  knitter.client.post("{path_of(batch)}/fix", "")
+}
+
 // Declares and fixes a batch whose tags begin with `prefix`.
 pub fn fixed_batch(knitter: Person, technique: Str, prefix: Str, size: Size = 12) -> Reply {
-  id = knitter.client.post("/batches", declaration(technique, tags(prefix, size))).text_at("id")
-  knitter.client.post("/batches/{id}/fix", "")
+  fixing_by(knitter, draft_by(knitter, technique, tags(prefix, size)))
 }
 
 pub fn refusal(reply: Reply) -> (Int, Text) { (reply.status(), reply.text_at("error")) }
 
-pub fn shown_to(person: Person, batch: Reply) -> Reply {
-  person.client.get("/batches/{batch.text_at("id")}")
-}
+pub fn shown_to(person: Person, batch: Reply) -> Reply { person.client.get(path_of(batch)) }
 
 pub fn labels(batch: Reply) -> List<Text> { tags_at(batch, "may_label") }
 
 pub fn take_out(knitter: Person, batch: Reply, tag: Str) -> Reply {
-  knitter.client.delete("/batches/{batch.text_at("id")}/garments/{tag}")
+  knitter.client.delete("{path_of(batch)}/garments/{tag}")
 }
 
 pub fn tags_at(reply: Reply, path: Str) -> List<Text> {
@@ -135,26 +142,30 @@ pub fn fault_on(garment: Str, severity: Str) -> Text {
 
 pub fn findings_of(faults: [Text]) -> Text { "\{\"faults\":[{faults.join(",")}]}" }
 
+pub fn inspect_with(inspector: Person, batch: Reply, faults: [Text]) -> Reply {
+  inspector.client.post("{path_of(batch)}/inspection", findings_of(faults))
+}
+
 // Records faults on the sample's first garment, with the major ones first.
 pub fn inspect(inspector: Person, batch: Reply, majors: Size = 0, minors: Size = 0) -> Reply {
   severities = List.filled<Text>(majors, "major") + List.filled<Text>(minors, "minor")
   faults = severities.map(severity => fault_on(sample_of(inspector, batch)[0], severity))
-  inspector.client.post("/batches/{batch.text_at("id")}/inspection", findings_of(faults))
+  inspect_with(inspector, batch, faults)
 }
 
 pub fn appeal_by(knitter: Person, batch: Reply) -> Reply {
-  knitter.client.post("/batches/{batch.text_at("id")}/appeal", `{"reason":"Please look again"}`)
+  knitter.client.post("{path_of(batch)}/appeal", `{"reason":"Please look again"}`)
 }
 
 pub const dismiss_first = `{"is_upheld":true,"reason":"It's part of the pattern","dismiss":[0]}`
 
 pub fn ruling_by(inspector: Person, batch: Reply, ruling: Str) -> Reply {
-  inspector.client.post("/batches/{batch.text_at("id")}/ruling", ruling)
+  inspector.client.post("{path_of(batch)}/ruling", ruling)
 }
 
 pub fn present(knitter: Person, batch: Reply, garments: [Text]) -> Reply {
   body = json.object().put("garments", garments).finish()
-  knitter.client.post("/batches/{batch.text_at("id")}/reworks", body)
+  knitter.client.post("{path_of(batch)}/reworks", body)
 }
 
 // Records one fault on each garment that's named.
@@ -169,10 +180,7 @@ pub fn recheck(
   faults = major.map(garment => fault_on(garment, "major"))
     + minor.map(garment => fault_on(garment, "minor"))
     + missing.map(garment => fault_on(garment, "missing"))
-  inspector.client.post(
-    "/batches/{batch.text_at("id")}/reworks/{number}/recheck",
-    findings_of(faults),
-  )
+  inspector.client.post("{path_of(batch)}/reworks/{number}/recheck", findings_of(faults))
 }
 
 pub fn proposal_by(member: Person, thresholds: Thresholds) -> Reply {

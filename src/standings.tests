@@ -1,6 +1,6 @@
 import server/scenarios
 import ./scenes {
-  declaration, Person, fixed_batch, inspect, new_inspector, new_member, proposal_by, roles_json,
+  draft_by, fixed_batch, inspect, new_inspector, new_member, Person, proposal_by, roles_json,
   vote_by, with_cooperative,
 }
 import ./ladder { GoodRun }
@@ -100,9 +100,7 @@ fn gets_to_self_label(
   inspector: Person,
   edit waiting: List<scenarios.Reply>,
 ) -> Bool {
-  if knitter.client.post("/batches", declaration("lace", ["TRIAL"])).status() == 403 {
-    return false
-  }
+  if draft_by(knitter, "lace", ["TRIAL"]).status() == 403 { return false }
 
   for n in 0..5 {
     batch = fixed_batch(knitter, "lace", "TRIAL{n}")
