@@ -1,8 +1,8 @@
 import tasks
 import server/scenarios
 import ./scenes {
-  admit, appeal_by, dismiss_first, fixed_batch, inspect, new_inspector, new_member, ruling_by,
-  with_cooperative,
+  admit, appeal_by, dismiss_first, fixed_batch, inspect, lace_report, new_inspector, new_member,
+  ruling_by, with_cooperative,
 }
 
 test "an upheld appeal also gives credit for the good batches since" with scenarios {
@@ -13,7 +13,7 @@ test "an upheld appeal also gives credit for the good batches since" with scenar
     for n in 0..4 { _ = inspect(ines, fixed_batch(ana, "lace", "B{n}")) }
 
     expect appeal_by(ana, wrong).status() == 201
-    expect ana.client.get("/standings/lace").json_at("evidence.0.standing_after")
+    expect lace_report(ana).json_at("evidence.0.standing_after")
       == `{"level":"normal","good_run":1}`
     expect ivo.client.get("/queue/appeals").text_at("batches.0.id") == wrong.text_at("id")
 
@@ -22,7 +22,7 @@ test "an upheld appeal also gives credit for the good batches since" with scenar
     expect ruled.text_at("inspection.faults.0.severity") == "major"
     expect ruled.text_at("inspection.faults.0.correction") == "downgraded"
 
-    report = ana.client.get("/standings/lace")
+    report = lace_report(ana)
     expect report.text_at("standing.level") == "self_labelling"
     expect report.text_at("evidence.4.appeal.ruling.inspector") == ivo.id
     expect ivo.client.get("/queue/appeals").int_at("batches.size") == 0
@@ -50,7 +50,7 @@ test "a knitter appeals once, and a third person's ruling is final" with scenari
       == "failed"
     expect ruling_by(ivo, batch, dismiss_first).text_at("error") == "no_open_appeal"
     expect appeal_by(ana, batch).text_at("error") == "already_appealed"
-    expect ana.client.get("/standings/lace").text_at("standing.level") == "tightened"
+    expect lace_report(ana).text_at("standing.level") == "tightened"
   })
 }
 
@@ -93,7 +93,7 @@ test "two rulings and an inspection at once give one ruling and the right standi
     })
 
     expect [upheld.status(), rejected.status()].sorted() == [201, 409] and inspected.status() == 201
-    report = ana.client.get("/standings/lace")
+    report = lace_report(ana)
     expect (report.text_at("standing.level"), report.int_at("standing.good_run"))
       == if upheld.status() == 201 { ("normal", 2) } else { ("tightened", 1) }
   })

@@ -5,10 +5,10 @@ import server/scenarios { kill, start }
 import ./batch { Tag }
 import ./inspection { Inspection }
 import ./scenes {
-  appeal_by, declaration, dismiss_first, draft_by, fault_on, fixed_batch, fixing_by, inspect,
-  inspect_with, labels, new_inspector, new_member, path_of, Person, present, proposal_by,
-  queued_ids, refusal, roles_json, ruling_by, sample_of, shown_to, sign_up, tags, tags_at, take_out,
-  undrawn, vote_by, with_cooperative,
+  adopt, appeal_by, Cast, declaration, dismiss_first, draft_by, fault_on, fixed_batch, fixing_by,
+  give_roles, inspect, inspect_with, labels, lace_report, new_inspector, new_member, path_of,
+  Person, present, queued_ids, refusal, roles_json, ruling_by, sample_of, shown_to, sign_up, tags,
+  tags_at, take_out, undrawn, with_cast, with_cooperative,
 }
 import ./thresholds { GarmentCount, starting_thresholds, Thresholds }
 
@@ -156,28 +156,16 @@ test "an amendment that races with fixing is either sampled or refused" with sce
 
 // ## Who sees the sample
 
-// Ana's batch of A-1 to A-20, just fixed. `x` and `y` are its first and last undrawn tags.
-data Waiting {
-  coordinator: scenarios.TestClient,
-  ana: Person,
-  bea: Person,
-  ines: Person,
-  batch: scenarios.Reply,
-  x: Text,
-  y: Text,
-}
-
-fn with_waiting_batch(scene: fn(Waiting)) {
-  with_cooperative(coordinator => {
-    (ana, bea) = (new_member(coordinator, "ana"), new_member(coordinator, "bea"))
-    (ines, batch) = (new_inspector(coordinator, "ines"), fixed_batch(ana, "lace", "A", size: 20))
-    spare = undrawn(ines, batch)
-    scene(Waiting { coordinator, ana, bea, ines, batch, x: spare[0], y: spare[14] })
-  })
+// Fixes a lace batch of A-1 to A-20, and returns it with its first and last undrawn tags.
+fn batch_with_spares(knitter: Person, inspector: Person) -> (scenarios.Reply, Text, Text) {
+  batch = fixed_batch(knitter, "lace", "A", size: 20)
+  spare = undrawn(inspector, batch)
+  (batch, spare[0], spare[14])
 }
 
 test "a knitter sees her sample only once it has been inspected" with scenarios {
-  with_waiting_batch(Waiting { ana, ines, batch, x, .. } => {
+  with_cast(Cast { ana, ines, .. } => {
+    (batch, x, _) = batch_with_spares(ana, ines)
     sample = sample_of(ines, batch)
     expect batch.json_at("draw.sample") == "null" and sample.size == 5
     expect take_out(ana, batch, x).json_at("draw.sample") == "null"
@@ -199,8 +187,9 @@ test "a knitter sees her sample only once it has been inspected" with scenarios 
 }
 
 test "an inspector sees every waiting sample but her own" with scenarios {
-  with_waiting_batch(Waiting { coordinator, ana, bea, ines, batch, x, .. } => {
-    expect coordinator.put("/people/{ana.id}/roles", roles_json(true, true)).status() == 200
+  with_cast(Cast { coordinator, ana, bea, ines, .. } => {
+    (batch, x, _) = batch_with_spares(ana, ines)
+    give_roles(coordinator, ana, true, true)
     expect fixed_batch(bea, "lace", "B", size: 20).status() == 200
 
     queue = ana.client.get("/queue/inspections")
@@ -217,7 +206,8 @@ test "an inspector sees every waiting sample but her own" with scenarios {
 
 test "a repeated idempotency key shows no sample, even if an earlier release stored one"
     with scenarios {
-  with_waiting_batch(Waiting { ana, ines, batch, x, .. } => {
+  with_cast(Cast { ana, ines, .. } => {
+    (batch, x, _) = batch_with_spares(ana, ines)
     path = path_of(batch)
     for (method, target) in [("POST", "{path}/fix"), ("DELETE", "{path}/garments/{x}")] {
       keyed = ana.client.with_header("idempotency-key", method)
@@ -237,7 +227,8 @@ test "a repeated idempotency key shows no sample, even if an earlier release sto
 fn all_but(gone: [Text]) -> List<Text> { tags("A", 20).filter(tag => not gone.has(tag)) }
 
 test "garments that are taken out get no label, and their tags stay in use" with scenarios {
-  with_waiting_batch(Waiting { ana, bea, ines, batch, x, y, .. } => {
+  with_cast(Cast { ana, bea, ines, .. } => {
+    (batch, x, y) = batch_with_spares(ana, ines)
     sample = sample_of(ines, batch)
     expect take_out(ana, batch, y).status() == 200
     smaller = take_out(ana, batch, x)
@@ -251,26 +242,27 @@ test "garments that are taken out get no label, and their tags stay in use" with
 
     passed = inspect(ines, batch)
     expect passed.text_at("status") == "passed" and labels(passed) == all_but([x, y])
-    expect ana.client.get("/standings/lace").int_at("standing.good_run") == 1
+    expect lace_report(ana).int_at("standing.good_run") == 1
     expect refusal(draft_by(ana, "lace", [x])) == (409, "tag_in_use")
     expect draft_by(bea, "lace", [x]).status() == 201
   })
 }
 
 test "no fault, rework or ruling reaches a garment that was taken out" with scenarios {
-  with_waiting_batch(Waiting { coordinator, ana, ines, batch, x, .. } => {
+  with_cast(Cast { ana, ines, ivo, .. } => {
+    (batch, x, _) = batch_with_spares(ana, ines)
     expect take_out(ana, batch, x).status() == 200
     expect refusal(inspect_with(ines, batch, [fault_on(x, "minor")])) == (400, "not_sampled")
     expect inspect(ines, batch, majors: 1).text_at("status") == "failed"
     expect refusal(present(ana, batch, [x])) == (400, "not_in_batch")
     expect appeal_by(ana, batch).status() == 201
-    expect labels(ruling_by(new_inspector(coordinator, "ivo"), batch, dismiss_first))
-      == all_but([x])
+    expect labels(ruling_by(ivo, batch, dismiss_first)) == all_but([x])
   })
 }
 
 test "only its knitter takes a garment out, once, and while a member" with scenarios {
-  with_waiting_batch(Waiting { coordinator, ana, bea, ines, batch, x, y } => {
+  with_cast(Cast { coordinator, ana, bea, ines, .. } => {
+    (batch, x, y) = batch_with_spares(ana, ines)
     for tag in [x, sample_of(ines, batch)[0], "Z-1", "no_tag"] {
       expect take_out(bea, batch, tag).status() == 404
       expect refusal(take_out(ines, batch, tag)) == (403, "not_yours")
@@ -283,7 +275,7 @@ test "only its knitter takes a garment out, once, and while a member" with scena
     expect take_out(ana, batch, x).status() == 200
     expect take_out(ana, batch, x).status() == 404
 
-    expect coordinator.put("/people/{ana.id}/roles", roles_json(false, false)).status() == 200
+    give_roles(coordinator, ana, false, false)
     expect refusal(take_out(ana, batch, y)) == (403, "not_a_member")
     expect tags_at(shown_to(ana, batch), "taken_out") == [x]
   })
@@ -322,18 +314,17 @@ test "nothing is taken out of a batch that isn't waiting" with scenarios {
   })
 }
 
-fn adopt_smallest_batch(ana: Person, bea: Person, size: GarmentCount) {
+fn with_smallest_batch(size: GarmentCount) -> Thresholds {
   var larger = starting_thresholds
   larger.sampling.smallest_batch = size
-  proposal = proposal_by(ana, larger)
-  expect vote_by(ana, proposal, true).status() == 200
-  expect vote_by(bea, proposal, true).text_at("status") == "adopted"
+  larger
 }
 
 test "taking out stops at the smallest size in force, and a batch that's already smaller still counts"
     with scenarios {
-  with_waiting_batch(Waiting { ana, bea, ines, batch, x, y, .. } => {
-    adopt_smallest_batch(ana, bea, 19)
+  with_cast(Cast { ana, bea, ines, .. } => {
+    (batch, x, y) = batch_with_spares(ana, ines)
+    adopt([ana, bea], with_smallest_batch(19))
     expect take_out(ana, batch, x).status() == 200
     refused = take_out(ana, batch, y)
     expect refused.status() == 409 and refused.text_at("error") == "batch_too_small"
@@ -342,14 +333,15 @@ test "taking out stops at the smallest size in force, and a batch that's already
     expect take_out(ana, batch, "Z-1").status() == 404
     expect tags_at(shown_to(ana, batch), "taken_out") == [x]
 
-    adopt_smallest_batch(ana, bea, 30)
+    adopt([ana, bea], with_smallest_batch(30))
     expect labels(inspect(ines, batch)) == all_but([x])
-    expect ana.client.get("/standings/lace").int_at("standing.good_run") == 1
+    expect lace_report(ana).int_at("standing.good_run") == 1
   })
 }
 
 test "a batch keeps its place in the queue" with scenarios {
-  with_waiting_batch(Waiting { ana, bea, ines, batch, x, .. } => {
+  with_cast(Cast { ana, bea, ines, .. } => {
+    (batch, x, _) = batch_with_spares(ana, ines)
     later = fixed_batch(bea, "lace", "B", size: 5)
     expect take_out(ana, batch, x).status() == 200
     expect queued_ids(ines) == [batch.text_at("id"), later.text_at("id")]
@@ -379,7 +371,8 @@ test "a knitter who tries to take everything out is left with the sample, still 
 }
 
 test "garments that are taken out at once each leave once" with scenarios {
-  with_waiting_batch(Waiting { ana, batch, x, y, .. } => {
+  with_cast(Cast { ana, ines, .. } => {
+    (batch, x, y) = batch_with_spares(ana, ines)
     replies = simulate(only: [], () => tasks.map([x, y, x], tag => take_out(ana, batch, tag)))
     expect replies.map(reply => reply.status()).sorted() == [200, 200, 404]
 
@@ -391,7 +384,8 @@ test "garments that are taken out at once each leave once" with scenarios {
 
 test "a garment that's taken out during its batch's inspection either leaves or gets the label"
     with scenarios {
-  with_waiting_batch(Waiting { ana, ines, batch, x, .. } => {
+  with_cast(Cast { ana, ines, .. } => {
+    (batch, x, _) = batch_with_spares(ana, ines)
     (taken, passed) = simulate(only: [], () => {
       tasks.all(() => take_out(ana, batch, x), () => inspect(ines, batch))
     })

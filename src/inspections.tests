@@ -2,8 +2,8 @@ import tasks
 import server/scenarios
 import ./scenes {
   admit, appeal_by, dismiss_first, draft_by, fault_on, findings_of, fixed_batch, fixing_by, inspect,
-  inspect_with, new_inspector, new_member, path_of, Person, queued_ids, ruling_by, sample_of,
-  shown_to, with_cooperative,
+  inspect_with, lace_report, lace_standing, new_inspector, new_member, path_of, queued_ids,
+  ruling_by, sample_of, shown_to, with_cooperative,
 }
 
 test "a good batch gets the label, and a failed one tightens the next sample" with scenarios {
@@ -99,17 +99,12 @@ fn expect_held_up_by(refusal: scenarios.Reply, next: scenarios.Reply) {
   expect refusal.text_at("message").contains(next.text_at("id"))
 }
 
-fn lace_standing(knitter: Person) -> (Text, Int) {
-  report = knitter.client.get("/standings/lace")
-  (report.text_at("standing.level"), report.int_at("standing.good_run"))
-}
-
 test "a knitter can't have her bad batch inspected ahead of her good ones" with scenarios {
   with_cooperative(coordinator => {
     (ana, ines) = (new_member(coordinator, "ana"), new_inspector(coordinator, "ines"))
     batches = List.filled_by(9, n => fixed_batch(ana, "lace", "B{n}", size: 20))
     expect_held_up_by(inspect(ines, batches[8], majors: 1), batches[0])
-    report = ana.client.get("/standings/lace")
+    report = lace_report(ana)
     expect report.int_at("standing.batches_waiting") == 9 and report.json_at("evidence") == "[]"
 
     for batch in batches[..8] { expect inspect(ines, batch).status() == 201 }
@@ -166,7 +161,7 @@ test "batches that are fixed at once, and inspected at once, count as the queue 
       accepted = replies.count(reply => reply.status() == 201)
       expect accepted >= 1 and replies.count(reply => reply.status() == 409) == 3 - accepted
 
-      report = ana.client.get("/standings/lace")
+      report = lace_report(ana)
       counted = List.filled_by(accepted, at => report.text_at("evidence.{at}.batch")).reversed()
       expect counted + queued_ids(ines) == queue
     })

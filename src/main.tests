@@ -4,8 +4,8 @@ import server/access_test { Customer }
 import server/request_search
 import server/scenarios
 import ./scenes {
-  appeal_by, declaration, dismiss_first, draft_by, findings_of, fixed_batch, inspect, log_in,
-  new_inspector, password_change, path_of, present, proposal_by, roles_json, ruling_by, sign_up,
+  appeal_by, declaration, dismiss_first, draft_by, findings_of, fixed_batch, give_roles, inspect,
+  log_in, new_inspector, password_change, path_of, present, proposal_by, ruling_by, sign_up,
   take_out, undrawn, vote_by, with_server,
 }
 import ./thresholds { starting_thresholds }
@@ -14,7 +14,7 @@ import ./thresholds { starting_thresholds }
 fn set_up_knitter(name: Str) -> Customer {
   expect password_change(sign_up(name).client, "{name} password", "{name} password").status() == 200
   (coordinator, knitter) = (log_in("coordinator").client, log_in(name))
-  expect coordinator.put("/people/{knitter.id}/roles", roles_json(true, false)).status() == 200
+  give_roles(coordinator, knitter, true, false)
   expect coordinator.put("/techniques/lace", `{"name":"Lace"}`).status() == 200
   (inspector, prefix) = (new_inspector(coordinator, "inspector-{name[..1]}"), name.upper_ascii())
   judge = new_inspector(coordinator, "judge-{name[..1]}")

@@ -5,9 +5,8 @@ import json { Json }
 import random { Rng }
 import server/scenarios { Reply, kill, move_clock, start }
 import ./scenes {
-  appeal_by, draft_by, fault_on, fixing_by, inspect_with, new_inspector, new_member, path_of,
-  Person, present, proposal_by, queued_ids, ruling_by, shown_to, tags, take_out, vote_by,
-  with_cooperative,
+  adopt, appeal_by, Cast, draft_by, fault_on, fixing_by, inspect_with, path_of, Person, present,
+  queued_ids, ruling_by, shown_to, tags, take_out, with_cast,
 }
 import ./thresholds { PassMark, Runs, Sampling, Thresholds }
 
@@ -206,7 +205,8 @@ fn Model.any_lot(self, edit rng: Rng, is_wanted: fn(Lot) -> Bool) -> Size? {
 
 // ## The steps, each taken in both
 
-data Cast { knitters: List<Person>, inspector: Person, judge: Person }
+// Ines inspects and rechecks their batches, and Ivo rules.
+fn Cast.knitters(self) -> List<Person> { [@ana, @bea] }
 
 fn adopt_any_thresholds(cast: Cast, edit rng: Rng) -> Thresholds {
   (normal_sample, major_faults_per_100) = (rng.between(2, 5), [0, 0, 25, 50][rng.below(4)])
@@ -224,9 +224,7 @@ fn adopt_any_thresholds(cast: Cast, edit rng: Rng) -> Thresholds {
     runs: Runs { to_normal: rng.between(1, 3), to_self_labelling: rng.between(1, 3) },
   }
 
-  proposal = proposal_by(cast.knitters[0], thresholds)
-  expect cast.knitters.map(member => vote_by(member, proposal, true).text_at("status"))
-    == ["open", "adopted"]
+  adopt(cast.knitters(), thresholds)
   thresholds
 }
 
@@ -235,7 +233,7 @@ data ShownDraw is Json { level: Text, sample: List<Text> }
 fn Model.fix_batch(edit self, cast: Cast, prefix: Str, edit rng: Rng) {
   // Most batches go to one history, so that it gets long.
   (knitter, technique) = (rng.below(4) / 3, techniques[rng.below(4) / 3])
-  (person, garments) = (cast.knitters[knitter], tags(prefix, rng.between(1, 12)))
+  (person, garments) = (cast.knitters()[knitter], tags(prefix, rng.between(1, 12)))
   reply = fixing_by(person, draft_by(person, technique, garments))
   Thresholds { sampling, pass_mark, runs } = @thresholds
   if garments.size < sampling.smallest_batch {
@@ -244,8 +242,7 @@ fn Model.fix_batch(edit self, cast: Cast, prefix: Str, edit rng: Rng) {
   }
 
   standing = @report(knitter, technique).standing
-  ShownDraw { level, sample } =
-    json.decode<ShownDraw>(shown_to(cast.inspector, reply).json_at("draw"))
+  ShownDraw { level, sample } = json.decode<ShownDraw>(shown_to(cast.ines, reply).json_at("draw"))
   expect level == standing.level
   if sample.is_empty() {
     expect standing.may_self_label
@@ -267,7 +264,7 @@ fn Model.take_garment_out(edit self, cast: Cast, edit rng: Rng) {
   edit lot = @lots[at]
   declared = lot.garments + lot.taken_out
   garment = declared[rng.below(declared.size)]
-  reply = take_out(cast.knitters[lot.knitter], lot.reply, garment)
+  reply = take_out(cast.knitters()[lot.knitter], lot.reply, garment)
   if lot.refusal_to_take_out(garment, @thresholds.sampling.smallest_batch) is some(code) {
     expect reply.text_at("error") == code
     return
@@ -289,7 +286,7 @@ fn Model.inspect(edit self, cast: Cast, edit rng: Rng) {
   Lot { knitter, technique, reply, .. } = @lots[presented]
   at = @lots.find_where(lot => lot.waits_in(knitter, technique)) else panic("one is waiting")
   if at != presented {
-    refusal = scenes.inspect(cast.inspector, reply)
+    refusal = scenes.inspect(cast.ines, reply)
     expect refusal.status() == 409 and refusal.contains(@lots[at].reply.text_at("id"))
   }
 
@@ -302,14 +299,14 @@ fn Model.inspect(edit self, cast: Cast, edit rng: Rng) {
   lot.went_missing.extend(missing_in(lot.flaws))
   lot.give_labels()
   faults = lot.flaws.map(flaw => fault_on(flaw.garment, flaw.severity))
-  expect_shown(inspect_with(cast.inspector, lot.reply, faults), lot)
+  expect_shown(inspect_with(cast.ines, lot.reply, faults), lot)
 }
 
 fn Model.appeal(edit self, cast: Cast, edit rng: Rng) {
   at = @any_lot(edit rng, lot => lot.stage is :inspected and not lot.flaws.is_empty()) else return
   edit lot = @lots[at]
   lot.stage = :appealed
-  expect_shown(appeal_by(cast.knitters[lot.knitter], lot.reply), lot)
+  expect_shown(appeal_by(cast.knitters()[lot.knitter], lot.reply), lot)
 }
 
 fn Model.rule(edit self, cast: Cast, edit rng: Rng) {
@@ -335,7 +332,7 @@ fn Model.rule(edit self, cast: Cast, edit rng: Rng) {
     .finish()
   (lot.stage, lot.flaws) = (:ruled, true_flaws)
   lot.give_labels()
-  expect_shown(ruling_by(cast.judge, lot.reply, ruling), lot)
+  expect_shown(ruling_by(cast.ivo, lot.reply, ruling), lot)
   if not lot.has_waiting_rework() { @rework_queue.retain(queued => queued != at) }
 }
 
@@ -359,7 +356,7 @@ fn Model.present_rework(edit self, cast: Cast, edit rng: Rng) {
   rng.shuffle(edit garments)
   garments.truncate(rng.between(1, garments.size))
 
-  reply = present(cast.knitters[lot.knitter], lot.reply, garments)
+  reply = present(cast.knitters()[lot.knitter], lot.reply, garments)
   if lot.refusal_to_rework(garments) is some(code) {
     expect reply.text_at("error") == code
     return
@@ -392,7 +389,7 @@ fn Model.recheck(edit self, cast: Cast, edit rng: Rng) {
   }
 
   path = "{path_of(lot.reply)}/reworks/{number}/recheck"
-  expect_shown(cast.inspector.client.post(path, json.object().put("faults", faults).finish()), lot)
+  expect_shown(cast.ines.client.post(path, json.object().put("faults", faults).finish()), lot)
   @rework_queue.retain(queued => queued != at)
 }
 
@@ -426,23 +423,23 @@ fn play(seed: Int, cast: Cast) {
       }
     }
 
-    for knitter, person in cast.knitters {
+    for knitter, person in cast.knitters() {
       for technique in techniques {
         shown = person.client.get("/standings/{technique}?limit=200")
         expect json.decode<Report>(shown.body) == model.report(knitter, technique)
       }
     }
 
-    expect queued_ids(cast.inspector)
+    expect queued_ids(cast.ines)
       == model.lots.filter(lot => lot.stage is :waiting).map(lot => lot.reply.text_at("id"))
-    expect queued_ids(cast.inspector, "reworks")
+    expect queued_ids(cast.ines, "reworks")
       == model.rework_queue.map(at => model.lots[at].reply.text_at("id"))
   }
 
   // Nothing that came later has changed a batch's draw or its labels.
   for lot in model.lots {
-    expect_shown(shown_to(cast.knitters[lot.knitter], lot.reply), lot)
-    expect scenes.sample_of(cast.inspector, lot.reply) == lot.sample
+    expect_shown(shown_to(cast.knitters()[lot.knitter], lot.reply), lot)
+    expect scenes.sample_of(cast.ines, lot.reply) == lot.sample
   }
 }
 
@@ -450,11 +447,5 @@ test "standings, evidence and labels agree with a plain model through appeals, r
   seed: Int,
 ) with scenarios {
   set_time_limit(5m)
-  with_cooperative(coordinator => {
-    play(seed, Cast {
-      knitters: [new_member(coordinator, "ana"), new_member(coordinator, "bo")],
-      inspector: new_inspector(coordinator, "ines"),
-      judge: new_inspector(coordinator, "ivo"),
-    })
-  })
+  with_cast(cast => play(seed, cast))
 }

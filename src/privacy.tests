@@ -4,8 +4,8 @@ import server/scenarios { anonymous, Reply }
 import server/two_worlds
 import ./scenes {
   admit, appeal_by, declaration, dismiss_first, draft_by, fault_on, findings_of, fixed_batch,
-  inspect, log_in, new_inspector, new_member, password_change, path_of, present, recheck,
-  roles_json, ruling_by, sample_of, take_out, undrawn, with_cooperative, with_server,
+  give_roles, inspect, log_in, new_inspector, new_member, password_change, path_of, present,
+  recheck, ruling_by, sample_of, take_out, undrawn, with_cooperative, with_server,
 }
 
 type Secret =
@@ -39,7 +39,7 @@ test "nobody but Ana and today's inspectors can tell anything of her batches" wi
     )
     expect appeal_by(ana, appealed).status() == 201
     expect present(ana, appealed, ["B-1"]).status() == 201
-    expect coordinator.put("/people/{former.id}/roles", roles_json(true, false)).status() == 200
+    give_roles(coordinator, former, true, false)
     waiting = fixed_batch(ana, "lace", "C")
     spare = undrawn(ines, waiting)[0]
     draft = path_of(draft_by(ana, "lace", ["D"]))
@@ -100,7 +100,7 @@ test "a former inspector can't see a batch again by repeating an idempotency key
     recorded = keyed.post(path, `{"faults":[]}`)
     expect recorded.contains("SECRET") and keyed.post(path, `{"faults":[]}`).body == recorded.body
 
-    expect coordinator.put("/people/{ines.id}/roles", roles_json(true, false)).status() == 200
+    give_roles(coordinator, ines, true, false)
     expect not keyed.post(path, `{"faults":[]}`).contains("SECRET")
   })
 }

@@ -1,8 +1,8 @@
 import tasks
 import server/scenarios { TestClient }
 import ./scenes {
-  draft_by, fixed_batch, fixing_by, inspect, new_inspector, new_member, proposal_by, roles_json,
-  shown_to, sign_up, vote_by, with_cooperative,
+  adopt, draft_by, fixed_batch, fixing_by, inspect, lace_report, new_inspector, new_member,
+  proposal_by, roles_json, shown_to, sign_up, vote_by, with_cooperative,
 }
 import ./thresholds { PassMark, RunLength, Runs, Sampling, starting_thresholds }
 
@@ -101,12 +101,12 @@ test "new thresholds leave alone what was already fixed or earned" with scenario
       runs: Runs { to_normal: 9, to_self_labelling: 9 },
     }
 
-    expect vote_by(ana, proposal_by(ana, strict), true).text_at("status") == "adopted"
+    adopt([ana], strict)
     expect ana.client.get("/standings/cables").text_at("standing.level") == "self_labelling"
     inspected = inspect(ines, waiting, minors: 1)
     expect inspected.text_at("status") == "passed"
       and inspected.json_at("draw") == waiting.json_at("draw")
-    expect ana.client.get("/standings/lace").int_at("standing.way_forward.good_batches_needed") == 8
+    expect lace_report(ana).int_at("standing.way_forward.good_batches_needed") == 8
 
     later = inspect(ines, fixed_batch(ana, "cables", "C"), minors: 1)
     expect later.text_at("status") == "failed" and later.int_at("draw.sample.size") == 8

@@ -1,36 +1,16 @@
 import tasks
 import server/scenarios { kill, move_clock, start }
 import ./scenes {
-  admit, appeal_by, dismiss_first, draft_by, fault_on, findings_of, fixed_batch, inspect,
-  inspect_with, labels, new_inspector, new_member, path_of, Person, present, proposal_by,
-  queued_ids, recheck, refusal, roles_json, ruling_by, sample_of, shown_to, tags, vote_by,
+  admit, adopt, appeal_by, Cast, dismiss_first, draft_by, fault_on, findings_of, fixed_batch,
+  give_roles, inspect, inspect_with, labels, lace_report, new_inspector, new_member, path_of,
+  Person, present, queued_ids, recheck, refusal, ruling_by, sample_of, shown_to, tags, with_cast,
   with_cooperative,
 }
 import ./thresholds { PassMark, starting_thresholds, Thresholds }
 
-fn lace_standing(knitter: Person) -> scenarios.Reply { knitter.client.get("/standings/lace") }
-
-// Ana is the only member.
-fn adopt(ana: Person, pass_mark: PassMark) {
-  proposal = proposal_by(ana, Thresholds { ..starting_thresholds, pass_mark })
-  expect vote_by(ana, proposal, true).text_at("status") == "adopted"
-}
-
 // The first garment is in the sample, since a batch of five is inspected whole.
 fn with_major_on_first(inspector: Person, batch: scenarios.Reply) -> scenarios.Reply {
   inspect_with(inspector, batch, [fault_on(batch.text_at("garments.0"), "major")])
-}
-
-data Cast { ana: Person, ines: Person, ivo: Person }
-
-fn with_cast(scene: fn(Cast)) {
-  with_cooperative(coordinator => {
-    scene(Cast {
-      ana: new_member(coordinator, "ana"),
-      ines: new_inspector(coordinator, "ines"),
-      ivo: new_inspector(coordinator, "ivo"),
-    })
-  })
 }
 
 test "only an inspected batch can be reworked" with scenarios {
@@ -134,7 +114,7 @@ test "only its knitter presents, while a member, and only another inspector rech
     expect refusal(recheck(bea, batch, 1)) == (403, "not_an_inspector")
     expect refusal(bea.client.get("/queue/reworks")) == (403, "not_an_inspector")
 
-    expect coordinator.put("/people/{ana.id}/roles", roles_json(false, true)).status() == 200
+    give_roles(coordinator, ana, false, true)
     rechecked = recheck(ines, batch, 1, major: ["G-2"])
     expect rechecked.status() == 201
     expect refusal(present(ana, batch, ["G-2"])) == (403, "not_a_member")
@@ -143,7 +123,7 @@ test "only its knitter presents, while a member, and only another inspector rech
 }
 
 test "a ruling that labels a garment of a waiting rework cancels it" with scenarios {
-  with_cast(Cast { ana, ines, ivo } => {
+  with_cast(Cast { ana, ines, ivo, .. } => {
     batch = inspect(ines, fixed_batch(ana, "lace", "A", size: 5), majors: 1)
     expect appeal_by(ana, batch).status() == 201 and present(ana, batch, ["A-2"]).status() == 201
 
@@ -156,7 +136,7 @@ test "a ruling that labels a garment of a waiting rework cancels it" with scenar
 }
 
 test "an upheld appeal that labels nothing leaves a rework waiting" with scenarios {
-  with_cast(Cast { ana, ines, ivo } => {
+  with_cast(Cast { ana, ines, ivo, .. } => {
     batch = inspect(ines, fixed_batch(ana, "lace", "A", size: 5), majors: 2)
     expect present(ana, batch, ["A-2"]).status() == 201 and appeal_by(ana, batch).status() == 201
     expect ruling_by(ivo, batch, dismiss_first).text_at("reworks.0.status") == "waiting"
@@ -168,7 +148,7 @@ test "reworks label a failed batch, and leave its status, tags and standing alon
   with_cast(Cast { ana, ines, .. } => {
     (batch, all) =
       (inspect(ines, fixed_batch(ana, "lace", "A", size: 20), majors: 1), tags("A", 20))
-    standing = lace_standing(ana)
+    standing = lace_report(ana)
     expect standing.text_at("standing.level") == "tightened"
 
     presented = present(ana, batch, all)
@@ -187,15 +167,16 @@ test "reworks label a failed batch, and leave its status, tags and standing alon
     second = recheck(ines, batch, 2)
     expect labels(second) == all and second.text_at("status") == "failed"
     expect second.json_at("inspection") == batch.json_at("inspection")
-    expect lace_standing(ana).body == standing.body
+    expect lace_report(ana).body == standing.body
     expect refusal(draft_by(ana, "lace", ["A-3"])) == (409, "tag_in_use")
   })
 }
 
 test "a batch has three reworks, judged at the rate from when it was fixed" with scenarios {
-  with_cast(Cast { ana, ines, .. } => {
+  with_cast(Cast { ana, bea, ines, .. } => {
     batch = inspect(ines, fixed_batch(ana, "lace", "B", size: 5), minors: 3)
-    adopt(ana, PassMark { major_faults_per_100: 0, faults_per_100: 100 })
+    pass_mark = PassMark { major_faults_per_100: 0, faults_per_100: 100 }
+    adopt([ana, bea], Thresholds { ..starting_thresholds, pass_mark })
 
     expect present(ana, batch, tags("B", 5)).status() == 201
     expect labels(recheck(ines, batch, 1, major: ["B-1"], minor: ["B-2", "B-3"])) == ["B-4", "B-5"]
@@ -220,7 +201,7 @@ test "a recheck clears no garment that has more faults than its batch's sample w
     [unmended, flawed, ..] = sample_of(ines, batch) else panic("five are drawn")
     failed = inspect(ines, batch, minors: 3)
     expect failed.int_at("inspection.tally.all_faults_allowed") == 2
-    expect lace_standing(ana).text_at("standing.level") == "tightened"
+    expect lace_report(ana).text_at("standing.level") == "tightened"
 
     // That's 5 faults, of the 8 allowed.
     expect present(ana, batch, all).status() == 201
@@ -249,14 +230,14 @@ test "the faults of a garment that has too many still count toward the recheck's
 
 test "a ruling doesn't label what a recheck found a major fault in, and a cancelled rework is free"
     with scenarios {
-  with_cast(Cast { ana, ines, ivo } => {
+  with_cast(Cast { ana, ines, ivo, .. } => {
     batch = with_major_on_first(ines, fixed_batch(ana, "lace", "C", size: 5))
     expect present(ana, batch, tags("C", 5)).status() == 201
     expect labels(recheck(ines, batch, 1, major: ["C-2"], minor: ["C-3", "C-4"])) == ["C-1", "C-5"]
     expect present(ana, batch, ["C-2", "C-3", "C-4"]).status() == 201
     expect appeal_by(ana, batch).status() == 201
 
-    (ruled, standing) = (ruling_by(ivo, batch, dismiss_first), lace_standing(ana))
+    (ruled, standing) = (ruling_by(ivo, batch, dismiss_first), lace_report(ana))
     expect ruled.text_at("status") == "passed" and labels(ruled) == ["C-1", "C-3", "C-4", "C-5"]
     expect standing.text_at("standing.level") == "normal"
       and standing.int_at("standing.good_run") == 1
@@ -274,7 +255,7 @@ test "a ruling doesn't label what a recheck found a major fault in, and a cancel
 
 test "a rework still waits if the batch passes and none of its garments gets the label"
     with scenarios {
-  with_cast(Cast { ana, ines, ivo } => {
+  with_cast(Cast { ana, ines, ivo, .. } => {
     batch = with_major_on_first(ines, fixed_batch(ana, "lace", "C", size: 5))
     expect present(ana, batch, ["C-2"]).status() == 201
     expect recheck(ines, batch, 1, major: ["C-2"]).status() == 201
@@ -294,19 +275,20 @@ test "a waiting rework holds nothing up, and its faults cost no standing" with s
       expect inspect(ines, fixed_batch(ana, "lace", "N{n}")).status() == 201
     }
 
-    standing = lace_standing(ana)
+    standing = lace_report(ana)
     expect standing.text_at("standing.level") == "self_labelling"
     expect standing.json_at("standing.may_self_label") == "true"
     expect standing.int_at("standing.batches_waiting") == 0
 
     expect recheck(ines, batch, 1, major: all).json_at("reworks.0.recheck.cleared") == "[]"
-    expect lace_standing(ana).body == standing.body
+    expect lace_report(ana).body == standing.body
   })
 }
 
 test "the garment that a passed batch left unlabelled can be reworked" with scenarios {
-  with_cast(Cast { ana, ines, ivo } => {
-    adopt(ana, PassMark { major_faults_per_100: 20, faults_per_100: 40 })
+  with_cast(Cast { ana, bea, ines, ivo, .. } => {
+    pass_mark = PassMark { major_faults_per_100: 20, faults_per_100: 40 }
+    adopt([ana, bea], Thresholds { ..starting_thresholds, pass_mark })
     batch = with_major_on_first(ines, fixed_batch(ana, "lace", "E", size: 5))
     expect batch.text_at("status") == "passed"
     expect refusal(present(ana, batch, ["E-1", "E-2"])) == (409, "already_labelled")
@@ -332,7 +314,7 @@ test "a recheck's findings have the limits of an inspection's" with scenarios {
 }
 
 test "two reworks at once give one, and so do two rechecks" with scenarios {
-  with_cast(Cast { ana, ines, ivo } => {
+  with_cast(Cast { ana, ines, ivo, .. } => {
     batch = inspect(ines, fixed_batch(ana, "lace", "A", size: 5), majors: 1)
     simulate(only: [], () => {
       presented = tasks.map_index(2, n => present(ana, batch, tags("A", n + 1)))
@@ -349,7 +331,7 @@ test "two reworks at once give one, and so do two rechecks" with scenarios {
 }
 
 test "a ruling and a recheck at once take the label from no garment" with scenarios {
-  with_cast(Cast { ana, ines, ivo } => {
+  with_cast(Cast { ana, ines, ivo, .. } => {
     batch = inspect(ines, fixed_batch(ana, "lace", "A", size: 5), majors: 1)
     expect present(ana, batch, ["A-1", "A-2"]).status() == 201
       and appeal_by(ana, batch).status() == 201
@@ -374,17 +356,17 @@ fn major_and_all_faults(batch: scenarios.Reply) -> (Int, Int) {
 }
 
 test "a missing garment fails its batch, and only a recheck gives it the label" with scenarios {
-  with_cast(Cast { ana, ines, ivo } => {
+  with_cast(Cast { ana, ines, ivo, .. } => {
     (batch, all) = (fixed_batch(ana, "lace", "A", size: 20), tags("A", 20))
     gone = sample_of(ines, batch)[0]
     failed = inspect_with(ines, batch, [fault_on(gone, "missing")])
     expect failed.status() == 201 and failed.text_at("status") == "failed"
     expect failed.text_at("inspection.verdict") == "too_many_major_faults"
     expect major_and_all_faults(failed) == (1, 1)
-    expect lace_standing(ana).text_at("standing.level") == "tightened"
+    expect lace_report(ana).text_at("standing.level") == "tightened"
 
     expect appeal_by(ana, batch).status() == 201
-    (ruled, standing) = (ruling_by(ivo, batch, dismiss_first), lace_standing(ana))
+    (ruled, standing) = (ruling_by(ivo, batch, dismiss_first), lace_report(ana))
     expect ruled.text_at("status") == "passed" and labels(ruled) == all.filter(tag => tag != gone)
     expect standing.text_at("standing.level") == "normal"
     expect standing.int_at("standing.good_run") == 1
@@ -402,7 +384,7 @@ test "a missing garment fails its batch, and only a recheck gives it the label" 
 
 test "downgrading a missing garment's fault labels the others, and leaves its rework waiting"
     with scenarios {
-  with_cast(Cast { ana, ines, ivo } => {
+  with_cast(Cast { ana, ines, ivo, .. } => {
     batch = fixed_batch(ana, "lace", "A", size: 20)
     [gone, flawed, ..] = sample_of(ines, batch) else panic("five are drawn")
     faults = [fault_on(gone, "missing"), fault_on(flawed, "minor")]
@@ -419,7 +401,7 @@ test "downgrading a missing garment's fault labels the others, and leaves its re
 
 test "a garment that's missing at a recheck is neither cleared nor labelled by a ruling"
     with scenarios {
-  with_cast(Cast { ana, ines, ivo } => {
+  with_cast(Cast { ana, ines, ivo, .. } => {
     (batch, all) =
       (inspect(ines, fixed_batch(ana, "lace", "A", size: 20), majors: 1), tags("A", 20))
     expect present(ana, batch, all[..10]).status() == 201 and appeal_by(ana, batch).status() == 201

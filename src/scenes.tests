@@ -69,10 +69,14 @@ pub fn with_cooperative(scene: fn(TestClient)) {
   })
 }
 
+pub fn give_roles(coordinator: TestClient, person: Person, is_member: Bool, is_inspector: Bool) {
+  roles = roles_json(is_member, is_inspector)
+  expect coordinator.put("/people/{person.id}/roles", roles).status() == 200
+}
+
 pub fn admit(coordinator: TestClient, name: Str, is_member: Bool, is_inspector: Bool) -> Person {
   person = sign_up(name)
-  expect coordinator.put("/people/{person.id}/roles", roles_json(is_member, is_inspector)).status()
-    == 200
+  give_roles(coordinator, person, is_member, is_inspector)
   person
 }
 
@@ -82,6 +86,17 @@ pub fn new_member(coordinator: TestClient, name: Str) -> Person {
 
 pub fn new_inspector(coordinator: TestClient, name: Str) -> Person {
   admit(coordinator, name, false, true)
+}
+
+// Ana and Bea are the members, and Ines and Ivo are the inspectors.
+pub data Cast { coordinator: TestClient, ana: Person, bea: Person, ines: Person, ivo: Person }
+
+pub fn with_cast(scene: fn(Cast)) {
+  with_cooperative(coordinator => {
+    (ana, bea) = (new_member(coordinator, "ana"), new_member(coordinator, "bea"))
+    (ines, ivo) = (new_inspector(coordinator, "ines"), new_inspector(coordinator, "ivo"))
+    scene(Cast { coordinator, ana, bea, ines, ivo })
+  })
 }
 
 // The tags from `prefix`-1 to `prefix`-`count`.
@@ -183,6 +198,15 @@ pub fn recheck(
   inspector.client.post("{path_of(batch)}/reworks/{number}/recheck", findings_of(faults))
 }
 
+// The standing and its evidence.
+pub fn lace_report(knitter: Person) -> Reply { knitter.client.get("/standings/lace") }
+
+// Just the level and the good run.
+pub fn lace_standing(knitter: Person) -> (Text, Int) {
+  report = lace_report(knitter)
+  (report.text_at("standing.level"), report.int_at("standing.good_run"))
+}
+
 pub fn proposal_by(member: Person, thresholds: Thresholds) -> Reply {
   member.client.post(
     "/proposals",
@@ -195,4 +219,11 @@ pub fn vote_by(member: Person, proposal: Reply, in_favour: Bool) -> Reply {
     "/proposals/{proposal.text_at("id")}/vote",
     json.object().put("in_favour", in_favour).finish(),
   )
+}
+
+// These members vote for the thresholds, and have to be just enough to adopt them.
+pub fn adopt(voters: [Person], thresholds: Thresholds) {
+  proposal = proposal_by(voters[0], thresholds)
+  statuses = voters.map(voter => vote_by(voter, proposal, true).text_at("status"))
+  expect statuses == List.filled<Text>(voters.size - 1, "open") + ["adopted"]
 }

@@ -1,7 +1,7 @@
 import server/scenarios
 import ./scenes {
-  draft_by, fixed_batch, inspect, new_inspector, new_member, Person, proposal_by, roles_json,
-  vote_by, with_cooperative,
+  adopt, draft_by, fixed_batch, give_roles, inspect, lace_report, new_inspector, new_member, Person,
+  with_cooperative,
 }
 import ./ladder { GoodRun }
 import ./thresholds { starting_thresholds }
@@ -69,11 +69,11 @@ test "a knitter whose every batch would be refused or inspected isn't told to la
     (ana, ines) = (new_member(coordinator, "ana"), new_inspector(coordinator, "ines"))
     for n in 0..5 { _ = inspect(ines, fixed_batch(ana, "lace", "A{n}")) }
     if has_left {
-      expect coordinator.put("/people/{ana.id}/roles", roles_json(false, false)).status() == 200
+      give_roles(coordinator, ana, false, false)
     } else {
       var always_checked = starting_thresholds
       always_checked.sampling.check_one_in = 1
-      expect vote_by(ana, proposal_by(ana, always_checked), true).text_at("status") == "adopted"
+      adopt([ana], always_checked)
     }
 
     report = ines.client.get("/standings/lace?knitter={ana.id}")
@@ -88,7 +88,7 @@ test "the way forward mentions the waiting batches that stand in it" with scenar
     (ana, ines) = (new_member(coordinator, "ana"), new_inspector(coordinator, "ines"))
     batches = List.filled_by(7, n => fixed_batch(ana, "lace", "A{n}"))
     for batch in batches[..4] { _ = inspect(ines, batch) }
-    expect ana.client.get("/standings/lace").text_at("standing.advice")
+    expect lace_report(ana).text_at("standing.advice")
       == "After 1 more good batch, and once your waiting batches have passed, you may label your own work."
   })
 }
@@ -120,12 +120,12 @@ test "a knitter who does just what the advice says gets to label exactly if it p
     (ana, ines) = (new_member(coordinator, "ana"), new_inspector(coordinator, "ines"))
     var chosen = starting_thresholds
     chosen.sampling.check_one_in = check_one_in
-    expect vote_by(ana, proposal_by(ana, chosen), true).text_at("status") == "adopted"
+    adopt([ana], chosen)
     var waiting = List.filled_by(good_count + waiting_count, n => fixed_batch(ana, "lace", "W{n}"))
     for _ in 0..good_count { expect inspect(ines, waiting.remove(0)).status() == 201 }
-    expect coordinator.put("/people/{ana.id}/roles", roles_json(is_member, false)).status() == 200
+    give_roles(coordinator, ana, is_member, false)
 
-    told = ana.client.get("/standings/lace").text_at("standing.advice")
+    told = lace_report(ana).text_at("standing.advice")
     if is_member and told.strip_prefix("After ") is some(rest) {
       needed = rest.cut(' ').0.to_int() else panic("the advice says how many batches")
       for n in 0..needed {
