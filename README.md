@@ -265,7 +265,7 @@ A change that breaks one of these is refused, and saves nothing.
   another change or a login.
 - That a handover leaves exactly one coordinator, even through crashes and disk faults. A start appoints
   nobody whom `POST /join` would refuse, and serves, with a warning that doesn't have the password.
-- That data from before batches had turns still opens, and in order (test/upgrade.py), and that
+- That data from before batches had turns still opens, and in order (test/upgrade_turns.py), and that
   data from before reworks opens and can be reworked (test/upgrade_reworks.py). Data from before
   `taken_out` opens with that empty (test/upgrade_taking_out.py). Data from before samples were hidden
   keeps its samples, and what its rechecks cleared (test/upgrade_hidden_samples.py).

@@ -3,7 +3,7 @@
 import os
 import time
 
-from service import PASSWORD, admit, call, fix, log_in, start
+from service import PASSWORD, Server, admit, call, fix, log_in
 
 # A knitter may have 10,000 batches. HISTORY=9998 tries that, and takes longer.
 HISTORY = int(os.environ.get("HISTORY", 300))
@@ -36,8 +36,7 @@ def adopt(member, thresholds):
     call(member, "PUT", f"/proposals/{proposal['id']}/vote", {"in_favour": True})
 
 
-server = start()
-try:
+with Server() as server:
     rosa = log_in("rosa")
     ana, ines, ivo = admit(rosa, "ana", False), admit(rosa, "ines", True), admit(rosa, "ivo", True)
     call(rosa, "PUT", "/techniques/lace", {"name": "Lace"})
@@ -64,9 +63,7 @@ try:
     call(ana, "POST", path + "/appeal", {"reason": "r" * 2000}, 201)
     waiting = fix(ana, ["LAST"])
 
-    server.kill()
-    server.wait()
-    server = timed("restart", start)
+    timed("restart", server.restart)
     assert call(ana, "POST", f"/batches/{waiting['id']}/fix") == waiting
     assert call(ana, "GET", "/standings")["standings"][0]["level"] == "tightened"
 
@@ -128,9 +125,7 @@ try:
         timed("take out the most garments",
               lambda: [call(ana, "DELETE", f"{path}/garments/{tag}") for tag in undrawn])
 
-    server.kill()
-    server.wait()
-    server = timed("restart again", start)
+    timed("restart again", server.restart)
     assert call(ana, "GET", path) == {**batch, "garments": sample, "taken_out": undrawn}
     assert call(ines, "GET", path)["draw"]["sample"] == sample
     assert timed("list what waits", lambda: count_batches(ines, "/queue/inspections")) == EMPTIED
@@ -141,7 +136,4 @@ try:
         change = {"old_password": old, "new_password": longest}
         ana = timed("take the longest password", lambda: call(ana, "POST", "/password", change))
 
-    server.terminate()
-    assert server.wait(30) == 0, "the server didn't stop cleanly"
-finally:
-    server.kill()
+    server.stop_cleanly()

@@ -5,17 +5,47 @@ A script starts in an empty folder, with the server's path in PROGRAM and a free
 import http.client
 import json
 import os
+import pathlib
+import shutil
 import subprocess
 
 PASSWORD = "a long password"
+OLD_DATA = pathlib.Path(__file__).parent / "data"
 
 
-def start(coordinator="rosa"):
-    env = {**os.environ, "COORDINATOR_NAME": coordinator, "COORDINATOR_PASSWORD": PASSWORD}
-    server = subprocess.Popen(
-        [os.environ["PROGRAM"]], env=env, stdout=subprocess.PIPE, stderr=open("server.log", "a"))
-    assert server.stdout.readline(), "the server didn't start"
-    return server
+class Server:
+    """Runs the server for a `with` block, on no data or on one of the archives in test/data."""
+
+    def __init__(self, archive=None):
+        if archive:
+            shutil.unpack_archive(OLD_DATA / archive, "data")
+
+    def __enter__(self):
+        self._start("rosa")
+        return self
+
+    def __exit__(self, *_):
+        self._kill()
+
+    def restart(self, coordinator="rosa"):
+        """Kills it, as a crash would, and starts it again."""
+        self._kill()
+        self._start(coordinator)
+
+    def stop_cleanly(self):
+        self._process.terminate()
+        assert self._process.wait(30) == 0, "the server didn't stop cleanly"
+
+    def _start(self, coordinator):
+        env = {**os.environ, "COORDINATOR_NAME": coordinator, "COORDINATOR_PASSWORD": PASSWORD}
+        with open("server.log", "a") as log:
+            self._process = subprocess.Popen(
+                [os.environ["PROGRAM"]], env=env, stdout=subprocess.PIPE, stderr=log)
+        assert self._process.stdout.readline(), "the server didn't start"
+
+    def _kill(self):
+        self._process.kill()
+        self._process.wait()
 
 
 def call(person, method, path, body=None, status=200):

@@ -4,10 +4,7 @@
 There, Ana fixed her lace batch of A-1 to A-20, which still waits. Bea's cable batch of B-1 to B-100
 failed with 40 minor faults on B-72. Its recheck found the same 40, and cleared all 100.
 """
-import pathlib
-import shutil
-
-from service import call, log_in, start
+from service import Server, call, log_in
 
 
 def standings(knitter):
@@ -15,9 +12,7 @@ def standings(knitter):
             for standing in call(knitter, "GET", "/standings")["standings"]}
 
 
-shutil.unpack_archive(pathlib.Path(__file__).parent / "data/before-hidden-samples.tar.gz", "data")
-server = start()
-try:
+with Server("before-hidden-samples.tar.gz"):
     ana, bea, ines, ivo = map(log_in, ["ana", "bea", "ines", "ivo"])
     assert standings(ana) == {"cable": ("normal", 0), "lace": ("normal", 0)}
     assert standings(bea) == {"cable": ("tightened", 0), "lace": ("normal", 0)}
@@ -33,5 +28,3 @@ try:
     call(bea, "POST", path + "/appeal", {"reason": "Please look again"}, 201)
     ruled = call(ivo, "POST", path + "/ruling", {"is_upheld": False, "reason": "I saw 40"}, 201)
     assert ruled["may_label"] == failed["may_label"]
-finally:
-    server.kill()

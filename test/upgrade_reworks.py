@@ -5,10 +5,8 @@ There, Ana's lace batches P and Q, of two garments each, failed in that order, a
 batch of Bea's waits. before-reworks.json has what that build showed each of them.
 """
 import json
-import pathlib
-import shutil
 
-from service import call, log_in, start
+from service import OLD_DATA, Server, call, log_in
 
 
 def queue(name):
@@ -16,11 +14,8 @@ def queue(name):
             for entry in call(ines, "GET", f"/queue/{name}")["batches"]]
 
 
-given = pathlib.Path(__file__).parent / "data"
-shutil.unpack_archive(given / "before-reworks.tar.gz", "data")
-server = start()
-try:
-    for name, replies in json.loads((given / "before-reworks.json").read_text()).items():
+with Server("before-reworks.tar.gz") as server:
+    for name, replies in json.loads((OLD_DATA / "before-reworks.json").read_text()).items():
         for batch in replies["/batches"]["batches"]:
             batch.update(reworks=[], taken_out=[])
             if batch["status"] == "awaiting_inspection":
@@ -37,11 +32,7 @@ try:
         call(ana, "POST", f"/batches/{ids[tag]}/reworks", {"garments": [tag]}, 201)
     assert queue("reworks") == [("Q-1", "ana"), ("P-1", "ana")]
 
-    server.kill()
-    server.wait()
-    server = start()
+    server.restart()
     assert queue("reworks") == [("Q-1", "ana"), ("P-1", "ana")]
     rechecked = call(ines, "POST", f"/batches/{ids['P-1']}/reworks/1/recheck", {"faults": []}, 201)
     assert rechecked["may_label"] == ["P-1"]
-finally:
-    server.kill()

@@ -3,16 +3,11 @@
 
 There, Ana's lace batch of A-1 to A-20 waits for Ines.
 """
-import pathlib
-import shutil
-
-from service import call, log_in, start
+from service import Server, call, log_in
 
 TAGS = [f"A-{n}" for n in range(1, 21)]
 
-shutil.unpack_archive(pathlib.Path(__file__).parent / "data/before-taking-out.tar.gz", "data")
-server = start()
-try:
+with Server("before-taking-out.tar.gz") as server:
     ana, ines = log_in("ana"), log_in("ines")
     [batch] = call(ana, "GET", "/batches")["batches"]
     assert batch["garments"] == TAGS and batch["taken_out"] == []
@@ -21,11 +16,7 @@ try:
     smaller = call(ana, "DELETE", path + "/garments/A-1")
     assert smaller == {**batch, "garments": TAGS[1:], "taken_out": ["A-1"]}
 
-    server.kill()
-    server.wait()
-    server = start()
+    server.restart()
     assert call(ana, "GET", path) == smaller
     assert call(ines, "GET", path)["draw"]["sample"] == ["A-5", "A-2", "A-10", "A-8", "A-6"]
     assert call(ines, "POST", path + "/inspection", {"faults": []}, 201)["may_label"] == TAGS[1:]
-finally:
-    server.kill()

@@ -5,10 +5,7 @@ There, Ana declared lace batches R, Q and P, each of one garment with that tag. 
 in that order, a second apart, and Ines inspected only R, without faults. Rosa and Rita are both
 coordinators.
 """
-import pathlib
-import shutil
-
-from service import call, fix, log_in, start
+from service import Server, call, fix, log_in
 
 
 def inspect(batch, status):
@@ -21,9 +18,7 @@ def lace():
     return report["standing"]["level"], report["standing"]["good_run"], oldest_first
 
 
-shutil.unpack_archive(pathlib.Path(__file__).parent / "data/before-turns.tar.gz", "data")
-server = start()
-try:
+with Server("before-turns.tar.gz") as server:
     ana, ines = log_in("ana"), log_in("ines")
     ids = {batch["garments"][0]: batch["id"] for batch in call(ana, "GET", "/batches")["batches"]}
     p, q, r = ids["P"], ids["Q"], ids["R"]
@@ -44,11 +39,7 @@ try:
     for person in rosa, rita:
         call(person, "GET", "/people")
 
-    server.kill()
-    server.wait()
-    server = start("marta")
+    server.restart("marta")
     call(log_in("marta"), "GET", "/people")
     for person in rosa, rita:
         call(person, "GET", "/people", status=403)
-finally:
-    server.kill()
