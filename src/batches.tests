@@ -38,6 +38,22 @@ test "a declaration needs a listed technique, and tags that each name one garmen
   })
 }
 
+test "amending or withdrawing a draft frees its tags" with scenarios {
+  with_cast(Cast { ana, .. } => {
+    first = draft_by(ana, "lace", ["A-1", "A-2"])
+    expect refusal(draft_by(ana, "lace", ["A-2"])) == (409, "tag_in_use")
+    expect ana.client.put(path_of(first), declaration("lace", ["A-1"])).status() == 200
+    expect draft_by(ana, "lace", ["A-2"]).status() == 201
+
+    amended_back = ana.client.put(path_of(first), declaration("lace", ["A-1", "A-2"]))
+    expect refusal(amended_back) == (409, "tag_in_use")
+    expect tags_at(shown_to(ana, first), "garments") == ["A-1"]
+
+    expect ana.client.delete(path_of(first)).status() == 204
+    expect draft_by(ana, "lace", ["A-1"]).status() == 201
+  })
+}
+
 test "only members declare, and only inspectors see another's batches" with scenarios {
   with_cooperative(coordinator => {
     (ana, bo) = (new_member(coordinator, "ana"), new_member(coordinator, "bo"))
@@ -78,6 +94,26 @@ test "a sample is drawn when the batch is fixed, and then nothing changes it" wi
     start([])
     expect ana.post("{path}/fix", "").body == fixed.body and ana.get(path).body == fixed.body
     expect sample_of(ines, fixed) == sample
+  })
+}
+
+test "an idempotency key repeats its first fixing, and fixes no other batch" with scenarios {
+  with_cast(Cast { ana, ines, .. } => {
+    keyed = Person { ..ana, client: ana.client.with_header("idempotency-key", "first") }
+    first = fixing_by(keyed, draft_by(ana, "lace", tags("A", 20)))
+    sample = sample_of(ines, first)
+    expect inspect(ines, first).text_at("status") == "passed" and sample.size == 5
+
+    repeat = fixing_by(keyed, first)
+    expect repeat.body == first.body and repeat.text_at("status") == "awaiting_inspection"
+    expect repeat.json_at("draw.sample") == "null"
+
+    unkeyed = fixing_by(ana, first)
+    expect unkeyed.text_at("status") == "passed" and tags_at(unkeyed, "draw.sample") == sample
+
+    other = draft_by(ana, "lace", ["B-1"])
+    expect refusal(fixing_by(keyed, other)) == (409, "key_reused")
+    expect shown_to(ana, other).text_at("status") == "draft"
   })
 }
 

@@ -1,8 +1,9 @@
 import tasks
 import server/scenarios { TestClient }
 import ./scenes {
-  adopt, draft_by, fixed_batch, fixing_by, inspect, lace_report, new_inspector, new_member,
-  proposal_by, roles_json, shown_to, sign_up, vote_by, with_cooperative,
+  adopt, Cast, draft_by, fixed_batch, fixing_by, give_roles, inspect, lace_report, new_inspector,
+  new_member, Person, proposal_by, refusal, roles_json, shown_to, sign_up, vote_by, with_cast,
+  with_cooperative,
 }
 import ./thresholds { PassMark, RunLength, Runs, Sampling, starting_thresholds }
 
@@ -52,6 +53,34 @@ test "a vote is counted among those who are members now" with scenarios {
     expect vote_by(bo, proposal, true).json_at("count") == `{"members":2,"in_favour":1,"against":0}`
     expect vote_by(cy, proposal, false).text_at("status") == "rejected"
     expect run_in_force(coordinator) == 5
+  })
+}
+
+fn proposal_shown_to(person: Person, proposal: scenarios.Reply) -> scenarios.Reply {
+  person.client.get("/proposals/{proposal.text_at("id")}")
+}
+
+test "a vote against can adopt a proposal, which then keeps its count" with scenarios {
+  with_cast(Cast { coordinator, ana, bea, .. } => {
+    (cruz, dora) = (new_member(coordinator, "cruz"), new_member(coordinator, "dora"))
+    (proposal, rival) = (proposal_by(ana, with_run(2)), proposal_by(ana, with_run(9)))
+    for voter in [ana, bea] { expect vote_by(voter, proposal, true).status() == 200 }
+    give_roles(coordinator, dora, false, false)
+
+    open = proposal_shown_to(ana, proposal)
+    expect open.text_at("status") == "open" and open.json_at("my_vote") == "true"
+    expect open.json_at("count") == `{"members":3,"in_favour":2,"against":0}`
+    expect proposal_shown_to(cruz, proposal).json_at("my_vote") == "null"
+    expect refusal(proposal_shown_to(dora, proposal)) == (403, "not_a_member")
+
+    adopted = vote_by(cruz, proposal, false)
+    expect adopted.text_at("status") == "adopted" and adopted.json_at("my_vote") == "false"
+
+    give_roles(coordinator, dora, true, false)
+    expect proposal_shown_to(dora, proposal).json_at("count")
+      == `{"members":3,"in_favour":2,"against":1}`
+    lapsed = proposal_shown_to(dora, rival)
+    expect lapsed.text_at("status") == "lapsed" and lapsed.json_at("count") == "null"
   })
 }
 

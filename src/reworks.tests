@@ -3,8 +3,8 @@ import server/scenarios { kill, move_clock, start }
 import ./scenes {
   admit, adopt, appeal_by, Cast, dismiss_first, draft_by, fault_on, findings_of, fixed_batch,
   give_roles, inspect, inspect_with, labels, lace_report, new_inspector, new_member, path_of,
-  Person, present, queued_ids, recheck, refusal, ruling_by, sample_of, shown_to, tags, with_cast,
-  with_cooperative,
+  Person, present, queued_ids, recheck, refusal, ruling_by, sample_of, shown_to, tags, tags_at,
+  with_cast, with_cooperative,
 }
 import ./thresholds { PassMark, starting_thresholds, Thresholds }
 
@@ -253,6 +253,21 @@ test "a ruling doesn't label what a recheck found a major fault in, and a cancel
   })
 }
 
+test "a ruling labels a garment that a recheck refused only for minor faults" with scenarios {
+  with_cast(Cast { ana, ines, ivo, .. } => {
+    batch = inspect(ines, fixed_batch(ana, "lace", "A", size: 20), minors: 3)
+    (all, flawed) = (tags("A", 20), sample_of(ines, batch)[0])
+    others = all.filter(tag => tag != flawed)
+    expect batch.text_at("status") == "failed" and present(ana, batch, all).status() == 201
+    expect labels(recheck(ines, batch, 1, minor: [flawed, flawed, flawed])) == others
+    expect appeal_by(ana, batch).status() == 201
+
+    ruled = ruling_by(ivo, batch, dismiss_first)
+    expect ruled.text_at("status") == "passed" and labels(ruled) == all
+    expect tags_at(ruled, "reworks.0.recheck.cleared") == others
+  })
+}
+
 test "a rework still waits if the batch passes and none of its garments gets the label"
     with scenarios {
   with_cast(Cast { ana, ines, ivo, .. } => {
@@ -408,5 +423,20 @@ test "a garment that's missing at a recheck is neither cleared nor labelled by a
     rechecked = recheck(ines, batch, 1, missing: ["A-1"])
     expect rechecked.status() == 201 and labels(rechecked) == all[1..10]
     expect labels(ruling_by(ivo, batch, dismiss_first)) == all[1..]
+  })
+}
+
+test "a former member can appeal, but can't present again what the ruling cancelled"
+    with scenarios {
+  with_cast(Cast { coordinator, ana, ines, ivo, .. } => {
+    batch = fixed_batch(ana, "lace", "A", size: 5)
+    expect inspect_with(ines, batch, [fault_on("A-1", "missing")]).text_at("status") == "failed"
+    expect present(ana, batch, ["A-1", "A-2"]).status() == 201
+    give_roles(coordinator, ana, false, false)
+    expect appeal_by(ana, batch).status() == 201
+
+    ruled = ruling_by(ivo, batch, dismiss_first)
+    expect labels(ruled) == tags("A", 5)[1..] and ruled.text_at("reworks.0.status") == "cancelled"
+    expect refusal(present(ana, batch, ["A-1"])) == (403, "not_a_member")
   })
 }

@@ -146,9 +146,12 @@ pub fn undrawn(inspector: Person, batch: Reply) -> List<Text> {
   tags_at(batch, "garments").filter(tag => not sample.has(tag))
 }
 
+pub fn listed_ids(page: Reply) -> List<Text> {
+  List.filled_by(page.int_at("batches.size"), at => page.text_at("batches.{at}.id"))
+}
+
 pub fn queued_ids(inspector: Person, name: Str = "inspections") -> List<Text> {
-  queue = inspector.client.get("/queue/{name}?limit=200")
-  List.filled_by(queue.int_at("batches.size"), at => queue.text_at("batches.{at}.id"))
+  listed_ids(inspector.client.get("/queue/{name}?limit=200"))
 }
 
 pub fn fault_on(garment: Str, severity: Str) -> Text {

@@ -1,7 +1,7 @@
 import server/scenarios
 import ./scenes {
-  adopt, draft_by, fixed_batch, give_roles, inspect, lace_report, new_inspector, new_member, Person,
-  with_cooperative,
+  adopt, Cast, draft_by, fixed_batch, give_roles, inspect, lace_report, listed_ids, new_inspector,
+  new_member, Person, sign_up, with_cast, with_cooperative,
 }
 import ./ladder { GoodRun }
 import ./thresholds { starting_thresholds }
@@ -44,6 +44,19 @@ test "a knitter sees their standing, its evidence and the way forward" with scen
     expect ana.client.get("/standings/felt").status() == 404
     expect ana.client.get("/standings?knitter={ines.id}").status() == 404
     expect ines.client.get("/standings?knitter=nobody").status() == 404
+  })
+}
+
+test "an inspector names a knitter only by the id of someone who was admitted" with scenarios {
+  with_cast(Cast { coordinator, ana, ines, .. } => {
+    batch = fixed_batch(ana, "lace", "A")
+    expect ines.client.get("/standings?knitter=").text_at("knitter") == ines.id
+    expect listed_ids(ines.client.get("/batches?knitter=")).is_empty()
+    expect ines.client.get("/standings?knitter=ana").status() == 404
+    expect ines.client.get("/standings?knitter={sign_up("eve").id}").status() == 404
+
+    give_roles(coordinator, ana, false, false)
+    expect listed_ids(ines.client.get("/batches?knitter={ana.id}")) == [batch.text_at("id")]
   })
 }
 
