@@ -23,8 +23,9 @@ pub data Batch {
   technique: Text,
   garments: Garments,
   draw: Draw? = none,
-  // Fixings are numbered from 1, since two can share a millisecond and the clock can go back. This
-  // is 0 for a draft, and for a batch from a release that didn't number them.
+  // This orders the fixings, since two can share a millisecond and the clock can go back. Reworks
+  // take their turns from the same counter, `State.last_turn`, so the batches' turns have gaps.
+  // It's 0 for a draft, and for a batch from a release that had no turns.
   turn: Int = 0,
   // its inspection's number, in the knitter's history of this technique
   history_entry: Int? = none,

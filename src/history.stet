@@ -69,7 +69,7 @@ pub fn with_appeal(found: Inspection, appeal: Appeal, corrections: Corrections) 
 
   // These are what the proofs of `State.rules` need.
   claim result.appeal == appeal and data_rules.has_same_findings(found, result)
-  claim labels.clears_no_fewer(found, result)
+  claim labels.passes_no_fewer(found, result)
   claim if corrections.agree_with(found, appeal.ruling?.is_upheld == true) {
     data_rules.is_corrected_as_ruled(found, result)
   }

@@ -101,7 +101,7 @@ pub fn Inspection.to_result(self) -> Result { Result { verdict: @verdict(), runs
 fn Fault.bars_label(self) -> Bool { @counts_as_major() or @severity is :missing }
 
 pub fn Inspection.may_label(self, garments: [Tag]) -> List<Tag> {
-  claim every tag: Tag { result.has(tag) == (garments.has(tag) and @clears(tag)) }
+  claim every tag: Tag { result.has(tag) == (garments.has(tag) and @passes(tag)) }
 
   if @verdict() is not :good { return [] }
   unfit = Set.of(@faults.filter(fault => fault.bars_label()).map(fault => fault.garment))
@@ -109,7 +109,7 @@ pub fn Inspection.may_label(self, garments: [Tag]) -> List<Tag> {
 }
 
 // The batch was good, and this garment wasn't missing, and no major fault stands against it.
-pub spec fn Inspection.clears(self, tag: Tag) -> Bool {
+pub spec fn Inspection.passes(self, tag: Tag) -> Bool {
   @verdict() is :good and every fault in @faults {
     fault.garment != tag or (true_severity(fault) != :major and fault.severity != :missing)
   }
@@ -167,7 +167,7 @@ pub fn Inspection.corrected(self, corrections: Corrections) -> Inspection {
 
   // Nor does it take the label from a garment.
   claim every tag: Tag {
-    if @clears(tag) { result.clears(tag) }
+    if @passes(tag) { result.passes(tag) }
   }
 
   faults = List.filled_by(@faults.size, i => @faults[i].corrected(i, corrections))

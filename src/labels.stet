@@ -18,25 +18,26 @@ spec fn has_label(state: State, id: Text, tag: Tag) -> Bool {
 }
 
 // A ruling takes the label from no garment that the inspection gave it to.
-pub spec fn clears_no_fewer(found: Inspection, revised: Inspection) -> Bool {
+pub spec fn passes_no_fewer(found: Inspection, revised: Inspection) -> Bool {
   opaque
   every tag: Tag {
-    if found.clears(tag) { revised.clears(tag) }
+    if found.passes(tag) { revised.passes(tag) }
   }
 }
 
-pub spec fn batches_only_gain(before: State, after: State) -> Bool {
+pub spec fn fixed_batches_only_advance(before: State, after: State) -> Bool {
   every id: Text {
     if before.batches.row(id) is some(stored) and opened(stored).draw is not none {
       after.batches.row(id) is some(edited)
         and (identical(edited, stored)
-          or (edited.owner == stored.owner and only_gains(opened(stored), opened(edited))))
+          or (edited.owner == stored.owner and only_advances(opened(stored), opened(edited))))
     }
   }
 }
 
-// A batch that awaits its inspection has no label to lose, and may add to `taken_out`.
-spec fn only_gains(was: Batch, now: Batch) -> Bool {
+// A batch advances by having a garment taken out while it waits, when it has no label to lose. Or
+// else it keeps its garments, and is inspected or reworked.
+spec fn only_advances(was: Batch, now: Batch) -> Bool {
   if was.awaited_draw() is not none and now.taken_out != was.taken_out {
     return now.taken_out.last() is some(tag) and now.taken_out == was.taken_out + [tag]
   }
@@ -50,14 +51,14 @@ pub spec fn rulings_only_add(before: State, after: State) -> Bool {
   every key: EntryKey {
     if before.inspections.row(key) is some(stored) {
       after.inspections.row(key) is some(edited)
-        and (identical(edited, stored) or clears_no_fewer(opened(stored), opened(edited)))
+        and (identical(edited, stored) or passes_no_fewer(opened(stored), opened(edited)))
     }
   }
 }
 
 // `State.rules` proves the first two conditions of every change, and checks the last.
 pub proof fn no_label_is_lost(before: State, after: State, id: Text, tag: Tag) {
-  require batches_only_gain(before, after)
+  require fixed_batches_only_advance(before, after)
   require rulings_only_add(before, after)
   require not data_rules.waits_with_label(before, id)
 
@@ -70,7 +71,7 @@ spec fn is_taken_out(state: State, id: Text, tag: Tag) -> Bool {
 
 // `State.rules` proves this condition of every change.
 pub proof fn taken_out_is_never_labelled(before: State, after: State, id: Text, tag: Tag) {
-  require batches_only_gain(before, after)
+  require fixed_batches_only_advance(before, after)
 
   claim if is_taken_out(before, id, tag) { is_taken_out(after, id, tag) }
   claim if is_taken_out(after, id, tag) { not has_label(after, id, tag) }

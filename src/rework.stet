@@ -66,14 +66,14 @@ pub fn with_last_ended(reworks: List<Rework>, take progress: Progress) -> List<R
   ended
 }
 
-// What was cleared stays so, and a new major fault is only on a garment that awaited its recheck.
+// What was cleared stays so, and only a garment that awaited its recheck is newly found unfit.
 pub spec fn keeps_clearances(was: List<Rework>, now: List<Rework>) -> Bool {
   opaque
   every tag: Tag {
     (was_cleared(tag, now) or not was_cleared(tag, was))
-      and (had_major_fault(tag, was)
+      and (was_found_unfit(tag, was)
         or (was.last() is some(latest) and latest.progress is :waiting and latest.garments.has(tag))
-        or not had_major_fault(tag, now))
+        or not was_found_unfit(tag, now))
   }
 }
 
@@ -110,7 +110,7 @@ fn cleared_by(reworks: [Rework]) -> Set<Tag> {
 }
 
 fn found_unfit_by(reworks: [Rework]) -> Set<Tag> {
-  claim every tag: Tag { result.has(tag) == had_major_fault(tag, reworks) }
+  claim every tag: Tag { result.has(tag) == was_found_unfit(tag, reworks) }
 
   var unfit = Set<Tag>()
   for rework in reworks {
@@ -123,11 +123,10 @@ fn found_unfit_by(reworks: [Rework]) -> Set<Tag> {
   unfit
 }
 
-// A recheck cleared it, or else the inspection does and no recheck found it missing or with a major
-// fault. A garment that was cleared is never rechecked again, so the order of the rechecks doesn't
-// matter.
+// A recheck cleared it, or else the inspection passes it and no recheck found it unfit. A garment
+// that was cleared is never rechecked again, so the order of the rechecks doesn't matter.
 pub spec fn earns_label(tag: Tag, found: Inspection, reworks: [Rework]) -> Bool {
-  was_cleared(tag, reworks) or (found.clears(tag) and not had_major_fault(tag, reworks))
+  was_cleared(tag, reworks) or (found.passes(tag) and not was_found_unfit(tag, reworks))
 }
 
 pub spec fn was_cleared(tag: Tag, reworks: [Rework]) -> Bool {
@@ -135,16 +134,17 @@ pub spec fn was_cleared(tag: Tag, reworks: [Rework]) -> Bool {
   any rework in reworks { rework.cleared(tag) }
 }
 
-pub spec fn had_major_fault(tag: Tag, reworks: [Rework]) -> Bool {
+pub spec fn was_found_unfit(tag: Tag, reworks: [Rework]) -> Bool {
   opaque
-  any rework in reworks { rework.found_major_in(tag) }
+  any rework in reworks { rework.found_unfit(tag) }
 }
 
 pub spec fn Rework.cleared(self, tag: Tag) -> Bool {
   @progress is :rechecked(recheck) and recheck.cleared.has(tag)
 }
 
-pub spec fn Rework.found_major_in(self, tag: Tag) -> Bool {
+// A garment is unfit if it's missing or has a major fault.
+pub spec fn Rework.found_unfit(self, tag: Tag) -> Bool {
   @progress is :rechecked(recheck)
     and any fault in recheck.faults { fault.garment == tag and fault.severity is not :minor }
 }

@@ -4,9 +4,10 @@ import ./batch { Garments, Tag }
 import ./ladder { Level }
 import ./thresholds { Sampling }
 
-// A knitter who keeps back a batch that was picked for a check would never lose their right. So
-// they can't use it while any batch of theirs in that technique waits for an inspector.
-fn may_self_label(level: Level, batches_waiting: Int) -> Bool {
+// Whether `check_one_in` decides if a batch is inspected. A knitter who keeps back a batch that was
+// picked for a check would never lose their right. So nothing is left to chance while any batch of
+// theirs in that technique waits for an inspector.
+fn is_left_to_chance(level: Level, batches_waiting: Int) -> Bool {
   level is :self_labelling and batches_waiting == 0
 }
 
@@ -28,7 +29,9 @@ pub fn draw_sample(
     result.size == min(sampling.normal_sample, garments.size)
   }
 
-  if may_self_label(level, batches_waiting) and rng.below(sampling.check_one_in) != 0 { return [] }
+  if is_left_to_chance(level, batches_waiting) and rng.below(sampling.check_one_in) != 0 {
+    return []
+  }
 
   size = if level is :tightened { sampling.tightened_sample } else { sampling.normal_sample }
   rng.sample(garments, size)

@@ -283,7 +283,7 @@ pub State is saved_state.Stored {
     // history and labels are what those modules' proofs start from. The first isn't proved for a
     // recheck if it's moved further down.
     if not tx.skips_proof {
-      proved require labels.batches_only_gain(before, after)
+      proved require labels.fixed_batches_only_advance(before, after)
       proved require data_rules.draws_at_earned_level(before, after)
       proved require data_rules.leaves_others_garments(before, after, user)
       proved require history.results_only_improve(before, after)
