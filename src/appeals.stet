@@ -6,32 +6,15 @@ import server/private_rows { Private }
 import server/verbs { Verbs }
 import ./access { Dossier }
 import ./batch { Batch }
-import ./batch_views { batch_view, BatchList, show_batch }
+import ./batch_views { batch_view }
 import ./history
 import ./inspection { Appeal, Correction, Corrections, Inspection, Reason, Ruling }
-import ./queries { PageQuery }
-import ./queues { Queue }
 import ./rework
 import ./state { database, State }
 
 pub fn add_routes(edit router: http.Router<Text>) {
-  router.read("GET /queue/appeals", list_open)
   router.write("POST /batches/:id/appeal", appeal)
   router.write("POST /batches/:id/ruling", rule)
-}
-
-// The appeal that has waited longest comes first.
-fn list_open(caller: SignedIn<Text>, request: Request, query: PageQuery) -> Queue {
-  queues.with_names(database.read(request, state => {
-    viewer = access.viewer_for(state, caller)
-    viewer.must_be_inspector()
-    rows = state.inspections.all_by(it => it.open_appeal_since)
-    page = rows.page(query.from, query.limit, (_, stored) => {
-      show_batch(state, viewer, viewer.open(stored.owner).read(stored).batch)
-    })
-
-    BatchList { batches: page.items, next: page.next }
-  }))
 }
 
 // Returns the batch's inspection, and its number in the history.

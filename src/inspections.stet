@@ -1,4 +1,4 @@
-// The routes by which inspectors find waiting batches and record their faults.
+// The route by which an inspector records the faults in a batch's sample.
 import error
 import json { Json }
 import server/http { Created, Reply, Request, Response, SignedIn }
@@ -6,34 +6,17 @@ import server/private_rows { Private }
 import server/verbs { Verbs }
 import ./access
 import ./batch { Batch, Tag }
-import ./batch_views { batch_view, BatchList }
+import ./batch_views { batch_view }
 import ./history
 import ./inspection { Fault, Faults, Inspection, max_faults, Remark, Severity }
-import ./queries { PageQuery }
-import ./queues { Queue }
 import ./state { database }
 
 pub const max_findings_bytes = 256 << 10
 
 pub fn add_routes(edit router: http.Router<Text>) {
-  router.read("GET /queue/inspections", list_waiting)
   router.with(http.Options { max_body: max_findings_bytes }, group => {
     group.write("POST /batches/:id/inspection", record)
   })
-}
-
-// The batches come in the order of their fixing.
-fn list_waiting(caller: SignedIn<Text>, request: Request, query: PageQuery) -> Queue {
-  queues.with_names(database.read(request, state => {
-    viewer = access.viewer_for(state, caller)
-    viewer.must_be_inspector()
-    page = state.batches.all_by(it => it.queue).page(query.from, query.limit, (id, stored) => {
-      dossier = viewer.open(stored.owner)
-      batch_view(state, dossier, id, dossier.read(stored))
-    })
-
-    BatchList { batches: page.items, next: page.next }
-  }))
 }
 
 pub data FoundFault { garment: Tag, severity: Severity, note: Remark = "" }

@@ -23,6 +23,7 @@ import ./inspections
 import ./people
 import ./privacy
 import ./proposals
+import ./queues
 import ./reworks
 import ./standings
 import ./state { coordinator_role, database }
@@ -37,6 +38,7 @@ fn add_routes(edit router: http.Router<Text>) {
   people.add_routes(edit router)
   techniques.add_routes(edit router)
   batches.add_routes(edit router)
+  queues.add_routes(edit router)
   inspections.add_routes(edit router)
   standings.add_routes(edit router)
   appeals.add_routes(edit router)

@@ -7,37 +7,19 @@ import server/verbs { Verbs }
 import ./access
 import ./appeals
 import ./batch { Batch, Garments }
-import ./batch_views { batch_view, BatchList }
+import ./batch_views { batch_view }
 import ./batches
 import ./data_rules { opened }
 import ./inspection { Remark }
 import ./inspections { Findings, max_findings_bytes }
-import ./queries { PageQuery }
-import ./queues { Queue }
 import ./rework { max_reworks, Recheck, Rework }
 import ./state { database, State }
 
 pub fn add_routes(edit router: http.Router<Text>) {
-  router.read("GET /queue/reworks", list_waiting)
   router.write("POST /batches/:id/reworks", add_rework)
   router.with(http.Options { max_body: max_findings_bytes }, group => {
     group.write("POST /batches/:id/reworks/:number/recheck", record_recheck)
   })
-}
-
-// The batches come in the order in which their reworks were accepted.
-fn list_waiting(caller: SignedIn<Text>, request: Request, query: PageQuery) -> Queue {
-  queues.with_names(database.read(request, state => {
-    viewer = access.viewer_for(state, caller)
-    viewer.must_be_inspector()
-    rows = state.batches.all_by(it => it.rework_queue)
-    page = rows.page(query.from, query.limit, (id, stored) => {
-      dossier = viewer.open(stored.owner)
-      batch_view(state, dossier, id, dossier.read(stored))
-    })
-
-    BatchList { batches: page.items, next: page.next }
-  }))
 }
 
 // A standing is worked out from the inspections, the roles, the thresholds and the batches that
