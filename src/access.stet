@@ -65,6 +65,12 @@ pub fn Viewer.open_named(self, state: State, named: Text?) -> Dossier {
 
 pub fn Dossier.knitter(self) -> Str { @reader.owner }
 
+pub fn Dossier.must_be_own(self) {
+  if not @is_own {
+    fail error.forbidden("only its knitter may do this", code: "not_yours")
+  }
+}
+
 pub fn Dossier.read<T>(self, stored: Private<T>) -> read T {
   stored.read(@reader) else panic("a row was looked up in another knitter's dossier")
 }
@@ -75,8 +81,10 @@ pub fn Viewer.find_batch(self, state: State, id: Str) -> (Dossier, Batch) {
   (dossier, dossier.read(stored))
 }
 
-pub fn Viewer.must_own(self, dossier: Dossier) {
-  if dossier.knitter() != @id {
-    fail error.forbidden("only its knitter may do this", code: "not_yours")
-  }
+// Finds a batch for its knitter to work on, which only a member may do.
+pub fn Viewer.own_batch(self, state: State, id: Str) -> (Dossier, Batch) {
+  (dossier, batch) = @find_batch(state, id)
+  dossier.must_be_own()
+  @must_be_member()
+  (dossier, batch)
 }

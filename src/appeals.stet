@@ -17,22 +17,14 @@ pub fn add_routes(edit router: http.Router<Text>) {
   router.write("POST /batches/:id/ruling", rule)
 }
 
-// Returns the batch's inspection, and its number in the history.
-pub fn inspection_of(state: State, dossier: Dossier, batch: Batch) -> (Int, Inspection) {
-  number = batch.history_entry
-    else fail error.conflict("this batch hasn't been inspected", code: "not_inspected")
-  (number, history.entry(state, dossier, batch.technique, number))
-}
-
 data NewAppeal is Json { reason: Reason }
 
 // Someone who is no longer a member may still put their record right.
 fn appeal(caller: SignedIn<Text>, request: Request, id: Str, new: NewAppeal) -> Response {
   database.write(request, caller, (state, tx) => {
-    viewer = access.writer_for(state, tx)
-    (dossier, batch) = viewer.find_batch(state, id)
-    viewer.must_own(dossier)
-    (number, found) = inspection_of(state, dossier, batch)
+    (dossier, batch) = access.writer_for(state, tx).find_batch(state, id)
+    dossier.must_be_own()
+    (number, found) = history.inspection_of(state, dossier, batch)
     if found.appeal is not none {
       fail error.conflict("an inspection is appealed only once", code: "already_appealed")
     }
@@ -113,7 +105,7 @@ fn rule(caller: SignedIn<Text>, request: Request, id: Str, new: NewRuling) -> Re
     viewer = access.writer_for(state, tx)
     viewer.must_be_inspector()
     (dossier, batch) = viewer.find_batch(state, id)
-    (number, found) = inspection_of(state, dossier, batch)
+    (number, found) = history.inspection_of(state, dossier, batch)
     viewer.must_not_be(dossier.knitter())
     viewer.must_not_be(found.inspector)
     open =

@@ -76,15 +76,8 @@ fn declare(caller: SignedIn<Text>, request: Request, declared: Declaration) -> R
   })
 }
 
-pub fn own_batch(state: State, viewer: Viewer, id: Str) -> (Dossier, Batch) {
-  (dossier, batch) = viewer.find_batch(state, id)
-  viewer.must_own(dossier)
-  viewer.must_be_member()
-  (dossier, batch)
-}
-
 fn own_draft(state: State, viewer: Viewer, id: Str) -> Dossier {
-  (dossier, batch) = own_batch(state, viewer, id)
+  (dossier, batch) = viewer.own_batch(state, id)
   if batch.draw is not none {
     fail error.conflict("a fixed batch can't change", code: "fixed")
   }
@@ -123,7 +116,7 @@ fn fix(caller: SignedIn<Text>, request: Request, id: Str) -> Response {
         and shown_draw.agrees_with(stored.read(private_rows.read_as(stored.owner))?.draw)
     }
 
-    (dossier, batch) = own_batch(state, access.writer_for(state, tx), id)
+    (dossier, batch) = access.writer_for(state, tx).own_batch(state, id)
     if batch.draw is not none {
       return http.json_of(200, batch_view(state, dossier, id, batch))
     }
@@ -199,7 +192,7 @@ fn take_garment_out(caller: SignedIn<Text>, request: Request, id: Str, tag: Str)
         and latest == tag
     }
 
-    (dossier, batch) = own_batch(state, access.writer_for(state, tx), id)
+    (dossier, batch) = access.writer_for(state, tx).own_batch(state, id)
     draw = batch.awaited_draw()
       else fail error.conflict("this batch isn't waiting for an inspection", code: "not_waiting")
     garment = batch.garments.first_where(listed => listed == tag) else fail error.not_found()

@@ -2,8 +2,10 @@
 // Batches are inspected in turn, so the knitter can't choose that order once they're fixed.
 part history_edits
 
+import error
 import server/private_rows { Private }
 import ./access { Dossier }
+import ./batch { Batch }
 import ./data_rules
 import ./inspection { Appeal, Corrections, Inspection }
 import ./labels
@@ -20,6 +22,13 @@ pub fn entry(state: State, dossier: Dossier, technique: Str, number: Int) -> Ins
   stored = state.inspections.get((dossier.knitter(), technique, number))
     else panic("a history has no gaps")
   dossier.read(stored)
+}
+
+// Returns the batch's inspection, and its number in the history.
+pub fn inspection_of(state: State, dossier: Dossier, batch: Batch) -> (Int, Inspection) {
+  number = batch.history_entry
+    else fail error.conflict("this batch hasn't been inspected", code: "not_inspected")
+  (number, entry(state, dossier, batch.technique, number))
 }
 
 pub fn results(state: State, dossier: Dossier, technique: Str) -> List<Result> {

@@ -1,31 +1,20 @@
 // The route by which an inspector records the faults in a batch's sample.
 import error
-import json { Json }
 import server/http { Created, Reply, Request, Response, SignedIn }
 import server/private_rows { Private }
 import server/verbs { Verbs }
 import ./access
-import ./batch { Batch, Tag }
+import ./batch { Batch }
 import ./batch_views { batch_view }
+import ./findings { Findings, max_findings_bytes }
 import ./history
-import ./inspection { Fault, Faults, Inspection, max_faults, Remark, Severity }
+import ./inspection { Inspection }
 import ./state { database }
-
-pub const max_findings_bytes = 256 << 10
 
 pub fn add_routes(edit router: http.Router<Text>) {
   router.with(http.Options { max_body: max_findings_bytes }, group => {
     group.write("POST /batches/:id/inspection", record)
   })
-}
-
-pub data FoundFault { garment: Tag, severity: Severity, note: Remark = "" }
-type FoundFaults = List<FoundFault> where it.size <= max_faults
-pub data Findings { faults: FoundFaults }
-pub Findings is Json
-
-pub fn Findings.to_faults(self) -> Faults {
-  @faults.map(found => Fault { garment: found.garment, severity: found.severity, note: found.note })
 }
 
 fn record(caller: SignedIn<Text>, request: Request, id: Str, findings: Findings) -> Response {

@@ -5,13 +5,12 @@ import server/http { Created, Reply, Request, Response, SignedIn }
 import server/private_rows { Private }
 import server/verbs { Verbs }
 import ./access
-import ./appeals
 import ./batch { Batch, Garments }
 import ./batch_views { batch_view }
-import ./batches
 import ./data_rules { opened }
+import ./findings { Findings, max_findings_bytes }
+import ./history
 import ./inspection { Remark }
-import ./inspections { Findings, max_findings_bytes }
 import ./rework { max_reworks, Recheck, Rework }
 import ./state { database, State }
 
@@ -41,8 +40,8 @@ fn add_rework(caller: SignedIn<Text>, request: Request, id: Str, new: NewRework)
   database.write(request, caller, (state, tx) => {
     claim if succeeds { keeps_standings(old state, state, id) }
 
-    (dossier, batch) = batches.own_batch(state, access.writer_for(state, tx), id)
-    (_, found) = appeals.inspection_of(state, dossier, batch)
+    (dossier, batch) = access.writer_for(state, tx).own_batch(state, id)
+    (_, found) = history.inspection_of(state, dossier, batch)
     if batch.waiting_rework() is not none {
       fail error.conflict("a rework of this batch is still waiting", code: "rework_waiting")
     }
