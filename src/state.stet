@@ -134,150 +134,22 @@ pub State is saved_state.Stored {
   fn rules(before: State, after: State, edit tx: Tx) {
     // A new table won't compile until it's listed here. Give it a rule too.
     State {
-      roles,
-      techniques,
-      batches,
-      proposals,
-      charter,
+      roles: _,
+      techniques: _,
+      batches: _,
+      proposals: _,
+      charter: _,
       last_turn: _,
       inspections: _,
       votes: _,
     } = after
 
-    user = tx.user_id
-    is_coordinator = tx.role >= coordinator_role
-    tx.guard_rule(
-      "only a coordinator gives roles",
-      roles.all_changes(before.roles, (_, _, _) => is_coordinator),
-    )
-    tx.guard_rule(
-      "only a coordinator lists a technique, and none is removed",
-      techniques.all_changes(before.techniques, (_, _, now) => is_coordinator and now is not none),
-    )
-
-    drafts_are_own = tx.keeps_rule(
-      "only its knitter declares, changes or fixes a draft",
-      data_rules.touches_own_drafts(before, after, user),
-    )
-    proved require drafts_are_own
-
-    samples_stay = tx.keeps_rule(
-      "a fixed batch keeps its technique, its turn and its sample",
-      data_rules.keeps_fixed_batches(before, after),
-    )
-    proved require samples_stay
-
-    garments_stay = tx.keeps_rule(
-      "a fixed batch keeps its garments, unless its knitter takes out an undrawn one while it waits",
-      data_rules.takes_out_fairly(before, after, user),
-    )
-    proved require garments_stay
-
-    draws_are_due = tx.keeps_rule(
-      "a draw has the sample and the pass mark that are due",
-      data_rules.draws_as_due(before, after),
-    )
-    proved require draws_are_due
-
-    turn_is_next = tx.keeps_rule(
-      "a batch takes a new turn as it's fixed",
-      data_rules.fixes_with_new_turn(before, after),
-    )
-    proved require turn_is_next
-
-    inspector_is_impartial = tx.keeps_rule(
-      "a batch is inspected by an inspector who isn't its knitter",
-      data_rules.inspects_impartially(before, after, user),
-    )
-    proved require inspector_is_impartial
-
-    inspection_is_filed = tx.keeps_rule(
-      "an inspection is of a waiting batch, and extends its technique's history",
-      data_rules.files_with_its_batch(before, after),
-    )
-    proved require inspection_is_filed
-
-    inspection_is_own = tx.keeps_rule(
-      "a batch is marked as inspected only by an inspection of its own",
-      data_rules.points_at_own_inspection(before, after),
-    )
-    proved require inspection_is_own
-
-    inspection_is_as_drawn = tx.keeps_rule(
-      "a new inspection is of the sample, on the terms that are due, with nothing corrected",
-      data_rules.inspects_as_drawn(before, after),
-    )
-    proved require inspection_is_as_drawn
-
-    // A proof can't follow the order of an index. It could follow a search of all the waiting
-    // batches, but that would hold up every other write when many wait.
-    tx.guard_rule(
-      "a knitter's batches in one technique are inspected in turn",
-      data_rules.inspects_in_turn(before, after),
-    )
-
-    findings_stay =
-      tx.keeps_rule("findings are never rewritten", data_rules.keeps_findings(before, after))
-    proved require findings_stay
-
-    appeal_is_in_order = tx.keeps_rule(
-      "its knitter appeals once, and a third person who is an inspector rules once",
-      data_rules.follows_appeal_procedure(before, after, user),
-    )
-    proved require appeal_is_in_order
-
-    corrections_are_ruled = tx.keeps_rule(
-      "faults are corrected exactly when an appeal is upheld, and never for the worse",
-      data_rules.corrects_as_ruled(before, after),
-    )
-    proved require corrections_are_ruled
-
-    reworks_stay = tx.keeps_rule(
-      "a rework is never rewritten, and ends only once",
-      data_rules.keeps_reworks(before, after),
-    )
-    proved require reworks_stay
-
-    rework_is_in_order = tx.keeps_rule(
-      "a member presents garments of their own inspected batch, one rework at a time",
-      data_rules.presents_in_order(before, after, user),
-    )
-    proved require rework_is_in_order
-
-    recheck_is_fair = tx.keeps_rule(
-      "another inspector rechecks, and clears just the garments that its faults allow",
-      data_rules.rechecks_fairly(before, after, user),
-    )
-    proved require recheck_is_fair
-
-    tx.guard_rule(
-      "no garment of a waiting rework has the label",
-      data_rules.reworks_only_unlabelled(before, after),
-    )
-
-    cancelled_are_labelled = tx.keeps_rule(
-      "a rework is cancelled only once a garment of it has the label",
-      data_rules.cancels_only_labelled(before, after),
-    )
-    proved require cancelled_are_labelled
-
-    votes_are_own = tx.keeps_rule(
-      "a member casts only their own vote, on an open proposal",
-      data_rules.casts_own_votes(before, after, user),
-    )
-    proved require votes_are_own
-
-    proposals_stay = tx.keeps_rule(
-      "a member makes a proposal, which then only gains its decision",
-      data_rules.keeps_proposals(before, after, user),
-    )
-    proved require proposals_stay
-
-    charter_has_mandate = tx.keeps_rule(
-      "thresholds change only to an open proposal's, with most members in favour",
-      charter == before.charter or data_rules.has_mandate(before, after),
-    )
-    proved require charter_has_mandate
+    keep_coordinator_rules(before, after, edit tx)
+    keep_batch_rules(before, after, edit tx)
+    keep_inspection_rules(before, after, edit tx)
+    keep_appeal_rules(before, after, edit tx)
+    keep_rework_rules(before, after, edit tx)
+    keep_vote_rules(before, after, edit tx)
 
     // These are proved but never run. The second would replay a whole history again, and those from
     // history and labels are what those modules' proofs start from. The first isn't proved for a
@@ -285,24 +157,177 @@ pub State is saved_state.Stored {
     if not tx.skips_proof {
       proved require labels.fixed_batches_only_advance(before, after)
       proved require data_rules.draws_at_earned_level(before, after)
-      proved require data_rules.leaves_others_garments(before, after, user)
+      proved require data_rules.leaves_others_garments(before, after, tx.user_id)
       proved require history.results_only_improve(before, after)
       proved require labels.rulings_only_add(before, after)
       proved require data_rules.clears_none_worse_than_sample(before, after)
     }
 
-    // A request may break these two, and then gets 409 with the message.
-    tx.guard_rule(
-      "a knitter has at most 10,000 batches and 100,000 garments",
-      batches.count_by(it => it.knitter, user) <= 10_000
-        and batches.sum_by(it => it.garments, user) <= 100_000,
-      message: "You have declared too many batches or garments.",
-    )
-
-    tx.guard_rule(
-      "a member makes at most 1,000 proposals",
-      proposals.count_by(it => it.proposer, user) <= 1_000,
-      message: "You have made too many proposals.",
-    )
+    keep_quotas(after, edit tx)
   }
+}
+
+fn keep_coordinator_rules(before: State, after: State, edit tx: Tx) {
+  is_coordinator = tx.role >= coordinator_role
+  tx.guard_rule(
+    "only a coordinator gives roles",
+    after.roles.all_changes(before.roles, (_, _, _) => is_coordinator),
+  )
+  tx.guard_rule(
+    "only a coordinator lists a technique, and none is removed",
+    after.techniques.all_changes(
+      before.techniques,
+      (_, _, now) => is_coordinator and now is not none,
+    ),
+  )
+}
+
+fn keep_batch_rules(before: State, after: State, edit tx: Tx) {
+  drafts_are_own = tx.keeps_rule(
+    "only its knitter declares, changes or fixes a draft",
+    data_rules.touches_own_drafts(before, after, tx.user_id),
+  )
+  proved require drafts_are_own
+
+  samples_stay = tx.keeps_rule(
+    "a fixed batch keeps its technique, its turn and its sample",
+    data_rules.keeps_fixed_batches(before, after),
+  )
+  proved require samples_stay
+
+  garments_stay = tx.keeps_rule(
+    "a fixed batch keeps its garments, unless its knitter takes out an undrawn one while it waits",
+    data_rules.takes_out_fairly(before, after, tx.user_id),
+  )
+  proved require garments_stay
+
+  draws_are_due = tx.keeps_rule(
+    "a draw has the sample and the pass mark that are due",
+    data_rules.draws_as_due(before, after),
+  )
+  proved require draws_are_due
+
+  turn_is_next = tx.keeps_rule(
+    "a batch takes a new turn as it's fixed",
+    data_rules.fixes_with_new_turn(before, after),
+  )
+  proved require turn_is_next
+}
+
+fn keep_inspection_rules(before: State, after: State, edit tx: Tx) {
+  inspector_is_impartial = tx.keeps_rule(
+    "a batch is inspected by an inspector who isn't its knitter",
+    data_rules.inspects_impartially(before, after, tx.user_id),
+  )
+  proved require inspector_is_impartial
+
+  inspection_is_filed = tx.keeps_rule(
+    "an inspection is of a waiting batch, and extends its technique's history",
+    data_rules.files_with_its_batch(before, after),
+  )
+  proved require inspection_is_filed
+
+  inspection_is_own = tx.keeps_rule(
+    "a batch is marked as inspected only by an inspection of its own",
+    data_rules.points_at_own_inspection(before, after),
+  )
+  proved require inspection_is_own
+
+  inspection_is_as_drawn = tx.keeps_rule(
+    "a new inspection is of the sample, on the terms that are due, with nothing corrected",
+    data_rules.inspects_as_drawn(before, after),
+  )
+  proved require inspection_is_as_drawn
+
+  // A proof can't follow the order of an index. It could follow a search of all the waiting
+  // batches, but that would hold up every other write when many wait.
+  tx.guard_rule(
+    "a knitter's batches in one technique are inspected in turn",
+    data_rules.inspects_in_turn(before, after),
+  )
+
+  findings_stay =
+    tx.keeps_rule("findings are never rewritten", data_rules.keeps_findings(before, after))
+  proved require findings_stay
+}
+
+fn keep_appeal_rules(before: State, after: State, edit tx: Tx) {
+  appeal_is_in_order = tx.keeps_rule(
+    "its knitter appeals once, and a third person who is an inspector rules once",
+    data_rules.follows_appeal_procedure(before, after, tx.user_id),
+  )
+  proved require appeal_is_in_order
+
+  corrections_are_ruled = tx.keeps_rule(
+    "faults are corrected exactly when an appeal is upheld, and never for the worse",
+    data_rules.corrects_as_ruled(before, after),
+  )
+  proved require corrections_are_ruled
+}
+
+fn keep_rework_rules(before: State, after: State, edit tx: Tx) {
+  reworks_stay = tx.keeps_rule(
+    "a rework is never rewritten, and ends only once",
+    data_rules.keeps_reworks(before, after),
+  )
+  proved require reworks_stay
+
+  rework_is_in_order = tx.keeps_rule(
+    "a member presents garments of their own inspected batch, one rework at a time",
+    data_rules.presents_in_order(before, after, tx.user_id),
+  )
+  proved require rework_is_in_order
+
+  recheck_is_fair = tx.keeps_rule(
+    "another inspector rechecks, and clears just the garments that its faults allow",
+    data_rules.rechecks_fairly(before, after, tx.user_id),
+  )
+  proved require recheck_is_fair
+
+  tx.guard_rule(
+    "no garment of a waiting rework has the label",
+    data_rules.reworks_only_unlabelled(before, after),
+  )
+
+  cancelled_are_labelled = tx.keeps_rule(
+    "a rework is cancelled only once a garment of it has the label",
+    data_rules.cancels_only_labelled(before, after),
+  )
+  proved require cancelled_are_labelled
+}
+
+fn keep_vote_rules(before: State, after: State, edit tx: Tx) {
+  votes_are_own = tx.keeps_rule(
+    "a member casts only their own vote, on an open proposal",
+    data_rules.casts_own_votes(before, after, tx.user_id),
+  )
+  proved require votes_are_own
+
+  proposals_stay = tx.keeps_rule(
+    "a member makes a proposal, which then only gains its decision",
+    data_rules.keeps_proposals(before, after, tx.user_id),
+  )
+  proved require proposals_stay
+
+  charter_has_mandate = tx.keeps_rule(
+    "thresholds change only to an open proposal's, with most members in favour",
+    after.charter == before.charter or data_rules.has_mandate(before, after),
+  )
+  proved require charter_has_mandate
+}
+
+// A request may break these two, and then gets 409 with the message.
+fn keep_quotas(after: State, edit tx: Tx) {
+  tx.guard_rule(
+    "a knitter has at most 10,000 batches and 100,000 garments",
+    after.batches.count_by(it => it.knitter, tx.user_id) <= 10_000
+      and after.batches.sum_by(it => it.garments, tx.user_id) <= 100_000,
+    message: "You have declared too many batches or garments.",
+  )
+
+  tx.guard_rule(
+    "a member makes at most 1,000 proposals",
+    after.proposals.count_by(it => it.proposer, tx.user_id) <= 1_000,
+    message: "You have made too many proposals.",
+  )
 }
