@@ -4,13 +4,13 @@ import json { Json }
 import server/http { Created, Reply, Request, Response, SignedIn }
 import server/private_rows { Private }
 import server/verbs { Verbs }
-import ./access { Dossier }
+import ./access
 import ./batch { Batch }
 import ./batch_views { batch_view }
 import ./history
 import ./inspection { Appeal, Correction, Corrections, Inspection, Reason, Ruling }
 import ./rework
-import ./state { database, State }
+import ./state { database, opened }
 
 pub fn add_routes(edit router: http.Router<Text>) {
   router.write("POST /batches/:id/appeal", appeal)
@@ -130,7 +130,7 @@ fn rule(caller: SignedIn<Text>, request: Request, id: Str, new: NewRuling) -> Re
       state.batches.put(id, Private(dossier.knitter(), cancelled))
       prove state.batches.row(id) is some(stored)
         and stored.owner == dossier.knitter()
-        and stored.read(private_rows.read_as(stored.owner)) == cancelled
+        and opened(stored) == cancelled
       return Created(batch_view(state, dossier, id, cancelled)).respond()
     }
 

@@ -13,7 +13,7 @@ import ./history
 import ./sampling
 import ./ladder
 import ./queries { KnitterQuery, PageQuery }
-import ./state { database, State, TechniqueCode }
+import ./state { database, opened, State, TechniqueCode }
 
 pub fn add_routes(edit router: http.Router<Text>) {
   router.read("GET /batches", list)
@@ -113,7 +113,7 @@ fn fix(caller: SignedIn<Text>, request: Request, id: Str) -> Response {
       last batch_view returned shown
         and shown.draw is some(shown_draw)
         and state.batches.row(id) is some(stored)
-        and shown_draw.agrees_with(stored.read(private_rows.read_as(stored.owner))?.draw)
+        and shown_draw.agrees_with(opened(stored).draw)
     }
 
     (dossier, batch) = access.writer_for(state, tx).own_batch(state, id)
@@ -188,7 +188,7 @@ fn take_garment_out(caller: SignedIn<Text>, request: Request, id: Str, tag: Str)
     // The garment that's stored as taken out is the one that the request names.
     claim if succeeds {
       state.batches.row(id) is some(stored)
-        and data_rules.opened(stored).taken_out.last() is some(latest)
+        and opened(stored).taken_out.last() is some(latest)
         and latest == tag
     }
 

@@ -9,10 +9,5 @@ import ./history
 import ./inspection { Appeal, Fault, Faults, Inspection }
 import ./ladder
 import ./rework { Rework }
-import ./state { Roles, State }
+import ./state { opened, Roles, State }
 import ./voting { Proposal }
-
-// A rule has to see every knitter's rows.
-pub fn opened<T>(stored: Private<T>) -> read T {
-  stored.read(private_rows.read_as(stored.owner)) else panic("an owner can read their own row")
-}

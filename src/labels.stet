@@ -1,10 +1,10 @@
 // The proofs that a garment never loses the label, that one that's taken out never gets it, and
 // that one that was missing gets it only by a recheck.
 import ./batch { Batch, Tag }
-import ./data_rules { opened }
+import ./data_rules
 import ./inspection { Fault, Inspection }
 import ./rework { earns_label, keeps_clearances, Rework, was_cleared }
-import ./state { EntryKey, State }
+import ./state { EntryKey, opened, State }
 
 spec fn has_label(state: State, id: Text, tag: Tag) -> Bool {
   stored = state.batches.row(id) else return false

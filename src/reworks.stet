@@ -7,12 +7,11 @@ import server/verbs { Verbs }
 import ./access
 import ./batch { Batch, Garments }
 import ./batch_views { batch_view }
-import ./data_rules { opened }
 import ./findings { Findings, max_findings_bytes }
 import ./history
 import ./inspection { Remark }
 import ./rework { max_reworks, Recheck, Rework }
-import ./state { database, State }
+import ./state { database, opened, State }
 
 pub fn add_routes(edit router: http.Router<Text>) {
   router.write("POST /batches/:id/reworks", add_rework)

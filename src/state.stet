@@ -92,6 +92,12 @@ pub State is store.Tables
 
 pub const database = saved_state.Database<State>.new()
 
+// Rules and claims have to see every knitter's rows. The claim in main.stet keeps a route from
+// running this.
+pub fn opened<T>(stored: Private<T>) -> read T {
+  stored.read(private_rows.read_as(stored.owner)) else panic("an owner can read their own row")
+}
+
 pub fn State.roles_of(self, person: Str) -> Roles {
   @roles.get(person) else Roles { is_member: false, is_inspector: false }
 }
@@ -119,8 +125,8 @@ pub fn State.next_in_turn(self, knitter: Str, technique: Str) -> Text? {
 }
 
 spec fn waits_in(stored: Private<Batch>, technique: Str) -> Bool {
-  stored.read(private_rows.read_as(stored.owner)) is some(batch)
-    and batch.technique == technique
+  batch = opened(stored)
+  batch.technique == technique
     and batch.draw is some(draw)
     and draw.sample.size > 0
     and batch.history_entry is none
