@@ -1,6 +1,5 @@
 // How a batch is shown to its knitter and to inspectors.
 import json { Json }
-import server/http { Response }
 import ./access { Dossier, Viewer }
 import ./batch { Batch, Draw, Tag }
 import ./history
@@ -174,14 +173,4 @@ pub fn batch_view(state: State, dossier: Dossier, id: Str, batch: Batch) -> Batc
 pub fn show_batch(state: State, viewer: Viewer, id: Str) -> BatchView {
   (dossier, batch) = viewer.find_batch(state, id)
   batch_view(state, dossier, id, batch)
-}
-
-// A write that repeats an idempotency key gets the response that was stored, and an earlier release
-// stored a knitter's with the sample in it.
-pub fn hide_repeated_sample(take response: Response) -> Response {
-  if not response.is_repeat { return response }
-  var shown = json.decode<json.Tree>(response.bytes() else panic("a stored response has a body"))
-  if shown.at("status").as_text() != "awaiting_inspection" { return response }
-  _ = shown.put_at(["draw", "sample"], :null)
-  http.json_of(response.status, shown).as_repeat()
 }

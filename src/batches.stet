@@ -7,12 +7,13 @@ import server/private_rows { Private }
 import server/verbs { Verbs }
 import ./access { Dossier, Viewer }
 import ./batch { Batch, Draw, Garments }
-import ./batch_views { batch_view, BatchList, BatchView, hide_repeated_sample, show_batch }
+import ./batch_views { batch_view, BatchList, BatchView, show_batch }
 import ./data_rules
 import ./history
-import ./sampling
 import ./ladder
+import ./old_replies
 import ./queries { KnitterQuery, PageQuery }
+import ./sampling
 import ./state { database, opened, State, TechniqueCode }
 
 pub fn add_routes(edit router: http.Router<Text>) {
@@ -102,7 +103,7 @@ fn withdraw(caller: SignedIn<Text>, request: Request, id: Str) -> Response {
 
 // Fixes the batch and draws its sample in one change. Asking again never redraws it.
 fn fix(caller: SignedIn<Text>, request: Request, id: Str) -> Response {
-  hide_repeated_sample(database.write(request, caller, (state, tx) => {
+  response = database.write(request, caller, (state, tx) => {
     // It draws once, and the batch that it stores has that draw.
     claim new_draw.calls.size <= 1
     claim before Private<Batch>.new(_, saved) { last new_draw returned made and saved.draw == made }
@@ -126,7 +127,9 @@ fn fix(caller: SignedIn<Text>, request: Request, id: Str) -> Response {
     fixed = Batch { ..batch, draw, turn: state.last_turn }
     state.batches.put(id, Private(dossier.knitter(), fixed))
     http.json_of(200, batch_view(state, dossier, id, fixed))
-  }))
+  })
+
+  old_replies.brought_up_to_date(response)
 }
 
 fn must_be_large_enough(state: State, batch_size: Int) {
@@ -184,7 +187,7 @@ fn new_draw(state: State, dossier: Dossier, batch: Batch, now: Moment) -> Draw {
 
 // `tag` isn't a Tag, or a malformed one would get its 404 ahead of the other refusals.
 fn take_garment_out(caller: SignedIn<Text>, request: Request, id: Str, tag: Str) -> Response {
-  hide_repeated_sample(database.write(request, caller, (state, tx) => {
+  response = database.write(request, caller, (state, tx) => {
     // The garment that's stored as taken out is the one that the request names.
     claim if succeeds {
       state.batches.row(id) is some(stored)
@@ -208,5 +211,7 @@ fn take_garment_out(caller: SignedIn<Text>, request: Request, id: Str, tag: Str)
     smaller = Batch { ..batch, garments: left, taken_out: batch.taken_out + [garment] }
     state.batches.put(id, Private(dossier.knitter(), smaller))
     http.json_of(200, batch_view(state, dossier, id, smaller))
-  }))
+  })
+
+  old_replies.brought_up_to_date(response)
 }

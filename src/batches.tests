@@ -5,10 +5,10 @@ import server/scenarios { kill, start }
 import ./batch { Tag }
 import ./inspection { Inspection }
 import ./scenes {
-  adopt, appeal_by, Cast, declaration, dismiss_first, draft_by, fault_on, fixed_batch, fixing_by,
-  give_roles, inspect, inspect_with, labels, lace_report, new_inspector, new_member, path_of,
-  Person, present, queued_ids, refusal, roles_json, ruling_by, sample_of, shown_to, sign_up, tags,
-  tags_at, take_out, undrawn, with_cast, with_cooperative,
+  adopt, appeal_by, batch_with_spares, Cast, declaration, dismiss_first, draft_by, fault_on,
+  fixed_batch, fixing_by, give_roles, inspect, inspect_with, labels, lace_report, new_inspector,
+  new_member, path_of, Person, present, queued_ids, refusal, roles_json, ruling_by, sample_of,
+  shown_to, sign_up, tags, tags_at, take_out, undrawn, with_cast, with_cooperative,
 }
 import ./thresholds { GarmentCount, starting_thresholds, Thresholds }
 
@@ -187,74 +187,6 @@ test "an amendment that races with fixing is either sampled or refused" with sce
     kept = if amended.status() == 200 { `["NEW"]` } else { `["OLD"]` }
     expect shown_to(ines, fixed).json_at("draw.sample") == kept
     expect ana.get(path).json_at("garments") == kept
-  })
-}
-
-// ## Who sees the sample
-
-// Fixes a lace batch of A-1 to A-20, and returns it with its first and last undrawn tags.
-fn batch_with_spares(knitter: Person, inspector: Person) -> (scenarios.Reply, Text, Text) {
-  batch = fixed_batch(knitter, "lace", "A", size: 20)
-  spare = undrawn(inspector, batch)
-  (batch, spare[0], spare[14])
-}
-
-test "a knitter sees her sample only once it has been inspected" with scenarios {
-  with_cast(Cast { ana, ines, .. } => {
-    (batch, x, _) = batch_with_spares(ana, ines)
-    sample = sample_of(ines, batch)
-    expect batch.json_at("draw.sample") == "null" and sample.size == 5
-    expect take_out(ana, batch, x).json_at("draw.sample") == "null"
-    expect refusal(take_out(ana, batch, sample[0])) == (409, "in_sample")
-    for _ in 0..2 {
-      fixed_again = fixing_by(ana, batch)
-      expect fixed_again.json_at("draw.sample") == "null"
-      expect shown_to(ana, batch).json_at("draw.sample") == "null"
-      expect ana.client.get("/batches").json_at("batches.0.draw.sample") == "null"
-      expect sample_of(ines, batch) == sample
-      expect tags_at(ines.client.get("/queue/inspections"), "batches.0.draw.sample") == sample
-      kill()
-      start([])
-    }
-
-    expect inspect(ines, batch).status() == 201
-    expect tags_at(shown_to(ana, batch), "draw.sample") == sample
-  })
-}
-
-test "an inspector sees every waiting sample but her own" with scenarios {
-  with_cast(Cast { coordinator, ana, bea, ines, .. } => {
-    (batch, x, _) = batch_with_spares(ana, ines)
-    give_roles(coordinator, ana, true, true)
-    expect fixed_batch(bea, "lace", "B", size: 20).status() == 200
-
-    queue = ana.client.get("/queue/inspections")
-    expect queue.json_at("batches.0.draw.sample") == "null"
-    expect queue.int_at("batches.1.draw.sample.size") == 5
-    expect ana.client.get("/batches?knitter={ana.id}").json_at("batches.0.draw.sample") == "null"
-    expect fixed_batch(ana, "lace", "C", size: 3).json_at("draw.sample") == "null"
-
-    for tag in [sample_of(ines, batch)[0], x] {
-      expect refusal(inspect_with(ana, batch, [fault_on(tag, "minor")])) == (403, "own_work")
-    }
-  })
-}
-
-test "a repeated idempotency key shows no sample, even if an earlier release stored one"
-    with scenarios {
-  with_cast(Cast { ana, ines, .. } => {
-    (batch, x, _) = batch_with_spares(ana, ines)
-    path = path_of(batch)
-    for (method, target) in [("POST", "{path}/fix"), ("DELETE", "{path}/garments/{x}")] {
-      keyed = ana.client.with_header("idempotency-key", method)
-      (first, repeat) = (keyed.call(method, target, ""), keyed.call(method, target, ""))
-      expect repeat.status() == 200 and repeat.header("x-already-done") == "1"
-      expect repeat.body == first.body
-
-      // That release sent a knitter what an inspector is sent now.
-      stored = http.json(200, shown_to(ines, batch).body).as_repeat()
-      expect hide_repeated_sample(stored).bytes() == first.bytes()
-    }
   })
 }
 

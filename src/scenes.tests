@@ -146,6 +146,13 @@ pub fn undrawn(inspector: Person, batch: Reply) -> List<Text> {
   tags_at(batch, "garments").filter(tag => not sample.has(tag))
 }
 
+// Fixes a lace batch of A-1 to A-20, and returns it with its first and last undrawn tags.
+pub fn batch_with_spares(knitter: Person, inspector: Person) -> (Reply, Text, Text) {
+  batch = fixed_batch(knitter, "lace", "A", size: 20)
+  spare = undrawn(inspector, batch)
+  (batch, spare[0], spare[14])
+}
+
 pub fn listed_ids(page: Reply) -> List<Text> {
   List.filled_by(page.int_at("batches.size"), at => page.text_at("batches.{at}.id"))
 }
