@@ -5,7 +5,6 @@ import server/http { Created, Reply, Request, Response, SignedIn }
 import server/private_rows { Private }
 import server/verbs { Verbs }
 import ./access
-import ./batch { Batch }
 import ./batch_views { batch_view }
 import ./history
 import ./inspection { Appeal, Correction, Corrections, Inspection, Reason, Ruling }

@@ -2,8 +2,8 @@
 // what must always hold, and README.md what checks each rule.
 //
 // ladder, sampling, inspection, rework and voting have the decisions, as plain functions. state and
-// history have the stored data, and access says who may see it. The modules added below have the
-// routes.
+// history have the stored data, data_rules says how it may change, and access says who may see it.
+// The modules added below have the routes.
 
 import cores
 import settings
